@@ -1,0 +1,16 @@
+# Notes
+
+## Open questions
+- **What happens when the last screen is unplugged?** No real pixel would be left, so the call is refused and the pointer keeps that screen until the caller supplies another.
+- **What unit is a movement in?** Micrometers on the glass, so that the pointer covers the same distance on every screen. The caller applies its own speed and acceleration.
+- **What happens where one screen is taller than its neighbor?** The pointer can't both keep its height and cross. It crosses, to the neighbor's nearest point, unless the caller limits that.
+- **What happens to a confinement whose screens are all unplugged?** It ends, and the caller is told, since the pointer has to rest on a real pixel.
+- **May screens overlap?** No. Describe mirrored screens as one.
+
+## Rules that must always hold
+1. My pointer is always on a real pixel of a screen that's plugged in, even after I unplug one.
+2. However fast I move, the pointer never jumps a barrier.
+3. A confined pointer never gets out.
+4. A corner fires once per push, and not again until I've left it.
+5. When I cross to a screen that's straight ahead, the pointer keeps its physical height.
+6. The pointer never sticks where there's a way on: gaps and ledges are bridged, and a resistant edge gives way if I keep pushing.
