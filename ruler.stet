@@ -1,0 +1,39 @@
+// Converts between micrometers on the desk and pixels, along one axis of one screen.
+import ./geometry { Coordinate, Length, Span, max_length }
+
+// A pixel is at least a micrometer wide, or some pixels could never be reached.
+pub data Ruler { span: Span, pixels: Length }
+  where 1 <= pixels <= span.end - span.start <= max_length
+
+// Returns none unless the numbers describe a real row of pixels on the desk.
+pub fn Ruler.checked(start: Int, length: Int, pixels: Int) -> Ruler? {
+  if not 1 <= pixels <= length <= max_length { return none }
+  if not -max_length <= start <= max_length - length { return none }
+  Ruler { span: Span { start, end: start + length }, pixels }
+}
+
+pub fn Ruler.length(self) -> Length { @span.end - @span.start }
+
+// Returns the pixel that covers a place on the desk.
+pub fn Ruler.pixel_at(self, at: Coordinate) -> Length {
+  require @span.has(at)
+  claim result < @pixels
+
+  (at - @span.start) * @pixels / @length()
+}
+
+// Returns where a pixel begins. The one after the last begins at the screen's far edge.
+pub fn Ruler.start_of(self, pixel: Length) -> Coordinate {
+  require pixel <= @pixels
+  claim @span.start <= result <= @span.end
+
+  @span.start + (pixel * @length()).ceil_div(@pixels)
+}
+
+pub fn Ruler.middle_of(self, pixel: Length) -> Coordinate {
+  require pixel < @pixels
+  claim @span.has(result) and @pixel_at(result) == pixel
+
+  start = @start_of(pixel)
+  start + (@start_of(pixel + 1) - start) / 2
+}
