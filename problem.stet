@@ -3,13 +3,24 @@
 // The caller chooses each screen's id.
 pub type ScreenId = Int
 
-pub type Problem = bad_size(ScreenId)
+pub type Problem =
+  | bad_size(ScreenId)
+  | no_screens
+  | repeated_screen(ScreenId)
+  | overlapping(ScreenId, ScreenId)
+  | unknown_screen(ScreenId)
+  | off_screen(ScreenId)
 
 Problem is Shown {
   fn text(self) -> Text {
     match self {
       :bad_size(id) =>
         "screen {id} needs pixels of at least a micrometer, within 2^31 micrometers of the origin"
+      :no_screens => "the pointer needs at least one screen"
+      :repeated_screen(id) => "screen {id} is named twice"
+      :overlapping(first, second) => "screens {first} and {second} overlap"
+      :unknown_screen(id) => "screen {id} isn't plugged in"
+      :off_screen(id) => "no part of that is on screen {id}"
     }
   }
 }

@@ -1,0 +1,22 @@
+import pointer { Pointer, Position, Screen }
+
+pub const mm = 1000
+
+// 600 by 340 mm, with four pixels to the millimeter.
+pub fn monitor(id: Int = 1, left: Int = 0, top: Int = 0) -> Screen {
+  Screen(id, columns: 2400, rows: 1360, left: left, top: top, width: 600 * mm, height: 340 * mm)
+}
+
+// 300 by 200 mm, with ten pixels to the millimeter. Unless it's moved, it touches the monitor's
+// right edge, and their bottom edges are level.
+pub fn laptop(id: Int = 2, left: Int = 600 * mm, top: Int = 140 * mm) -> Screen {
+  Screen(id, columns: 3000, rows: 2000, left: left, top: top, width: 300 * mm, height: 200 * mm)
+}
+
+pub fn at(screen: Int, x: Int, y: Int) -> Position { Position { screen, x, y } }
+
+pub fn pointer_at(position: Position, take screens: List<Screen>) -> Pointer {
+  var pointer = Pointer(screens)
+  pointer.warp(position)
+  pointer
+}
