@@ -10,6 +10,13 @@ pub type Length = Int where 0 <= it <= max_length
 
 pub type Axis = x | y
 
+pub table Direction | axis: Axis | is_forward: Bool {
+  left              | :x         | false
+  right             | :x         | true
+  up                | :y         | false
+  down              | :y         | true
+}
+
 pub data Point { x: Coordinate, y: Coordinate }
 
 // Includes start, and leaves out end. It's never empty.
