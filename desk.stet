@@ -36,6 +36,8 @@ pub fn Desk.has(self, place: Place) -> Bool {
 }
 
 pub fn Desk.position_of(self, place: Place) -> Position {
+  require @has(place)
+
   @screens[place.screen].position_at(place.point)
 }
 

@@ -24,10 +24,55 @@ pub data Span { start: Coordinate, end: Coordinate } where start < end
 
 pub data Rect { x: Span, y: Span }
 
+pub fn Axis.other(self) -> Axis {
+  if self == :x { :y } else { :x }
+}
+
+pub fn Direction.sign(self) -> Int {
+  if @is_forward { 1 } else { -1 }
+}
+
+pub fn Point.along(self, axis: Axis) -> Coordinate {
+  if axis == :x { @x } else { @y }
+}
+
+pub fn Point.moved_to(self, axis: Axis, at: Coordinate) -> Point {
+  if axis == :x { Point { x: at, y: @y } } else { Point { x: @x, y: at } }
+}
+
+pub fn Point.moved(self, direction: Direction, steps: Length) -> Point {
+  @moved_to(direction.axis, @along(direction.axis) + direction.sign() * steps)
+}
+
 pub fn Span.has(self, at: Int) -> Bool { @start <= at < @end }
 
 pub fn Span.overlaps(self, other: Span) -> Bool { @start < other.end and other.start < @end }
 
+pub fn Span.nearest(self, at: Int) -> Coordinate { at.clamp(@start, @end - 1) }
+
+pub fn Rect.along(self, axis: Axis) -> Span {
+  if axis == :x { @x } else { @y }
+}
+
 pub fn Rect.has(self, point: Point) -> Bool { @x.has(point.x) and @y.has(point.y) }
 
 pub fn Rect.overlaps(self, other: Rect) -> Bool { @x.overlaps(other.x) and @y.overlaps(other.y) }
+
+pub fn Rect.nearest(self, point: Point) -> Point {
+  Point { x: @x.nearest(point.x), y: @y.nearest(point.y) }
+}
+
+// Returns how far a point can go in a direction and still be inside.
+pub fn Rect.room(self, point: Point, direction: Direction) -> Int {
+  span = @along(direction.axis)
+  at = point.along(direction.axis)
+  if direction.is_forward { span.end - 1 - at } else { at - span.start }
+}
+
+// Returns the width of the gap to another rectangle. It's negative unless all of that one lies
+// further on in the direction.
+pub fn Rect.gap_to(self, other: Rect, direction: Direction) -> Int {
+  mine = @along(direction.axis)
+  theirs = other.along(direction.axis)
+  if direction.is_forward { theirs.start - mine.end } else { mine.start - theirs.end }
+}

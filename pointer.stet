@@ -3,23 +3,40 @@
 pub module
 
 import ./desk { Desk, Place }
+import ./geometry
 import ./problem
 import ./screen
+import ./settings
+import ./stroke { Stroke }
+import ./trace { Trace }
 
+pub type Length = geometry.Length
+
+pub type Axis = geometry.Axis
+
+pub type Direction = geometry.Direction
+
+pub type Crossing = trace.Crossing
+pub type Micrometers = geometry.Coordinate
 pub type Position = screen.Position
 pub type Problem = problem.Problem
 pub type Screen = screen.Screen
 pub type ScreenId = problem.ScreenId
+pub type Settings = settings.Settings
 
-pub type Pointer { desk: Desk, place: Place }
+// What came of a movement. The crossings are in the order that they happened.
+pub data Outcome { position: Position, crossings: List<Crossing> }
+
+pub type Pointer { pub settings: Settings, desk: Desk, place: Place }
   claim @desk.has(@place)
 
 // The pointer starts in the middle of the first screen.
-pub fn Pointer.new(take screens: List<Screen>) -> Pointer fails Problem {
+pub fn Pointer.new(take screens: List<Screen>, settings: Settings = Settings {}) -> Pointer
+    fails Problem {
   desk = Desk(screens)
   first = desk.screens[0]
   place = desk.place_of(Position { screen: first.id, x: first.columns() / 2, y: first.rows() / 2 })
-  Pointer { desk, place }
+  Pointer { settings, desk, place }
 }
 
 pub fn Pointer.screens(self) -> [Screen] { @desk.screens }
@@ -28,6 +45,16 @@ pub fn Pointer.position(self) -> Position {
   claim @screens().any(each => each.has(result))
 
   @desk.position_of(@place)
+}
+
+// Moves the pointer by a physical distance, sliding along whatever is in its way.
+pub fn Pointer.move(edit self, dx: Micrometers, dy: Micrometers) -> Outcome {
+  claim result.position == @position()
+
+  var path = Trace { place: @place }
+  path.follow(Stroke(dx, dy), @desk, @settings)
+  @place = path.place
+  Outcome { position: @position(), crossings: path.crossings }
 }
 
 // Puts the pointer straight on a pixel, as a program or a tablet does.

@@ -1,4 +1,4 @@
-import pointer { Pointer, Position, Screen }
+import pointer { Pointer, Position, Screen, Settings }
 
 pub const mm = 1000
 
@@ -15,8 +15,12 @@ pub fn laptop(id: Int = 2, left: Int = 600 * mm, top: Int = 140 * mm) -> Screen 
 
 pub fn at(screen: Int, x: Int, y: Int) -> Position { Position { screen, x, y } }
 
-pub fn pointer_at(position: Position, take screens: List<Screen>) -> Pointer {
-  var pointer = Pointer(screens)
+pub fn pointer_at(
+  position: Position,
+  take screens: List<Screen>,
+  settings: Settings = Settings {},
+) -> Pointer {
+  var pointer = Pointer(screens, settings)
   pointer.warp(position)
   pointer
 }

@@ -1,0 +1,48 @@
+import pointer { Crossing, Settings }
+import ./helpers { at, laptop, mm, monitor, pointer_at }
+
+test "a movement covers the same distance at any density" {
+  var pointer = pointer_at(at(1, 0, 0), [monitor(), laptop()])
+  expect pointer.move(10 * mm, 5 * mm).position == at(1, 40, 20)
+  pointer.warp(at(2, 0, 0))
+  expect pointer.move(10 * mm, 5 * mm).position == at(2, 100, 50)
+}
+
+test "movements of less than a pixel add up" {
+  var pointer = pointer_at(at(1, 0, 0), [monitor()])
+  for _ in 0..1000 { _ = pointer.move(7, 1) }
+  expect pointer.position() == at(1, 28, 4)
+}
+
+test "the pointer slides along an outer edge, and stops in the corner" {
+  var pointer = pointer_at(at(1, 400, 4), [monitor()])
+  expect pointer.move(-50 * mm, -50 * mm).position == at(1, 200, 0)
+  expect pointer.move(-(1 << 31), -(1 << 31)).position == at(1, 0, 0)
+}
+
+test "a crossing keeps the physical height, and going back undoes it" {
+  // Row 960 of the monitor and row 1001 of the laptop are both 240.1 mm down the desk.
+  var pointer = pointer_at(at(1, 2360, 960), [monitor(), laptop()])
+  there = pointer.move(30 * mm, 0)
+  expect there.position == at(2, 201, 1001)
+  expect there.crossings
+    == [Crossing { from: at(1, 2399, 960), to: at(2, 0, 1001), direction: :right }]
+
+  expect pointer.move(-30 * mm, 0).position == at(1, 2360, 960)
+}
+
+test "a gap takes no movement to cross, unless it's too wide to bridge" {
+  screens = [monitor(), laptop(left: 640 * mm)]
+  var pointer = pointer_at(at(1, 2360, 960), screens, Settings { max_gap: 40 * mm })
+  expect pointer.move(30 * mm, 0).position == at(2, 201, 1001)
+  pointer.settings.max_gap = 40 * mm - 1
+  expect pointer.move(-30 * mm, 0).position == at(2, 0, 1001)
+}
+
+test "one fast movement reports each screen that it passes over" {
+  screens = [monitor(id: 3, left: 920 * mm), monitor(), laptop()]
+  var pointer = pointer_at(at(1, 0, 960), screens)
+  outcome = pointer.move(5000 * mm, 0)
+  expect outcome.crossings.map(crossing => crossing.to) == [at(2, 0, 1001), at(3, 0, 960)]
+  expect outcome.position == at(3, 2399, 960)
+}

@@ -1,0 +1,61 @@
+// Follows one movement across the desk, a leg at a time.
+import ./bridge
+import ./desk { Desk, Place }
+import ./geometry { Axis, Direction, max_length }
+import ./horizon
+import ./screen { Position }
+import ./settings { Settings }
+import ./stroke { Leg, Steps, Stroke }
+
+// The pointer left one screen at from, and arrived on another at to.
+pub data Crossing { from: Position, to: Position, direction: Direction }
+
+pub data Trace { place: Place, crossings: List<Crossing> = [] }
+
+// What a step in some direction would do.
+type Effect = glide | stop | cross(Place)
+
+// The next steps in some direction, which all have the same effect.
+data Run { effect: Effect, steps: Steps }
+
+const stopped = Run { effect: :stop, steps: max_length }
+
+pub fn Trace.follow(edit self, stroke: Stroke, desk: Desk, settings: Settings) {
+  require desk.has(@place)
+  claim desk.has(@place)
+
+  var rest = stroke
+  while rest.remaining() > 0 {
+    x_run = @run(rest, :x, desk, settings)
+    y_run = @run(rest, :y, desk, settings)
+    leg = rest.next_leg(x_run.steps, y_run.steps)
+    @apply(if leg.direction.axis == :x { x_run.effect } else { y_run.effect }, leg, desk)
+    rest.advance(leg)
+  }
+}
+
+fn Trace.run(self, stroke: Stroke, axis: Axis, desk: Desk, settings: Settings) -> Run {
+  if stroke.along(axis).remaining() == 0 { return stopped }
+  direction = stroke.along(axis).direction
+  room = desk.screens[@place.screen].frame().room(@place.point, direction)
+  if room > 0 {
+    across = stroke.along(axis.other()).direction
+    steps = min(room, horizon.steps_to_change(desk, @place, direction, across))
+    return Run { effect: :glide, steps }
+  }
+
+  landing = bridge.landing(desk, settings, @place, direction) else return stopped
+  Run { effect: :cross(landing), steps: 1 }
+}
+
+fn Trace.apply(edit self, effect: Effect, leg: Leg, desk: Desk) {
+  match effect {
+    :glide => @place.point = @place.point.moved(leg.direction, leg.steps)
+    :stop => {}
+    :cross(landing) => {
+      from = desk.position_of(@place)
+      @crossings.push(Crossing { from, to: desk.position_of(landing), direction: leg.direction })
+      @place = landing
+    }
+  }
+}
