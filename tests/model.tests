@@ -1,0 +1,103 @@
+// A slow, plain pointer that takes every micrometer separately. It's written from the rules in
+// README.md and NOTES.md, and borrows only the package's records for settings and results.
+import arrays
+import pointer { Crossing, Direction, Outcome, Position, Settings }
+
+// Index 0 is x, and index 1 is y.
+pub type Pair = [Int; 2]
+
+pub data Monitor { id: Int, pixels: Pair, start: Pair, size: Pair }
+
+pub data Model { monitors: List<Monitor>, settings: Settings, on: Monitor, point: Pair }
+
+fn Monitor.end(self, axis: Int) -> Int { @start[axis] + @size[axis] }
+
+fn Monitor.covers(self, point: Pair) -> Bool {
+  [0, 1].all(axis => @start[axis] <= point[axis] < @end(axis))
+}
+
+fn Monitor.pixel(self, point: Pair) -> Pair {
+  arrays.map([0, 1], axis => (point[axis] - @start[axis]) * @pixels[axis] / @size[axis])
+}
+
+fn Monitor.position(self, point: Pair) -> Position {
+  Position { screen: @id, x: @pixel(point)[0], y: @pixel(point)[1] }
+}
+
+fn Monitor.nearest(self, point: Pair) -> Pair {
+  arrays.map([0, 1], axis => point[axis].clamp(@start[axis], @end(axis) - 1))
+}
+
+pub fn Monitor.middle(self, pixel: Pair) -> Pair {
+  arrays.map([0, 1], axis => {
+    all = List.filled_by(@size[axis], i => @start[axis] + i)
+    on_pixel = all.filter(at => @pixel([at, at])[axis] == pixel[axis])
+    on_pixel[on_pixel.size / 2]
+  })
+}
+
+fn Monitor.gap(self, other: Monitor, axis: Int, sign: Int) -> Int {
+  if sign > 0 { other.start[axis] - @end(axis) } else { @start[axis] - other.end(axis) }
+}
+
+pub fn Monitor.shares(self, other: Monitor, axis: Int) -> Bool {
+  @start[axis] < other.end(axis) and other.start[axis] < @end(axis)
+}
+
+fn stepped(point: Pair, axis: Int, sign: Int) -> Pair {
+  var next = point
+  next[axis] += sign
+  next
+}
+
+fn direction(axis: Int, sign: Int) -> Direction {
+  if axis == 0 {
+    if sign < 0 { :left } else { :right }
+  } else if sign < 0 {
+    :up
+  } else {
+    :down
+  }
+}
+
+pub fn Model.position(self) -> Position { @on.position(@point) }
+
+pub fn Model.move(edit self, by_amount: Pair) -> Outcome {
+  counts = arrays.map(by_amount, amount => amount.abs())
+  signs = arrays.map(by_amount, amount => amount.sign())
+
+  // Step k of n is due at time k / n, which is scaled here to be a whole number.
+  var steps = List<(Int, Int)>()
+  for axis in [0, 1] {
+    for k in 1..=counts[axis] { steps.push((k * counts[1 - axis], axis)) }
+  }
+
+  steps.sort()
+  var crossings = List<Crossing>()
+  for (_, axis) in steps {
+    if @step(axis, signs) is some(crossing) { crossings.push(crossing) }
+  }
+
+  Outcome { position: @position(), crossings }
+}
+
+fn Model.step(edit self, axis: Int, signs: Pair) -> Crossing? {
+  next = stepped(@point, axis, signs[axis])
+  if @on.covers(next) {
+    @point = next
+    return none
+  }
+
+  target = try @neighbor(axis, signs[axis])
+  from = @position()
+  @point = target.nearest(@point)
+  @on = target
+  Crossing { from, to: @position(), direction: direction(axis, signs[axis]) }
+}
+
+fn Model.neighbor(self, axis: Int, sign: Int) -> Monitor? {
+  @monitors
+    .filter(other => 0 <= @on.gap(other, axis, sign) <= @settings.max_gap)
+    .filter(other => other.nearest(@point)[1 - axis] == @point[1 - axis])
+    .min_by(other => @on.gap(other, axis, sign))
+}

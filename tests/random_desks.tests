@@ -1,0 +1,88 @@
+// Runs the package and the model side by side. The desks are a few dozen micrometers wide, so that
+// the pointer often meets edges, ties and pixel boundaries exactly.
+import arrays
+import pointer { Pointer, Position, Screen, Settings }
+import random { Rng }
+import ./model { Model, Monitor, Pair }
+
+fn between(edit rng: Rng, low: Int, high: Int) -> Int { low + rng.below(high - low + 1) }
+
+fn pair_below(edit rng: Rng, limits: Pair) -> Pair { [rng.below(limits[0]), rng.below(limits[1])] }
+
+// Half of the monitors are on a grid, so that they touch and line up.
+fn any_monitor(edit rng: Rng, id: Int) -> Monitor {
+  unit = if rng.below(2) == 0 { 1 } else { 8 }
+  start = arrays.map([0, 1], _ => between(edit rng, -24 / unit, 24 / unit) * unit)
+  size = arrays.map([0, 1], _ => between(edit rng, 1, 24 / unit) * unit)
+  pixels = arrays.map(size, length => between(edit rng, 1, length))
+  Monitor { id, pixels, start, size }
+}
+
+fn any_monitors(edit rng: Rng) -> List<Monitor> {
+  var monitors = List<Monitor>()
+  for id in 0..between(edit rng, 1, 8) {
+    monitor = any_monitor(edit rng, id)
+    if not monitors.any(other => other.shares(monitor, 0) and other.shares(monitor, 1)) {
+      monitors.push(monitor)
+    }
+  }
+
+  monitors
+}
+
+fn any_limit(edit rng: Rng) -> Int {
+  if rng.below(2) == 0 { 1000 } else { rng.below(12) }
+}
+
+fn any_settings(edit rng: Rng) -> Settings { Settings { max_gap: any_limit(edit rng) } }
+
+fn screen_of(monitor: Monitor) -> Screen {
+  [columns, rows] = monitor.pixels
+  [left, top] = monitor.start
+  [width, height] = monitor.size
+  Screen(monitor.id, columns, rows, left, top, width, height)
+}
+
+type Twins { pointer: Pointer, model: Model }
+
+fn Twins.new(monitors: List<Monitor>, settings: Settings) -> Twins {
+  on = monitors[0]
+  point = on.middle([on.pixels[0] / 2, on.pixels[1] / 2])
+  Twins {
+    pointer: Pointer(monitors.map(screen_of), settings),
+    model: Model { monitors, settings, on, point },
+  }
+}
+
+// Makes the same movement a few times, as a hand does.
+fn Twins.move(edit self, edit rng: Rng) {
+  [dx, dy] = arrays.map([0, 1], _ => {
+    reach = [0, 3, 20, 90][rng.below(4)]
+    between(edit rng, -reach, reach)
+  })
+
+  for _ in 0..between(edit rng, 1, 3) { expect @pointer.move(dx, dy) == @model.move([dx, dy]) }
+}
+
+fn Twins.warp(edit self, edit rng: Rng) {
+  monitor = @model.monitors[rng.below(@model.monitors.size)]
+  pixel = pair_below(edit rng, monitor.pixels)
+  @pointer.warp(Position { screen: monitor.id, x: pixel[0], y: pixel[1] })
+  @model.on = monitor
+  @model.point = monitor.middle(pixel)
+}
+
+fn compare(seed: Int) {
+  var rng = random.new(seed)
+  var twins = Twins(any_monitors(edit rng), any_settings(edit rng))
+  for _ in 0..60 {
+    match rng.below(20) {
+      0 | 1 => twins.warp(edit rng)
+      else => twins.move(edit rng)
+    }
+
+    expect twins.pointer.position() == twins.model.position()
+  }
+}
+
+test "the pointer does just what the model does" { compare(each(0..1000)) }
