@@ -14,3 +14,8 @@
 4. A corner fires once per push, and not again until I've left it.
 5. When I cross to a screen that's straight ahead, the pointer keeps its physical height.
 6. The pointer never sticks where there's a way on: gaps and ledges are bridged, and a resistant edge gives way if I keep pushing.
+
+## Other rules
+- A movement is a staircase of one-micrometer steps, spread evenly. Where two steps are due together, the horizontal one goes first. A step that's blocked is dropped, and crossing any gap takes one step.
+- An edge leads to the screen beyond it that needs the least sideways shift, then to the one with the narrower gap, and then to the one that was listed first.
+- A screen that lies only diagonally from another is reached by pushing diagonally into the corner that faces it.

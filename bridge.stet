@@ -1,25 +1,50 @@
 // Finds where the pointer lands when it goes over the edge of a screen.
 import ./desk { Desk, Place }
-import ./geometry { Direction }
+import ./geometry { Direction, Point, Rect }
 import ./settings { Settings }
 
-// Returns the place straight ahead on the nearest screen, if there is one.
-pub fn landing(desk: Desk, settings: Settings, from: Place, direction: Direction) -> Place? {
+// Returns the nearest point of the neighbor that needs the least sideways shift. Of two that need
+// the same, the one with the narrower gap wins. drift is where the movement is heading on the other
+// axis, if anywhere.
+pub fn landing(
+  desk: Desk,
+  settings: Settings,
+  from: Place,
+  direction: Direction,
+  drift: Direction?,
+) -> Place? {
   require desk.has(from)
 
   source = desk.screens[from.screen].frame()
   across = direction.axis.other()
-  var best: Place? = none, best_gap = 0
+  var best: Place? = none, best_rank = (0, 0)
   for index, screen in desk.screens {
     target = screen.frame()
     gap = source.gap_to(target, direction)
     if not 0 <= gap <= settings.max_gap { continue }
-    if not target.along(across).has(from.point.along(across)) { continue }
-    if best is none or gap < best_gap {
-      best = Place { screen: index, point: target.nearest(from.point) }
-      best_gap = gap
+    is_beside = target.along(across).overlaps(source.along(across))
+    if not is_beside and not is_aimed_at(target, source, from.point, drift, settings) { continue }
+
+    point = target.nearest(from.point)
+    shift = (point.along(across) - from.point.along(across)).abs()
+    if shift <= settings.max_shift and (best is none or (shift, gap) < best_rank) {
+      best = Place { screen: index, point }
+      best_rank = (shift, gap)
     }
   }
 
   best
+}
+
+// A screen that lies diagonally is only reached by pushing into the corner that faces it. If the
+// edges led there too, a diagonal movement could bounce between the two screens on every step.
+fn is_aimed_at(
+  target: Rect,
+  source: Rect,
+  point: Point,
+  drift: Direction?,
+  settings: Settings,
+) -> Bool {
+  toward = drift else return false
+  source.room(point, toward) == 0 and 0 <= source.gap_to(target, toward) <= settings.max_gap
 }

@@ -2,8 +2,10 @@
 //
 // This is what lets a trace take many steps at once. A line that's noted needlessly only costs
 // time, but one that's missed lets the pointer slide past an opening.
+import ./bridge
 import ./desk { Desk, Place }
-import ./geometry { Coordinate, Direction, Span, max_length }
+import ./geometry { Coordinate, Direction, Length, Span, max_length }
+import ./settings { Settings }
 import ./stroke { Steps }
 
 // The steps that it takes to get just past the nearest line that has been noted.
@@ -15,21 +17,47 @@ fn Horizon.note(edit self, line: Int) {
   if 1 <= steps < @steps { @steps = steps }
 }
 
-fn Horizon.note_ends(edit self, span: Span) {
-  @note(span.start)
-  @note(span.end)
+fn Horizon.note_ends(edit self, span: Span, margin: Length = 0) {
+  @note(span.start - margin)
+  @note(span.end + margin)
 }
 
-// across is where the movement is heading on the other axis.
-pub fn steps_to_change(desk: Desk, place: Place, direction: Direction, across: Direction) -> Steps {
+// Notes where the bridges from an edge begin, end or change their destination.
+fn Horizon.note_bridges(edit self, desk: Desk, settings: Settings, place: Place, edge: Direction) {
   require desk.has(place)
 
-  axis = direction.axis
-  var horizon = Horizon { at: place.point.along(axis), direction }
+  axis = @direction.axis
+  landing = bridge.landing(desk, settings, place, edge, none)
+  for screen in desk.screens {
+    span = screen.frame().along(axis)
+    @note_ends(span)
+    @note_ends(span, margin: settings.max_shift)
+
+    // Between two neighbors, the nearer one changes halfway, on either side of a tie.
+    if landing is some(current) and current.point.along(axis) != @at {
+      halfway = (current.point.along(axis) + span.nearest(@at)).floor_div(2)
+      @note(halfway)
+      @note(halfway + 1)
+    }
+  }
+}
+
+// drift is where the movement is heading on the other axis, if anywhere.
+pub fn steps_to_change(
+  desk: Desk,
+  settings: Settings,
+  place: Place,
+  direction: Direction,
+  drift: Direction?,
+) -> Steps {
+  require desk.has(place)
+
+  across = drift else return max_length
+  var horizon = Horizon { at: place.point.along(direction.axis), direction }
 
   // Other screens only matter while the pointer slides along an edge.
   if desk.screens[place.screen].frame().room(place.point, across) == 0 {
-    for screen in desk.screens { horizon.note_ends(screen.frame().along(axis)) }
+    horizon.note_bridges(desk, settings, place, across)
   }
 
   horizon.steps

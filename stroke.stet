@@ -24,6 +24,10 @@ pub fn Stroke.new(dx: Coordinate, dy: Coordinate) -> Stroke {
 
 pub fn Component.remaining(self) -> Length { @total - @done }
 
+pub fn Component.heading(self) -> Direction? {
+  if @total > 0 { @direction } else { none }
+}
+
 pub fn Stroke.along(self, axis: Axis) -> Component {
   if axis == :x { @x } else { @y }
 }

@@ -37,14 +37,14 @@ pub fn Trace.follow(edit self, stroke: Stroke, desk: Desk, settings: Settings) {
 fn Trace.run(self, stroke: Stroke, axis: Axis, desk: Desk, settings: Settings) -> Run {
   if stroke.along(axis).remaining() == 0 { return stopped }
   direction = stroke.along(axis).direction
+  drift = stroke.along(axis.other()).heading()
   room = desk.screens[@place.screen].frame().room(@place.point, direction)
   if room > 0 {
-    across = stroke.along(axis.other()).direction
-    steps = min(room, horizon.steps_to_change(desk, @place, direction, across))
+    steps = min(room, horizon.steps_to_change(desk, settings, @place, direction, drift))
     return Run { effect: :glide, steps }
   }
 
-  landing = bridge.landing(desk, settings, @place, direction) else return stopped
+  landing = bridge.landing(desk, settings, @place, direction, drift) else return stopped
   Run { effect: :cross(landing), steps: 1 }
 }
 

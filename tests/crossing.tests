@@ -46,3 +46,30 @@ test "one fast movement reports each screen that it passes over" {
   expect outcome.crossings.map(crossing => crossing.to) == [at(2, 0, 1001), at(3, 0, 960)]
   expect outcome.position == at(3, 2399, 960)
 }
+
+test "a ledge leads to the neighbor's nearest point, within max_shift" {
+  var pointer = pointer_at(at(1, 2399, 160), [monitor(), laptop()], Settings { max_shift: 99 * mm })
+  expect pointer.move(5 * mm, 0).position == at(1, 2399, 160)
+  pointer.settings.max_shift = 100 * mm
+  expect pointer.move(5 * mm, 0).position == at(2, 49, 0)
+}
+
+test "a screen that's straight ahead wins over a nearer one that would change the height" {
+  var pointer = pointer_at(at(1, 2399, 160), [monitor(), laptop(), monitor(id: 3, left: 920 * mm)])
+  expect pointer.move(5 * mm, 0).position == at(3, 19, 160)
+}
+
+test "a pointer that slides down an edge goes through the first opening" {
+  var pointer = pointer_at(at(1, 2399, 0), [monitor(), laptop()], Settings { max_shift: 0 })
+  outcome = pointer.move(200 * mm, 200 * mm)
+  expect outcome.crossings.map(crossing => crossing.to) == [at(2, 0, 0)]
+  expect outcome.position == at(2, 601, 601)
+}
+
+test "a screen that lies diagonally is reached through the corner, and not along the edges" {
+  var pointer = pointer_at(at(1, 2399, 1359), [monitor(), laptop(left: 610 * mm, top: 350 * mm)])
+  expect pointer.move(0, 5 * mm).crossings.is_empty()
+  expect pointer.move(5 * mm, -1).crossings.is_empty()
+  expect pointer.move(5 * mm, 5 * mm).position == at(2, 49, 49)
+  expect pointer.move(-9 * mm, -9 * mm).position.screen == 1
+}

@@ -88,16 +88,27 @@ fn Model.step(edit self, axis: Int, signs: Pair) -> Crossing? {
     return none
   }
 
-  target = try @neighbor(axis, signs[axis])
+  target = try @neighbor(axis, signs)
   from = @position()
   @point = target.nearest(@point)
   @on = target
   Crossing { from, to: @position(), direction: direction(axis, signs[axis]) }
 }
 
-fn Model.neighbor(self, axis: Int, sign: Int) -> Monitor? {
+fn Model.neighbor(self, axis: Int, signs: Pair) -> Monitor? {
+  side = 1 - axis
+  is_in_corner = not @on.covers(stepped(@point, side, signs[side]))
   @monitors
-    .filter(other => 0 <= @on.gap(other, axis, sign) <= @settings.max_gap)
-    .filter(other => other.nearest(@point)[1 - axis] == @point[1 - axis])
-    .min_by(other => @on.gap(other, axis, sign))
+    .filter(other => @is_in_reach(other, axis, signs))
+    .filter(other => @on.shares(other, side) or (is_in_corner and @is_in_reach(other, side, signs)))
+    .filter(other => @shift(other, side) <= @settings.max_shift)
+    .min_by(other => (@shift(other, side), @on.gap(other, axis, signs[axis])))
+}
+
+fn Model.is_in_reach(self, other: Monitor, axis: Int, signs: Pair) -> Bool {
+  0 <= @on.gap(other, axis, signs[axis]) <= @settings.max_gap
+}
+
+fn Model.shift(self, other: Monitor, axis: Int) -> Int {
+  (other.nearest(@point)[axis] - @point[axis]).abs()
 }

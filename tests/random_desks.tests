@@ -34,7 +34,9 @@ fn any_limit(edit rng: Rng) -> Int {
   if rng.below(2) == 0 { 1000 } else { rng.below(12) }
 }
 
-fn any_settings(edit rng: Rng) -> Settings { Settings { max_gap: any_limit(edit rng) } }
+fn any_settings(edit rng: Rng) -> Settings {
+  Settings { max_gap: any_limit(edit rng), max_shift: any_limit(edit rng) }
+}
 
 fn screen_of(monitor: Monitor) -> Screen {
   [columns, rows] = monitor.pixels
