@@ -48,3 +48,25 @@ fn is_aimed_at(
   toward = drift else return false
   source.room(point, toward) == 0 and 0 <= source.gap_to(target, toward) <= settings.max_gap
 }
+
+// Whether no barrier stands in the way of a bridge.
+//
+// One that shifts the pointer is treated as a slide along the edge to a gate, and then a straight
+// crossing. Otherwise a ledge would lead around a barrier that covers all that two screens share.
+pub fn is_open(desk: Desk, from: Place, to: Place, direction: Direction) -> Bool {
+  require desk.has(from) and desk.has(to)
+
+  source = desk.screens[from.screen]
+  target = desk.screens[to.screen]
+  across = direction.axis.other()
+  shift = to.point.along(across) - from.point.along(across)
+  sideways = Direction.on(across, is_forward: shift > 0)
+  gate = source.frame().nearest(to.point)
+  is_diagonal = gate.along(across) != to.point.along(across)
+
+  source.clearance(from.point, direction) > 0
+    and source.clearance(from.point, sideways) >= shift.abs()
+    and source.clearance(gate, direction) > 0
+    and target.clearance(to.point, direction.opposite()) > 0
+    and (not is_diagonal or target.clearance(to.point, sideways.opposite()) > 0)
+}

@@ -28,6 +28,15 @@ pub fn Axis.other(self) -> Axis {
   if self == :x { :y } else { :x }
 }
 
+pub fn Direction.on(axis: Axis, is_forward: Bool) -> Direction {
+  match axis {
+    :x => if is_forward { :right } else { :left }
+    :y => if is_forward { :down } else { :up }
+  }
+}
+
+pub fn Direction.opposite(self) -> Direction { Direction.on(@axis, not @is_forward) }
+
 pub fn Direction.sign(self) -> Int {
   if @is_forward { 1 } else { -1 }
 }

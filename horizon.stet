@@ -5,6 +5,8 @@
 import ./bridge
 import ./desk { Desk, Place }
 import ./geometry { Coordinate, Direction, Length, Span, max_length }
+import ./ruler { Ruler }
+import ./screen { Screen }
 import ./settings { Settings }
 import ./stroke { Steps }
 
@@ -22,6 +24,19 @@ fn Horizon.note_ends(edit self, span: Span, margin: Length = 0) {
   @note(span.end + margin)
 }
 
+fn Horizon.note_pixels(edit self, ruler: Ruler, pixels: Span) {
+  @note(ruler.start_of(pixels.start))
+  @note(ruler.start_of(pixels.end))
+}
+
+// Notes the ends of whatever stops the other axis on a screen.
+fn Horizon.note_obstacles(edit self, screen: Screen) {
+  axis = @direction.axis
+  for barrier in screen.barriers {
+    if barrier.axis != axis { @note_pixels(screen.ruler(axis), barrier.span) }
+  }
+}
+
 // Notes where the bridges from an edge begin, end or change their destination.
 fn Horizon.note_bridges(edit self, desk: Desk, settings: Settings, place: Place, edge: Direction) {
   require desk.has(place)
@@ -32,6 +47,7 @@ fn Horizon.note_bridges(edit self, desk: Desk, settings: Settings, place: Place,
     span = screen.frame().along(axis)
     @note_ends(span)
     @note_ends(span, margin: settings.max_shift)
+    @note_obstacles(screen)
 
     // Between two neighbors, the nearer one changes halfway, on either side of a tie.
     if landing is some(current) and current.point.along(axis) != @at {
@@ -54,9 +70,11 @@ pub fn steps_to_change(
 
   across = drift else return max_length
   var horizon = Horizon { at: place.point.along(direction.axis), direction }
+  screen = desk.screens[place.screen]
+  horizon.note_obstacles(screen)
 
   // Other screens only matter while the pointer slides along an edge.
-  if desk.screens[place.screen].frame().room(place.point, across) == 0 {
+  if screen.frame().room(place.point, across) == 0 {
     horizon.note_bridges(desk, settings, place, across)
   }
 

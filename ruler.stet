@@ -23,11 +23,15 @@ pub fn Ruler.pixel_at(self, at: Coordinate) -> Length {
 }
 
 // Returns where a pixel begins. The one after the last begins at the screen's far edge.
-pub fn Ruler.start_of(self, pixel: Length) -> Coordinate {
-  require pixel <= @pixels
-  claim @span.start <= result <= @span.end
-
+pub fn Ruler.start_of(self, pixel: Coordinate) -> Int {
   @span.start + (pixel * @length()).ceil_div(@pixels)
+}
+
+// Returns the part of a run of pixels that's on the screen, if any is.
+pub fn Ruler.clip(self, first: Int, count: Int) -> Span? {
+  start = max(first, 0)
+  end = min(i128(first) + count, @pixels)
+  if start < end { Span { start, end: Int(end) } } else { none }
 }
 
 pub fn Ruler.middle_of(self, pixel: Length) -> Coordinate {

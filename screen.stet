@@ -1,12 +1,21 @@
 // One monitor: its pixels, and where its picture is on the desk.
-import ./geometry { Point, Rect }
+import ./geometry { Axis, Direction, Length, Point, Rect, Span, max_length }
 import ./problem { Problem, ScreenId }
 import ./ruler { Ruler }
 
 // A pixel of a screen, counted from its top left.
 pub data Position { screen: ScreenId, x: Int, y: Int }
 
-pub type Screen { pub readonly id: ScreenId, x: Ruler, y: Ruler }
+// Stops movement along an axis, both ways, just before the pixel that's numbered at. Its span is
+// the pixels that it covers on the other axis.
+pub data Barrier { axis: Axis, at: Length, span: Span }
+
+pub type Screen {
+  pub readonly id: ScreenId,
+  x: Ruler,
+  y: Ruler,
+  internal readonly barriers: List<Barrier> = [],
+}
 
 // The last four numbers are in micrometers, and measure the lit picture, without its bezel.
 pub fn Screen.new(
@@ -23,12 +32,33 @@ pub fn Screen.new(
   Screen { id, x, y }
 }
 
+// Adds a barrier along the left of column x. With x equal to columns(), it's on the right edge.
+pub fn Screen.add_vertical_barrier(edit self, x: Int, top: Int, height: Int) fails Problem {
+  @add_barrier(:x, x, top, height)
+}
+
+// Adds a barrier along the top of row y. With y equal to rows(), it's on the bottom edge.
+pub fn Screen.add_horizontal_barrier(edit self, y: Int, left: Int, width: Int) fails Problem {
+  @add_barrier(:y, y, left, width)
+}
+
+// A barrier that misses the screen is refused, since its owner would be counting on it.
+fn Screen.add_barrier(edit self, axis: Axis, at: Int, first: Int, count: Int) {
+  if not 0 <= at <= @ruler(axis).pixels { fail Problem.off_screen(@id) }
+  span = @ruler(axis.other()).clip(first, count) else fail Problem.off_screen(@id)
+  @barriers.push(Barrier { axis, at, span })
+}
+
 pub fn Screen.columns(self) -> Int { @x.pixels }
 
 pub fn Screen.rows(self) -> Int { @y.pixels }
 
 pub fn Screen.has(self, position: Position) -> Bool {
   position.screen == @id and 0 <= position.x < @columns() and 0 <= position.y < @rows()
+}
+
+internal fn Screen.ruler(self, axis: Axis) -> Ruler {
+  if axis == :x { @x } else { @y }
 }
 
 // The part of the desk that the picture covers.
@@ -46,4 +76,22 @@ internal fn Screen.middle_of(self, position: Position) -> Point {
   claim @frame().has(result) and @position_at(result) == position
 
   Point { x: @x.middle_of(position.x), y: @y.middle_of(position.y) }
+}
+
+// Returns how far a point can go in a direction without passing a barrier.
+internal fn Screen.clearance(self, point: Point, direction: Direction) -> Length {
+  require @frame().has(point)
+
+  axis = direction.axis
+  lane = @ruler(axis.other()).pixel_at(point.along(axis.other()))
+  at = point.along(axis)
+  var nearest = max_length
+  for barrier in @barriers {
+    if barrier.axis != axis or not barrier.span.has(lane) { continue }
+    line = @ruler(axis).start_of(barrier.at)
+    distance = if direction.is_forward { line - 1 - at } else { at - line }
+    if 0 <= distance < nearest { nearest = distance }
+  }
+
+  nearest
 }

@@ -38,13 +38,17 @@ fn Trace.run(self, stroke: Stroke, axis: Axis, desk: Desk, settings: Settings) -
   if stroke.along(axis).remaining() == 0 { return stopped }
   direction = stroke.along(axis).direction
   drift = stroke.along(axis.other()).heading()
-  room = desk.screens[@place.screen].frame().room(@place.point, direction)
+  screen = desk.screens[@place.screen]
+  room = screen.frame().room(@place.point, direction)
   if room > 0 {
-    steps = min(room, horizon.steps_to_change(desk, settings, @place, direction, drift))
+    free = min(room, screen.clearance(@place.point, direction))
+    if free == 0 { return stopped }
+    steps = min(free, horizon.steps_to_change(desk, settings, @place, direction, drift))
     return Run { effect: :glide, steps }
   }
 
   landing = bridge.landing(desk, settings, @place, direction, drift) else return stopped
+  if not bridge.is_open(desk, @place, landing, direction) { return stopped }
   Run { effect: :cross(landing), steps: 1 }
 }
 

@@ -6,7 +6,9 @@ import pointer { Crossing, Direction, Outcome, Position, Settings }
 // Index 0 is x, and index 1 is y.
 pub type Pair = [Int; 2]
 
-pub data Monitor { id: Int, pixels: Pair, start: Pair, size: Pair }
+pub data Fence { axis: Int, at: Int, first: Int, count: Int }
+
+pub data Monitor { id: Int, pixels: Pair, start: Pair, size: Pair, fences: List<Fence> = [] }
 
 pub data Model { monitors: List<Monitor>, settings: Settings, on: Monitor, point: Pair }
 
@@ -42,6 +44,18 @@ fn Monitor.gap(self, other: Monitor, axis: Int, sign: Int) -> Int {
 
 pub fn Monitor.shares(self, other: Monitor, axis: Int) -> Bool {
   @start[axis] < other.end(axis) and other.start[axis] < @end(axis)
+}
+
+// Whether a barrier lies between a point on the monitor and the next one, which may be off it.
+fn Monitor.stops(self, point: Pair, axis: Int, sign: Int) -> Bool {
+  here = @pixel(point)
+  next = stepped(point, axis, sign)
+  there = if @covers(next) { @pixel(next)[axis] } else { here[axis] + sign }
+  @fences.any(fence => {
+    fence.axis == axis
+      and fence.first <= here[1 - axis] < fence.first + fence.count
+      and (here[axis] < fence.at) != (there < fence.at)
+  })
 }
 
 fn stepped(point: Pair, axis: Int, sign: Int) -> Pair {
@@ -82,6 +96,7 @@ pub fn Model.move(edit self, by_amount: Pair) -> Outcome {
 }
 
 fn Model.step(edit self, axis: Int, signs: Pair) -> Crossing? {
+  if @on.stops(@point, axis, signs[axis]) { return none }
   next = stepped(@point, axis, signs[axis])
   if @on.covers(next) {
     @point = next
@@ -89,10 +104,30 @@ fn Model.step(edit self, axis: Int, signs: Pair) -> Crossing? {
   }
 
   target = try @neighbor(axis, signs)
+  if @is_fenced_off(target, axis, signs[axis]) { return none }
   from = @position()
   @point = target.nearest(@point)
   @on = target
   Crossing { from, to: @position(), direction: direction(axis, signs[axis]) }
+}
+
+// Walks along the edge until it's level with the landing, and then over to it.
+fn Model.is_fenced_off(self, target: Monitor, axis: Int, sign: Int) -> Bool {
+  side = 1 - axis
+  landing = target.nearest(@point)
+  toward = (landing[side] - @point[side]).sign()
+  var walker = @point
+  while walker[side] != landing[side] {
+    if @on.stops(walker, side, toward) { return true }
+    if not @on.covers(stepped(walker, side, toward)) {
+      if target.stops(landing, side, -toward) { return true }
+      break
+    }
+
+    walker[side] += toward
+  }
+
+  @on.stops(walker, axis, sign) or target.stops(landing, axis, -sign)
 }
 
 fn Model.neighbor(self, axis: Int, signs: Pair) -> Monitor? {

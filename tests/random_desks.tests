@@ -3,11 +3,19 @@
 import arrays
 import pointer { Pointer, Position, Screen, Settings }
 import random { Rng }
-import ./model { Model, Monitor, Pair }
+import ./model { Fence, Model, Monitor, Pair }
 
 fn between(edit rng: Rng, low: Int, high: Int) -> Int { low + rng.below(high - low + 1) }
 
 fn pair_below(edit rng: Rng, limits: Pair) -> Pair { [rng.below(limits[0]), rng.below(limits[1])] }
+
+// Two thirds of the barriers are on an edge, and some hang off the end of their monitor.
+fn any_fence(edit rng: Rng, pixels: Pair) -> Fence {
+  axis = rng.below(2)
+  at = [0, pixels[axis], rng.below(pixels[axis])][rng.below(3)]
+  first = between(edit rng, -1, pixels[1 - axis] - 1)
+  Fence { axis, at, first, count: between(edit rng, 2, pixels[1 - axis] + 1) }
+}
 
 // Half of the monitors are on a grid, so that they touch and line up.
 fn any_monitor(edit rng: Rng, id: Int) -> Monitor {
@@ -15,7 +23,8 @@ fn any_monitor(edit rng: Rng, id: Int) -> Monitor {
   start = arrays.map([0, 1], _ => between(edit rng, -24 / unit, 24 / unit) * unit)
   size = arrays.map([0, 1], _ => between(edit rng, 1, 24 / unit) * unit)
   pixels = arrays.map(size, length => between(edit rng, 1, length))
-  Monitor { id, pixels, start, size }
+  fences = List.filled_by(rng.below(4), _ => any_fence(edit rng, pixels))
+  Monitor { id, pixels, start, size, fences }
 }
 
 fn any_monitors(edit rng: Rng) -> List<Monitor> {
@@ -42,7 +51,16 @@ fn screen_of(monitor: Monitor) -> Screen {
   [columns, rows] = monitor.pixels
   [left, top] = monitor.start
   [width, height] = monitor.size
-  Screen(monitor.id, columns, rows, left, top, width, height)
+  var screen = Screen(monitor.id, columns, rows, left, top, width, height)
+  for fence in monitor.fences {
+    if fence.axis == 0 {
+      screen.add_vertical_barrier(fence.at, fence.first, fence.count)
+    } else {
+      screen.add_horizontal_barrier(fence.at, fence.first, fence.count)
+    }
+  }
+
+  screen
 }
 
 type Twins { pointer: Pointer, model: Model }
