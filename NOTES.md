@@ -21,3 +21,5 @@
 - A screen that lies only diagonally from another is reached by pushing diagonally into the corner that faces it.
 - A bridge that shifts the pointer is closed by any barrier that it would meet by sliding along the edge and then crossing straight. A closed bridge is a wall: the pointer doesn't try the next screen.
 - A barrier may hang off its screen, but one that misses it altogether is refused.
+- A confined pointer passes between regions that touch or overlap, and over a bridge whose two ends are both in regions.
+- Warping, confining and rearranging place the pointer without moving it along a path, so barriers don't stop them, and they report no crossing.

@@ -1,9 +1,10 @@
 // The screens that are plugged in, and the places on them where the pointer may be.
-import ./geometry { Point }
+import ./geometry { Direction, Length, Point, Rect }
 import ./problem { Problem, ScreenId }
-import ./screen { Position, Screen }
+import ./screen { Position, Region, Screen }
 
-pub type Desk { pub readonly screens: List<Screen> }
+// The pointer is confined to the regions, unless there are none.
+pub type Desk { pub readonly screens: List<Screen>, pub readonly regions: List<Region> = [] }
   claim not @screens.is_empty()
   claim every i in 0..@screens.size {
     every j in 0..i { @screens[i].id != @screens[j].id }
@@ -35,6 +36,14 @@ pub fn Desk.has(self, place: Place) -> Bool {
   place.screen < @screens.size and @screens[place.screen].frame().has(place.point)
 }
 
+// Whether the pointer may rest at the place.
+pub fn Desk.allows(self, place: Place) -> Bool {
+  if not @has(place) { return false }
+  screen = @screens[place.screen]
+  @regions.is_empty()
+    or @regions.any(region => screen.cover(region) is some(area) and area.has(place.point))
+}
+
 pub fn Desk.position_of(self, place: Place) -> Position {
   require @has(place)
 
@@ -45,5 +54,57 @@ pub fn Desk.position_of(self, place: Place) -> Position {
 pub fn Desk.place_of(self, position: Position) -> Place fails Problem {
   index = @index_of(position.screen)
   if not @screens[index].has(position) { fail :off_screen(position.screen) }
-  Place { screen: index, point: @screens[index].middle_of(position) }
+  place = Place { screen: index, point: @screens[index].middle_of(position) }
+  if not @allows(place) { fail :outside_confinement }
+  place
+}
+
+pub fn Desk.confine(edit self, take regions: List<Region>) fails Problem {
+  if regions.is_empty() { fail :no_regions }
+  for region in regions {
+    if @screens[@index_of(region.screen)].cover(region) is none { fail :off_screen(region.screen) }
+  }
+
+  @regions = regions
+}
+
+pub fn Desk.release(edit self) { @regions.clear() }
+
+// Returns a distance that the pointer can go on its screen while staying where it's allowed. It's 0
+// only if the next step isn't allowed, but may stop short where one region runs into another.
+pub fn Desk.room(self, place: Place, direction: Direction) -> Length {
+  require @has(place)
+
+  screen = @screens[place.screen]
+  to_edge = screen.frame().room(place.point, direction)
+  if @regions.is_empty() or to_edge == 0 { return to_edge }
+
+  next = place.point.moved(direction, 1)
+  var most = 0
+  for region in @regions {
+    if screen.cover(region) is some(area) and area.has(next) {
+      most = max(most, area.room(place.point, direction))
+    }
+  }
+
+  most
+}
+
+// Returns the allowed place that's physically nearest to a point.
+pub fn Desk.nearest(self, point: Point) -> Place {
+  var places = List<Place>()
+  for index, screen in @screens {
+    if @regions.is_empty() {
+      places.push(Place { screen: index, point: screen.frame().nearest(point) })
+    }
+
+    for region in @regions {
+      if screen.cover(region) is some(area) {
+        places.push(Place { screen: index, point: area.nearest(point) })
+      }
+    }
+  }
+
+  places.min_by(place => place.point.distance_squared(point))
+    else panic("a desk has a screen, and each region shows on one")
 }

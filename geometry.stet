@@ -53,6 +53,12 @@ pub fn Point.moved(self, direction: Direction, steps: Length) -> Point {
   @moved_to(direction.axis, @along(direction.axis) + direction.sign() * steps)
 }
 
+pub fn Point.distance_squared(self, other: Point) -> i128 {
+  dx = i128(@x - other.x)
+  dy = i128(@y - other.y)
+  dx * dx + dy * dy
+}
+
 pub fn Span.has(self, at: Int) -> Bool { @start <= at < @end }
 
 pub fn Span.overlaps(self, other: Span) -> Bool { @start < other.end and other.start < @end }

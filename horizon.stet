@@ -6,7 +6,7 @@ import ./bridge
 import ./desk { Desk, Place }
 import ./geometry { Coordinate, Direction, Length, Span, max_length }
 import ./ruler { Ruler }
-import ./screen { Screen }
+import ./screen { Region, Screen }
 import ./settings { Settings }
 import ./stroke { Steps }
 
@@ -30,10 +30,14 @@ fn Horizon.note_pixels(edit self, ruler: Ruler, pixels: Span) {
 }
 
 // Notes the ends of whatever stops the other axis on a screen.
-fn Horizon.note_obstacles(edit self, screen: Screen) {
+fn Horizon.note_obstacles(edit self, screen: Screen, regions: [Region]) {
   axis = @direction.axis
   for barrier in screen.barriers {
     if barrier.axis != axis { @note_pixels(screen.ruler(axis), barrier.span) }
+  }
+
+  for region in regions {
+    if screen.cover(region) is some(area) { @note_ends(area.along(axis)) }
   }
 }
 
@@ -47,7 +51,7 @@ fn Horizon.note_bridges(edit self, desk: Desk, settings: Settings, place: Place,
     span = screen.frame().along(axis)
     @note_ends(span)
     @note_ends(span, margin: settings.max_shift)
-    @note_obstacles(screen)
+    @note_obstacles(screen, desk.regions)
 
     // Between two neighbors, the nearer one changes halfway, on either side of a tie.
     if landing is some(current) and current.point.along(axis) != @at {
@@ -71,7 +75,7 @@ pub fn steps_to_change(
   across = drift else return max_length
   var horizon = Horizon { at: place.point.along(direction.axis), direction }
   screen = desk.screens[place.screen]
-  horizon.note_obstacles(screen)
+  horizon.note_obstacles(screen, desk.regions)
 
   // Other screens only matter while the pointer slides along an edge.
   if screen.frame().room(place.point, across) == 0 {

@@ -20,6 +20,7 @@ pub type Crossing = trace.Crossing
 pub type Micrometers = geometry.Coordinate
 pub type Position = screen.Position
 pub type Problem = problem.Problem
+pub type Region = screen.Region
 pub type Screen = screen.Screen
 pub type ScreenId = problem.ScreenId
 pub type Settings = settings.Settings
@@ -28,7 +29,7 @@ pub type Settings = settings.Settings
 pub data Outcome { position: Position, crossings: List<Crossing> }
 
 pub type Pointer { pub settings: Settings, desk: Desk, place: Place }
-  claim @desk.has(@place)
+  claim @desk.allows(@place)
 
 // The pointer starts in the middle of the first screen.
 pub fn Pointer.new(take screens: List<Screen>, settings: Settings = Settings {}) -> Pointer
@@ -57,9 +58,27 @@ pub fn Pointer.move(edit self, dx: Micrometers, dy: Micrometers) -> Outcome {
   Outcome { position: @position(), crossings: path.crossings }
 }
 
-// Puts the pointer straight on a pixel, as a program or a tablet does.
+// Puts the pointer straight on a pixel, as a program or a tablet does. Barriers don't stop it.
 pub fn Pointer.warp(edit self, position: Position) fails Problem {
   claim if succeeds { @position() == position } else { identical(self, old self) }
 
   @place = @desk.place_of(position)
 }
+
+// Keeps the pointer inside some regions, in place of any that confined it before. If it's outside
+// them, it goes to the nearest point of one.
+pub fn Pointer.confine(edit self, take regions: List<Region>) fails Problem {
+  claim if succeeds { @confinement() == old regions } else { identical(self, old self) }
+
+  @desk.confine(regions)
+  @place = @desk.nearest(@place.point)
+}
+
+pub fn Pointer.release(edit self) {
+  claim @confinement().is_empty() and @position() == (old self).position()
+
+  @desk.release()
+}
+
+// This is empty while the pointer is free.
+pub fn Pointer.confinement(self) -> [Region] { @desk.regions }

@@ -10,6 +10,8 @@ pub type Problem =
   | overlapping(ScreenId, ScreenId)
   | unknown_screen(ScreenId)
   | off_screen(ScreenId)
+  | no_regions
+  | outside_confinement
 
 Problem is Shown {
   fn text(self) -> Text {
@@ -21,6 +23,8 @@ Problem is Shown {
       :overlapping(first, second) => "screens {first} and {second} overlap"
       :unknown_screen(id) => "screen {id} isn't plugged in"
       :off_screen(id) => "no part of that is on screen {id}"
+      :no_regions => "a confinement needs at least one region"
+      :outside_confinement => "that pixel is outside the regions that confine the pointer"
     }
   }
 }

@@ -34,6 +34,13 @@ pub fn Ruler.clip(self, first: Int, count: Int) -> Span? {
   if start < end { Span { start, end: Int(end) } } else { none }
 }
 
+// Returns the part of the desk that some pixels cover.
+pub fn Ruler.cover(self, pixels: Span) -> Span {
+  require 0 <= pixels.start and pixels.end <= @pixels
+
+  Span { start: @start_of(pixels.start), end: @start_of(pixels.end) }
+}
+
 pub fn Ruler.middle_of(self, pixel: Length) -> Coordinate {
   require pixel < @pixels
   claim @span.has(result) and @pixel_at(result) == pixel

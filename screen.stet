@@ -6,6 +6,9 @@ import ./ruler { Ruler }
 // A pixel of a screen, counted from its top left.
 pub data Position { screen: ScreenId, x: Int, y: Int }
 
+// A rectangle of a screen's pixels. It may hang off the screen, as a window can.
+pub data Region { screen: ScreenId, left: Int, top: Int, width: Int, height: Int }
+
 // Stops movement along an axis, both ways, just before the pixel that's numbered at. Its span is
 // the pixels that it covers on the other axis.
 pub data Barrier { axis: Axis, at: Length, span: Span }
@@ -76,6 +79,14 @@ internal fn Screen.middle_of(self, position: Position) -> Point {
   claim @frame().has(result) and @position_at(result) == position
 
   Point { x: @x.middle_of(position.x), y: @y.middle_of(position.y) }
+}
+
+// Returns the part of the desk where a region shows on this screen, if it does.
+internal fn Screen.cover(self, region: Region) -> Rect? {
+  if region.screen != @id { return none }
+  x = try @x.clip(region.left, region.width)
+  y = try @y.clip(region.top, region.height)
+  Rect { x: @x.cover(x), y: @y.cover(y) }
 }
 
 // Returns how far a point can go in a direction without passing a barrier.

@@ -22,7 +22,7 @@ const stopped = Run { effect: :stop, steps: max_length }
 
 pub fn Trace.follow(edit self, stroke: Stroke, desk: Desk, settings: Settings) {
   require desk.has(@place)
-  claim desk.has(@place)
+  claim if desk.allows(old @place) { desk.allows(@place) }
 
   var rest = stroke
   while rest.remaining() > 0 {
@@ -39,16 +39,18 @@ fn Trace.run(self, stroke: Stroke, axis: Axis, desk: Desk, settings: Settings) -
   direction = stroke.along(axis).direction
   drift = stroke.along(axis.other()).heading()
   screen = desk.screens[@place.screen]
-  room = screen.frame().room(@place.point, direction)
-  if room > 0 {
-    free = min(room, screen.clearance(@place.point, direction))
+  if screen.frame().room(@place.point, direction) > 0 {
+    free = min(desk.room(@place, direction), screen.clearance(@place.point, direction))
     if free == 0 { return stopped }
     steps = min(free, horizon.steps_to_change(desk, settings, @place, direction, drift))
     return Run { effect: :glide, steps }
   }
 
   landing = bridge.landing(desk, settings, @place, direction, drift) else return stopped
-  if not bridge.is_open(desk, @place, landing, direction) { return stopped }
+  if not desk.allows(landing) or not bridge.is_open(desk, @place, landing, direction) {
+    return stopped
+  }
+
   Run { effect: :cross(landing), steps: 1 }
 }
 

@@ -1,7 +1,7 @@
 // A slow, plain pointer that takes every micrometer separately. It's written from the rules in
 // README.md and NOTES.md, and borrows only the package's records for settings and results.
 import arrays
-import pointer { Crossing, Direction, Outcome, Position, Settings }
+import pointer { Crossing, Direction, Outcome, Position, Region, Settings }
 
 // Index 0 is x, and index 1 is y.
 pub type Pair = [Int; 2]
@@ -10,7 +10,13 @@ pub data Fence { axis: Int, at: Int, first: Int, count: Int }
 
 pub data Monitor { id: Int, pixels: Pair, start: Pair, size: Pair, fences: List<Fence> = [] }
 
-pub data Model { monitors: List<Monitor>, settings: Settings, on: Monitor, point: Pair }
+pub data Model {
+  monitors: List<Monitor>,
+  settings: Settings,
+  on: Monitor,
+  point: Pair,
+  regions: List<Region> = [],
+}
 
 fn Monitor.end(self, axis: Int) -> Int { @start[axis] + @size[axis] }
 
@@ -76,6 +82,38 @@ fn direction(axis: Int, sign: Int) -> Direction {
 
 pub fn Model.position(self) -> Position { @on.position(@point) }
 
+pub fn Model.allows(self, monitor: Monitor, point: Pair) -> Bool {
+  [x, y] = monitor.pixel(point)
+  @regions.is_empty() or @regions.any(region => shows(region, monitor.id, x, y))
+}
+
+fn shows(region: Region, screen: Int, x: Int, y: Int) -> Bool {
+  region.screen == screen
+    and region.left <= x < region.left + region.width
+    and region.top <= y < region.top + region.height
+}
+
+// Tries every micrometer of every screen. A tie goes to the first screen, and its first region.
+pub fn Model.settle(edit self) {
+  start = @point
+  var best = (Int.max_value(), 0, 0)
+  for index, monitor in @monitors {
+    for x in monitor.start[0]..monitor.end(0) {
+      for y in monitor.start[1]..monitor.end(1) {
+        if not @allows(monitor, [x, y]) { continue }
+        [column, row] = monitor.pixel([x, y])
+        first_region = @regions.find_where(region => shows(region, monitor.id, column, row)) else 0
+        rank = ((x - start[0]).pow(2) + (y - start[1]).pow(2), Int(index), Int(first_region))
+        if rank < best {
+          best = rank
+          @on = monitor
+          @point = [x, y]
+        }
+      }
+    }
+  }
+}
+
 pub fn Model.move(edit self, by_amount: Pair) -> Outcome {
   counts = arrays.map(by_amount, amount => amount.abs())
   signs = arrays.map(by_amount, amount => amount.sign())
@@ -99,12 +137,13 @@ fn Model.step(edit self, axis: Int, signs: Pair) -> Crossing? {
   if @on.stops(@point, axis, signs[axis]) { return none }
   next = stepped(@point, axis, signs[axis])
   if @on.covers(next) {
-    @point = next
+    if @allows(@on, next) { @point = next }
     return none
   }
 
   target = try @neighbor(axis, signs)
   if @is_fenced_off(target, axis, signs[axis]) { return none }
+  if not @allows(target, target.nearest(@point)) { return none }
   from = @position()
   @point = target.nearest(@point)
   @on = target

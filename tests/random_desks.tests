@@ -1,7 +1,7 @@
 // Runs the package and the model side by side. The desks are a few dozen micrometers wide, so that
 // the pointer often meets edges, ties and pixel boundaries exactly.
 import arrays
-import pointer { Pointer, Position, Screen, Settings }
+import pointer { Pointer, Position, Region, Screen, Settings }
 import random { Rng }
 import ./model { Fence, Model, Monitor, Pair }
 
@@ -87,9 +87,33 @@ fn Twins.move(edit self, edit rng: Rng) {
 fn Twins.warp(edit self, edit rng: Rng) {
   monitor = @model.monitors[rng.below(@model.monitors.size)]
   pixel = pair_below(edit rng, monitor.pixels)
-  @pointer.warp(Position { screen: monitor.id, x: pixel[0], y: pixel[1] })
+  position = Position { screen: monitor.id, x: pixel[0], y: pixel[1] }
+  if not @model.allows(monitor, monitor.middle(pixel)) {
+    expect @pointer.warp(position) fails :outside_confinement
+    return
+  }
+
+  @pointer.warp(position)
   @model.on = monitor
   @model.point = monitor.middle(pixel)
+}
+
+fn Twins.confine(edit self, edit rng: Rng) {
+  regions = List.filled_by(between(edit rng, 1, 6), _ => {
+    monitor = @model.monitors[rng.below(@model.monitors.size)]
+    [left, top] = arrays.map(monitor.pixels, pixels => between(edit rng, -1, pixels / 2))
+    [width, height] = arrays.map(monitor.pixels, pixels => between(edit rng, 2, pixels + 2))
+    Region { screen: monitor.id, left, top, width, height }
+  })
+
+  @pointer.confine(regions)
+  @model.regions = regions
+  @model.settle()
+}
+
+fn Twins.release(edit self) {
+  @pointer.release()
+  @model.regions = []
 }
 
 fn compare(seed: Int) {
@@ -98,6 +122,8 @@ fn compare(seed: Int) {
   for _ in 0..60 {
     match rng.below(20) {
       0 | 1 => twins.warp(edit rng)
+      2 => twins.confine(edit rng)
+      3 | 4 => twins.release()
       else => twins.move(edit rng)
     }
 
