@@ -23,3 +23,5 @@
 - A barrier may hang off its screen, but one that misses it altogether is refused.
 - A confined pointer passes between regions that touch or overlap, and over a bridge whose two ends are both in regions.
 - Warping, confining and rearranging place the pointer without moving it along a path, so barriers don't stop them, and they report no crossing.
+- When its screen is moved or remeasured, the pointer stays on its pixel. When the resolution changes, it keeps its fraction of the way across and down.
+- A region that no longer shows on any screen is dropped from the confinement, and doesn't come back with its screen.

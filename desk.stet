@@ -27,6 +27,25 @@ pub fn Desk.new(take screens: List<Screen>) -> Desk fails Problem {
   Desk { screens }
 }
 
+// Returns a desk of other screens, which keeps the regions that still show on one of them.
+pub fn Desk.rearranged(self, take screens: List<Screen>) -> Desk fails Problem {
+  var desk = Desk(screens)
+  desk.regions =
+    @regions.filter(region => desk.screens.any(screen => screen.cover(region) is not none))
+  desk
+}
+
+// Returns where the pointer goes on a rearranged desk. It moves with its screen, if that's still
+// plugged in.
+pub fn Desk.carry(self, place: Place, to: Desk) -> Place {
+  require @has(place)
+
+  before = @screens[place.screen]
+  after =
+    to.screens.first_where(screen => screen.id == before.id) else return to.nearest(place.point)
+  to.nearest(before.carry(place.point, after))
+}
+
 pub fn Desk.index_of(self, id: ScreenId) -> Size fails Problem {
   @screens.find_where(screen => screen.id == id) else fail :unknown_screen(id)
 }

@@ -28,6 +28,9 @@ pub type Settings = settings.Settings
 // What came of a movement. The crossings are in the order that they happened.
 pub data Outcome { position: Position, crossings: List<Crossing> }
 
+// What came of a change to the screens. A confinement ends when none of its regions is left.
+pub data Rearrangement { position: Position, has_ended_confinement: Bool }
+
 pub type Pointer { pub settings: Settings, desk: Desk, place: Place }
   claim @desk.allows(@place)
 
@@ -82,3 +85,40 @@ pub fn Pointer.release(edit self) {
 
 // This is empty while the pointer is free.
 pub fn Pointer.confinement(self) -> [Region] { @desk.regions }
+
+// Replaces all the screens. The pointer moves with its screen, or if that has gone, to the nearest
+// point where it's allowed.
+pub fn Pointer.arrange(edit self, take screens: List<Screen>) -> Rearrangement fails Problem {
+  claim if succeeds {
+    identical(@screens(), old screens) and result.position == @position()
+  } else {
+    identical(self, old self)
+  }
+
+  rearranged = @desk.rearranged(screens)
+  has_ended_confinement = rearranged.regions.is_empty() and not @desk.regions.is_empty()
+  @place = @desk.carry(@place, rearranged)
+  @desk = rearranged
+  Rearrangement { position: @position(), has_ended_confinement }
+}
+
+// Adds a screen, or replaces the one that has its id.
+pub fn Pointer.plug(edit self, take added: Screen) -> Rearrangement fails Problem {
+  var screens = copy @desk.screens
+  match screens.find_where(each => each.id == added.id) {
+    some(index) => screens[index] = added
+    none => screens.push(added)
+  }
+
+  @arrange(screens)
+}
+
+// Fails with :no_screens for the last screen, since the pointer would have nowhere to be.
+pub fn Pointer.unplug(edit self, id: ScreenId) -> Rearrangement fails Problem {
+  claim if succeeds { result.position.screen != id } else { identical(self, old self) }
+
+  index = @desk.index_of(id)
+  var screens = copy @desk.screens
+  _ = screens.remove(index)
+  @arrange(screens)
+}

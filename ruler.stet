@@ -48,3 +48,14 @@ pub fn Ruler.middle_of(self, pixel: Length) -> Coordinate {
   start = @start_of(pixel)
   start + (@start_of(pixel + 1) - start) / 2
 }
+
+// Returns the place that's the same fraction of the way along another ruler. If the two have the
+// same pixels, rounding mustn't tip it onto another one.
+pub fn Ruler.carry(self, at: Coordinate, to: Ruler) -> Coordinate {
+  require @span.has(at)
+
+  scaled = to.span.start + (at - @span.start) * to.length() / @length()
+  if to.pixels != @pixels { return scaled }
+  pixel = @pixel_at(at)
+  to.cover(Span { start: pixel, end: pixel + 1 }).nearest(scaled)
+}

@@ -81,6 +81,14 @@ internal fn Screen.middle_of(self, position: Position) -> Point {
   Point { x: @x.middle_of(position.x), y: @y.middle_of(position.y) }
 }
 
+// Returns where a point goes if this screen is described anew. It stays on its pixel if it can, and
+// otherwise keeps its fraction of the way across and down.
+internal fn Screen.carry(self, point: Point, to: Screen) -> Point {
+  require @frame().has(point)
+
+  Point { x: @x.carry(point.x, to.x), y: @y.carry(point.y, to.y) }
+}
+
 // Returns the part of the desk where a region shows on this screen, if it does.
 internal fn Screen.cover(self, region: Region) -> Rect? {
   if region.screen != @id { return none }

@@ -93,6 +93,27 @@ fn shows(region: Region, screen: Int, x: Int, y: Int) -> Bool {
     and region.top <= y < region.top + region.height
 }
 
+pub fn Model.arrange(edit self, take monitors: List<Monitor>) {
+  @monitors = monitors
+  @regions = @regions.filter(region => @monitors.any(monitor => monitor.shows(region)))
+  if @monitors.first_where(monitor => monitor.id == @on.id) is some(moved) {
+    pixel = @on.pixel(@point)
+    for axis in [0, 1] {
+      @point[axis] =
+        moved.start[axis] + (@point[axis] - @on.start[axis]) * moved.size[axis] / @on.size[axis]
+      while moved.pixels[axis] == @on.pixels[axis] and moved.pixel(@point)[axis] != pixel[axis] {
+        @point[axis] += (pixel[axis] - moved.pixel(@point)[axis]).sign()
+      }
+    }
+  }
+
+  @settle()
+}
+
+fn Monitor.shows(self, region: Region) -> Bool {
+  @pixels[0].any_below(x => @pixels[1].any_below(y => shows(region, @id, x, y)))
+}
+
 // Tries every micrometer of every screen. A tie goes to the first screen, and its first region.
 pub fn Model.settle(edit self) {
   start = @point

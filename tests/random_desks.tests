@@ -116,18 +116,40 @@ fn Twins.release(edit self) {
   @model.regions = []
 }
 
+fn Twins.rearrange(edit self, edit rng: Rng) {
+  monitors = any_monitors(edit rng)
+  was_confined = not @model.regions.is_empty()
+  change = @pointer.arrange(monitors.map(screen_of))
+  @model.arrange(monitors)
+  expect change.has_ended_confinement == (was_confined and @model.regions.is_empty())
+}
+
+fn Twins.unplug(edit self, edit rng: Rng) {
+  id = @model.monitors[rng.below(@model.monitors.size)].id
+  if @model.monitors.size == 1 {
+    expect @pointer.unplug(id) fails :no_screens
+    return
+  }
+
+  _ = @pointer.unplug(id)
+  @model.arrange(@model.monitors.filter(monitor => monitor.id != id))
+}
+
 fn compare(seed: Int) {
   var rng = random.new(seed)
   var twins = Twins(any_monitors(edit rng), any_settings(edit rng))
   for _ in 0..60 {
-    match rng.below(20) {
+    match rng.below(30) {
       0 | 1 => twins.warp(edit rng)
       2 => twins.confine(edit rng)
       3 | 4 => twins.release()
+      5 => twins.rearrange(edit rng)
+      6 => twins.unplug(edit rng)
       else => twins.move(edit rng)
     }
 
     expect twins.pointer.position() == twins.model.position()
+    expect twins.pointer.confinement() == twins.model.regions
   }
 }
 
