@@ -25,3 +25,5 @@
 - Warping, confining and rearranging place the pointer without moving it along a path, so barriers don't stop them, and they report no crossing.
 - When its screen is moved or remeasured, the pointer stays on its pixel. When the resolution changes, it keeps its fraction of the way across and down.
 - A region that no longer shows on any screen is dropped from the confinement, and doesn't come back with its screen.
+- Only leaving a screen is resisted, and where several resistances apply, the strongest counts. What the push uses up is lost, and the rest of the movement carries on.
+- A push against an edge survives sliding along it. It starts again if the pointer backs off, is placed elsewhere or pauses too long, or if the clock goes back.

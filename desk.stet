@@ -78,13 +78,13 @@ pub fn Desk.place_of(self, position: Position) -> Place fails Problem {
   place
 }
 
-pub fn Desk.confine(edit self, take regions: List<Region>) fails Problem {
+pub fn Desk.confined(self, take regions: List<Region>) -> Desk fails Problem {
   if regions.is_empty() { fail :no_regions }
   for region in regions {
     if @screens[@index_of(region.screen)].cover(region) is none { fail :off_screen(region.screen) }
   }
 
-  @regions = regions
+  Desk { screens: @screens, regions }
 }
 
 pub fn Desk.release(edit self) { @regions.clear() }

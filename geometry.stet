@@ -77,6 +77,12 @@ pub fn Rect.nearest(self, point: Point) -> Point {
   Point { x: @x.nearest(point.x), y: @y.nearest(point.y) }
 }
 
+// Whether a point is within a margin of the rectangle on both axes.
+pub fn Rect.is_near(self, point: Point, margin: Length) -> Bool {
+  nearest = @nearest(point)
+  (nearest.x - point.x).abs() <= margin and (nearest.y - point.y).abs() <= margin
+}
+
 // Returns how far a point can go in a direction and still be inside.
 pub fn Rect.room(self, point: Point, direction: Direction) -> Int {
   span = @along(direction.axis)

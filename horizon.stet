@@ -77,9 +77,12 @@ pub fn steps_to_change(
   screen = desk.screens[place.screen]
   horizon.note_obstacles(screen, desk.regions)
 
-  // Other screens only matter while the pointer slides along an edge.
+  // Controls and other screens only matter while the pointer slides along an edge.
   if screen.frame().room(place.point, across) == 0 {
     horizon.note_bridges(desk, settings, place, across)
+    for control in screen.controls {
+      horizon.note_ends(control.area.along(direction.axis), margin: settings.control_reach)
+    }
   }
 
   horizon.steps

@@ -3,6 +3,7 @@
 pub module
 
 import ./desk { Desk, Place }
+import ./effort { Effort }
 import ./geometry
 import ./problem
 import ./screen
@@ -31,7 +32,7 @@ pub data Outcome { position: Position, crossings: List<Crossing> }
 // What came of a change to the screens. A confinement ends when none of its regions is left.
 pub data Rearrangement { position: Position, has_ended_confinement: Bool }
 
-pub type Pointer { pub settings: Settings, desk: Desk, place: Place }
+pub type Pointer { pub settings: Settings, desk: Desk, place: Place, effort: Effort }
   claim @desk.allows(@place)
 
 // The pointer starts in the middle of the first screen.
@@ -40,7 +41,7 @@ pub fn Pointer.new(take screens: List<Screen>, settings: Settings = Settings {})
   desk = Desk(screens)
   first = desk.screens[0]
   place = desk.place_of(Position { screen: first.id, x: first.columns() / 2, y: first.rows() / 2 })
-  Pointer { settings, desk, place }
+  Pointer { settings, desk, place, effort: Effort() }
 }
 
 pub fn Pointer.screens(self) -> [Screen] { @desk.screens }
@@ -51,13 +52,15 @@ pub fn Pointer.position(self) -> Position {
   @desk.position_of(@place)
 }
 
-// Moves the pointer by a physical distance, sliding along whatever is in its way.
-pub fn Pointer.move(edit self, dx: Micrometers, dy: Micrometers) -> Outcome {
+// Moves the pointer by a physical distance, sliding along whatever is in its way. now is
+// the movement's time, on any clock that the caller keeps to.
+pub fn Pointer.move(edit self, dx: Micrometers, dy: Micrometers, now: Duration) -> Outcome {
   claim result.position == @position()
 
-  var path = Trace { place: @place }
-  path.follow(Stroke(dx, dy), @desk, @settings)
+  var path = Trace { settings: @settings, now, place: @place, effort: @effort }
+  path.follow(Stroke(dx, dy), @desk)
   @place = path.place
+  @effort = path.effort
   Outcome { position: @position(), crossings: path.crossings }
 }
 
@@ -65,7 +68,7 @@ pub fn Pointer.move(edit self, dx: Micrometers, dy: Micrometers) -> Outcome {
 pub fn Pointer.warp(edit self, position: Position) fails Problem {
   claim if succeeds { @position() == position } else { identical(self, old self) }
 
-  @place = @desk.place_of(position)
+  @put(@desk.place_of(position), @desk)
 }
 
 // Keeps the pointer inside some regions, in place of any that confined it before. If it's outside
@@ -73,8 +76,8 @@ pub fn Pointer.warp(edit self, position: Position) fails Problem {
 pub fn Pointer.confine(edit self, take regions: List<Region>) fails Problem {
   claim if succeeds { @confinement() == old regions } else { identical(self, old self) }
 
-  @desk.confine(regions)
-  @place = @desk.nearest(@place.point)
+  confined = @desk.confined(regions)
+  @put(confined.nearest(@place.point), confined)
 }
 
 pub fn Pointer.release(edit self) {
@@ -97,8 +100,7 @@ pub fn Pointer.arrange(edit self, take screens: List<Screen>) -> Rearrangement f
 
   rearranged = @desk.rearranged(screens)
   has_ended_confinement = rearranged.regions.is_empty() and not @desk.regions.is_empty()
-  @place = @desk.carry(@place, rearranged)
-  @desk = rearranged
+  @put(@desk.carry(@place, rearranged), rearranged)
   Rearrangement { position: @position(), has_ended_confinement }
 }
 
@@ -121,4 +123,14 @@ pub fn Pointer.unplug(edit self, id: ScreenId) -> Rearrangement fails Problem {
   var screens = copy @desk.screens
   _ = screens.remove(index)
   @arrange(screens)
+}
+
+// Every change of place that isn't a movement comes through here. A push carries on if the pointer
+// stays where it is, so that a caller can update its screens or its confinement on every frame.
+fn Pointer.put(edit self, place: Place, take new_desk: Desk) {
+  proved require new_desk.allows(place)
+
+  if place.point != @place.point { @effort = Effort() }
+  @desk = new_desk
+  @place = place
 }

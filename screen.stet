@@ -2,6 +2,7 @@
 import ./geometry { Axis, Direction, Length, Point, Rect, Span, max_length }
 import ./problem { Problem, ScreenId }
 import ./ruler { Ruler }
+import ./settings { Settings }
 
 // A pixel of a screen, counted from its top left.
 pub data Position { screen: ScreenId, x: Int, y: Int }
@@ -13,11 +14,15 @@ pub data Region { screen: ScreenId, left: Int, top: Int, width: Int, height: Int
 // the pixels that it covers on the other axis.
 pub data Barrier { axis: Axis, at: Length, span: Span }
 
+// Its area is on the desk, in micrometers.
+pub data Control { area: Rect, resistance: Length }
+
 pub type Screen {
   pub readonly id: ScreenId,
   x: Ruler,
   y: Ruler,
   internal readonly barriers: List<Barrier> = [],
+  internal readonly controls: List<Control> = [],
 }
 
 // The last four numbers are in micrometers, and measure the lit picture, without its bezel.
@@ -50,6 +55,20 @@ fn Screen.add_barrier(edit self, axis: Axis, at: Int, first: Int, count: Int) {
   if not 0 <= at <= @ruler(axis).pixels { fail Problem.off_screen(@id) }
   span = @ruler(axis.other()).clip(first, count) else fail Problem.off_screen(@id)
   @barriers.push(Barrier { axis, at, span })
+}
+
+// Marks pixels that the user aims at, such as a scroll bar. Leaving the screen near them takes a
+// push of resistance micrometers.
+pub fn Screen.add_control(
+  edit self,
+  left: Int,
+  top: Int,
+  width: Int,
+  height: Int,
+  resistance: Length = 20_000,
+) fails Problem {
+  area = @cover(Region { screen: @id, left, top, width, height }) else fail :off_screen(@id)
+  @controls.push(Control { area, resistance })
 }
 
 pub fn Screen.columns(self) -> Int { @x.pixels }
@@ -113,4 +132,16 @@ internal fn Screen.clearance(self, point: Point, direction: Direction) -> Length
   }
 
   nearest
+}
+
+// Returns the push that it takes to leave the screen from a point on its edge.
+internal fn Screen.resistance_at(self, point: Point, settings: Settings) -> Length {
+  var strongest = settings.edge_resistance
+  for control in @controls {
+    if control.area.is_near(point, settings.control_reach) {
+      strongest = max(strongest, control.resistance)
+    }
+  }
+
+  strongest
 }

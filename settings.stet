@@ -8,4 +8,18 @@ pub data Settings {
   // How far sideways a bridge may carry the pointer where no screen is straight ahead. With 0, the
   // pointer always keeps its height, and stops at a ledge.
   max_shift: Length = max_length,
+
+  // The movement that it takes to push through any edge to another screen.
+  edge_resistance: Length = 0,
+
+  // An edge has a control's resistance wherever it's this close to the control.
+  control_reach: Length = 3_000,
+
+  // A push ends if it pauses for longer than this.
+  max_pause: Duration = 150ms,
+}
+
+// If the clock goes back, nobody knows how long the pause was, so the push ends.
+internal fn Settings.continues_push(self, latest: Duration, now: Duration) -> Bool {
+  latest <= now and now - latest <= @max_pause
 }

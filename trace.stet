@@ -1,6 +1,7 @@
 // Follows one movement across the desk, a leg at a time.
 import ./bridge
 import ./desk { Desk, Place }
+import ./effort { Effort }
 import ./geometry { Axis, Direction, max_length }
 import ./horizon
 import ./screen { Position }
@@ -10,58 +11,84 @@ import ./stroke { Leg, Steps, Stroke }
 // The pointer left one screen at from, and arrived on another at to.
 pub data Crossing { from: Position, to: Position, direction: Direction }
 
-pub data Trace { place: Place, crossings: List<Crossing> = [] }
+pub data Trace {
+  settings: Settings,
+  now: Duration,
+  place: Place,
+  effort: Effort,
+  crossings: List<Crossing> = [],
+}
 
 // What a step in some direction would do.
-type Effect = glide | stop | cross(Place)
+type Effect = glide | stop | resist | cross(Place)
 
 // The next steps in some direction, which all have the same effect.
 data Run { effect: Effect, steps: Steps }
 
 const stopped = Run { effect: :stop, steps: max_length }
 
-pub fn Trace.follow(edit self, stroke: Stroke, desk: Desk, settings: Settings) {
+pub fn Trace.follow(edit self, stroke: Stroke, desk: Desk) {
   require desk.has(@place)
   claim if desk.allows(old @place) { desk.allows(@place) }
 
+  @effort.expire(@now, @settings)
   var rest = stroke
   while rest.remaining() > 0 {
-    x_run = @run(rest, :x, desk, settings)
-    y_run = @run(rest, :y, desk, settings)
+    x_run = @run(rest, :x, desk)
+    y_run = @run(rest, :y, desk)
     leg = rest.next_leg(x_run.steps, y_run.steps)
     @apply(if leg.direction.axis == :x { x_run.effect } else { y_run.effect }, leg, desk)
     rest.advance(leg)
   }
 }
 
-fn Trace.run(self, stroke: Stroke, axis: Axis, desk: Desk, settings: Settings) -> Run {
+fn Trace.run(self, stroke: Stroke, axis: Axis, desk: Desk) -> Run {
   if stroke.along(axis).remaining() == 0 { return stopped }
   direction = stroke.along(axis).direction
   drift = stroke.along(axis.other()).heading()
-  screen = desk.screens[@place.screen]
-  if screen.frame().room(@place.point, direction) > 0 {
-    free = min(desk.room(@place, direction), screen.clearance(@place.point, direction))
-    if free == 0 { return stopped }
-    steps = min(free, horizon.steps_to_change(desk, settings, @place, direction, drift))
-    return Run { effect: :glide, steps }
+  if desk.screens[@place.screen].frame().room(@place.point, direction) > 0 {
+    @run_on_screen(direction, drift, desk)
+  } else {
+    @run_at_edge(direction, drift, desk)
   }
+}
 
-  landing = bridge.landing(desk, settings, @place, direction, drift) else return stopped
+fn Trace.run_on_screen(self, direction: Direction, drift: Direction?, desk: Desk) -> Run {
+  screen = desk.screens[@place.screen]
+  free = min(desk.room(@place, direction), screen.clearance(@place.point, direction))
+  if free == 0 { return stopped }
+  steps = min(free, horizon.steps_to_change(desk, @settings, @place, direction, drift))
+  Run { effect: :glide, steps }
+}
+
+fn Trace.run_at_edge(self, direction: Direction, drift: Direction?, desk: Desk) -> Run {
+  screen = desk.screens[@place.screen]
+  landing = bridge.landing(desk, @settings, @place, direction, drift) else return stopped
   if not desk.allows(landing) or not bridge.is_open(desk, @place, landing, direction) {
     return stopped
   }
 
-  Run { effect: :cross(landing), steps: 1 }
+  owed = screen.resistance_at(@place.point, @settings) - @effort.spent(direction)
+  if owed > 0 {
+    Run { effect: :resist, steps: owed }
+  } else {
+    Run { effect: :cross(landing), steps: 1 }
+  }
 }
 
 fn Trace.apply(edit self, effect: Effect, leg: Leg, desk: Desk) {
   match effect {
-    :glide => @place.point = @place.point.moved(leg.direction, leg.steps)
+    :glide => {
+      @place.point = @place.point.moved(leg.direction, leg.steps)
+      @effort.forget(leg.direction.axis)
+    }
     :stop => {}
+    :resist => @effort.add(leg, @now)
     :cross(landing) => {
       from = desk.position_of(@place)
       @crossings.push(Crossing { from, to: desk.position_of(landing), direction: leg.direction })
       @place = landing
+      @effort = Effort()
     }
   }
 }

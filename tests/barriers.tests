@@ -5,9 +5,9 @@ test "a barrier stops a movement of any speed, from either side" {
   screen.add_vertical_barrier(x: 1000, top: 0, height: 1360)
   speed = each(500 * mm, 1 << 31)
   var pointer = pointer_at(at(1, 0, 700), [screen, laptop()])
-  expect pointer.move(speed, 0).position == at(1, 999, 700)
+  expect pointer.move(speed, 0, 0s).position == at(1, 999, 700)
   pointer.warp(at(1, 2000, 700))
-  expect pointer.move(-speed, -speed).position == at(1, 1000, 0)
+  expect pointer.move(-speed, -speed, 0s).position == at(1, 1000, 0)
 }
 
 test "a short barrier catches a movement that starts above it and ends below it" {
@@ -16,7 +16,7 @@ test "a short barrier catches a movement that starts above it and ends below it"
   var pointer = pointer_at(at(1, 0, 0), [screen])
 
   // It slides down the barrier for 40 rows, and then carries on.
-  expect pointer.move(200 * mm, 200 * mm).position == at(1, 760, 800)
+  expect pointer.move(200 * mm, 200 * mm, 0s).position == at(1, 760, 800)
 }
 
 test "an exact diagonal doesn't slip through where two barriers meet" {
@@ -24,16 +24,16 @@ test "an exact diagonal doesn't slip through where two barriers meet" {
   screen.add_vertical_barrier(x: 400, top: 0, height: 400)
   screen.add_horizontal_barrier(y: 400, left: 0, width: 400)
   var pointer = pointer_at(at(1, 0, 0), [screen])
-  expect pointer.move(300 * mm, 300 * mm).position == at(1, 399, 399)
+  expect pointer.move(300 * mm, 300 * mm, 0s).position == at(1, 399, 399)
 }
 
 test "a barrier on an edge keeps the pointer out as well as in" {
   var screen = laptop()
   screen.add_vertical_barrier(x: 0, top: 0, height: 2000)
   var pointer = pointer_at(at(1, 0, 960), [monitor(), screen])
-  expect pointer.move(900 * mm, 0).position == at(1, 2399, 960)
+  expect pointer.move(900 * mm, 0, 0s).position == at(1, 2399, 960)
   pointer.warp(at(2, 5, 5))
-  expect pointer.move(-900 * mm, 0).position == at(2, 0, 5)
+  expect pointer.move(-900 * mm, 0, 0s).position == at(2, 0, 5)
 }
 
 test "a ledge doesn't lead around a barrier" {
@@ -45,7 +45,7 @@ test "a ledge doesn't lead around a barrier" {
   }
 
   var pointer = pointer_at(at(1, 0, 100), [screen, laptop()])
-  expect pointer.move(900 * mm, 0).position == at(1, 2399, 100)
+  expect pointer.move(900 * mm, 0, 0s).position == at(1, 2399, 100)
 }
 
 test "a barrier that misses its screen is refused" {

@@ -7,11 +7,11 @@ test "no movement or warp escapes a confinement, until it's released" {
   var pointer = pointer_at(at(1, 500, 700), [monitor(), laptop()])
   pointer.confine([window])
   expect pointer.position() == at(1, 500, 700)
-  expect pointer.move(1 << 31, 1 << 31).position == at(1, 899, 799)
-  expect pointer.move(-(1 << 31), -(1 << 31)).position == at(1, 100, 200)
+  expect pointer.move(1 << 31, 1 << 31, 0s).position == at(1, 899, 799)
+  expect pointer.move(-(1 << 31), -(1 << 31), 0s).position == at(1, 100, 200)
   expect pointer.warp(at(1, 99, 200)) fails :outside_confinement
   pointer.release()
-  expect pointer.move(900 * mm, 0).position.screen == 2
+  expect pointer.move(900 * mm, 0, 0s).position.screen == 2
 }
 
 test "a pointer that's outside is brought to the nearest point" {
@@ -27,8 +27,8 @@ test "a window that lies across two screens confines the pointer to both its par
     Region { screen: 2, left: -1000, top: 100, width: 2000, height: 1000 },
   ])
 
-  expect pointer.move(900 * mm, 0).position == at(2, 999, 1001)
-  expect pointer.move(-900 * mm, 0).position == at(1, 2000, 960)
+  expect pointer.move(900 * mm, 0, 0s).position == at(2, 999, 1001)
+  expect pointer.move(-900 * mm, 0, 0s).position == at(1, 2000, 960)
 }
 
 test "a confinement that can't be kept is refused, and the old one stays" {

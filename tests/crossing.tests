@@ -3,73 +3,73 @@ import ./helpers { at, laptop, mm, monitor, pointer_at }
 
 test "a movement covers the same distance at any density" {
   var pointer = pointer_at(at(1, 0, 0), [monitor(), laptop()])
-  expect pointer.move(10 * mm, 5 * mm).position == at(1, 40, 20)
+  expect pointer.move(10 * mm, 5 * mm, 0s).position == at(1, 40, 20)
   pointer.warp(at(2, 0, 0))
-  expect pointer.move(10 * mm, 5 * mm).position == at(2, 100, 50)
+  expect pointer.move(10 * mm, 5 * mm, 0s).position == at(2, 100, 50)
 }
 
 test "movements of less than a pixel add up" {
   var pointer = pointer_at(at(1, 0, 0), [monitor()])
-  for _ in 0..1000 { _ = pointer.move(7, 1) }
+  for _ in 0..1000 { _ = pointer.move(7, 1, 0s) }
   expect pointer.position() == at(1, 28, 4)
 }
 
 test "the pointer slides along an outer edge, and stops in the corner" {
   var pointer = pointer_at(at(1, 400, 4), [monitor()])
-  expect pointer.move(-50 * mm, -50 * mm).position == at(1, 200, 0)
-  expect pointer.move(-(1 << 31), -(1 << 31)).position == at(1, 0, 0)
+  expect pointer.move(-50 * mm, -50 * mm, 0s).position == at(1, 200, 0)
+  expect pointer.move(-(1 << 31), -(1 << 31), 0s).position == at(1, 0, 0)
 }
 
 test "a crossing keeps the physical height, and going back undoes it" {
   // Row 960 of the monitor and row 1001 of the laptop are both 240.1 mm down the desk.
   var pointer = pointer_at(at(1, 2360, 960), [monitor(), laptop()])
-  there = pointer.move(30 * mm, 0)
+  there = pointer.move(30 * mm, 0, 0s)
   expect there.position == at(2, 201, 1001)
   expect there.crossings
     == [Crossing { from: at(1, 2399, 960), to: at(2, 0, 1001), direction: :right }]
 
-  expect pointer.move(-30 * mm, 0).position == at(1, 2360, 960)
+  expect pointer.move(-30 * mm, 0, 0s).position == at(1, 2360, 960)
 }
 
 test "a gap takes no movement to cross, unless it's too wide to bridge" {
   screens = [monitor(), laptop(left: 640 * mm)]
   var pointer = pointer_at(at(1, 2360, 960), screens, Settings { max_gap: 40 * mm })
-  expect pointer.move(30 * mm, 0).position == at(2, 201, 1001)
+  expect pointer.move(30 * mm, 0, 0s).position == at(2, 201, 1001)
   pointer.settings.max_gap = 40 * mm - 1
-  expect pointer.move(-30 * mm, 0).position == at(2, 0, 1001)
+  expect pointer.move(-30 * mm, 0, 0s).position == at(2, 0, 1001)
 }
 
 test "one fast movement reports each screen that it passes over" {
   screens = [monitor(id: 3, left: 920 * mm), monitor(), laptop()]
   var pointer = pointer_at(at(1, 0, 960), screens)
-  outcome = pointer.move(5000 * mm, 0)
+  outcome = pointer.move(5000 * mm, 0, 0s)
   expect outcome.crossings.map(crossing => crossing.to) == [at(2, 0, 1001), at(3, 0, 960)]
   expect outcome.position == at(3, 2399, 960)
 }
 
 test "a ledge leads to the neighbor's nearest point, within max_shift" {
   var pointer = pointer_at(at(1, 2399, 160), [monitor(), laptop()], Settings { max_shift: 99 * mm })
-  expect pointer.move(5 * mm, 0).position == at(1, 2399, 160)
+  expect pointer.move(5 * mm, 0, 0s).position == at(1, 2399, 160)
   pointer.settings.max_shift = 100 * mm
-  expect pointer.move(5 * mm, 0).position == at(2, 49, 0)
+  expect pointer.move(5 * mm, 0, 0s).position == at(2, 49, 0)
 }
 
 test "a screen that's straight ahead wins over a nearer one that would change the height" {
   var pointer = pointer_at(at(1, 2399, 160), [monitor(), laptop(), monitor(id: 3, left: 920 * mm)])
-  expect pointer.move(5 * mm, 0).position == at(3, 19, 160)
+  expect pointer.move(5 * mm, 0, 0s).position == at(3, 19, 160)
 }
 
 test "a pointer that slides down an edge goes through the first opening" {
   var pointer = pointer_at(at(1, 2399, 0), [monitor(), laptop()], Settings { max_shift: 0 })
-  outcome = pointer.move(200 * mm, 200 * mm)
+  outcome = pointer.move(200 * mm, 200 * mm, 0s)
   expect outcome.crossings.map(crossing => crossing.to) == [at(2, 0, 0)]
   expect outcome.position == at(2, 601, 601)
 }
 
 test "a screen that lies diagonally is reached through the corner, and not along the edges" {
   var pointer = pointer_at(at(1, 2399, 1359), [monitor(), laptop(left: 610 * mm, top: 350 * mm)])
-  expect pointer.move(0, 5 * mm).crossings.is_empty()
-  expect pointer.move(5 * mm, -1).crossings.is_empty()
-  expect pointer.move(5 * mm, 5 * mm).position == at(2, 49, 49)
-  expect pointer.move(-9 * mm, -9 * mm).position.screen == 1
+  expect pointer.move(0, 5 * mm, 0s).crossings.is_empty()
+  expect pointer.move(5 * mm, -1, 0s).crossings.is_empty()
+  expect pointer.move(5 * mm, 5 * mm, 0s).position == at(2, 49, 49)
+  expect pointer.move(-9 * mm, -9 * mm, 0s).position.screen == 1
 }

@@ -8,7 +8,18 @@ pub type Pair = [Int; 2]
 
 pub data Fence { axis: Int, at: Int, first: Int, count: Int }
 
-pub data Monitor { id: Int, pixels: Pair, start: Pair, size: Pair, fences: List<Fence> = [] }
+pub data Button { first: Pair, count: Pair, resistance: Int }
+
+pub data Shove { sign: Int, distance: Int, latest: Duration }
+
+pub data Monitor {
+  id: Int,
+  pixels: Pair,
+  start: Pair,
+  size: Pair,
+  fences: List<Fence>,
+  buttons: List<Button>,
+}
 
 pub data Model {
   monitors: List<Monitor>,
@@ -16,6 +27,7 @@ pub data Model {
   on: Monitor,
   point: Pair,
   regions: List<Region> = [],
+  shoves: [Shove?; 2] = [none, none],
 }
 
 fn Monitor.end(self, axis: Int) -> Int { @start[axis] + @size[axis] }
@@ -135,7 +147,11 @@ pub fn Model.settle(edit self) {
   }
 }
 
-pub fn Model.move(edit self, by_amount: Pair) -> Outcome {
+pub fn Model.move(edit self, by_amount: Pair, now: Duration) -> Outcome {
+  for edit shove in @shoves {
+    if shove is some(last) and not 0s <= now - last.latest <= @settings.max_pause { shove = none }
+  }
+
   counts = arrays.map(by_amount, amount => amount.abs())
   signs = arrays.map(by_amount, amount => amount.sign())
 
@@ -148,27 +164,57 @@ pub fn Model.move(edit self, by_amount: Pair) -> Outcome {
   steps.sort()
   var crossings = List<Crossing>()
   for (_, axis) in steps {
-    if @step(axis, signs) is some(crossing) { crossings.push(crossing) }
+    if @step(axis, signs, now) is some(crossing) { crossings.push(crossing) }
   }
 
   Outcome { position: @position(), crossings }
 }
 
-fn Model.step(edit self, axis: Int, signs: Pair) -> Crossing? {
+fn Model.step(edit self, axis: Int, signs: Pair, now: Duration) -> Crossing? {
   if @on.stops(@point, axis, signs[axis]) { return none }
   next = stepped(@point, axis, signs[axis])
   if @on.covers(next) {
-    if @allows(@on, next) { @point = next }
+    if @allows(@on, next) {
+      @point = next
+      @shoves[axis] = none
+    }
+
     return none
   }
 
   target = try @neighbor(axis, signs)
   if @is_fenced_off(target, axis, signs[axis]) { return none }
   if not @allows(target, target.nearest(@point)) { return none }
+  sign = signs[axis]
+  pushed = if @shoves[axis] is some(shove) and shove.sign == sign { shove.distance } else { 0 }
+  if pushed < @resistance() {
+    @shoves[axis] = Shove { sign, distance: pushed + 1, latest: now }
+    return none
+  }
+
+  @shoves = [none, none]
   from = @position()
   @point = target.nearest(@point)
   @on = target
   Crossing { from, to: @position(), direction: direction(axis, signs[axis]) }
+}
+
+fn Model.resistance(self) -> Int {
+  near = @on.buttons.filter(button => [0, 1].all(axis => @is_near(button, axis)))
+  max(@settings.edge_resistance, near.map(button => button.resistance).max() else 0)
+}
+
+fn Model.is_near(self, button: Button, axis: Int) -> Bool {
+  @on.size[axis].any_below(offset => {
+    at = @on.start[axis] + offset
+    0 <= @on.pixel([at, at])[axis] - button.first[axis] < button.count[axis]
+      and (at - @point[axis]).abs() <= @settings.control_reach
+  })
+}
+
+// Notices that the pointer was placed, and not moved, since it was at a point.
+pub fn Model.was_placed(edit self, before: Pair) {
+  if @point != before { @shoves = [none, none] }
 }
 
 // Walks along the edge until it's level with the landing, and then over to it.

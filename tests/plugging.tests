@@ -10,13 +10,13 @@ test "unplugging the pointer's screen takes it to the nearest point of another" 
 test "unplugging the middle screen leaves the pointer alone, and a gap that's bridged" {
   var pointer = pointer_at(at(3, 0, 960), [monitor(), laptop(), monitor(id: 3, left: 900 * mm)])
   expect pointer.unplug(2).position == at(3, 0, 960)
-  expect pointer.move(-1 * mm, 0).position == at(1, 2396, 960)
+  expect pointer.move(-1 * mm, 0, 0s).position == at(1, 2396, 960)
 }
 
 test "a plugged screen can be reached, and plugging it again replaces it" {
   var pointer = pointer_at(at(1, 2360, 960), [monitor()])
   _ = pointer.plug(laptop())
-  expect pointer.move(30 * mm, 0).position == at(2, 201, 1001)
+  expect pointer.move(30 * mm, 0, 0s).position == at(2, 201, 1001)
   expect pointer.plug(laptop(left: -300 * mm, top: 0)).position == at(2, 201, 1001)
   expect pointer.screens().map(screen => screen.id) == [1, 2]
 }

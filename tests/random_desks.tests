@@ -3,7 +3,7 @@
 import arrays
 import pointer { Pointer, Position, Region, Screen, Settings }
 import random { Rng }
-import ./model { Fence, Model, Monitor, Pair }
+import ./model { Button, Fence, Model, Monitor, Pair }
 
 fn between(edit rng: Rng, low: Int, high: Int) -> Int { low + rng.below(high - low + 1) }
 
@@ -24,7 +24,13 @@ fn any_monitor(edit rng: Rng, id: Int) -> Monitor {
   size = arrays.map([0, 1], _ => between(edit rng, 1, 24 / unit) * unit)
   pixels = arrays.map(size, length => between(edit rng, 1, length))
   fences = List.filled_by(rng.below(4), _ => any_fence(edit rng, pixels))
-  Monitor { id, pixels, start, size, fences }
+  buttons = List.filled_by(rng.below(3), _ => Button {
+    first: pair_below(edit rng, pixels),
+    count: arrays.map(pixels, limit => between(edit rng, 1, limit)),
+    resistance: rng.below(30),
+  })
+
+  Monitor { id, pixels, start, size, fences, buttons }
 }
 
 fn any_monitors(edit rng: Rng) -> List<Monitor> {
@@ -44,7 +50,13 @@ fn any_limit(edit rng: Rng) -> Int {
 }
 
 fn any_settings(edit rng: Rng) -> Settings {
-  Settings { max_gap: any_limit(edit rng), max_shift: any_limit(edit rng) }
+  Settings {
+    max_gap: any_limit(edit rng),
+    max_shift: any_limit(edit rng),
+    edge_resistance: rng.below(2) * rng.below(9),
+    control_reach: rng.below(4),
+    max_pause: 10ms,
+  }
 }
 
 fn screen_of(monitor: Monitor) -> Screen {
@@ -60,10 +72,20 @@ fn screen_of(monitor: Monitor) -> Screen {
     }
   }
 
+  for button in monitor.buttons {
+    screen.add_control(
+      button.first[0],
+      button.first[1],
+      button.count[0],
+      button.count[1],
+      button.resistance,
+    )
+  }
+
   screen
 }
 
-type Twins { pointer: Pointer, model: Model }
+type Twins { pointer: Pointer, model: Model, now: Duration = 0s }
 
 fn Twins.new(monitors: List<Monitor>, settings: Settings) -> Twins {
   on = monitors[0]
@@ -81,7 +103,10 @@ fn Twins.move(edit self, edit rng: Rng) {
     between(edit rng, -reach, reach)
   })
 
-  for _ in 0..between(edit rng, 1, 3) { expect @pointer.move(dx, dy) == @model.move([dx, dy]) }
+  for _ in 0..between(edit rng, 1, 3) {
+    @now += between(edit rng, -1, 11) * 1ms
+    expect @pointer.move(dx, dy, @now) == @model.move([dx, dy], @now)
+  }
 }
 
 fn Twins.warp(edit self, edit rng: Rng) {
@@ -139,7 +164,9 @@ fn compare(seed: Int) {
   var rng = random.new(seed)
   var twins = Twins(any_monitors(edit rng), any_settings(edit rng))
   for _ in 0..60 {
-    match rng.below(30) {
+    before = twins.model.point
+    action = rng.below(30)
+    match action {
       0 | 1 => twins.warp(edit rng)
       2 => twins.confine(edit rng)
       3 | 4 => twins.release()
@@ -148,6 +175,7 @@ fn compare(seed: Int) {
       else => twins.move(edit rng)
     }
 
+    if action <= 6 { twins.model.was_placed(before) }
     expect twins.pointer.position() == twins.model.position()
     expect twins.pointer.confinement() == twins.model.regions
   }

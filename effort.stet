@@ -1,0 +1,33 @@
+// How far the user has pushed against resistant edges without getting through.
+import ./geometry { Axis, Direction, Length }
+import ./settings { Settings }
+import ./stroke { Leg }
+
+data Push { direction: Direction, distance: Length, latest: Duration }
+
+// In a corner, the pointer can be pushing against two edges at once.
+pub type Effort { x: Push? = none, y: Push? = none }
+
+pub fn Effort.new() -> Effort { Effort {} }
+
+pub fn Effort.spent(self, direction: Direction) -> Length {
+  push = if direction.axis == :x { @x } else { @y }
+  if push is some(found) and found.direction == direction { found.distance } else { 0 }
+}
+
+pub fn Effort.add(edit self, leg: Leg, now: Duration) {
+  distance = @spent(leg.direction) + leg.steps
+  @set(leg.direction.axis, Push { direction: leg.direction, distance, latest: now })
+}
+
+pub fn Effort.forget(edit self, axis: Axis) { @set(axis, none) }
+
+// Forgets the pushes that have paused for too long.
+pub fn Effort.expire(edit self, now: Duration, settings: Settings) {
+  if @x is some(push) and not settings.continues_push(push.latest, now) { @x = none }
+  if @y is some(push) and not settings.continues_push(push.latest, now) { @y = none }
+}
+
+fn Effort.set(edit self, axis: Axis, push: Push?) {
+  if axis == :x { @x = push } else { @y = push }
+}

@@ -1,0 +1,58 @@
+import pointer { Pointer, Screen, Settings }
+import ./helpers { at, laptop, mm, monitor, pointer_at }
+
+// The scroll bar is 2 mm short of the right edge, and runs from 200 to 250 mm down.
+fn with_scroll_bar() -> Screen {
+  var screen = monitor()
+  screen.add_control(left: 2340, top: 800, width: 52, height: 200, resistance: 20 * mm)
+  screen
+}
+
+// The pointer starts a little less than 1 mm from the edge.
+fn beside_edge(row: Int) -> Pointer { pointer_at(at(1, 2396, row), [with_scroll_bar(), laptop()]) }
+
+test "overshooting a control leaves the pointer on its screen" {
+  var pointer = beside_edge(900)
+  expect pointer.move(15 * mm, 0, 0s).position == at(1, 2399, 900)
+}
+
+test "the edge resists within reach of the control, and not beyond" {
+  for (row, screen) in [(787, 2), (788, 1), (1011, 1), (1012, 2)] {
+    var pointer = beside_edge(row)
+    expect pointer.move(15 * mm, 0, 0s).position.screen == screen
+  }
+}
+
+test "a push gets through, less the resistance, whether it's one movement or many" {
+  parts = each(1, 30, 3000)
+  var pointer = beside_edge(900)
+  for i in 0..parts { _ = pointer.move(30 * mm / parts, 0, i * 1ms) }
+  expect pointer.position() == at(2, 91, 851)
+}
+
+test "a push starts again after a pause, a step back, or a clock that goes back" {
+  for (back, next, screen) in [(0, 1150ms, 2), (0, 1151ms, 1), (-1, 1001ms, 1), (0, 999ms, 1)] {
+    var pointer = beside_edge(900)
+    _ = pointer.move(15 * mm, 0, 1s)
+    _ = pointer.move(back, 0, 1s)
+    expect pointer.move(15 * mm, 0, next).position.screen == screen
+  }
+}
+
+test "describing the screen again doesn't interrupt a push" {
+  var pointer = beside_edge(900)
+  _ = pointer.move(15 * mm, 0, 0s)
+  _ = pointer.plug(with_scroll_bar())
+  expect pointer.move(15 * mm, 0, 1ms).position.screen == 2
+}
+
+test "coming back toward a control isn't resisted" {
+  var pointer = pointer_at(at(2, 0, 851), [with_scroll_bar(), laptop()])
+  expect pointer.move(-1 * mm, 0, 0s).position == at(1, 2396, 900)
+}
+
+test "edge_resistance applies to every crossing" {
+  screens = [monitor(), laptop(), monitor(id: 3, left: 900 * mm)]
+  var pointer = pointer_at(at(1, 2396, 900), screens, Settings { edge_resistance: 5 * mm })
+  expect pointer.move(321 * mm, 0, 0s).position == at(3, 40, 900)
+}
