@@ -27,3 +27,8 @@
 - A region that no longer shows on any screen is dropped from the confinement, and doesn't come back with its screen.
 - Only leaving a screen is resisted, and where several resistances apply, the strongest counts. What the push uses up is lost, and the rest of the movement carries on.
 - A push against an edge survives sliding along it. It starts again if the pointer backs off, is placed elsewhere or pauses too long, or if the clock goes back.
+- A corner is rounded up to whole pixels, and neither it nor its margin goes past the middle of the screen.
+- Pressure is the movement that the corner's two screen edges stop, added together. A barrier or a region's border further in doesn't make any. Corners work while the pointer is confined, if it can reach them.
+- A push on a corner starts again if the pointer leaves the corner, pushes on another or pauses too long, or if the clock goes back. Only a movement that pushes, and ends in the corner, can fire it.
+- Being placed outside a corner's margin counts as leaving it.
+- On a screen that's one pixel wide or high, corners share pixels. The first that was made hot is the one that works, and none fires until the one that last fired has been left.

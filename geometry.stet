@@ -17,6 +17,13 @@ pub table Direction | axis: Axis | is_forward: Bool {
   down              | :y         | true
 }
 
+pub table Corner | x: Direction | y: Direction {
+  top_left       | :left        | :up
+  top_right      | :right       | :up
+  bottom_left    | :left        | :down
+  bottom_right   | :right       | :down
+}
+
 pub data Point { x: Coordinate, y: Coordinate }
 
 // Includes start, and leaves out end. It's never empty.
@@ -40,6 +47,8 @@ pub fn Direction.opposite(self) -> Direction { Direction.on(@axis, not @is_forwa
 pub fn Direction.sign(self) -> Int {
   if @is_forward { 1 } else { -1 }
 }
+
+pub fn Corner.faces(self, direction: Direction) -> Bool { direction == @x or direction == @y }
 
 pub fn Point.along(self, axis: Axis) -> Coordinate {
   if axis == :x { @x } else { @y }

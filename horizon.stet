@@ -77,11 +77,15 @@ pub fn steps_to_change(
   screen = desk.screens[place.screen]
   horizon.note_obstacles(screen, desk.regions)
 
-  // Controls and other screens only matter while the pointer slides along an edge.
+  // Controls, corners and other screens only matter while the pointer slides along an edge.
   if screen.frame().room(place.point, across) == 0 {
     horizon.note_bridges(desk, settings, place, across)
     for control in screen.controls {
       horizon.note_ends(control.area.along(direction.axis), margin: settings.control_reach)
+    }
+
+    for corner in screen.hot_corners {
+      horizon.note_ends(screen.corner_area(corner, settings.corner_size).along(direction.axis))
     }
   }
 

@@ -5,6 +5,7 @@ pub module
 import ./desk { Desk, Place }
 import ./effort { Effort }
 import ./geometry
+import ./latch { Latch }
 import ./problem
 import ./screen
 import ./settings
@@ -17,6 +18,7 @@ pub type Axis = geometry.Axis
 
 pub type Direction = geometry.Direction
 
+pub type Corner = geometry.Corner
 pub type Crossing = trace.Crossing
 pub type Micrometers = geometry.Coordinate
 pub type Position = screen.Position
@@ -26,13 +28,14 @@ pub type Screen = screen.Screen
 pub type ScreenId = problem.ScreenId
 pub type Settings = settings.Settings
 
-// What came of a movement. The crossings are in the order that they happened.
-pub data Outcome { position: Position, crossings: List<Crossing> }
+// What came of a movement. The crossings are in the order that they happened. A corner that fired
+// is on the screen where the pointer now is.
+pub data Outcome { position: Position, crossings: List<Crossing>, fired: Corner? }
 
 // What came of a change to the screens. A confinement ends when none of its regions is left.
 pub data Rearrangement { position: Position, has_ended_confinement: Bool }
 
-pub type Pointer { pub settings: Settings, desk: Desk, place: Place, effort: Effort }
+pub type Pointer { pub settings: Settings, desk: Desk, place: Place, effort: Effort, latch: Latch }
   claim @desk.allows(@place)
 
 // The pointer starts in the middle of the first screen.
@@ -41,7 +44,7 @@ pub fn Pointer.new(take screens: List<Screen>, settings: Settings = Settings {})
   desk = Desk(screens)
   first = desk.screens[0]
   place = desk.place_of(Position { screen: first.id, x: first.columns() / 2, y: first.rows() / 2 })
-  Pointer { settings, desk, place, effort: Effort() }
+  Pointer { settings, desk, place, effort: Effort(), latch: :ready }
 }
 
 pub fn Pointer.screens(self) -> [Screen] { @desk.screens }
@@ -61,7 +64,8 @@ pub fn Pointer.move(edit self, dx: Micrometers, dy: Micrometers, now: Duration) 
   path.follow(Stroke(dx, dy), @desk)
   @place = path.place
   @effort = path.effort
-  Outcome { position: @position(), crossings: path.crossings }
+  fired = @latch.update(@desk.screens[@place.screen], @place.point, path.pressure, now, @settings)
+  Outcome { position: @position(), crossings: path.crossings, fired }
 }
 
 // Puts the pointer straight on a pixel, as a program or a tablet does. Barriers don't stop it.
@@ -131,6 +135,7 @@ fn Pointer.put(edit self, place: Place, take new_desk: Desk) {
   proved require new_desk.allows(place)
 
   if place.point != @place.point { @effort = Effort() }
+  @latch = @latch.after_arriving(new_desk.screens[place.screen], place.point, @settings)
   @desk = new_desk
   @place = place
 }

@@ -41,6 +41,14 @@ pub fn Ruler.cover(self, pixels: Span) -> Span {
   Span { start: @start_of(pixels.start), end: @start_of(pixels.end) }
 }
 
+// Returns the whole pixels that come within some distance of one end. There's at least one, and
+// otherwise they stop at the middle, so that the two ends stay apart.
+pub fn Ruler.end_zone(self, is_far_end: Bool, size: Size) -> Span {
+  count = (min(size, @length()) * @pixels).ceil_div(@length()).clamp(1, max(@pixels / 2, 1))
+  start = if is_far_end { @pixels - count } else { 0 }
+  @cover(Span { start, end: start + count })
+}
+
 pub fn Ruler.middle_of(self, pixel: Length) -> Coordinate {
   require pixel < @pixels
   claim @span.has(result) and @pixel_at(result) == pixel

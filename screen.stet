@@ -1,5 +1,5 @@
 // One monitor: its pixels, and where its picture is on the desk.
-import ./geometry { Axis, Direction, Length, Point, Rect, Span, max_length }
+import ./geometry { Axis, Corner, Direction, Length, Point, Rect, Span, max_length }
 import ./problem { Problem, ScreenId }
 import ./ruler { Ruler }
 import ./settings { Settings }
@@ -23,6 +23,7 @@ pub type Screen {
   y: Ruler,
   internal readonly barriers: List<Barrier> = [],
   internal readonly controls: List<Control> = [],
+  internal readonly hot_corners: List<Corner> = [],
 }
 
 // The last four numbers are in micrometers, and measure the lit picture, without its bezel.
@@ -70,6 +71,9 @@ pub fn Screen.add_control(
   area = @cover(Region { screen: @id, left, top, width, height }) else fail :off_screen(@id)
   @controls.push(Control { area, resistance })
 }
+
+// Makes a corner fire when it's pushed against. It holds the pointer even beside another screen.
+pub fn Screen.add_hot_corner(edit self, corner: Corner) { _ = @hot_corners.push_unique(corner) }
 
 pub fn Screen.columns(self) -> Int { @x.pixels }
 
@@ -144,4 +148,12 @@ internal fn Screen.resistance_at(self, point: Point, settings: Settings) -> Leng
   }
 
   strongest
+}
+
+internal fn Screen.corner_area(self, corner: Corner, size: Size) -> Rect {
+  Rect { x: @x.end_zone(corner.x.is_forward, size), y: @y.end_zone(corner.y.is_forward, size) }
+}
+
+internal fn Screen.hot_corner_at(self, point: Point, settings: Settings) -> Corner? {
+  @hot_corners.first_where(corner => @corner_area(corner, settings.corner_size).has(point))
 }

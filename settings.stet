@@ -15,6 +15,16 @@ pub data Settings {
   // An edge has a control's resistance wherever it's this close to the control.
   control_reach: Length = 3_000,
 
+  // How far a hot corner extends along each of its edges.
+  corner_size: Length = 3_000,
+
+  // A corner fires once this much movement has been pushed into it, over at least corner_hold.
+  corner_pressure: Length = 25_000,
+  corner_hold: Duration = 200ms,
+
+  // How far beyond a corner that has fired the pointer must go before it can fire again.
+  corner_margin: Length = 5_000,
+
   // A push ends if it pauses for longer than this.
   max_pause: Duration = 150ms,
 }

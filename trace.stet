@@ -4,6 +4,7 @@ import ./desk { Desk, Place }
 import ./effort { Effort }
 import ./geometry { Axis, Direction, max_length }
 import ./horizon
+import ./latch { HotCorner, Pressure }
 import ./screen { Position }
 import ./settings { Settings }
 import ./stroke { Leg, Steps, Stroke }
@@ -17,10 +18,13 @@ pub data Trace {
   place: Place,
   effort: Effort,
   crossings: List<Crossing> = [],
+
+  // What has been pushed into the latest corner. A movement never returns to an earlier one.
+  pressure: Pressure? = none,
 }
 
 // What a step in some direction would do.
-type Effect = glide | stop | resist | cross(Place)
+type Effect = glide | stop | resist | press(HotCorner) | cross(Place)
 
 // The next steps in some direction, which all have the same effect.
 data Run { effect: Effect, steps: Steps }
@@ -63,6 +67,10 @@ fn Trace.run_on_screen(self, direction: Direction, drift: Direction?, desk: Desk
 
 fn Trace.run_at_edge(self, direction: Direction, drift: Direction?, desk: Desk) -> Run {
   screen = desk.screens[@place.screen]
+  if screen.hot_corner_at(@place.point, @settings) is some(corner) and corner.faces(direction) {
+    return Run { effect: :press(HotCorner { screen: screen.id, corner }), steps: max_length }
+  }
+
   landing = bridge.landing(desk, @settings, @place, direction, drift) else return stopped
   if not desk.allows(landing) or not bridge.is_open(desk, @place, landing, direction) {
     return stopped
@@ -84,6 +92,15 @@ fn Trace.apply(edit self, effect: Effect, leg: Leg, desk: Desk) {
     }
     :stop => {}
     :resist => @effort.add(leg, @now)
+    :press(hot) => {
+      earlier = if @pressure is some(pressure) and pressure.on == hot {
+        pressure.distance
+      } else {
+        0
+      }
+
+      @pressure = Pressure { on: hot, distance: earlier + leg.steps }
+    }
     :cross(landing) => {
       from = desk.position_of(@place)
       @crossings.push(Crossing { from, to: desk.position_of(landing), direction: leg.direction })

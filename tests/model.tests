@@ -1,7 +1,7 @@
 // A slow, plain pointer that takes every micrometer separately. It's written from the rules in
 // README.md and NOTES.md, and borrows only the package's records for settings and results.
 import arrays
-import pointer { Crossing, Direction, Outcome, Position, Region, Settings }
+import pointer { Corner, Crossing, Direction, Outcome, Position, Region, Settings }
 
 // Index 0 is x, and index 1 is y.
 pub type Pair = [Int; 2]
@@ -19,6 +19,7 @@ pub data Monitor {
   size: Pair,
   fences: List<Fence>,
   buttons: List<Button>,
+  corners: List<Corner>,
 }
 
 pub data Model {
@@ -28,6 +29,10 @@ pub data Model {
   point: Pair,
   regions: List<Region> = [],
   shoves: [Shove?; 2] = [none, none],
+
+  // Each corner of each screen is followed separately, with the time of every step pushed into it.
+  presses: Map<(Int, Corner), List<Duration>> = Map(),
+  spent: Set<(Int, Corner)> = Set(),
 }
 
 fn Monitor.end(self, axis: Int) -> Int { @start[axis] + @size[axis] }
@@ -162,12 +167,70 @@ pub fn Model.move(edit self, by_amount: Pair, now: Duration) -> Outcome {
   }
 
   steps.sort()
-  var crossings = List<Crossing>()
+  var crossings = List<Crossing>(), pressed = List<(Int, Corner)>()
   for (_, axis) in steps {
-    if @step(axis, signs, now) is some(crossing) { crossings.push(crossing) }
+    if @corner_ahead(axis, signs[axis]) is some(corner) {
+      pressed.push((@on.id, corner))
+    } else if @step(axis, signs, now) is some(crossing) {
+      crossings.push(crossing)
+    }
   }
 
-  Outcome { position: @position(), crossings }
+  @leave_corners()
+  Outcome { position: @position(), crossings, fired: @press(pressed, now) }
+}
+
+fn sides(corner: Corner) -> Pair {
+  match corner {
+    :top_left => [-1, -1]
+    :top_right => [1, -1]
+    :bottom_left => [-1, 1]
+    :bottom_right => [1, 1]
+  }
+}
+
+fn Model.is_in(self, key: (Int, Corner), size: Int) -> Bool {
+  (id, corner) = key
+  id == @on.id and [0, 1].all(axis => {
+    pixel = @on.pixel(@point)[axis]
+    depth = if sides(corner)[axis] < 0 { pixel } else { @on.pixels[axis] - 1 - pixel }
+    depth == 0
+      or (depth < @on.pixels[axis] / 2 and depth * @on.size[axis] < size * @on.pixels[axis])
+  })
+}
+
+fn Model.corner_ahead(self, axis: Int, sign: Int) -> Corner? {
+  if @on.covers(stepped(@point, axis, sign)) { return none }
+  corner = try @on.corners.first_where(hot => @is_in((@on.id, hot), @settings.corner_size))
+  if sides(corner)[axis] == sign { corner } else { none }
+}
+
+fn Model.leave_corners(edit self) {
+  size = @settings.corner_size
+  @presses = Map.of_pairs(@presses.filter_map((key, times) => if @is_in(key, size) {
+    (key, times)
+  } else {
+    none
+  }))
+
+  @spent = Set.of(@spent.keys().filter(key => @is_in(key, size + @settings.corner_margin)))
+}
+
+fn Model.press(edit self, pressed: [(Int, Corner)], now: Duration) -> Corner? {
+  for key in pressed {
+    if not @spent.is_empty() or not @is_in(key, @settings.corner_size) { continue }
+    @presses.retain((other, _) => other == key)
+    edit times = @presses.get_or_insert(key, [])
+    if times.last() is some(last) and not 0s <= now - last <= @settings.max_pause { times.clear() }
+    times.push(now)
+    if times.size >= @settings.corner_pressure and now - times[0] >= @settings.corner_hold {
+      times.clear()
+      @spent.add(key)
+      return key.1
+    }
+  }
+
+  none
 }
 
 fn Model.step(edit self, axis: Int, signs: Pair, now: Duration) -> Crossing? {
@@ -215,6 +278,7 @@ fn Model.is_near(self, button: Button, axis: Int) -> Bool {
 // Notices that the pointer was placed, and not moved, since it was at a point.
 pub fn Model.was_placed(edit self, before: Pair) {
   if @point != before { @shoves = [none, none] }
+  @leave_corners()
 }
 
 // Walks along the edge until it's level with the landing, and then over to it.

@@ -1,7 +1,7 @@
 // Runs the package and the model side by side. The desks are a few dozen micrometers wide, so that
 // the pointer often meets edges, ties and pixel boundaries exactly.
 import arrays
-import pointer { Pointer, Position, Region, Screen, Settings }
+import pointer { Corner, Pointer, Position, Region, Screen, Settings }
 import random { Rng }
 import ./model { Button, Fence, Model, Monitor, Pair }
 
@@ -30,7 +30,15 @@ fn any_monitor(edit rng: Rng, id: Int) -> Monitor {
     resistance: rng.below(30),
   })
 
-  Monitor { id, pixels, start, size, fences, buttons }
+  Monitor {
+    id,
+    pixels,
+    start,
+    size,
+    fences,
+    buttons,
+    corners: Corner.all.filter(_ => rng.below(3) == 0),
+  }
 }
 
 fn any_monitors(edit rng: Rng) -> List<Monitor> {
@@ -55,6 +63,10 @@ fn any_settings(edit rng: Rng) -> Settings {
     max_shift: any_limit(edit rng),
     edge_resistance: rng.below(2) * rng.below(9),
     control_reach: rng.below(4),
+    corner_size: rng.below(5),
+    corner_pressure: rng.below(40),
+    corner_hold: rng.below(8) * 1ms,
+    corner_margin: rng.below(4),
     max_pause: 10ms,
   }
 }
@@ -82,6 +94,7 @@ fn screen_of(monitor: Monitor) -> Screen {
     )
   }
 
+  for corner in monitor.corners { screen.add_hot_corner(corner) }
   screen
 }
 
@@ -181,4 +194,4 @@ fn compare(seed: Int) {
   }
 }
 
-test "the pointer does just what the model does" { compare(each(0..1000)) }
+test "the pointer does just what the model does" { compare(each(0..12_000)) }

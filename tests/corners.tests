@@ -1,0 +1,86 @@
+import pointer { Corner, Pointer, Screen }
+import ./helpers { at, laptop, mm, monitor, pointer_at }
+
+fn with_hot_corners() -> Screen {
+  var screen = monitor()
+  screen.add_hot_corner(:top_left)
+  screen.add_hot_corner(:bottom_right)
+  screen
+}
+
+fn in_top_left() -> Pointer { pointer_at(at(1, 0, 0), [with_hot_corners(), laptop()]) }
+
+// Repeats a movement every 10 ms for two seconds, and returns the corners that fire, with how long
+// each took.
+fn push(edit pointer: Pointer, dx: Int, dy: Int, start: Duration = 0s) -> List<(Corner, Duration)> {
+  var fired = List<(Corner, Duration)>()
+  for tick in 0..200 {
+    if pointer.move(dx, dy, start + tick * 10ms).fired is some(corner) {
+      fired.push((corner, tick * 10ms))
+    }
+  }
+
+  fired
+}
+
+test "a hard push fires once it has been held, and only once" {
+  var pointer = in_top_left()
+  expect push(edit pointer, -9 * mm, -9 * mm) == [(:top_left, 200ms)]
+}
+
+test "a gentle push fires once it adds up" {
+  var pointer = in_top_left()
+
+  // The first movement only pushes 250, since it starts in the middle of the corner's pixel.
+  expect push(edit pointer, -300, -200) == [(:top_left, 500ms)]
+}
+
+test "flicks and resting don't fire a corner" {
+  var pointer = in_top_left()
+  for flick in 0..9 {
+    expect pointer.move(-(1 << 31), -(1 << 31), flick * 151ms).fired is none
+  }
+
+  expect push(edit pointer, 0, 0, start: 1210ms) == []
+}
+
+test "a corner that isn't hot never fires" {
+  var pointer = in_top_left()
+  expect push(edit pointer, -9 * mm, 9 * mm) == []
+}
+
+test "a corner doesn't fire again until the pointer has gone beyond its margin" {
+  var pointer = in_top_left()
+  expect push(edit pointer, -9 * mm, -9 * mm).size == 1
+  expect push(edit pointer, -9 * mm, -9 * mm, start: 1h) == []
+  _ = pointer.move(8 * mm - 1, 0, 2h)
+  expect push(edit pointer, -9 * mm, -9 * mm, start: 2h) == []
+  _ = pointer.move(8 * mm, 0, 3h)
+  expect push(edit pointer, -9 * mm, -9 * mm, start: 3h).size == 1
+}
+
+test "changing the screens doesn't let a corner fire again" {
+  var pointer = in_top_left()
+  expect push(edit pointer, -9 * mm, -9 * mm).size == 1
+  _ = pointer.arrange([laptop(), monitor(left: -5 * mm)])
+  _ = pointer.plug(with_hot_corners())
+  expect push(edit pointer, -9 * mm, -9 * mm, start: 2s) == []
+}
+
+test "a hot corner holds the pointer beside another screen, and the edge above it is open" {
+  var pointer = pointer_at(at(1, 2399, 1348), [with_hot_corners(), laptop()])
+  expect push(edit pointer, 9 * mm, 0) == [(:bottom_right, 200ms)]
+  pointer.warp(at(1, 2399, 1347))
+  expect pointer.move(9 * mm, 0, 9s).position.screen == 2
+}
+
+test "on a screen one pixel wide, the corner opposite one that has fired waits too" {
+  strip = Screen(1, columns: 1, rows: 100, left: 0, top: 0, width: 1 * mm, height: 100 * mm)
+  var left_hot = strip, right_hot = strip
+  left_hot.add_hot_corner(:top_left)
+  right_hot.add_hot_corner(:top_right)
+  var pointer = pointer_at(at(1, 0, 0), [left_hot])
+  expect push(edit pointer, 0, -9 * mm).size == 1
+  _ = pointer.plug(right_hot)
+  expect push(edit pointer, 0, -9 * mm, start: 2s) == []
+}
