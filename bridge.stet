@@ -14,6 +14,7 @@ pub fn landing(
   drift: Direction?,
 ) -> Place? {
   require desk.has(from)
+  claim if result is some(to) { desk.has(to) }
 
   source = desk.screens[from.screen].frame()
   across = direction.axis.other()

@@ -9,6 +9,9 @@ pub type Desk { pub readonly screens: List<Screen>, pub readonly regions: List<R
   claim every i in 0..@screens.size {
     every j in 0..i { @screens[i].id != @screens[j].id }
   }
+  claim every region in @regions {
+    any screen in @screens { screen.cover(region) is not none }
+  }
 
 // A point on the screen that has this index in the desk's list.
 pub data Place { screen: Size, point: Point }
@@ -29,16 +32,18 @@ pub fn Desk.new(take screens: List<Screen>) -> Desk fails Problem {
 
 // Returns a desk of other screens, which keeps the regions that still show on one of them.
 pub fn Desk.rearranged(self, take screens: List<Screen>) -> Desk fails Problem {
-  var desk = Desk(screens)
-  desk.regions =
-    @regions.filter(region => desk.screens.any(screen => screen.cover(region) is not none))
-  desk
+  claim if succeeds { identical(result.screens, old screens) }
+
+  desk = Desk(screens)
+  regions = @regions.filter(region => desk.screens.any(screen => screen.cover(region) is not none))
+  Desk { screens: desk.screens, regions }
 }
 
 // Returns where the pointer goes on a rearranged desk. It moves with its screen, if that's still
 // plugged in.
 pub fn Desk.carry(self, place: Place, to: Desk) -> Place {
   require @has(place)
+  claim to.allows(result)
 
   before = @screens[place.screen]
   after =
@@ -79,6 +84,10 @@ pub fn Desk.place_of(self, position: Position) -> Place fails Problem {
 }
 
 pub fn Desk.confined(self, take regions: List<Region>) -> Desk fails Problem {
+  claim if succeeds {
+    identical(result.screens, @screens) and result.regions == old regions
+  }
+
   if regions.is_empty() { fail :no_regions }
   for region in regions {
     if @screens[@index_of(region.screen)].cover(region) is none { fail :off_screen(region.screen) }
@@ -93,6 +102,12 @@ pub fn Desk.release(edit self) { @regions.clear() }
 // only if the next step isn't allowed, but may stop short where one region runs into another.
 pub fn Desk.room(self, place: Place, direction: Direction) -> Length {
   require @has(place)
+  claim result <= @screens[place.screen].frame().room(place.point, direction)
+  claim result == 0 or @regions.is_empty() or any region in @regions {
+    @screens[place.screen].cover(region) is some(area)
+      and area.has(place.point.moved(direction, 1))
+      and result <= area.room(place.point, direction)
+  }
 
   screen = @screens[place.screen]
   to_edge = screen.frame().room(place.point, direction)
@@ -111,8 +126,17 @@ pub fn Desk.room(self, place: Place, direction: Direction) -> Length {
 
 // Returns the allowed place that's physically nearest to a point.
 pub fn Desk.nearest(self, point: Point) -> Place {
+  claim @allows(result)
+
   var places = List<Place>()
   for index, screen in @screens {
+    invariant every place in places { @allows(place) }
+    invariant if places.is_empty() {
+      every earlier in @screens[..index] {
+        not @regions.is_empty() and every region in @regions { earlier.cover(region) is none }
+      }
+    }
+
     if @regions.is_empty() {
       places.push(Place { screen: index, point: screen.frame().nearest(point) })
     }
@@ -124,6 +148,5 @@ pub fn Desk.nearest(self, point: Point) -> Place {
     }
   }
 
-  places.min_by(place => place.point.distance_squared(point))
-    else panic("a desk has a screen, and each region shows on one")
+  places.min_by(place => place.point.distance_squared(point)) else never
 }

@@ -1,5 +1,5 @@
 // How far the user has pushed against resistant edges without getting through.
-import ./geometry { Axis, Direction, Length }
+import ./geometry { Axis, Direction, Length, max_length }
 import ./settings { Settings }
 import ./stroke { Leg }
 
@@ -16,6 +16,8 @@ pub fn Effort.spent(self, direction: Direction) -> Length {
 }
 
 pub fn Effort.add(edit self, leg: Leg, now: Duration) {
+  require @spent(leg.direction) + leg.steps <= max_length
+
   distance = @spent(leg.direction) + leg.steps
   @set(leg.direction.axis, Push { direction: leg.direction, distance, latest: now })
 }

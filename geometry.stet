@@ -59,6 +59,8 @@ pub fn Point.moved_to(self, axis: Axis, at: Coordinate) -> Point {
 }
 
 pub fn Point.moved(self, direction: Direction, steps: Length) -> Point {
+  require -max_length <= @along(direction.axis) + direction.sign() * steps <= max_length
+
   @moved_to(direction.axis, @along(direction.axis) + direction.sign() * steps)
 }
 
@@ -81,6 +83,13 @@ pub fn Rect.along(self, axis: Axis) -> Span {
 pub fn Rect.has(self, point: Point) -> Bool { @x.has(point.x) and @y.has(point.y) }
 
 pub fn Rect.overlaps(self, other: Rect) -> Bool { @x.overlaps(other.x) and @y.overlaps(other.y) }
+
+pub spec fn Rect.encloses(self, other: Rect) -> Bool {
+  @x.start <= other.x.start
+    and other.x.end <= @x.end
+    and @y.start <= other.y.start
+    and other.y.end <= @y.end
+}
 
 pub fn Rect.nearest(self, point: Point) -> Point {
   Point { x: @x.nearest(point.x), y: @y.nearest(point.y) }

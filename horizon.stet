@@ -10,11 +10,14 @@ import ./screen { Region, Screen }
 import ./settings { Settings }
 import ./stroke { Steps }
 
+// A line may be off the desk, but not by enough to overflow.
+type Line = Int where -(1 << 62) - max_length <= it <= (1 << 62) + max_length
+
 // The steps that it takes to get just past the nearest line that has been noted.
 type Horizon { at: Coordinate, direction: Direction, steps: Steps = max_length }
 
 // A line lies between the micrometer that has its number and the one before.
-fn Horizon.note(edit self, line: Int) {
+fn Horizon.note(edit self, line: Line) {
   steps = if @direction.is_forward { line - @at } else { @at - line + 1 }
   if 1 <= steps < @steps { @steps = steps }
 }

@@ -2,6 +2,9 @@
 
 pub module
 
+// A panic here would take down the program that drives the screens.
+must not panic
+
 import ./desk { Desk, Place }
 import ./effort { Effort }
 import ./geometry
@@ -10,16 +13,13 @@ import ./problem
 import ./screen
 import ./settings
 import ./stroke { Stroke }
-import ./trace { Trace }
-
-pub type Length = geometry.Length
+import ./trace
 
 pub type Axis = geometry.Axis
-
-pub type Direction = geometry.Direction
-
 pub type Corner = geometry.Corner
 pub type Crossing = trace.Crossing
+pub type Direction = geometry.Direction
+pub type Length = geometry.Length
 pub type Micrometers = geometry.Coordinate
 pub type Position = screen.Position
 pub type Problem = problem.Problem
@@ -51,17 +51,19 @@ pub fn Pointer.screens(self) -> [Screen] { @desk.screens }
 
 pub fn Pointer.position(self) -> Position {
   claim @screens().any(each => each.has(result))
+  claim @confinement().is_empty() or @confinement().any(region => region.has(result))
 
   @desk.position_of(@place)
 }
 
-// Moves the pointer by a physical distance, sliding along whatever is in its way. now is
-// the movement's time, on any clock that the caller keeps to.
+// Moves the pointer by a physical distance, sliding along whatever is in its way. now is the
+// movement's time, on any clock that the caller keeps to.
 pub fn Pointer.move(edit self, dx: Micrometers, dy: Micrometers, now: Duration) -> Outcome {
+  claim terminates
   claim result.position == @position()
+  claim identical(@screens(), (old self).screens()) and @confinement() == (old self).confinement()
 
-  var path = Trace { settings: @settings, now, place: @place, effort: @effort }
-  path.follow(Stroke(dx, dy), @desk)
+  path = trace.follow(Stroke(dx, dy), @desk, @settings, now, @place, @effort)
   @place = path.place
   @effort = path.effort
   fired = @latch.update(@desk.screens[@place.screen], @place.point, path.pressure, now, @settings)
@@ -71,6 +73,7 @@ pub fn Pointer.move(edit self, dx: Micrometers, dy: Micrometers, now: Duration) 
 // Puts the pointer straight on a pixel, as a program or a tablet does. Barriers don't stop it.
 pub fn Pointer.warp(edit self, position: Position) fails Problem {
   claim if succeeds { @position() == position } else { identical(self, old self) }
+  claim identical(@screens(), (old self).screens()) and @confinement() == (old self).confinement()
 
   @put(@desk.place_of(position), @desk)
 }

@@ -24,6 +24,10 @@ pub fn Ruler.pixel_at(self, at: Coordinate) -> Length {
 
 // Returns where a pixel begins. The one after the last begins at the screen's far edge.
 pub fn Ruler.start_of(self, pixel: Coordinate) -> Int {
+  claim every at: Coordinate {
+    if @span.has(at) { (at < result) == (@pixel_at(at) < pixel) }
+  }
+
   @span.start + (pixel * @length()).ceil_div(@pixels)
 }
 

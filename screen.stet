@@ -10,6 +10,12 @@ pub data Position { screen: ScreenId, x: Int, y: Int }
 // A rectangle of a screen's pixels. It may hang off the screen, as a window can.
 pub data Region { screen: ScreenId, left: Int, top: Int, width: Int, height: Int }
 
+pub fn Region.has(self, position: Position) -> Bool {
+  position.screen == @screen
+    and 0 <= i128(position.x) - @left < @width
+    and 0 <= i128(position.y) - @top < @height
+}
+
 // Stops movement along an axis, both ways, just before the pixel that's numbered at. Its span is
 // the pixels that it covers on the other axis.
 pub data Barrier { axis: Axis, at: Length, span: Span }
@@ -114,6 +120,13 @@ internal fn Screen.carry(self, point: Point, to: Screen) -> Point {
 
 // Returns the part of the desk where a region shows on this screen, if it does.
 internal fn Screen.cover(self, region: Region) -> Rect? {
+  claim if result is some(area) { @frame().encloses(area) }
+  claim every point: Point {
+    if @frame().has(point) {
+      (result is some(area) and area.has(point)) == region.has(@position_at(point))
+    }
+  }
+
   if region.screen != @id { return none }
   x = try @x.clip(region.left, region.width)
   y = try @y.clip(region.top, region.height)

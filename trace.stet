@@ -31,22 +31,39 @@ data Run { effect: Effect, steps: Steps }
 
 const stopped = Run { effect: :stop, steps: max_length }
 
-pub fn Trace.follow(edit self, stroke: Stroke, desk: Desk) {
-  require desk.has(@place)
-  claim if desk.allows(old @place) { desk.allows(@place) }
+// The pointer starts at a place, with some effort already spent there.
+pub fn follow(
+  stroke: Stroke,
+  desk: Desk,
+  settings: Settings,
+  now: Duration,
+  start: Place,
+  effort: Effort,
+) -> Trace {
+  proved require desk.allows(start)
+  claim desk.allows(result.place)
 
-  @effort.expire(@now, @settings)
-  var rest = stroke
+  var path = Trace { settings, now, place: start, effort }, rest = stroke
+  path.effort.expire(now, settings)
   while rest.remaining() > 0 {
-    x_run = @run(rest, :x, desk)
-    y_run = @run(rest, :y, desk)
+    decreases rest.remaining()
+    invariant desk.allows(path.place)
+    invariant path.pressed() + rest.remaining() <= stroke.remaining()
+
+    x_run = path.run(rest, :x, desk)
+    y_run = path.run(rest, :y, desk)
     leg = rest.next_leg(x_run.steps, y_run.steps)
-    @apply(if leg.direction.axis == :x { x_run.effect } else { y_run.effect }, leg, desk)
+    path.apply(if leg.direction.axis == :x { x_run } else { y_run }, leg, desk)
     rest.advance(leg)
   }
+
+  path
 }
 
 fn Trace.run(self, stroke: Stroke, axis: Axis, desk: Desk) -> Run {
+  proved require desk.has(@place)
+  claim @may_take(result, stroke.along(axis).direction, desk)
+
   if stroke.along(axis).remaining() == 0 { return stopped }
   direction = stroke.along(axis).direction
   drift = stroke.along(axis.other()).heading()
@@ -58,6 +75,9 @@ fn Trace.run(self, stroke: Stroke, axis: Axis, desk: Desk) -> Run {
 }
 
 fn Trace.run_on_screen(self, direction: Direction, drift: Direction?, desk: Desk) -> Run {
+  proved require desk.has(@place)
+  claim @may_take(result, direction, desk)
+
   screen = desk.screens[@place.screen]
   free = min(desk.room(@place, direction), screen.clearance(@place.point, direction))
   if free == 0 { return stopped }
@@ -66,6 +86,9 @@ fn Trace.run_on_screen(self, direction: Direction, drift: Direction?, desk: Desk
 }
 
 fn Trace.run_at_edge(self, direction: Direction, drift: Direction?, desk: Desk) -> Run {
+  proved require desk.has(@place)
+  claim @may_take(result, direction, desk)
+
   screen = desk.screens[@place.screen]
   if screen.hot_corner_at(@place.point, @settings) is some(corner) and corner.faces(direction) {
     return Run { effect: :press(HotCorner { screen: screen.id, corner }), steps: max_length }
@@ -84,8 +107,15 @@ fn Trace.run_at_edge(self, direction: Direction, drift: Direction?, desk: Desk) 
   }
 }
 
-fn Trace.apply(edit self, effect: Effect, leg: Leg, desk: Desk) {
-  match effect {
+fn Trace.apply(edit self, run: Run, leg: Leg, desk: Desk) {
+  proved require desk.allows(@place)
+    and @may_take(run, leg.direction, desk)
+    and leg.steps <= run.steps
+  proved require @pressed() <= 2 * max_length
+  claim desk.allows(@place)
+  claim @pressed() <= (old self).pressed() + leg.steps
+
+  match run.effect {
     :glide => {
       @place.point = @place.point.moved(leg.direction, leg.steps)
       @effort.forget(leg.direction.axis)
@@ -107,5 +137,17 @@ fn Trace.apply(edit self, effect: Effect, leg: Leg, desk: Desk) {
       @place = landing
       @effort = Effort()
     }
+  }
+}
+
+spec fn Trace.pressed(self) -> Int { @pressure?.distance else 0 }
+
+// What has to be true of a run for its steps to be safe to take.
+spec fn Trace.may_take(self, run: Run, direction: Direction, desk: Desk) -> Bool {
+  desk.has(@place) and match run.effect {
+    :glide => run.steps <= desk.room(@place, direction)
+    :resist => @effort.spent(direction) + run.steps <= max_length
+    :cross(landing) => desk.allows(landing)
+    :stop | :press(_) => true
   }
 }
