@@ -14,7 +14,9 @@ pub fn landing(
   drift: Direction?,
 ) -> Place? {
   require desk.has(from)
-  claim if result is some(to) { desk.has(to) }
+  claim if result is some(to) {
+    desk.has(to) and desk.screens[to.screen].frame().room(to.point, direction.opposite()) == 0
+  }
 
   source = desk.screens[from.screen].frame()
   across = direction.axis.other()

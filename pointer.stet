@@ -10,6 +10,7 @@ import ./effort { Effort }
 import ./geometry
 import ./latch { Latch }
 import ./problem
+import ./route
 import ./screen
 import ./settings
 import ./stroke { Stroke }
@@ -61,6 +62,7 @@ pub fn Pointer.position(self) -> Position {
 pub fn Pointer.move(edit self, dx: Micrometers, dy: Micrometers, now: Duration) -> Outcome {
   claim terminates
   claim result.position == @position()
+  claim route.respects_barriers(@desk, (old self).position(), result.crossings, result.position)
   claim identical(@screens(), (old self).screens()) and @confinement() == (old self).confinement()
 
   path = trace.follow(Stroke(dx, dy), @desk, @settings, now, @place, @effort)

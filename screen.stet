@@ -49,11 +49,15 @@ pub fn Screen.new(
 
 // Adds a barrier along the left of column x. With x equal to columns(), it's on the right edge.
 pub fn Screen.add_vertical_barrier(edit self, x: Int, top: Int, height: Int) fails Problem {
+  claim if succeeds { @has_added(old @barriers, :x, x, top, height) }
+
   @add_barrier(:x, x, top, height)
 }
 
 // Adds a barrier along the top of row y. With y equal to rows(), it's on the bottom edge.
 pub fn Screen.add_horizontal_barrier(edit self, y: Int, left: Int, width: Int) fails Problem {
+  claim if succeeds { @has_added(old @barriers, :y, y, left, width) }
+
   @add_barrier(:y, y, left, width)
 }
 
@@ -62,6 +66,25 @@ fn Screen.add_barrier(edit self, axis: Axis, at: Int, first: Int, count: Int) {
   if not 0 <= at <= @ruler(axis).pixels { fail Problem.off_screen(@id) }
   span = @ruler(axis.other()).clip(first, count) else fail Problem.off_screen(@id)
   @barriers.push(Barrier { axis, at, span })
+}
+
+// The screen has its earlier barriers, and one more that covers just the pixels that were asked
+// for.
+spec fn Screen.has_added(
+  self,
+  earlier: [Barrier],
+  axis: Axis,
+  at: Int,
+  first: Int,
+  count: Int,
+) -> Bool {
+  added = @barriers.last() else return false
+  @barriers == earlier + [added]
+    and added.axis == axis
+    and added.at == at
+    and every pixel in 0..@ruler(axis.other()).pixels {
+      added.span.has(pixel) == (first <= pixel < first + count)
+    }
 }
 
 // Marks pixels that the user aims at, such as a scroll bar. Leaving the screen near them takes a
@@ -136,12 +159,15 @@ internal fn Screen.cover(self, region: Region) -> Rect? {
 // Returns how far a point can go in a direction without passing a barrier.
 internal fn Screen.clearance(self, point: Point, direction: Direction) -> Length {
   require @frame().has(point)
+  claim every barrier in @barriers { @is_short_of(barrier, point, direction, result) }
 
   axis = direction.axis
   lane = @ruler(axis.other()).pixel_at(point.along(axis.other()))
   at = point.along(axis)
   var nearest = max_length
-  for barrier in @barriers {
+  for index, barrier in @barriers {
+    invariant every seen in @barriers[..index] { @is_short_of(seen, point, direction, nearest) }
+
     if barrier.axis != axis or not barrier.span.has(lane) { continue }
     line = @ruler(axis).start_of(barrier.at)
     distance = if direction.is_forward { line - 1 - at } else { at - line }
@@ -149,6 +175,28 @@ internal fn Screen.clearance(self, point: Point, direction: Direction) -> Length
   }
 
   nearest
+}
+
+// Whether some steps from a point would leave it on the same side of a barrier, or miss the
+// barrier.
+spec fn Screen.is_short_of(
+  self,
+  barrier: Barrier,
+  point: Point,
+  direction: Direction,
+  steps: Int,
+) -> Bool {
+  axis = direction.axis
+  at = point.along(axis)
+  line = @ruler(axis).start_of(barrier.at)
+  not @frame().has(point)
+    or barrier.axis != axis
+    or not barrier.span.has(@ruler(axis.other()).pixel_at(point.along(axis.other())))
+    or if direction.is_forward {
+      line <= at or at + steps < line
+    } else {
+      at < line or line <= at - steps
+    }
 }
 
 // Returns the push that it takes to leave the screen from a point on its edge.

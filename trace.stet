@@ -5,6 +5,7 @@ import ./effort { Effort }
 import ./geometry { Axis, Direction, max_length }
 import ./horizon
 import ./latch { HotCorner, Pressure }
+import ./route
 import ./screen { Position }
 import ./settings { Settings }
 import ./stroke { Leg, Steps, Stroke }
@@ -42,18 +43,45 @@ pub fn follow(
 ) -> Trace {
   proved require desk.allows(start)
   claim desk.allows(result.place)
+  claim route.respects_barriers(
+    desk,
+    desk.position_of(start),
+    result.crossings,
+    desk.position_of(result.place),
+  )
 
   var path = Trace { settings, now, place: start, effort }, rest = stroke
   path.effort.expire(now, settings)
+  spec origin = desk.position_of(start)
   while rest.remaining() > 0 {
     decreases rest.remaining()
     invariant desk.allows(path.place)
     invariant path.pressed() + rest.remaining() <= stroke.remaining()
+    invariant rest.x.direction == stroke.x.direction and rest.y.direction == stroke.y.direction
+    invariant route.respects_barriers(desk, origin, path.crossings, desk.position_of(path.place))
+    invariant route.follows(
+      stroke,
+      route.entry(origin, path.crossings),
+      desk.position_of(path.place),
+    )
 
     x_run = path.run(rest, :x, desk)
     y_run = path.run(rest, :y, desk)
     leg = rest.next_leg(x_run.steps, y_run.steps)
+    spec before = path
     path.apply(if leg.direction.axis == :x { x_run } else { y_run }, leg, desk)
+    prove if path.crossings == before.crossings {
+      route.is_clear(desk, route.entry(origin, path.crossings), desk.position_of(path.place))
+    } by {
+      route.clear_stretches_join(
+        desk,
+        stroke,
+        route.entry(origin, path.crossings),
+        desk.position_of(before.place),
+        desk.position_of(path.place),
+      )
+    }
+
     rest.advance(leg)
   }
 
@@ -87,6 +115,7 @@ fn Trace.run_on_screen(self, direction: Direction, drift: Direction?, desk: Desk
 
 fn Trace.run_at_edge(self, direction: Direction, drift: Direction?, desk: Desk) -> Run {
   proved require desk.has(@place)
+  proved require desk.screens[@place.screen].frame().room(@place.point, direction) == 0
   claim @may_take(result, direction, desk)
 
   screen = desk.screens[@place.screen]
@@ -99,6 +128,8 @@ fn Trace.run_at_edge(self, direction: Direction, drift: Direction?, desk: Desk) 
     return stopped
   }
 
+  proof route.clearance_opens_edge(desk, @place, direction)
+  proof route.clearance_opens_edge(desk, landing, direction.opposite())
   owed = screen.resistance_at(@place.point, @settings) - @effort.spent(direction)
   if owed > 0 {
     Run { effect: :resist, steps: owed }
@@ -115,9 +146,21 @@ fn Trace.apply(edit self, run: Run, leg: Leg, desk: Desk) {
   claim desk.allows(@place)
   claim @pressed() <= (old self).pressed() + leg.steps
 
+  spec left = desk.position_of(old @place)
+  claim if run.effect is :cross(_) {
+    crossing = Crossing { from: left, to: desk.position_of(@place), direction: leg.direction }
+    @crossings == old @crossings + [crossing] and route.is_passable(desk, crossing)
+  } else {
+    @crossings == old @crossings
+      and route.is_clear(desk, left, desk.position_of(@place))
+      and route.is_straight_on(leg.direction, left, desk.position_of(@place))
+  }
+
   match run.effect {
     :glide => {
+      spec before = @place
       @place.point = @place.point.moved(leg.direction, leg.steps)
+      proof route.clearance_is_clear(desk, before, @place, leg.direction, leg.steps)
       @effort.forget(leg.direction.axis)
     }
     :stop => {}
@@ -146,8 +189,11 @@ spec fn Trace.pressed(self) -> Int { @pressure?.distance else 0 }
 spec fn Trace.may_take(self, run: Run, direction: Direction, desk: Desk) -> Bool {
   desk.has(@place) and match run.effect {
     :glide => run.steps <= desk.room(@place, direction)
+      and run.steps <= desk.screens[@place.screen].clearance(@place.point, direction)
     :resist => @effort.spent(direction) + run.steps <= max_length
     :cross(landing) => desk.allows(landing)
+      and route.is_edge_open(desk, desk.position_of(@place), direction)
+      and route.is_edge_open(desk, desk.position_of(landing), direction.opposite())
     :stop | :press(_) => true
   }
 }
