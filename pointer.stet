@@ -8,7 +8,7 @@ must not panic
 import ./desk { Desk, Place }
 import ./effort { Effort }
 import ./geometry
-import ./latch { Latch }
+import ./latch { HotCorner, Latch }
 import ./problem
 import ./route
 import ./screen
@@ -36,8 +36,19 @@ pub data Outcome { position: Position, crossings: List<Crossing>, fired: Corner?
 // What came of a change to the screens. A confinement ends when none of its regions is left.
 pub data Rearrangement { position: Position, has_ended_confinement: Bool }
 
-pub type Pointer { pub settings: Settings, desk: Desk, place: Place, effort: Effort, latch: Latch }
+pub type Pointer {
+  pub readonly settings: Settings,
+  desk: Desk,
+  place: Place,
+  effort: Effort,
+  latch: Latch,
+}
   claim @desk.allows(@place)
+
+  // A corner that has fired is remembered for as long as the pointer stays by it.
+  claim every pub method {
+    if (old @latch) is :fired(hot) and @is_by(hot) { @has_fired(hot) }
+  }
 
 // The pointer starts in the middle of the first screen.
 pub fn Pointer.new(take screens: List<Screen>, settings: Settings = Settings {}) -> Pointer
@@ -47,6 +58,8 @@ pub fn Pointer.new(take screens: List<Screen>, settings: Settings = Settings {})
   place = desk.place_of(Position { screen: first.id, x: first.columns() / 2, y: first.rows() / 2 })
   Pointer { settings, desk, place, effort: Effort(), latch: :ready }
 }
+
+pub fn Pointer.configure(edit self, settings: Settings) { @settings = settings }
 
 pub fn Pointer.screens(self) -> [Screen] { @desk.screens }
 
@@ -64,6 +77,11 @@ pub fn Pointer.move(edit self, dx: Micrometers, dy: Micrometers, now: Duration) 
   claim result.position == @position()
   claim route.respects_barriers(@desk, (old self).position(), result.crossings, result.position)
   claim identical(@screens(), (old self).screens()) and @confinement() == (old self).confinement()
+  claim if result.fired is some(corner) {
+    @has_fired(HotCorner { screen: result.position.screen, corner })
+  }
+
+  claim if (old @latch) is :fired(hot) and @is_by(hot) { result.fired is none }
 
   path = trace.follow(Stroke(dx, dy), @desk, @settings, now, @place, @effort)
   @place = path.place
@@ -144,3 +162,14 @@ fn Pointer.put(edit self, place: Place, take new_desk: Desk) {
   @desk = new_desk
   @place = place
 }
+
+// Whether the pointer is in a corner or its margin.
+internal fn Pointer.is_by(self, hot: HotCorner) -> Bool {
+  hot.holds(
+    @desk.screens[@place.screen],
+    @place.point,
+    @settings.corner_size + @settings.corner_margin,
+  )
+}
+
+internal spec fn Pointer.has_fired(self, hot: HotCorner) -> Bool { @latch == :fired(hot) }

@@ -35,7 +35,7 @@ test "a gap takes no movement to cross, unless it's too wide to bridge" {
   screens = [monitor(), laptop(left: 640 * mm)]
   var pointer = pointer_at(at(1, 2360, 960), screens, Settings { max_gap: 40 * mm })
   expect pointer.move(30 * mm, 0, 0s).position == at(2, 201, 1001)
-  pointer.settings.max_gap = 40 * mm - 1
+  pointer.configure(Settings { max_gap: 40 * mm - 1 })
   expect pointer.move(-30 * mm, 0, 0s).position == at(2, 0, 1001)
 }
 
@@ -50,7 +50,7 @@ test "one fast movement reports each screen that it passes over" {
 test "a ledge leads to the neighbor's nearest point, within max_shift" {
   var pointer = pointer_at(at(1, 2399, 160), [monitor(), laptop()], Settings { max_shift: 99 * mm })
   expect pointer.move(5 * mm, 0, 0s).position == at(1, 2399, 160)
-  pointer.settings.max_shift = 100 * mm
+  pointer.configure(Settings { max_shift: 100 * mm })
   expect pointer.move(5 * mm, 0, 0s).position == at(2, 49, 0)
 }
 
