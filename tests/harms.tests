@@ -1,0 +1,77 @@
+// What must never happen to a user, tested without the model, which could share a mistaken rule.
+import pointer { Micrometers, Pointer, Screen }
+import random
+import ./helpers { at, laptop, monitor, pointer_at }
+
+// Sprinkles small screens over a desk. Each pixel is a micrometer, so a warp can reach any point.
+fn scattered_screens(seed: Int) -> Pointer {
+  var rng = random.new(seed)
+  var pointer = Pointer([Screen(0, columns: 3, rows: 3, left: 9, top: 9, width: 3, height: 3)])
+  for id in 1..2 + rng.below(12) {
+    width = 1 + rng.below(8)
+    height = 1 + rng.below(8)
+    screen = Screen(id, width, height, rng.below(20), rng.below(20), width, height)
+    _ = pointer.plug(screen) catch :overlapping(_, _) { continue }
+  }
+
+  pointer
+}
+
+test "however the screens stand, each can be reached from every other" {
+  var pointer = scattered_screens(each(0..300))
+  screens = copy pointer.screens()
+  var links = Set<(Int, Int)>()
+  for screen in screens {
+    for pixel in 0..screen.columns() * screen.rows() {
+      for heading in 0..9 {
+        pointer.warp(at(screen.id, pixel % screen.columns(), pixel / screen.columns()))
+        links.add((screen.id, pointer.move(heading % 3 - 1, heading / 3 - 1, 0s).position.screen))
+      }
+    }
+  }
+
+  for start in screens {
+    var reached = Set.of([start.id])
+    for _ in screens {
+      for (from, to) in links {
+        if reached.has(from) { reached.add(to) }
+      }
+    }
+
+    expect reached.size == screens.size
+  }
+}
+
+test "one movement never comes back to a screen that it has left" {
+  var pointer = scattered_screens(each(0..1000)), rng = random.new(1)
+  for _ in 0..50 {
+    var visited = Set.of([pointer.position().screen])
+    for crossing in pointer.move(rng.below(201) - 100, rng.below(201) - 100, 0s).crossings {
+      expect not visited.has(crossing.to.screen)
+      visited.add(crossing.to.screen)
+    }
+  }
+}
+
+test "no movements get out of a pen of barriers" (movements: List<(Micrometers, Micrometers)>) {
+  var screen = monitor()
+  for x in [2000, 2400] { screen.add_vertical_barrier(x, top: 500, height: 100) }
+  for y in [500, 600] { screen.add_horizontal_barrier(y, left: 2000, width: 400) }
+  var pointer = pointer_at(at(1, 2200, 550), [screen, laptop()])
+  for (dx, dy) in movements {
+    position = pointer.move(dx, dy, 0s).position
+    expect position.screen == 1 and position.x >= 2000 and 500 <= position.y < 600
+  }
+}
+
+test "the longest movement crosses the largest desk" {
+  far = 1 << 31
+  var pointer = pointer_at(at(1, 0, 0), [
+    Screen(1, columns: far, rows: far, left: -far, top: -far, width: far, height: far),
+    Screen(2, columns: far, rows: far, left: 0, top: 0, width: far, height: far),
+  ])
+
+  expect pointer.move(far, far, 0s).position.screen == 2
+  expect pointer.move(far, far, 0s).position == at(2, far - 1, far - 1)
+  expect pointer.unplug(2).position == at(1, far - 1, far - 1)
+}
