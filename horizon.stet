@@ -50,11 +50,14 @@ fn Horizon.note_bridges(edit self, desk: Desk, settings: Settings, place: Place,
 
   axis = @direction.axis
   landing = bridge.landing(desk, settings, place, edge, none)
+  if landing is some(current) { @note_obstacles(desk.screens[current.screen], desk.regions) }
+
+  source = desk.screens[place.screen].frame()
   for screen in desk.screens {
     span = screen.frame().along(axis)
+    if source.gap_to(screen.frame(), edge) < 0 or not span.overlaps(source.along(axis)) { continue }
     @note_ends(span)
     @note_ends(span, margin: settings.max_shift)
-    @note_obstacles(screen, desk.regions)
 
     // Between two neighbors, the nearer one changes halfway, on either side of a tie.
     if landing is some(current) and current.point.along(axis) != @at {

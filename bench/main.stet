@@ -1,0 +1,41 @@
+// Times movements on a pair of screens, and on video walls, all with barriers, controls and
+// corners.
+import pointer { Pointer, Screen }
+import random
+
+const mm = 1000
+
+fn wall(across: Int, down: Int) -> Pointer {
+  Pointer(List.filled_by(across * down, id => {
+    left = id % across * 610 * mm
+    top = id / across * 350 * mm + id % across * mm
+    var screen = Screen(id, 3840, 2160, left, top, 597 * mm, 336 * mm)
+    screen.add_hot_corner(:top_left)
+    for i in 1..=8 {
+      screen.add_vertical_barrier(x: i * 400, top: i * 200, height: 100)
+      screen.add_control(left: 3820, top: i * 200, width: 20, height: 100)
+    }
+
+    screen
+  }))
+}
+
+fn time(across: Int, down: Int, title: Str, reach: Int, count: Int) {
+  var pointer = wall(across, down), rng = random.new(1), crossings = 0
+  started = Clock.monotonic()
+  for i in 0..count {
+    dx = rng.below(2 * reach) - reach
+    dy = rng.below(2 * reach) - reach
+    crossings += pointer.move(dx, dy, i * 1ms).crossings.size
+  }
+
+  each = (Clock.monotonic() - started).micros() * 1000 / count
+  Console.print("{across * down} screens, {title}: {each} ns each, {crossings} crossings in all")
+}
+
+fn main() {
+  for (across, down) in [(2, 1), (8, 8), (32, 32)] {
+    time(across, down, "ordinary movements", 10 * mm, 1_000_000)
+    time(across, down, "the longest movements", 1 << 31, 200)
+  }
+}
