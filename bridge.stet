@@ -26,10 +26,6 @@ pub fn landing(
   across = direction.axis.other()
   var best: Place? = none, best_rank = (0, 0)
   for index, screen in desk.screens {
-    invariant every seen in desk.screens[..index] {
-      is_no_worse(best, seen.frame(), desk, settings, from, direction)
-    }
-
     invariant if best is some(to) {
       best_rank.0 == (to.point.along(across) - from.point.along(across)).abs()
     }

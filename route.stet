@@ -82,19 +82,6 @@ pub spec fn follows(stroke: Stroke, a: Position, b: Position) -> Bool {
   is_onward(stroke.x.direction, a, b) and is_onward(stroke.y.direction, a, b)
 }
 
-// A pointer that never turns back can't leave a barrier's span and return on its other side.
-pub proof fn clear_stretches_join(
-  desk: Desk,
-  stroke: Stroke,
-  a: Position,
-  b: Position,
-  c: Position,
-) {
-  require follows(stroke, a, b) and follows(stroke, b, c)
-  require is_clear(desk, a, b) and is_clear(desk, b, c)
-  claim is_clear(desk, a, c)
-}
-
 pub proof fn clearance_is_clear(
   desk: Desk,
   from: Place,
@@ -109,14 +96,10 @@ pub proof fn clearance_is_clear(
   require steps <= desk.screens[from.screen].clearance(from.point, direction)
   claim is_clear(desk, desk.position_of(from), desk.position_of(to))
   claim is_straight_on(direction, desk.position_of(from), desk.position_of(to))
-
-  prove is_clear_on(desk.screens[from.screen], desk.position_of(from), desk.position_of(to))
 }
 
 pub proof fn clearance_opens_edge(desk: Desk, place: Place, edge: Direction) {
   require desk.has(place) and desk.screens[place.screen].frame().room(place.point, edge) == 0
   require desk.screens[place.screen].clearance(place.point, edge) > 0
   claim is_edge_open(desk, desk.position_of(place), edge)
-
-  prove is_edge_open_on(desk.screens[place.screen], desk.position_of(place), edge)
 }

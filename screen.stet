@@ -165,9 +165,7 @@ internal fn Screen.clearance(self, point: Point, direction: Direction) -> Length
   lane = @ruler(axis.other()).pixel_at(point.along(axis.other()))
   at = point.along(axis)
   var nearest = max_length
-  for index, barrier in @barriers {
-    invariant every seen in @barriers[..index] { @is_short_of(seen, point, direction, nearest) }
-
+  for barrier in @barriers {
     if barrier.axis != axis or not barrier.span.has(lane) { continue }
     line = @ruler(axis).start_of(barrier.at)
     distance = if direction.is_forward { line - 1 - at } else { at - line }

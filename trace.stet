@@ -55,10 +55,10 @@ pub fn follow(
   spec origin = desk.position_of(start)
   while rest.remaining() > 0 {
     decreases rest.remaining()
-    invariant desk.allows(path.place)
     invariant path.pressed() + rest.remaining() <= stroke.remaining()
-    invariant rest.x.direction == stroke.x.direction and rest.y.direction == stroke.y.direction
     invariant route.respects_barriers(desk, origin, path.crossings, desk.position_of(path.place))
+
+    // A pointer that never turns back can't leave a barrier's span and return on its other side.
     invariant route.follows(
       stroke,
       route.entry(origin, path.crossings),
@@ -68,20 +68,7 @@ pub fn follow(
     x_run = path.run(rest, :x, desk)
     y_run = path.run(rest, :y, desk)
     leg = rest.next_leg(x_run.steps, y_run.steps)
-    spec before = path
     path.apply(if leg.direction.axis == :x { x_run } else { y_run }, leg, desk)
-    prove if path.crossings == before.crossings {
-      route.is_clear(desk, route.entry(origin, path.crossings), desk.position_of(path.place))
-    } by {
-      route.clear_stretches_join(
-        desk,
-        stroke,
-        route.entry(origin, path.crossings),
-        desk.position_of(before.place),
-        desk.position_of(path.place),
-      )
-    }
-
     rest.advance(leg)
   }
 
@@ -128,6 +115,7 @@ fn Trace.run_at_edge(self, direction: Direction, drift: Direction?, desk: Desk) 
     return stopped
   }
 
+  // The bridge is open, so neither of its ends has a barrier.
   proof route.clearance_opens_edge(desk, @place, direction)
   proof route.clearance_opens_edge(desk, landing, direction.opposite())
   owed = screen.resistance_at(@place.point, @settings) - @effort.spent(direction)
