@@ -53,6 +53,8 @@ pub type Pointer {
 // The pointer starts in the middle of the first screen.
 pub fn Pointer.new(take screens: List<Screen>, settings: Settings = Settings {}) -> Pointer
     fails Problem {
+  claim if succeeds { identical(result.screens(), old screens) }
+
   desk = Desk(screens)
   first = desk.screens[0]
   place = desk.place_of(Position { screen: first.id, x: first.columns() / 2, y: first.rows() / 2 })
