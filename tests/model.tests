@@ -1,10 +1,11 @@
 // A slow, plain pointer that takes every micrometer separately. It's written from the rules in
 // README.md and NOTES.md, and borrows only the package's records for settings and results.
-import arrays
 import pointer { Corner, Crossing, Direction, Outcome, Position, Region, Settings }
 
 // Index 0 is x, and index 1 is y.
 pub type Pair = [Int; 2]
+
+pub fn map_pair(pair: Pair, change: fn(Int) -> Int) -> Pair { [change(pair[0]), change(pair[1])] }
 
 pub data Fence { axis: Int, at: Int, first: Int, count: Int }
 
@@ -42,7 +43,7 @@ fn Monitor.covers(self, point: Pair) -> Bool {
 }
 
 fn Monitor.pixel(self, point: Pair) -> Pair {
-  arrays.map([0, 1], axis => (point[axis] - @start[axis]) * @pixels[axis] / @size[axis])
+  map_pair([0, 1], axis => (point[axis] - @start[axis]) * @pixels[axis] / @size[axis])
 }
 
 fn Monitor.position(self, point: Pair) -> Position {
@@ -50,11 +51,11 @@ fn Monitor.position(self, point: Pair) -> Position {
 }
 
 fn Monitor.nearest(self, point: Pair) -> Pair {
-  arrays.map([0, 1], axis => point[axis].clamp(@start[axis], @end(axis) - 1))
+  map_pair([0, 1], axis => point[axis].clamp(@start[axis], @end(axis) - 1))
 }
 
 pub fn Monitor.middle(self, pixel: Pair) -> Pair {
-  arrays.map([0, 1], axis => {
+  map_pair([0, 1], axis => {
     all = List.filled_by(@size[axis], i => @start[axis] + i)
     on_pixel = all.filter(at => @pixel([at, at])[axis] == pixel[axis])
     on_pixel[on_pixel.size / 2]
@@ -157,8 +158,8 @@ pub fn Model.move(edit self, by_amount: Pair, now: Duration) -> Outcome {
     if shove is some(last) and not 0s <= now - last.latest <= @settings.max_pause { shove = none }
   }
 
-  counts = arrays.map(by_amount, amount => amount.abs())
-  signs = arrays.map(by_amount, amount => amount.sign())
+  counts = map_pair(by_amount, amount => amount.abs())
+  signs = map_pair(by_amount, amount => amount.sign())
 
   // Step k of n is due at time k / n, which is scaled here to be a whole number.
   var steps = List<(Int, Int)>()

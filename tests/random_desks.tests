@@ -1,9 +1,8 @@
 // Runs the package and the model side by side. The desks are a few dozen micrometers wide, so that
 // the pointer often meets edges, ties and pixel boundaries exactly.
-import arrays
 import pointer { Corner, Pointer, Position, Region, Screen, Settings }
 import random { Rng }
-import ./model { Button, Fence, Model, Monitor, Pair }
+import ./model { Button, Fence, Model, Monitor, Pair, map_pair }
 
 fn between(edit rng: Rng, low: Int, high: Int) -> Int { low + rng.below(high - low + 1) }
 
@@ -20,13 +19,13 @@ fn any_fence(edit rng: Rng, pixels: Pair) -> Fence {
 // Half of the monitors are on a grid, so that they touch and line up.
 fn any_monitor(edit rng: Rng, id: Int) -> Monitor {
   unit = if rng.below(2) == 0 { 1 } else { 8 }
-  start = arrays.map([0, 1], _ => between(edit rng, -24 / unit, 24 / unit) * unit)
-  size = arrays.map([0, 1], _ => between(edit rng, 1, 24 / unit) * unit)
-  pixels = arrays.map(size, length => between(edit rng, 1, length))
+  start = map_pair([0, 1], _ => between(edit rng, -24 / unit, 24 / unit) * unit)
+  size = map_pair([0, 1], _ => between(edit rng, 1, 24 / unit) * unit)
+  pixels = map_pair(size, length => between(edit rng, 1, length))
   fences = List.filled_by(rng.below(4), _ => any_fence(edit rng, pixels))
   buttons = List.filled_by(rng.below(3), _ => Button {
     first: pair_below(edit rng, pixels),
-    count: arrays.map(pixels, limit => between(edit rng, 1, limit)),
+    count: map_pair(pixels, limit => between(edit rng, 1, limit)),
     resistance: rng.below(30),
   })
 
@@ -111,7 +110,7 @@ fn Twins.new(monitors: List<Monitor>, settings: Settings) -> Twins {
 
 // Makes the same movement a few times, as a hand does.
 fn Twins.move(edit self, edit rng: Rng) {
-  [dx, dy] = arrays.map([0, 1], _ => {
+  [dx, dy] = map_pair([0, 1], _ => {
     reach = [0, 3, 20, 90][rng.below(4)]
     between(edit rng, -reach, reach)
   })
@@ -139,8 +138,8 @@ fn Twins.warp(edit self, edit rng: Rng) {
 fn Twins.confine(edit self, edit rng: Rng) {
   regions = List.filled_by(between(edit rng, 1, 6), _ => {
     monitor = @model.monitors[rng.below(@model.monitors.size)]
-    [left, top] = arrays.map(monitor.pixels, pixels => between(edit rng, -1, pixels / 2))
-    [width, height] = arrays.map(monitor.pixels, pixels => between(edit rng, 2, pixels + 2))
+    [left, top] = map_pair(monitor.pixels, pixels => between(edit rng, -1, pixels / 2))
+    [width, height] = map_pair(monitor.pixels, pixels => between(edit rng, 2, pixels + 2))
     Region { screen: monitor.id, left, top, width, height }
   })
 
