@@ -30,5 +30,6 @@
 - A corner is rounded up to whole pixels, and neither it nor its margin goes past the middle of the screen.
 - Pressure is the movement that the corner's two screen edges stop, added together. A barrier or a region's border further in doesn't make any. Corners work while the pointer is confined, if it can reach them.
 - A push on a corner starts again if the pointer leaves the corner, pushes on another or pauses too long, or if the clock goes back. Only a movement that pushes, and ends in the corner, can fire it.
+- New settings take effect when the pointer is next moved or placed. A push carries on, and all that it has pushed so far counts. A corner that has fired stays quiet until the pointer comes to rest outside the margin that's then in force.
 - Being placed outside a corner's margin counts as leaving it.
 - On a screen that's one pixel wide or high, corners share pixels. The first that was made hot is the one that works, and none fires until the one that last fired has been left.

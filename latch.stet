@@ -1,5 +1,5 @@
 // Decides when a hot corner fires: once for a sustained push, and not again until it has been left.
-import ./geometry { Corner, Length, Point }
+import ./geometry { Corner, Length, Point, max_length }
 import ./problem { ScreenId }
 import ./screen { Screen }
 import ./settings { Settings }
@@ -58,9 +58,10 @@ fn Latch.after_pressing(self, pressure: Pressure, now: Duration, settings: Setti
     Push { on: pressure.on, distance: 0, started: now, latest: now }
   }
 
-  // Pressure beyond what it takes to fire makes no difference, so it isn't kept.
-  distance = min(earlier.distance + pressure.distance, settings.corner_pressure)
-  if distance == settings.corner_pressure and now - earlier.started >= settings.corner_hold {
+  // corner_pressure may be raised during a push, so this keeps as much as any setting could ask
+  // for.
+  distance = min(earlier.distance + pressure.distance, max_length)
+  if distance >= settings.corner_pressure and now - earlier.started >= settings.corner_hold {
     :fired(pressure.on)
   } else {
     :pushing(Push { ..earlier, distance, latest: now })

@@ -1,4 +1,4 @@
-import pointer { Corner, Pointer, Screen }
+import pointer { Corner, Pointer, Screen, Settings }
 import ./helpers { at, laptop, mm, monitor, pointer_at }
 
 fn with_hot_corners() -> Screen {
@@ -64,6 +64,27 @@ test "changing the screens doesn't let a corner fire again" {
   expect push(edit pointer, -9 * mm, -9 * mm).size == 1
   _ = pointer.arrange([laptop(), monitor(left: -5 * mm)])
   _ = pointer.plug(with_hot_corners())
+  expect push(edit pointer, -9 * mm, -9 * mm, start: 2s) == []
+}
+
+test "all of a push counts if corner_pressure is raised in the middle of it" {
+  for (pressure, fired) in [(59 * mm, true), (61 * mm, false)] {
+    var pointer = in_top_left()
+    _ = pointer.move(-58 * mm, 0, 0s)
+    pointer.configure(Settings { corner_pressure: pressure })
+    _ = pointer.move(-1 * mm, 0, 100ms)
+    expect (pointer.move(-1 * mm, 0, 200ms).fired is not none) == fired
+  }
+}
+
+test "changing the settings doesn't let a corner fire again" {
+  var pointer = in_top_left()
+  expect push(edit pointer, -9 * mm, -9 * mm).size == 1
+
+  // The pointer is within the old margin, and the new one is gone before it next comes to rest.
+  _ = pointer.move(5 * mm, 0, 2s)
+  pointer.configure(Settings { corner_size: 0, corner_margin: 0 })
+  pointer.configure(Settings { corner_pressure: 0, corner_hold: 0s })
   expect push(edit pointer, -9 * mm, -9 * mm, start: 2s) == []
 }
 

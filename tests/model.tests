@@ -1,6 +1,6 @@
 // A slow, plain pointer that takes every micrometer separately. It's written from the rules in
 // README.md and NOTES.md, and borrows only the package's records for settings and results.
-import pointer { Corner, Crossing, Direction, Outcome, Position, Region, Settings }
+import pointer { Corner, Crossing, Direction, Outcome, Position, Rearrangement, Region, Settings }
 
 // Index 0 is x, and index 1 is y.
 pub type Pair = [Int; 2]
@@ -66,9 +66,11 @@ fn Monitor.gap(self, other: Monitor, axis: Int, sign: Int) -> Int {
   if sign > 0 { other.start[axis] - @end(axis) } else { @start[axis] - other.end(axis) }
 }
 
-pub fn Monitor.shares(self, other: Monitor, axis: Int) -> Bool {
+fn Monitor.shares(self, other: Monitor, axis: Int) -> Bool {
   @start[axis] < other.end(axis) and other.start[axis] < @end(axis)
 }
+
+pub fn Monitor.overlaps(self, other: Monitor) -> Bool { @shares(other, 0) and @shares(other, 1) }
 
 // Whether a barrier lies between a point on the monitor and the next one, which may be off it.
 fn Monitor.stops(self, point: Pair, axis: Int, sign: Int) -> Bool {
@@ -111,7 +113,23 @@ fn shows(region: Region, screen: Int, x: Int, y: Int) -> Bool {
     and region.top <= y < region.top + region.height
 }
 
-pub fn Model.arrange(edit self, take monitors: List<Monitor>) {
+pub fn Model.warp(edit self, monitor: Monitor, pixel: Pair) {
+  before = @point
+  @on = monitor
+  @point = monitor.middle(pixel)
+  @was_placed(before)
+}
+
+pub fn Model.confine(edit self, take regions: List<Region>) {
+  before = @point
+  @regions = regions
+  @settle()
+  @was_placed(before)
+}
+
+pub fn Model.arrange(edit self, take monitors: List<Monitor>) -> Rearrangement {
+  before = @point
+  was_confined = not @regions.is_empty()
   @monitors = monitors
   @regions = @regions.filter(region => @monitors.any(monitor => monitor.shows(region)))
   if @monitors.first_where(monitor => monitor.id == @on.id) is some(moved) {
@@ -126,6 +144,11 @@ pub fn Model.arrange(edit self, take monitors: List<Monitor>) {
   }
 
   @settle()
+  @was_placed(before)
+  Rearrangement {
+    position: @position(),
+    has_ended_confinement: was_confined and @regions.is_empty(),
+  }
 }
 
 fn Monitor.shows(self, region: Region) -> Bool {
@@ -133,7 +156,7 @@ fn Monitor.shows(self, region: Region) -> Bool {
 }
 
 // Tries every micrometer of every screen. A tie goes to the first screen, and its first region.
-pub fn Model.settle(edit self) {
+fn Model.settle(edit self) {
   start = @point
   var best = (Int.max_value(), 0, 0)
   for index, monitor in @monitors {
@@ -277,7 +300,7 @@ fn Model.is_near(self, button: Button, axis: Int) -> Bool {
 }
 
 // Notices that the pointer was placed, and not moved, since it was at a point.
-pub fn Model.was_placed(edit self, before: Pair) {
+fn Model.was_placed(edit self, before: Pair) {
   if @point != before { @shoves = [none, none] }
   @leave_corners()
 }

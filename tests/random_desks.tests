@@ -29,24 +29,16 @@ fn any_monitor(edit rng: Rng, id: Int) -> Monitor {
     resistance: rng.below(30),
   })
 
-  Monitor {
-    id,
-    pixels,
-    start,
-    size,
-    fences,
-    buttons,
-    corners: Corner.all.filter(_ => rng.below(3) == 0),
-  }
+  Monitor { id, pixels, start, size, fences, buttons, corners: any_corners(edit rng) }
 }
+
+fn any_corners(edit rng: Rng) -> List<Corner> { Corner.all.filter(_ => rng.below(3) == 0) }
 
 fn any_monitors(edit rng: Rng) -> List<Monitor> {
   var monitors = List<Monitor>()
   for id in 0..between(edit rng, 1, 8) {
     monitor = any_monitor(edit rng, id)
-    if not monitors.any(other => other.shares(monitor, 0) and other.shares(monitor, 1)) {
-      monitors.push(monitor)
-    }
+    if not monitors.any(other => other.overlaps(monitor)) { monitors.push(monitor) }
   }
 
   monitors
@@ -66,7 +58,7 @@ fn any_settings(edit rng: Rng) -> Settings {
     corner_pressure: rng.below(40),
     corner_hold: rng.below(8) * 1ms,
     corner_margin: rng.below(4),
-    max_pause: 10ms,
+    max_pause: between(edit rng, 8, 12) * 1ms,
   }
 }
 
@@ -108,7 +100,8 @@ fn Twins.new(monitors: List<Monitor>, settings: Settings) -> Twins {
   }
 }
 
-// Makes the same movement a few times, as a hand does.
+// Makes the same movement a few times, as a hand does. Sometimes the settings change in between, or
+// the pointer's screen is described again, while it's still pushing or has just fired a corner.
 fn Twins.move(edit self, edit rng: Rng) {
   [dx, dy] = map_pair([0, 1], _ => {
     reach = [0, 3, 20, 90][rng.below(4)]
@@ -118,7 +111,17 @@ fn Twins.move(edit self, edit rng: Rng) {
   for _ in 0..between(edit rng, 1, 3) {
     @now += between(edit rng, -1, 11) * 1ms
     expect @pointer.move(dx, dy, @now) == @model.move([dx, dy], @now)
+    match rng.below(16) {
+      0 | 1 => @configure(any_settings(edit rng))
+      2 => @plug(Monitor { ..@model.on, corners: any_corners(edit rng) })
+      else => {}
+    }
   }
+}
+
+fn Twins.configure(edit self, settings: Settings) {
+  @pointer.configure(settings)
+  @model.settings = settings
 }
 
 fn Twins.warp(edit self, edit rng: Rng) {
@@ -131,8 +134,7 @@ fn Twins.warp(edit self, edit rng: Rng) {
   }
 
   @pointer.warp(position)
-  @model.on = monitor
-  @model.point = monitor.middle(pixel)
+  @model.warp(monitor, pixel)
 }
 
 fn Twins.confine(edit self, edit rng: Rng) {
@@ -144,8 +146,7 @@ fn Twins.confine(edit self, edit rng: Rng) {
   })
 
   @pointer.confine(regions)
-  @model.regions = regions
-  @model.settle()
+  @model.confine(regions)
 }
 
 fn Twins.release(edit self) {
@@ -155,10 +156,18 @@ fn Twins.release(edit self) {
 
 fn Twins.rearrange(edit self, edit rng: Rng) {
   monitors = any_monitors(edit rng)
-  was_confined = not @model.regions.is_empty()
-  change = @pointer.arrange(monitors.map(screen_of))
-  @model.arrange(monitors)
-  expect change.has_ended_confinement == (was_confined and @model.regions.is_empty())
+  expect @pointer.arrange(monitors.map(screen_of)) == @model.arrange(monitors)
+}
+
+fn Twins.plug(edit self, added: Monitor) {
+  if @model.monitors.any(other => other.id != added.id and other.overlaps(added)) {
+    expect @pointer.plug(screen_of(added)) fails :overlapping(_, _)
+    return
+  }
+
+  var monitors = @model.monitors.map(other => if other.id == added.id { added } else { other })
+  if not monitors.has(added) { monitors.push(added) }
+  expect @pointer.plug(screen_of(added)) == @model.arrange(monitors)
 }
 
 fn Twins.unplug(edit self, edit rng: Rng) {
@@ -168,26 +177,24 @@ fn Twins.unplug(edit self, edit rng: Rng) {
     return
   }
 
-  _ = @pointer.unplug(id)
-  @model.arrange(@model.monitors.filter(monitor => monitor.id != id))
+  expect @pointer.unplug(id) == @model.arrange(@model.monitors.filter(monitor => monitor.id != id))
 }
 
 fn compare(seed: Int) {
   var rng = random.new(seed)
   var twins = Twins(any_monitors(edit rng), any_settings(edit rng))
-  for _ in 0..60 {
-    before = twins.model.point
-    action = rng.below(30)
-    match action {
+  for _ in 0..64 {
+    match rng.below(32) {
       0 | 1 => twins.warp(edit rng)
       2 => twins.confine(edit rng)
       3 | 4 => twins.release()
       5 => twins.rearrange(edit rng)
       6 => twins.unplug(edit rng)
+      7 => twins.plug(any_monitor(edit rng, rng.below(8)))
+      8 => twins.configure(any_settings(edit rng))
       else => twins.move(edit rng)
     }
 
-    if action <= 6 { twins.model.was_placed(before) }
     expect twins.pointer.position() == twins.model.position()
     expect twins.pointer.confinement() == twins.model.regions
   }

@@ -46,6 +46,16 @@ test "describing the screen again doesn't interrupt a push" {
   expect pointer.move(15 * mm, 0, 1ms).position.screen == 2
 }
 
+test "what has been pushed counts against a resistance that's changed in the middle" {
+  for (resistance, position) in [(5 * mm, at(2, 99, 851)), (20 * mm, at(2, 41, 851))] {
+    var pointer = pointer_at(at(1, 2396, 900), [monitor(), laptop()])
+    pointer.configure(Settings { edge_resistance: 15 * mm })
+    _ = pointer.move(15 * mm, 0, 0s)
+    pointer.configure(Settings { edge_resistance: resistance })
+    expect pointer.move(10 * mm, 0, 1ms).position == position
+  }
+}
+
 test "coming back toward a control isn't resisted" {
   var pointer = pointer_at(at(2, 0, 851), [with_scroll_bar(), laptop()])
   expect pointer.move(-1 * mm, 0, 0s).position == at(1, 2396, 900)
