@@ -5,10 +5,7 @@ import ./screen { Position, Region, Screen }
 
 // The pointer is confined to the regions, unless there are none.
 pub type Desk { pub readonly screens: List<Screen>, pub readonly regions: List<Region> = [] }
-  claim not @screens.is_empty()
-  claim every i in 0..@screens.size {
-    every j in 0..i { @screens[i].id != @screens[j].id }
-  }
+  claim can_stand_together(@screens)
   claim every region in @regions {
     any screen in @screens { screen.cover(region) is not none }
   }
@@ -16,7 +13,25 @@ pub type Desk { pub readonly screens: List<Screen>, pub readonly regions: List<R
 // A point on the screen that has this index in the desk's list.
 pub data Place { screen: Size, point: Point }
 
+// There's at least one screen, and no two have the same id or cover the same point.
+pub spec fn can_stand_together(screens: [Screen]) -> Bool {
+  screens.size > 0 and every i in 0..screens.size {
+    every j in 0..i { are_apart(screens[i], screens[j]) }
+  }
+}
+
+pub spec fn are_apart(a: Screen, b: Screen) -> Bool {
+  a.id != b.id
+    and (min(a.frame().x.end, b.frame().x.end) <= max(a.frame().x.start, b.frame().x.start)
+      or min(a.frame().y.end, b.frame().y.end) <= max(a.frame().y.start, b.frame().y.start))
+}
+
 pub fn Desk.new(take screens: List<Screen>) -> Desk fails Problem {
+  claim succeeds == can_stand_together(old screens)
+  claim if succeeds {
+    identical(result.screens, old screens) and result.regions.is_empty()
+  }
+
   if screens.is_empty() { fail :no_screens }
   for i, screen in screens {
     for earlier in screens[..i] {
@@ -32,6 +47,7 @@ pub fn Desk.new(take screens: List<Screen>) -> Desk fails Problem {
 
 // Returns a desk of other screens, which keeps the regions that still show on one of them.
 pub fn Desk.rearranged(self, take screens: List<Screen>) -> Desk fails Problem {
+  claim succeeds == can_stand_together(old screens)
   claim if succeeds { identical(result.screens, old screens) }
 
   desk = Desk(screens)
@@ -84,6 +100,11 @@ pub fn Desk.place_of(self, position: Position) -> Place fails Problem {
 }
 
 pub fn Desk.confined(self, take regions: List<Region>) -> Desk fails Problem {
+  claim succeeds
+    == (not (old regions).is_empty() and every region in old regions {
+      any each in @screens { screen.shows(region, each) }
+    })
+
   claim if succeeds {
     identical(result.screens, @screens) and result.regions == old regions
   }

@@ -45,6 +45,16 @@ pub type Pointer {
 }
   claim @desk.allows(@place)
 
+  // A call that's refused changes nothing.
+  claim every pub method {
+    if fails { identical(self, old self) }
+  }
+
+  claim every pub method except [configure] { @settings == old @settings }
+  claim every pub method except [arrange, plug, unplug] {
+    identical(@desk.screens, old @desk.screens)
+  }
+
   // A corner that has fired is remembered for as long as the pointer stays by it.
   claim every pub method {
     if (old @latch) is :fired(hot) and @is_by(hot) { @has_fired(hot) }
@@ -53,15 +63,30 @@ pub type Pointer {
 // The pointer starts in the middle of the first screen.
 pub fn Pointer.new(take screens: List<Screen>, settings: Settings = Settings {}) -> Pointer
     fails Problem {
-  claim if succeeds { identical(result.screens(), old screens) }
+  claim succeeds == desk.can_stand_together(old screens)
+  claim if succeeds {
+    identical(result.screens(), old screens) and result.settings == settings
+  }
 
-  desk = Desk(screens)
-  first = desk.screens[0]
-  place = desk.place_of(Position { screen: first.id, x: first.columns() / 2, y: first.rows() / 2 })
-  Pointer { settings, desk, place, effort: Effort(), latch: :ready }
+  claim if succeeds { result.confinement().is_empty() }
+
+  new_desk = Desk(screens)
+  first = new_desk.screens[0]
+  middle = Position { screen: first.id, x: first.columns() / 2, y: first.rows() / 2 }
+  Pointer {
+    settings,
+    desk: new_desk,
+    place: new_desk.place_of(middle),
+    effort: Effort(),
+    latch: :ready,
+  }
 }
 
-pub fn Pointer.configure(edit self, settings: Settings) { @settings = settings }
+pub fn Pointer.configure(edit self, settings: Settings) {
+  claim identical(self, Pointer { ..old self, settings })
+
+  @settings = settings
+}
 
 pub fn Pointer.screens(self) -> [Screen] { @desk.screens }
 
@@ -78,7 +103,7 @@ pub fn Pointer.move(edit self, dx: Micrometers, dy: Micrometers, now: Duration) 
   claim terminates
   claim result.position == @position()
   claim route.respects_barriers(@desk, (old self).position(), result.crossings, result.position)
-  claim identical(@screens(), (old self).screens()) and @confinement() == (old self).confinement()
+  claim @confinement() == (old self).confinement()
   claim if result.fired is some(corner) {
     @has_fired(HotCorner { screen: result.position.screen, corner })
   }
@@ -94,8 +119,12 @@ pub fn Pointer.move(edit self, dx: Micrometers, dy: Micrometers, now: Duration) 
 
 // Puts the pointer straight on a pixel, as a program or a tablet does. Barriers don't stop it.
 pub fn Pointer.warp(edit self, position: Position) fails Problem {
-  claim if succeeds { @position() == position } else { identical(self, old self) }
-  claim identical(@screens(), (old self).screens()) and @confinement() == (old self).confinement()
+  claim succeeds
+    == (@screens().any(each => each.has(position))
+      and (@confinement().is_empty() or @confinement().any(region => region.has(position))))
+
+  claim if succeeds { @position() == position }
+  claim @confinement() == (old self).confinement()
 
   @put(@desk.place_of(position), @desk)
 }
@@ -103,7 +132,12 @@ pub fn Pointer.warp(edit self, position: Position) fails Problem {
 // Keeps the pointer inside some regions, in place of any that confined it before. If it's outside
 // them, it goes to the nearest point of one.
 pub fn Pointer.confine(edit self, take regions: List<Region>) fails Problem {
-  claim if succeeds { @confinement() == old regions } else { identical(self, old self) }
+  claim succeeds
+    == (not (old regions).is_empty() and every region in old regions {
+      any each in @screens() { screen.shows(region, each) }
+    })
+
+  claim if succeeds { @confinement() == old regions }
 
   confined = @desk.confined(regions)
   @put(confined.nearest(@place.point), confined)
@@ -121,10 +155,9 @@ pub fn Pointer.confinement(self) -> [Region] { @desk.regions }
 // Replaces all the screens. The pointer moves with its screen, or if that has gone, to the nearest
 // point where it's allowed.
 pub fn Pointer.arrange(edit self, take screens: List<Screen>) -> Rearrangement fails Problem {
+  claim succeeds == desk.can_stand_together(old screens)
   claim if succeeds {
     identical(@screens(), old screens) and result.position == @position()
-  } else {
-    identical(self, old self)
   }
 
   rearranged = @desk.rearranged(screens)
@@ -135,6 +168,20 @@ pub fn Pointer.arrange(edit self, take screens: List<Screen>) -> Rearrangement f
 
 // Adds a screen, or replaces the one that has its id.
 pub fn Pointer.plug(edit self, take added: Screen) -> Rearrangement fails Problem {
+  spec before = old @desk.screens
+  spec replaced = before.find_where(each => each.id == (old added).id)
+  claim succeeds == every other in before {
+    other.id == (old added).id or desk.are_apart(other, old added)
+  }
+
+  claim if succeeds { result.position == @position() }
+  claim if succeeds {
+    match replaced {
+      some(index) => identical(@screens(), before.with_item_at(index, old added))
+      none => identical(@screens(), before + [old added])
+    }
+  }
+
   var screens = copy @desk.screens
   match screens.find_where(each => each.id == added.id) {
     some(index) => screens[index] = added
@@ -146,7 +193,14 @@ pub fn Pointer.plug(edit self, take added: Screen) -> Rearrangement fails Proble
 
 // Fails with :no_screens for the last screen, since the pointer would have nowhere to be.
 pub fn Pointer.unplug(edit self, id: ScreenId) -> Rearrangement fails Problem {
-  claim if succeeds { result.position.screen != id } else { identical(self, old self) }
+  spec before = old @desk.screens
+  spec removed = before.find_where(each => each.id == id)
+  claim succeeds == (removed is not none and before.size > 1)
+  claim if succeeds {
+    result.position == @position() and result.position.screen != id
+  }
+
+  claim if succeeds and removed is some(at) { identical(@screens(), before.without(at)) }
 
   index = @desk.index_of(id)
   var screens = copy @desk.screens

@@ -5,6 +5,11 @@ import ./geometry { Coordinate, Length, Span, max_length }
 pub data Ruler { span: Span, pixels: Length }
   where 1 <= pixels <= span.end - span.start <= max_length
 
+// Whether the numbers describe a real row of pixels, within 2^31 micrometers of the origin.
+pub spec fn fits(start: Int, length: Int, pixels: Int) -> Bool {
+  1 <= pixels <= length <= 1 << 31 and -(1 << 31) <= start and start + length <= 1 << 31
+}
+
 // Returns none unless the numbers describe a real row of pixels on the desk.
 pub fn Ruler.checked(start: Int, length: Int, pixels: Int) -> Ruler? {
   if not 1 <= pixels <= length <= max_length { return none }
@@ -18,6 +23,10 @@ pub fn Ruler.length(self) -> Length { @span.end - @span.start }
 pub fn Ruler.pixel_at(self, at: Coordinate) -> Length {
   require @span.has(at)
   claim result < @pixels
+
+  // The pixels share out the length equally.
+  spec length = @span.end - @span.start
+  claim result * length <= (at - @span.start) * @pixels < (result + 1) * length
 
   (at - @span.start) * @pixels / @length()
 }

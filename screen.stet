@@ -16,6 +16,18 @@ pub fn Region.has(self, position: Position) -> Bool {
     and 0 <= i128(position.y) - @top < @height
 }
 
+// Whether any of a region's pixels are on a screen.
+pub spec fn shows(region: Region, screen: Screen) -> Bool {
+  region.screen == screen.id
+    and meets(region.left, region.width, screen.columns())
+    and meets(region.top, region.height, screen.rows())
+}
+
+// Whether a run of pixels includes any of those that a screen has on its axis.
+spec fn meets(first: Int, count: Int, pixels: Int) -> Bool {
+  count > 0 and first < pixels and first + count > 0
+}
+
 // Stops movement along an axis, both ways, just before the pixel that's numbered at. Its span is
 // the pixels that it covers on the other axis.
 pub data Barrier { axis: Axis, at: Length, span: Span }
@@ -31,6 +43,10 @@ pub type Screen {
   internal readonly controls: List<Control> = [],
   internal readonly hot_corners: List<Corner> = [],
 }
+  // A call that's refused changes nothing.
+  claim every pub method {
+    if fails { identical(self, old self) }
+  }
 
 // The last four numbers are in micrometers, and measure the lit picture, without its bezel.
 pub fn Screen.new(
@@ -42,6 +58,16 @@ pub fn Screen.new(
   width: Int,
   height: Int,
 ) -> Screen fails Problem {
+  claim succeeds == (ruler.fits(left, width, columns) and ruler.fits(top, height, rows))
+  claim if succeeds {
+    result.id == id
+      and (result.columns() == columns and result.rows() == rows)
+      and (result.frame().x.start == left and result.frame().x.end == left + width)
+      and (result.frame().y.start == top and result.frame().y.end == top + height)
+      and (result.barriers.is_empty() and result.controls.is_empty())
+      and result.hot_corners.is_empty()
+  }
+
   x = Ruler.checked(left, width, columns) else fail :bad_size(id)
   y = Ruler.checked(top, height, rows) else fail :bad_size(id)
   Screen { id, x, y }
@@ -49,6 +75,8 @@ pub fn Screen.new(
 
 // Adds a barrier along the left of column x. With x equal to columns(), it's on the right edge.
 pub fn Screen.add_vertical_barrier(edit self, x: Int, top: Int, height: Int) fails Problem {
+  claim succeeds == (0 <= x <= @columns() and meets(top, height, @rows()))
+  claim identical(self, Screen { ..old self, barriers: @barriers })
   claim if succeeds { @has_added(old @barriers, :x, x, top, height) }
 
   @add_barrier(:x, x, top, height)
@@ -56,6 +84,8 @@ pub fn Screen.add_vertical_barrier(edit self, x: Int, top: Int, height: Int) fai
 
 // Adds a barrier along the top of row y. With y equal to rows(), it's on the bottom edge.
 pub fn Screen.add_horizontal_barrier(edit self, y: Int, left: Int, width: Int) fails Problem {
+  claim succeeds == (0 <= y <= @rows() and meets(left, width, @columns()))
+  claim identical(self, Screen { ..old self, barriers: @barriers })
   claim if succeeds { @has_added(old @barriers, :y, y, left, width) }
 
   @add_barrier(:y, y, left, width)
@@ -97,12 +127,24 @@ pub fn Screen.add_control(
   height: Int,
   resistance: Length = 20_000,
 ) fails Problem {
+  claim succeeds == (meets(left, width, @columns()) and meets(top, height, @rows()))
+  claim identical(self, Screen { ..old self, controls: @controls })
+  claim if @cover(Region { screen: @id, left, top, width, height }) is some(covered) {
+    @controls == old @controls + [Control { area: covered, resistance }]
+  }
+
   area = @cover(Region { screen: @id, left, top, width, height }) else fail :off_screen(@id)
   @controls.push(Control { area, resistance })
 }
 
 // Makes a corner fire when it's pushed against. It holds the pointer even beside another screen.
-pub fn Screen.add_hot_corner(edit self, corner: Corner) { _ = @hot_corners.push_unique(corner) }
+pub fn Screen.add_hot_corner(edit self, corner: Corner) {
+  claim identical(self, Screen { ..old self, hot_corners: @hot_corners })
+  claim @hot_corners
+    == old @hot_corners + if (old @hot_corners).has(corner) { [] } else { [corner] }
+
+  _ = @hot_corners.push_unique(corner)
+}
 
 pub fn Screen.columns(self) -> Int { @x.pixels }
 
@@ -143,6 +185,7 @@ internal fn Screen.carry(self, point: Point, to: Screen) -> Point {
 
 // Returns the part of the desk where a region shows on this screen, if it does.
 internal fn Screen.cover(self, region: Region) -> Rect? {
+  claim (result is not none) == shows(region, self)
   claim if result is some(area) { @frame().encloses(area) }
   claim every point: Point {
     if @frame().has(point) {

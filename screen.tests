@@ -10,3 +10,13 @@ test "a projector that reports no physical size is refused" {
     3
   )
 }
+
+test "a screen with more rows than micrometers is refused" {
+  expect Screen(3, columns: 9, rows: 10, left: 0, top: 0, width: 9, height: 9) fails :bad_size(3)
+}
+
+test "a control that misses its screen is refused" {
+  var screen = Screen(3, columns: 9, rows: 9, left: 0, top: 0, width: 9, height: 9)
+  expect screen.add_control(left: each(-2, 9), top: 0, width: 2, height: 2) fails :off_screen(3)
+  expect screen.controls.is_empty()
+}
