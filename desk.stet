@@ -49,10 +49,16 @@ pub fn Desk.new(take screens: List<Screen>) -> Desk fails Problem {
 pub fn Desk.rearranged(self, take screens: List<Screen>) -> Desk fails Problem {
   claim succeeds == can_stand_together(old screens)
   claim if succeeds { identical(result.screens, old screens) }
+  claim if succeeds { result.regions == still_showing(@regions, old screens) }
 
   desk = Desk(screens)
   regions = @regions.filter(region => desk.screens.any(screen => screen.cover(region) is not none))
   Desk { screens: desk.screens, regions }
+}
+
+// The regions that have a pixel on one of some screens.
+pub spec fn still_showing(regions: [Region], screens: [Screen]) -> [Region] {
+  regions.filter(region => screens.any(each => screen.shows(region, each)))
 }
 
 // Returns where the pointer goes on a rearranged desk. It moves with its screen, if that's still

@@ -55,6 +55,11 @@ pub type Pointer {
     identical(@desk.screens, old @desk.screens)
   }
 
+  // Only the caller lifts a confinement. Otherwise a region stays for as long as any of it shows.
+  claim every pub method except [confine, release] {
+    @desk.regions == desk.still_showing(old @desk.regions, @desk.screens)
+  }
+
   // A corner that has fired is remembered for as long as the pointer stays by it.
   claim every pub method {
     if (old @latch) is :fired(hot) and @is_by(hot) { @has_fired(hot) }
@@ -157,7 +162,7 @@ pub fn Pointer.confinement(self) -> [Region] { @desk.regions }
 pub fn Pointer.arrange(edit self, take screens: List<Screen>) -> Rearrangement fails Problem {
   claim succeeds == desk.can_stand_together(old screens)
   claim if succeeds {
-    identical(@screens(), old screens) and result.position == @position()
+    identical(@screens(), old screens) and @is_reported(result, old self)
   }
 
   rearranged = @desk.rearranged(screens)
@@ -174,7 +179,7 @@ pub fn Pointer.plug(edit self, take added: Screen) -> Rearrangement fails Proble
     other.id == (old added).id or desk.are_apart(other, old added)
   }
 
-  claim if succeeds { result.position == @position() }
+  claim if succeeds { @is_reported(result, old self) }
   claim if succeeds {
     match replaced {
       some(index) => identical(@screens(), before.with_item_at(index, old added))
@@ -197,7 +202,7 @@ pub fn Pointer.unplug(edit self, id: ScreenId) -> Rearrangement fails Problem {
   spec removed = before.find_where(each => each.id == id)
   claim succeeds == (removed is not none and before.size > 1)
   claim if succeeds {
-    result.position == @position() and result.position.screen != id
+    @is_reported(result, old self) and result.position.screen != id
   }
 
   claim if succeeds and removed is some(at) { identical(@screens(), before.without(at)) }
@@ -206,6 +211,13 @@ pub fn Pointer.unplug(edit self, id: ScreenId) -> Rearrangement fails Problem {
   var screens = copy @desk.screens
   _ = screens.remove(index)
   @arrange(screens)
+}
+
+// The caller is told where the pointer is, and whether it was confined before and is now free.
+spec fn Pointer.is_reported(self, change: Rearrangement, before: Pointer) -> Bool {
+  change.position == @position()
+    and change.has_ended_confinement
+      == (not before.confinement().is_empty() and @confinement().is_empty())
 }
 
 // Every change of place that isn't a movement comes through here. A push carries on if the pointer

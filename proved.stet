@@ -1,6 +1,6 @@
 // Laws about several calls. This file is only here for its proofs, and users can't import it.
 import ./latch { HotCorner }
-import ./pointer { Micrometers, Pointer, Position, Region, Screen, Settings }
+import ./pointer { Micrometers, Pointer, Position, Region, Screen, ScreenId, Settings }
 
 pub data Movement { dx: Micrometers, dy: Micrometers, now: Duration }
 
@@ -10,6 +10,8 @@ pub type Action =
   | confine(List<Region>)
   | release
   | arrange(List<Screen>)
+  | plug(Screen)
+  | unplug(ScreenId)
   | configure(Settings)
 
 // Once a corner has fired, nothing fires until the pointer has rested outside that corner's margin,
@@ -35,6 +37,29 @@ pub fn fires_again_without_leaving(
   false
 }
 
+// Unless the caller confines it anew or releases it, a confined pointer stays inside the regions
+// that it was given, until none of them has a pixel left on any screen.
+pub fn gets_out(edit pointer: Pointer, regions: List<Region>, later: [Action]) -> Bool {
+  claim not result
+
+  pointer.confine(regions) catch _ { return false }
+  for action in later {
+    invariant not pointer.confinement().is_empty()
+    invariant every region in pointer.confinement() { regions.has(region) }
+
+    if action is :confine(_) | :release { return false }
+    before = copy pointer.confinement()
+    _ = perform(edit pointer, action) catch _ { false }
+    if not before.any(region => pointer.screens().any(each => each.cover(region) is not none)) {
+      return false
+    }
+
+    if not regions.any(region => region.has(pointer.position())) { return true }
+  }
+
+  false
+}
+
 // Returns whether a corner fired.
 fn perform(edit pointer: Pointer, action: Action) -> Bool {
   match action {
@@ -43,6 +68,8 @@ fn perform(edit pointer: Pointer, action: Action) -> Bool {
     :confine(regions) => pointer.confine(regions)
     :release => pointer.release()
     :arrange(screens) => _ = pointer.arrange(screens)
+    :plug(added) => _ = pointer.plug(added)
+    :unplug(id) => _ = pointer.unplug(id)
     :configure(settings) => pointer.configure(settings)
   }
 
