@@ -65,6 +65,11 @@ pub type Pointer {
     if (old @latch) is :fired(hot) and @is_by(hot) { @has_fired(hot) }
   }
 
+  // It's forgotten as soon as the pointer is moved or placed anywhere else.
+  claim every pub method except [configure, release] {
+    if succeeds and @latch is :fired(hot) { @is_by(hot) }
+  }
+
 // The pointer starts in the middle of the first screen.
 pub fn Pointer.new(take screens: List<Screen>, settings: Settings = Settings {}) -> Pointer
     fails Problem {
@@ -110,7 +115,8 @@ pub fn Pointer.move(edit self, dx: Micrometers, dy: Micrometers, now: Duration) 
   claim route.respects_barriers(@desk, (old self).position(), result.crossings, result.position)
   claim @confinement() == (old self).confinement()
   claim if result.fired is some(corner) {
-    @has_fired(HotCorner { screen: result.position.screen, corner })
+    hot = HotCorner { screen: result.position.screen, corner }
+    @has_fired(hot) and @is_in(hot, @settings.corner_size)
   }
 
   claim if (old @latch) is :fired(hot) and @is_by(hot) { result.fired is none }
@@ -233,11 +239,20 @@ fn Pointer.put(edit self, place: Place, take new_desk: Desk) {
 
 // Whether the pointer is in a corner or its margin.
 internal fn Pointer.is_by(self, hot: HotCorner) -> Bool {
+  claim result == @is_in(hot, @settings.corner_size + @settings.corner_margin)
+
   hot.holds(
     @desk.screens[@place.screen],
     @place.point,
     @settings.corner_size + @settings.corner_margin,
   )
 }
+
+// Whether the pointer's pixel is within some micrometers of both of a corner's edges.
+internal spec fn Pointer.is_in(self, hot: HotCorner, size: Int) -> Bool {
+  hot.screen == @position().screen and @current_screen().is_in_corner(@position(), hot.corner, size)
+}
+
+internal spec fn Pointer.current_screen(self) -> Screen { @desk.screens[@place.screen] }
 
 internal spec fn Pointer.has_fired(self, hot: HotCorner) -> Bool { @latch == :fired(hot) }

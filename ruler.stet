@@ -57,9 +57,37 @@ pub fn Ruler.cover(self, pixels: Span) -> Span {
 // Returns the whole pixels that come within some distance of one end. There's at least one, and
 // otherwise they stop at the middle, so that the two ends stay apart.
 pub fn Ruler.end_zone(self, is_far_end: Bool, size: Size) -> Span {
+  claim every at: Coordinate {
+    if @span.has(at) {
+      result.has(at) == @is_near_end(@pixel_at(at), is_far_end, size)
+    }
+  }
+
   count = (min(size, @length()) * @pixels).ceil_div(@length()).clamp(1, max(@pixels / 2, 1))
   start = if is_far_end { @pixels - count } else { 0 }
   @cover(Span { start, end: start + count })
+}
+
+// Whether a pixel is the outermost at one end, or is in that half and has less than some length of
+// pixels outside it.
+pub spec fn Ruler.is_near_end(self, pixel: Int, is_far_end: Bool, size: Int) -> Bool {
+  outside = if is_far_end { @pixels - 1 - pixel } else { pixel }
+  outside == 0 or (outside < @pixels / 2 and outside * (@span.end - @span.start) < size * @pixels)
+}
+
+// However the pixels fall, rounding never makes a corner or its margin smaller than was asked for,
+// short of the middle of the screen.
+pub proof fn near_end_covers_its_size(ruler: Ruler, at: Coordinate, size: Size) {
+  require ruler.span.has(at)
+
+  spec pixel = ruler.pixel_at(at)
+  claim if at - ruler.span.start < size and pixel < ruler.pixels / 2 {
+    ruler.is_near_end(pixel, is_far_end: false, size: size)
+  }
+
+  claim if ruler.span.end - at <= size and ruler.pixels - pixel <= ruler.pixels / 2 {
+    ruler.is_near_end(pixel, is_far_end: true, size: size)
+  }
 }
 
 pub fn Ruler.middle_of(self, pixel: Length) -> Coordinate {

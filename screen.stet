@@ -252,7 +252,21 @@ internal fn Screen.resistance_at(self, point: Point, settings: Settings) -> Leng
   strongest
 }
 
+// Whether a pixel is within some micrometers of both of a corner's edges. This is what claims mean
+// by a corner, so it shares nothing with corner_area.
+internal spec fn Screen.is_in_corner(self, position: Position, corner: Corner, size: Int) -> Bool {
+  @has(position)
+    and @x.is_near_end(position.x, is_far_end: corner is :top_right | :bottom_right, size: size)
+    and @y.is_near_end(position.y, is_far_end: corner is :bottom_left | :bottom_right, size: size)
+}
+
 internal fn Screen.corner_area(self, corner: Corner, size: Size) -> Rect {
+  claim every point: Point {
+    if @frame().has(point) {
+      result.has(point) == @is_in_corner(@position_at(point), corner, size)
+    }
+  }
+
   Rect { x: @x.end_zone(corner.x.is_forward, size), y: @y.end_zone(corner.y.is_forward, size) }
 }
 

@@ -59,6 +59,24 @@ test "a corner doesn't fire again until the pointer has gone beyond its margin" 
   expect push(edit pointer, -9 * mm, -9 * mm, start: 3h).size == 1
 }
 
+test "each corner has its margin along both of its edges" {
+  (corner, dx, dy) = each(
+    (Corner.top_left, -1, -1),
+    (:top_right, 1, -1),
+    (:bottom_left, -1, 1),
+    (:bottom_right, 1, 1),
+  )
+  (back_x, back_y) = each((-dx, 0), (0, -dy))
+  var screen = monitor()
+  screen.add_hot_corner(corner)
+  var pointer = Pointer([screen])
+  expect push(edit pointer, dx * 9 * mm, dy * 9 * mm).size == 1
+  for (distance, firings) in [(8 * mm - 1, 0), (8 * mm, 1)] {
+    _ = pointer.move(back_x * distance, back_y * distance, 0s)
+    expect push(edit pointer, dx * 9 * mm, dy * 9 * mm).size == firings
+  }
+}
+
 test "changing the screens doesn't let a corner fire again" {
   var pointer = in_top_left()
   expect push(edit pointer, -9 * mm, -9 * mm).size == 1
