@@ -1,6 +1,7 @@
 // Finds where the pointer lands when it goes over the edge of a screen.
 import ./desk { Desk, Place }
 import ./geometry { Direction, Point, Rect }
+import ./screen { Screen }
 import ./settings { Settings }
 
 // Returns the nearest point of the neighbor that needs the least sideways shift. Of two that need
@@ -22,12 +23,17 @@ pub fn landing(
     is_no_worse(result, screen.frame(), desk, settings, from, direction)
   }
 
+  spec exit = Exit { frame: desk.screens[from.screen].frame(), point: from.point, direction, drift }
+  claim exit.chooses(result, desk.screens, settings)
+
   source = desk.screens[from.screen].frame()
   across = direction.axis.other()
   var best: Place? = none, best_rank = (0, 0)
   for index, screen in desk.screens {
+    invariant exit.chooses(best, desk.screens[..index], settings)
     invariant if best is some(to) {
-      best_rank.0 == (to.point.along(across) - from.point.along(across)).abs()
+      frame = desk.screens[to.screen].frame()
+      best_rank.0 == exit.shift_to(frame) and best_rank.1 == source.gap_to(frame, direction)
     }
 
     target = screen.frame()
@@ -45,6 +51,51 @@ pub fn landing(
   }
 
   best
+}
+
+// The pointer is at a point of a screen's frame, and is about to go over the edge.
+pub spec data Exit { frame: Rect, point: Point, direction: Direction, drift: Direction? }
+
+// Whether a landing is the right one, or there's rightly none.
+pub spec fn Exit.chooses(self, found: Place?, screens: [Screen], settings: Settings) -> Bool {
+  to = found else return every screen in screens { not @reaches(screen.frame(), settings) }
+  chosen = screens.get(to.screen)?.frame() else return false
+  @reaches(chosen, settings)
+    and to.point == chosen.nearest(@point)
+    and every index, other in screens {
+      if @reaches(other.frame(), settings) {
+        if index < to.screen {
+          @prefers(chosen, other.frame())
+        } else {
+          not @prefers(other.frame(), chosen)
+        }
+      }
+    }
+}
+
+// Whether a screen is beyond the edge and within the limits, and is either beside this one, or
+// beyond the other edge that's being pushed too.
+pub spec fn Exit.reaches(self, target: Rect, settings: Settings) -> Bool {
+  across = @direction.axis.other()
+  0 <= @frame.gap_to(target, @direction) <= settings.max_gap
+    and @shift_to(target) <= settings.max_shift
+    and (target.along(across).overlaps(@frame.along(across))
+      or (@drift is some(toward)
+        and @frame.room(@point, toward) == 0
+        and 0 <= @frame.gap_to(target, toward) <= settings.max_gap))
+}
+
+pub spec fn Exit.prefers(self, a: Rect, b: Rect) -> Bool {
+  @shift_to(a) < @shift_to(b)
+    or (@shift_to(a) == @shift_to(b)
+      and @frame.gap_to(a, @direction) < @frame.gap_to(b, @direction))
+}
+
+// How far the pointer is from being level with a screen.
+pub spec fn Exit.shift_to(self, target: Rect) -> Int {
+  height = @point.along(@direction.axis.other())
+  span = target.along(@direction.axis.other())
+  max(max(span.start - height, height - (span.end - 1)), 0)
 }
 
 // If the target stands beside the pointer's screen, within the limits, then there's a landing, and

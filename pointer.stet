@@ -113,6 +113,7 @@ pub fn Pointer.move(edit self, dx: Micrometers, dy: Micrometers, now: Duration) 
   claim terminates
   claim result.position == @position()
   claim route.respects_barriers(@desk, (old self).position(), result.crossings, result.position)
+  claim every crossing in result.crossings { route.keeps_height(@desk, @settings, crossing) }
   claim @confinement() == (old self).confinement()
   claim if result.fired is some(corner) {
     hot = HotCorner { screen: result.position.screen, corner }

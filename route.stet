@@ -1,7 +1,10 @@
-// Says, in pixels, what it means for a movement to respect the barriers. Only proofs use this.
+// Says, in pixels, what it means for a movement to respect the barriers, and to keep its height.
+// Only proofs use this.
+import ./bridge
 import ./desk { Desk, Place }
-import ./geometry { Axis, Direction, Length }
+import ./geometry { Axis, Direction, Length, Point, Span }
 import ./screen { Position, Screen }
+import ./settings { Settings }
 import ./stroke { Stroke }
 import ./trace { Crossing }
 
@@ -41,8 +44,86 @@ pub spec fn is_edge_open(desk: Desk, position: Position, edge: Direction) -> Boo
 }
 
 pub spec fn is_passable(desk: Desk, crossing: Crossing) -> Bool {
+  opaque
   is_edge_open(desk, crossing.from, crossing.direction)
     and is_edge_open(desk, crossing.to, crossing.direction.opposite())
+    and every source in desk.screens {
+      every target in desk.screens {
+        if source.id == crossing.from.screen and target.id == crossing.to.screen {
+          has_way_across(source, target, crossing)
+        }
+      }
+    }
+}
+
+// A ledge doesn't lead around a barrier. The pointer could have slid along the edge to an opening
+// that's level with where it landed. If the screens only lie diagonally, the other edges of the two
+// corners are open as well.
+spec fn has_way_across(source: Screen, target: Screen, crossing: Crossing) -> Bool {
+  across = crossing.direction.axis.other()
+  left = source.frame().along(across)
+  entered = target.frame().along(across)
+  if not left.overlaps(entered) {
+    sideways = Direction.on(across, is_forward: left.start < entered.start)
+    return is_edge_open_on(source, crossing.from, sideways)
+      and is_edge_open_on(target, crossing.to, sideways.opposite())
+  }
+
+  any gate: Position {
+    pixel(gate, crossing.direction.axis) == pixel(crossing.from, crossing.direction.axis)
+      and are_level(source, gate, target, crossing.to, across)
+      and is_clear_on(source, crossing.from, gate)
+      and is_edge_open_on(source, gate, crossing.direction)
+  }
+}
+
+// The micrometers of the desk that a pixel covers on one axis, if it's on the screen.
+spec fn extent(screen: Screen, position: Position, axis: Axis) -> Span? {
+  if not screen.has(position) { return none }
+  screen.ruler(axis).cover(Span { start: pixel(position, axis), end: pixel(position, axis) + 1 })
+}
+
+// Whether pixels on two screens have some physical height in common.
+spec fn are_level(first: Screen, a: Position, second: Screen, b: Position, axis: Axis) -> Bool {
+  extent(first, a, axis) is some(mine)
+    and extent(second, b, axis) is some(theirs)
+    and mine.overlaps(theirs)
+}
+
+// A crossing leads to a screen beyond the edge. If any screen within max_gap is straight ahead of
+// the pixel that was left, it lands level with that pixel, and doesn't leap over that screen.
+pub spec fn keeps_height(desk: Desk, settings: Settings, crossing: Crossing) -> Bool {
+  opaque
+  any source in desk.screens {
+    any target in desk.screens {
+      keeps_height_between(source, target, desk, settings, crossing)
+    }
+  }
+}
+
+spec fn keeps_height_between(
+  source: Screen,
+  target: Screen,
+  desk: Desk,
+  settings: Settings,
+  crossing: Crossing,
+) -> Bool {
+  across = crossing.direction.axis.other()
+  height = extent(source, crossing.from, across) else return false
+  gap = source.frame().gap_to(target.frame(), crossing.direction)
+  target.has(crossing.to) and 0 <= gap <= settings.max_gap and every ahead in desk.screens {
+    span = ahead.frame().along(across)
+    distance = source.frame().gap_to(ahead.frame(), crossing.direction)
+    if span.start <= height.start and height.end <= span.end and 0 <= distance <= settings.max_gap {
+      are_level(source, crossing.from, target, crossing.to, across) and gap <= distance
+    }
+  }
+}
+
+pub spec fn crossing_of(desk: Desk, from: Place, to: Place, direction: Direction) -> Crossing {
+  require desk.has(from) and desk.has(to)
+
+  Crossing { from: desk.position_of(from), to: desk.position_of(to), direction }
 }
 
 // Where the pointer came onto the screen that it's on after some crossings.
@@ -98,8 +179,76 @@ pub proof fn clearance_is_clear(
   claim is_straight_on(direction, desk.position_of(from), desk.position_of(to))
 }
 
-pub proof fn clearance_opens_edge(desk: Desk, place: Place, edge: Direction) {
+proof fn clearance_opens_edge(desk: Desk, place: Place, edge: Direction) {
   require desk.has(place) and desk.screens[place.screen].frame().room(place.point, edge) == 0
   require desk.screens[place.screen].clearance(place.point, edge) > 0
   claim is_edge_open(desk, desk.position_of(place), edge)
+}
+
+proof fn pixel_covers_point(screen: Screen, point: Point, axis: Axis) {
+  require screen.frame().has(point)
+  claim extent(screen, screen.position_at(point), axis) is some(span)
+    and span.has(point.along(axis))
+}
+
+pub proof fn landing_keeps_height(
+  desk: Desk,
+  settings: Settings,
+  from: Place,
+  to: Place,
+  direction: Direction,
+  drift: Direction?,
+) {
+  require desk.has(from) and desk.has(to)
+  require bridge.landing(desk, settings, from, direction, drift) == to
+  claim keeps_height(desk, settings, crossing_of(desk, from, to, direction))
+
+  source = desk.screens[from.screen]
+  target = desk.screens[to.screen]
+  pixel_covers_point(source, from.point, direction.axis.other())
+  pixel_covers_point(target, to.point, direction.axis.other())
+  prove keeps_height_between(source, target, desk, settings, crossing_of(desk, from, to, direction))
+}
+
+pub proof fn open_bridge_is_passable(desk: Desk, from: Place, to: Place, direction: Direction) {
+  require desk.has(from) and desk.has(to)
+  require desk.screens[from.screen].frame().room(from.point, direction) == 0
+  require desk.screens[from.screen].frame().gap_to(desk.screens[to.screen].frame(), direction) >= 0
+  require desk.screens[from.screen].frame()
+      .along(direction.axis.other())
+      .overlaps(desk.screens[to.screen].frame().along(direction.axis.other()))
+    or desk.screens[from.screen].frame().nearest(to.point) == from.point
+  require to.point == desk.screens[to.screen].frame().nearest(from.point)
+  require bridge.is_open(desk, from, to, direction)
+  claim is_passable(desk, crossing_of(desk, from, to, direction))
+
+  source = desk.screens[from.screen]
+  target = desk.screens[to.screen]
+  across = direction.axis.other()
+  crossing = crossing_of(desk, from, to, direction)
+  clearance_opens_edge(desk, from, direction)
+  clearance_opens_edge(desk, to, direction.opposite())
+
+  gate = Place { screen: from.screen, point: source.frame().nearest(to.point) }
+  sideways = Direction.on(across, is_forward: to.point.along(across) > from.point.along(across))
+  if source.frame().along(across).overlaps(target.frame().along(across)) {
+    clearance_is_clear(
+      desk,
+      from,
+      gate,
+      sideways,
+      (gate.point.along(across) - from.point.along(across)).abs(),
+    )
+    clearance_opens_edge(desk, gate, direction)
+    pixel_covers_point(source, gate.point, across)
+    pixel_covers_point(target, to.point, across)
+    prove are_level(source, desk.position_of(gate), target, crossing.to, across)
+    prove is_clear_on(source, crossing.from, desk.position_of(gate))
+    prove is_edge_open_on(source, desk.position_of(gate), direction)
+    prove has_way_across(source, target, crossing)
+  } else {
+    clearance_opens_edge(desk, from, sideways)
+    clearance_opens_edge(desk, to, sideways.opposite())
+    prove has_way_across(source, target, crossing)
+  }
 }

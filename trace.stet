@@ -50,6 +50,8 @@ pub fn follow(
     desk.position_of(result.place),
   )
 
+  claim every crossing in result.crossings { route.keeps_height(desk, settings, crossing) }
+
   var path = Trace { settings, now, place: start, effort }, rest = stroke
   path.effort.expire(now, settings)
   spec origin = desk.position_of(start)
@@ -57,6 +59,8 @@ pub fn follow(
     decreases rest.remaining()
     invariant path.pressed() + rest.remaining() <= stroke.remaining()
     invariant route.respects_barriers(desk, origin, path.crossings, desk.position_of(path.place))
+    invariant path.settings == settings
+    invariant every crossing in path.crossings { route.keeps_height(desk, settings, crossing) }
 
     // A pointer that never turns back can't leave a barrier's span and return on its other side.
     invariant route.follows(
@@ -103,6 +107,7 @@ fn Trace.run_on_screen(self, direction: Direction, drift: Direction?, desk: Desk
 fn Trace.run_at_edge(self, direction: Direction, drift: Direction?, desk: Desk) -> Run {
   proved require desk.has(@place)
   proved require desk.screens[@place.screen].frame().room(@place.point, direction) == 0
+  proved require drift?.axis != direction.axis
   claim @may_take(result, direction, desk)
 
   screen = desk.screens[@place.screen]
@@ -115,9 +120,8 @@ fn Trace.run_at_edge(self, direction: Direction, drift: Direction?, desk: Desk) 
     return stopped
   }
 
-  // The bridge is open, so neither of its ends has a barrier.
-  proof route.clearance_opens_edge(desk, @place, direction)
-  proof route.clearance_opens_edge(desk, landing, direction.opposite())
+  proof route.open_bridge_is_passable(desk, @place, landing, direction)
+  proof route.landing_keeps_height(desk, @settings, @place, landing, direction, drift)
   owed = screen.resistance_at(@place.point, @settings) - @effort.spent(direction)
   if owed > 0 {
     Run { effect: :resist, steps: owed }
@@ -137,7 +141,9 @@ fn Trace.apply(edit self, run: Run, leg: Leg, desk: Desk) {
   spec left = desk.position_of(old @place)
   claim if run.effect is :cross(_) {
     crossing = Crossing { from: left, to: desk.position_of(@place), direction: leg.direction }
-    @crossings == old @crossings + [crossing] and route.is_passable(desk, crossing)
+    @crossings == old @crossings + [crossing]
+      and route.is_passable(desk, crossing)
+      and route.keeps_height(desk, @settings, crossing)
   } else {
     @crossings == old @crossings
       and route.is_clear(desk, left, desk.position_of(@place))
@@ -180,8 +186,8 @@ spec fn Trace.may_take(self, run: Run, direction: Direction, desk: Desk) -> Bool
       and run.steps <= desk.screens[@place.screen].clearance(@place.point, direction)
     :resist => @effort.spent(direction) + run.steps <= max_length
     :cross(landing) => desk.allows(landing)
-      and route.is_edge_open(desk, desk.position_of(@place), direction)
-      and route.is_edge_open(desk, desk.position_of(landing), direction.opposite())
+      and route.is_passable(desk, route.crossing_of(desk, @place, landing, direction))
+      and route.keeps_height(desk, @settings, route.crossing_of(desk, @place, landing, direction))
     :stop | :press(_) => true
   }
 }
