@@ -1,8 +1,9 @@
 // Finds where the pointer lands when it goes over the edge of a screen.
 import ./desk { Desk, Place }
-import ./geometry { Direction, Point, Rect }
+import ./geometry { Direction, Point, Rect, max_length }
 import ./screen { Screen }
 import ./settings { Settings }
+import ./walk
 
 // Returns the nearest point of the neighbor that needs the least sideways shift. Of two that need
 // the same, the one with the narrower gap wins. drift is where the movement is heading on the other
@@ -140,6 +141,16 @@ fn is_aimed_at(
 // crossing. Otherwise a ledge would lead around a barrier that covers all that two screens share.
 pub fn is_open(desk: Desk, from: Place, to: Place, direction: Direction) -> Bool {
   require desk.has(from) and desk.has(to)
+  spec height = from.point.along(direction.axis.other())
+  claim if -max_length <= to.point.along(direction.axis.other()) - height <= max_length {
+    result == walk.is_unbarred(
+      desk.screens[from.screen],
+      from.point,
+      desk.screens[to.screen],
+      to.point,
+      direction,
+    )
+  }
 
   source = desk.screens[from.screen]
   target = desk.screens[to.screen]

@@ -130,6 +130,10 @@ pub fn Desk.release(edit self) { @regions.clear() }
 pub fn Desk.room(self, place: Place, direction: Direction) -> Length {
   require @has(place)
   claim result <= @screens[place.screen].frame().room(place.point, direction)
+  claim if @screens[place.screen].frame().room(place.point, direction) > 0 {
+    (result > 0) == @allows(Place { ..place, point: place.point.moved(direction, 1) })
+  }
+
   claim result == 0 or @regions.is_empty() or any region in @regions {
     @screens[place.screen].cover(region) is some(area)
       and area.has(place.point.moved(direction, 1))

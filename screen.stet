@@ -202,7 +202,8 @@ internal fn Screen.cover(self, region: Region) -> Rect? {
 // Returns how far a point can go in a direction without passing a barrier.
 internal fn Screen.clearance(self, point: Point, direction: Direction) -> Length {
   require @frame().has(point)
-  claim every barrier in @barriers { @is_short_of(barrier, point, direction, result) }
+  claim @is_clear_for(point, direction, result)
+  claim result == max_length or not @is_clear_for(point, direction, result + 1)
 
   axis = direction.axis
   lane = @ruler(axis.other()).pixel_at(point.along(axis.other()))
@@ -216,6 +217,11 @@ internal fn Screen.clearance(self, point: Point, direction: Direction) -> Length
   }
 
   nearest
+}
+
+// Whether some steps from a point would pass no barrier.
+internal spec fn Screen.is_clear_for(self, point: Point, direction: Direction, steps: Int) -> Bool {
+  every barrier in @barriers { @is_short_of(barrier, point, direction, steps) }
 }
 
 // Whether some steps from a point would leave it on the same side of a barrier, or miss the
@@ -242,6 +248,14 @@ spec fn Screen.is_short_of(
 
 // Returns the push that it takes to leave the screen from a point on its edge.
 internal fn Screen.resistance_at(self, point: Point, settings: Settings) -> Length {
+  claim result >= settings.edge_resistance and every control in @controls {
+    if is_within_reach(control, point, settings) { result >= control.resistance }
+  }
+
+  claim result == settings.edge_resistance or any control in @controls {
+    is_within_reach(control, point, settings) and result == control.resistance
+  }
+
   var strongest = settings.edge_resistance
   for control in @controls {
     if control.area.is_near(point, settings.control_reach) {
@@ -250,6 +264,12 @@ internal fn Screen.resistance_at(self, point: Point, settings: Settings) -> Leng
   }
 
   strongest
+}
+
+spec fn is_within_reach(control: Control, point: Point, settings: Settings) -> Bool {
+  reach = settings.control_reach
+  control.area.x.start - reach <= point.x < control.area.x.end + reach
+    and control.area.y.start - reach <= point.y < control.area.y.end + reach
 }
 
 // Whether a pixel is within some micrometers of both of a corner's edges. This is what claims mean
@@ -271,5 +291,10 @@ internal fn Screen.corner_area(self, corner: Corner, size: Size) -> Rect {
 }
 
 internal fn Screen.hot_corner_at(self, point: Point, settings: Settings) -> Corner? {
+  require @frame().has(point)
+  spec position = @position_at(point)
+  claim result
+    == @hot_corners.first_where(corner => @is_in_corner(position, corner, settings.corner_size))
+
   @hot_corners.first_where(corner => @corner_area(corner, settings.corner_size).has(point))
 }

@@ -9,6 +9,7 @@ import ./route
 import ./screen { Position }
 import ./settings { Settings }
 import ./stroke { Leg, Steps, Stroke }
+import ./walk { Course }
 
 // The pointer left one screen at from, and arrived on another at to.
 pub data Crossing { from: Position, to: Position, direction: Direction }
@@ -25,7 +26,7 @@ pub data Trace {
 }
 
 // What a step in some direction would do.
-type Effect = glide | stop | resist | press(HotCorner) | cross(Place)
+pub type Effect = glide | stop | resist | press(HotCorner) | cross(Place)
 
 // The next steps in some direction, which all have the same effect.
 data Run { effect: Effect, steps: Steps }
@@ -82,6 +83,10 @@ pub fn follow(
 fn Trace.run(self, stroke: Stroke, axis: Axis, desk: Desk) -> Run {
   proved require desk.has(@place)
   claim @may_take(result, stroke.along(axis).direction, desk)
+
+  claim if stroke.along(axis).remaining() > 0 {
+    result.effect == course(stroke, desk, @settings, @now).effect(@place, @effort, axis)
+  }
 
   if stroke.along(axis).remaining() == 0 { return stopped }
   direction = stroke.along(axis).direction
@@ -175,6 +180,12 @@ fn Trace.apply(edit self, run: Run, leg: Leg, desk: Desk) {
       @effort = Effort()
     }
   }
+}
+
+pub spec fn course(stroke: Stroke, desk: Desk, settings: Settings, now: Duration) -> Course {
+  dx = if stroke.x.direction.is_forward { stroke.x.total } else { -stroke.x.total }
+  dy = if stroke.y.direction.is_forward { stroke.y.total } else { -stroke.y.total }
+  Course { desk, settings, now, dx, dy }
 }
 
 spec fn Trace.pressed(self) -> Int { @pressure?.distance else 0 }

@@ -1,0 +1,101 @@
+// Says what a movement does, one micrometer at a time. Only proofs use this.
+//
+// It's the plain version of trace.stet, which takes many steps at once, so keep the two apart.
+import ./bridge
+import ./desk { Desk, Place }
+import ./effort { Effort }
+import ./geometry { Axis, Direction, Point, max_length }
+import ./latch { HotCorner }
+import ./screen { Screen }
+import ./settings { Settings }
+import ./trace { Effect }
+
+// A movement, and all that stays the same during it.
+pub spec data Course { desk: Desk, settings: Settings, now: Duration, dx: Int, dy: Int }
+
+pub spec fn Course.amount(self, axis: Axis) -> Int {
+  if axis == :x { @dx } else { @dy }
+}
+
+pub spec fn Course.direction(self, axis: Axis) -> Direction {
+  match axis {
+    :x => if @dx < 0 { :left } else { :right }
+    :y => if @dy < 0 { :up } else { :down }
+  }
+}
+
+// Where the movement is heading on the other axis, if anywhere.
+pub spec fn Course.drift(self, axis: Axis) -> Direction? {
+  if @amount(axis.other()) == 0 { none } else { @direction(axis.other()) }
+}
+
+// What one step along an axis does. Within a screen, only a barrier or the confinement stops it. At
+// an edge, a hot corner takes it, and otherwise it crosses once it has pushed through the
+// resistance.
+pub spec fn Course.effect(self, place: Place, effort: Effort, axis: Axis) -> Effect {
+  opaque
+  if not @desk.has(place) { return :stop }
+  screen = @desk.screens[place.screen]
+  direction = @direction(axis)
+  if screen.frame().room(place.point, direction) > 0 {
+    is_free =
+      screen.is_clear_for(place.point, direction, 1) and @desk.allows(moved(place, direction, 1))
+    return if is_free { :glide } else { :stop }
+  }
+
+  if screen.hot_corner_at(place.point, @settings) is some(corner) and corner.faces(direction) {
+    return :press(HotCorner { screen: screen.id, corner })
+  }
+
+  landing = @way_out(place, axis) else return :stop
+  resistance = screen.resistance_at(place.point, @settings)
+  if effort.spent(direction) < resistance { :resist } else { :cross(landing) }
+}
+
+// Where an edge leads, unless a barrier or the confinement closes the way.
+pub spec fn Course.way_out(self, place: Place, axis: Axis) -> Place? {
+  opaque
+  if not @desk.has(place) { return none }
+  direction = @direction(axis)
+  landing = try bridge.landing(@desk, @settings, place, direction, @drift(axis))
+  is_open = @desk.allows(landing)
+    and is_unbarred(
+      @desk.screens[place.screen],
+      place.point,
+      @desk.screens[landing.screen],
+      landing.point,
+      direction,
+    )
+
+  if is_open { landing } else { none }
+}
+
+// The pointer would meet no barrier if it slid along the edge until it was level with the landing,
+// and then crossed. A slide to a screen that lies diagonally leaves one screen and enters the
+// other.
+pub spec fn is_unbarred(
+  source: Screen,
+  from: Point,
+  target: Screen,
+  to: Point,
+  direction: Direction,
+) -> Bool {
+  across = direction.axis.other()
+  shift = to.along(across) - from.along(across)
+  sideways = Direction.on(across, is_forward: shift > 0)
+  source.is_clear_for(from, direction, 1)
+    and source.is_clear_for(from, sideways, max(shift, -shift))
+    and source.is_clear_for(source.frame().nearest(to), direction, 1)
+    and target.is_clear_for(to, direction.opposite(), 1)
+    and (source.frame().along(across).has(to.along(across))
+      or target.is_clear_for(to, sideways.opposite(), 1))
+}
+
+// No step leaves its screen this way, so the clamp is only there to give every input a value.
+pub spec fn moved(place: Place, direction: Direction, steps: Int) -> Place {
+  at = place.point.along(direction.axis) + if direction.is_forward { steps } else { -steps }
+  Place {
+    ..place,
+    point: place.point.moved_to(direction.axis, max(-max_length, min(at, max_length))),
+  }
+}
