@@ -4,7 +4,7 @@
 // time, but one that's missed lets the pointer slide past an opening.
 import ./bridge
 import ./desk { Desk, Place }
-import ./geometry { Coordinate, Direction, Length, Span, max_length }
+import ./geometry { Axis, Coordinate, Direction, Length, Point, Rect, Span, max_length }
 import ./ruler { Ruler }
 import ./screen { Region, Screen }
 import ./settings { Settings }
@@ -34,6 +34,9 @@ fn Horizon.note_pixels(edit self, ruler: Ruler, pixels: Span) {
 
 // Notes the ends of whatever stops the other axis on a screen.
 fn Horizon.note_obstacles(edit self, screen: Screen, regions: [Region]) {
+  claim @is_within(old self)
+  claim @stretch().misses_barriers(screen) and @stretch().misses_regions(screen, regions)
+
   axis = @direction.axis
   for barrier in screen.barriers {
     if barrier.axis != axis { @note_pixels(screen.ruler(axis), barrier.span) }
@@ -44,16 +47,40 @@ fn Horizon.note_obstacles(edit self, screen: Screen, regions: [Region]) {
   }
 }
 
+fn Horizon.note_controls(edit self, screen: Screen, settings: Settings) {
+  claim @is_within(old self) and @stretch().misses_controls(screen, settings)
+
+  for control in screen.controls {
+    @note_ends(control.area.along(@direction.axis), margin: settings.control_reach)
+  }
+}
+
+fn Horizon.note_corners(edit self, screen: Screen, settings: Settings) {
+  claim @is_within(old self) and @stretch().misses_corners(screen, settings)
+
+  for corner in screen.hot_corners {
+    @note_ends(screen.corner_area(corner, settings.corner_size).along(@direction.axis))
+  }
+}
+
 // Notes where the bridges from an edge begin, end or change their destination.
 fn Horizon.note_bridges(edit self, desk: Desk, settings: Settings, place: Place, edge: Direction) {
   require desk.has(place)
+  proved require @at == place.point.along(@direction.axis)
+  claim @is_within(old self) and @stretch().misses_bridges(desk, settings, place, edge)
 
   axis = @direction.axis
   landing = bridge.landing(desk, settings, place, edge, none)
   if landing is some(current) { @note_obstacles(desk.screens[current.screen], desk.regions) }
 
   source = desk.screens[place.screen].frame()
-  for screen in desk.screens {
+  spec before = self
+  for index, screen in desk.screens {
+    invariant @is_within(before)
+    invariant every earlier in desk.screens[..index] {
+      @stretch().misses_neighbor(earlier.frame(), source, place.point, edge, landing, settings)
+    }
+
     span = screen.frame().along(axis)
     if source.gap_to(screen.frame(), edge) < 0 or not span.overlaps(source.along(axis)) { continue }
     @note_ends(span)
@@ -77,6 +104,10 @@ pub fn steps_to_change(
   drift: Direction?,
 ) -> Steps {
   require desk.has(place)
+  claim if drift is some(heading) {
+    stretch_from(place.point.along(direction.axis), direction, result)
+      .is_uneventful(desk, settings, place, heading)
+  }
 
   across = drift else return max_length
   var horizon = Horizon { at: place.point.along(direction.axis), direction }
@@ -86,14 +117,126 @@ pub fn steps_to_change(
   // Controls, corners and other screens only matter while the pointer slides along an edge.
   if screen.frame().room(place.point, across) == 0 {
     horizon.note_bridges(desk, settings, place, across)
-    for control in screen.controls {
-      horizon.note_ends(control.area.along(direction.axis), margin: settings.control_reach)
-    }
-
-    for corner in screen.hot_corners {
-      horizon.note_ends(screen.corner_area(corner, settings.corner_size).along(direction.axis))
-    }
+    horizon.note_controls(screen, settings)
+    horizon.note_corners(screen, settings)
   }
 
   horizon.steps
+}
+
+// The micrometers from low to high along an axis, including both.
+pub spec data Stretch { axis: Axis, low: Int, high: Int }
+
+// Where the pointer is before each of some steps.
+pub spec fn stretch_from(at: Int, direction: Direction, steps: Int) -> Stretch {
+  if direction.is_forward {
+    Stretch { axis: direction.axis, low: at, high: at + steps - 1 }
+  } else {
+    Stretch { axis: direction.axis, low: at - steps + 1, high: at }
+  }
+}
+
+spec fn Horizon.stretch(self) -> Stretch { stretch_from(@at, @direction, @steps) }
+
+spec fn Horizon.is_within(self, earlier: Horizon) -> Bool {
+  @at == earlier.at and @direction == earlier.direction and @steps <= earlier.steps
+}
+
+pub spec fn Stretch.has(self, point: Point) -> Bool { @low <= point.along(@axis) <= @high }
+
+// Whether two points are both in the stretch, and level with each other.
+pub spec fn Stretch.joins(self, a: Point, b: Point) -> Bool {
+  @has(a) and @has(b) and a.along(@axis.other()) == b.along(@axis.other())
+}
+
+// No line that matters to a step in some direction falls within the stretch. proofs/sliding.stet
+// shows that these are all the lines that do.
+pub spec fn Stretch.is_uneventful(
+  self,
+  desk: Desk,
+  settings: Settings,
+  place: Place,
+  across: Direction,
+) -> Bool {
+  screen = desk.screens.get(place.screen) else return false
+  @misses_barriers(screen)
+    and @misses_regions(screen, desk.regions)
+    and (screen.frame().room(place.point, across) != 0
+      or (@misses_bridges(desk, settings, place, across)
+        and @misses_controls(screen, settings)
+        and @misses_corners(screen, settings)))
+}
+
+spec fn Stretch.misses(self, line: Int) -> Bool { line <= @low or @high < line }
+
+pub spec fn Stretch.misses_ends(self, span: Span, margin: Int) -> Bool {
+  @misses(span.start - margin) and @misses(span.end + margin)
+}
+
+pub spec fn Stretch.misses_barriers(self, screen: Screen) -> Bool {
+  ruler = screen.ruler(@axis)
+  every barrier in screen.barriers {
+    barrier.axis == @axis
+      or (@misses(ruler.start_of(barrier.span.start)) and @misses(ruler.start_of(barrier.span.end)))
+  }
+}
+
+pub spec fn Stretch.misses_regions(self, screen: Screen, regions: [Region]) -> Bool {
+  every region in regions {
+    if screen.cover(region) is some(area) { @misses_ends(area.along(@axis), 0) }
+  }
+}
+
+pub spec fn Stretch.misses_controls(self, screen: Screen, settings: Settings) -> Bool {
+  every control in screen.controls {
+    @misses_ends(control.area.along(@axis), settings.control_reach)
+  }
+}
+
+pub spec fn Stretch.misses_corners(self, screen: Screen, settings: Settings) -> Bool {
+  every corner in screen.hot_corners {
+    @misses_ends(screen.corner_area(corner, settings.corner_size).along(@axis), 0)
+  }
+}
+
+pub spec fn Stretch.misses_bridges(
+  self,
+  desk: Desk,
+  settings: Settings,
+  place: Place,
+  edge: Direction,
+) -> Bool {
+  if not desk.has(place) { return false }
+  landing = bridge.landing(desk, settings, place, edge, none)
+  source = desk.screens[place.screen].frame()
+  if landing is some(current) {
+    target = desk.screens[current.screen]
+    if not @misses_barriers(target) or not @misses_regions(target, desk.regions) { return false }
+  }
+
+  every screen in desk.screens {
+    @misses_neighbor(screen.frame(), source, place.point, edge, landing, settings)
+  }
+}
+
+spec fn Stretch.misses_neighbor(
+  self,
+  target: Rect,
+  source: Rect,
+  point: Point,
+  edge: Direction,
+  landing: Place?,
+  settings: Settings,
+) -> Bool {
+  span = target.along(@axis)
+  if source.gap_to(target, edge) < 0 or not span.overlaps(source.along(@axis)) { return true }
+  @misses_ends(span, 0) and @misses_ends(span, settings.max_shift) and match landing {
+    some(current) => @misses_halfway(point.along(@axis), current.point.along(@axis), span)
+    none => true
+  }
+}
+
+pub spec fn Stretch.misses_halfway(self, at: Coordinate, landing: Coordinate, other: Span) -> Bool {
+  halfway = (landing + other.nearest(at)).floor_div(2)
+  landing == at or (@misses(halfway) and @misses(halfway + 1))
 }

@@ -1,10 +1,13 @@
 // Says what a movement does, one micrometer at a time. Only proofs use this.
 //
 // It's the plain version of trace.stet, which takes many steps at once, so keep the two apart.
-import ./bridge
+part proofs/sliding
+
+import ./bridge { Exit }
 import ./desk { Desk, Place }
 import ./effort { Effort }
-import ./geometry { Axis, Direction, Point, max_length }
+import ./geometry { Axis, Direction, Point, Rect, max_length }
+import ./horizon { Stretch }
 import ./latch { HotCorner }
 import ./screen { Screen }
 import ./settings { Settings }
