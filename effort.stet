@@ -33,3 +33,28 @@ pub fn Effort.expire(edit self, now: Duration, settings: Settings) {
 fn Effort.set(edit self, axis: Axis, push: Push?) {
   if axis == :x { @x = push } else { @y = push }
 }
+
+// The rest of this file is for walk.stet, which says what a movement does without calling the
+// above.
+pub spec fn Effort.as_of(self, now: Duration, settings: Settings) -> Effort {
+  Effort { x: unless_paused(@x, now, settings), y: unless_paused(@y, now, settings) }
+}
+
+spec fn unless_paused(push: Push?, now: Duration, settings: Settings) -> Push? {
+  if push is some(found) and settings.continues_push(found.latest, now) { push } else { none }
+}
+
+pub spec fn Effort.without(self, axis: Axis) -> Effort {
+  if axis == :x { Effort { ..self, x: none } } else { Effort { ..self, y: none } }
+}
+
+// No resistance is above max_length, so the clamp is only there to give every input a value.
+pub spec fn Effort.after_pushing(self, direction: Direction, steps: Int, now: Duration) -> Effort {
+  push = Push {
+    direction,
+    distance: max(0, min(@spent(direction) + steps, max_length)),
+    latest: now,
+  }
+
+  if direction.axis == :x { Effort { ..self, x: push } } else { Effort { ..self, y: push } }
+}

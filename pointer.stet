@@ -15,6 +15,7 @@ import ./screen
 import ./settings
 import ./stroke { Stroke }
 import ./trace
+import ./walk { Course, Walker }
 
 pub type Axis = geometry.Axis
 pub type Corner = geometry.Corner
@@ -115,6 +116,11 @@ pub fn Pointer.move(edit self, dx: Micrometers, dy: Micrometers, now: Duration) 
   claim route.respects_barriers(@desk, (old self).position(), result.crossings, result.position)
   claim every crossing in result.crossings { route.keeps_height(@desk, @settings, crossing) }
   claim @confinement() == (old self).confinement()
+
+  // However fast it is, a movement does just what its steps would do one micrometer at a time.
+  spec walked = (old self).walk(dx, dy, now)
+  claim @place == walked.place and @effort == walked.effort and result.crossings == walked.crossings
+
   claim if result.fired is some(corner) {
     hot = HotCorner { screen: result.position.screen, corner }
     @has_fired(hot) and @is_in(hot, @settings.corner_size)
@@ -252,6 +258,10 @@ internal fn Pointer.is_by(self, hot: HotCorner) -> Bool {
 // Whether the pointer's pixel is within some micrometers of both of a corner's edges.
 internal spec fn Pointer.is_in(self, hot: HotCorner, size: Int) -> Bool {
   hot.screen == @position().screen and @current_screen().is_in_corner(@position(), hot.corner, size)
+}
+
+internal spec fn Pointer.walk(self, dx: Int, dy: Int, now: Duration) -> Walker {
+  Course { desk: @desk, settings: @settings, now, dx, dy }.walk(@place, @effort)
 }
 
 internal spec fn Pointer.current_screen(self) -> Screen { @desk.screens[@place.screen] }

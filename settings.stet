@@ -31,5 +31,7 @@ pub data Settings {
 
 // If the clock goes back, nobody knows how long the pause was, so the push ends.
 internal fn Settings.continues_push(self, latest: Duration, now: Duration) -> Bool {
+  claim result == (0s <= now - latest <= @max_pause)
+
   latest <= now and now - latest <= @max_pause
 }

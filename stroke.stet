@@ -43,6 +43,7 @@ pub fn Stroke.next_leg(self, x_run: Steps, y_run: Steps) -> Leg {
   claim result.direction == @along(result.direction.axis).direction
   claim result.steps <= @along(result.direction.axis).remaining()
   claim result.steps <= if result.direction.axis == :x { x_run } else { y_run }
+  claim @is_in_order(result, x_run, y_run)
 
   x_last = min(@x.done + x_run, @x.total)
   y_last = min(@y.done + y_run, @y.total)
@@ -55,6 +56,22 @@ pub fn Stroke.next_leg(self, x_run: Steps, y_run: Steps) -> Leg {
   } else {
     x_due = y_last * @x.total / @y.total
     if x_due > @x.done { @x.leg_to(x_due) } else { @y.leg_to(y_last) }
+  }
+}
+
+// Either no step of the other axis is due before a leg's last, or the leg ends before either run
+// does.
+spec fn Stroke.is_in_order(self, leg: Leg, x_run: Int, y_run: Int) -> Bool {
+  if leg.direction.axis == :x {
+    due = (@x.done + leg.steps) * @y.total
+    @y.remaining() == 0
+      or due <= (@y.done + 1) * @x.total
+      or (leg.steps < x_run and due <= (@y.done + y_run) * @x.total)
+  } else {
+    due = (@y.done + leg.steps) * @x.total
+    @x.remaining() == 0
+      or due < (@x.done + 1) * @y.total
+      or (leg.steps < y_run and due < (@x.done + x_run) * @y.total)
   }
 }
 

@@ -9,7 +9,7 @@ import ./route
 import ./screen { Position }
 import ./settings { Settings }
 import ./stroke { Leg, Steps, Stroke }
-import ./walk { Course }
+import ./walk { Course, Progress, Walker }
 
 // The pointer left one screen at from, and arrived on another at to.
 pub data Crossing { from: Position, to: Position, direction: Direction }
@@ -29,7 +29,7 @@ pub data Trace {
 pub type Effect = glide | stop | resist | press(HotCorner) | cross(Place)
 
 // The next steps in some direction, which all have the same effect.
-data Run { effect: Effect, steps: Steps }
+pub data Run { effect: Effect, steps: Steps }
 
 const stopped = Run { effect: :stop, steps: max_length }
 
@@ -42,7 +42,7 @@ pub fn follow(
   start: Place,
   effort: Effort,
 ) -> Trace {
-  proved require desk.allows(start)
+  proved require desk.allows(start) and stroke.x.done == 0 and stroke.y.done == 0
   claim desk.allows(result.place)
   claim route.respects_barriers(
     desk,
@@ -53,6 +53,9 @@ pub fn follow(
 
   claim every crossing in result.crossings { route.keeps_height(desk, settings, crossing) }
 
+  spec whole = course(stroke, desk, settings, now)
+  claim result.walker() == whole.walk(start, effort)
+
   var path = Trace { settings, now, place: start, effort }, rest = stroke
   path.effort.expire(now, settings)
   spec origin = desk.position_of(start)
@@ -60,7 +63,10 @@ pub fn follow(
     decreases rest.remaining()
     invariant path.pressed() + rest.remaining() <= stroke.remaining()
     invariant route.respects_barriers(desk, origin, path.crossings, desk.position_of(path.place))
-    invariant path.settings == settings
+    invariant path.settings == settings and path.now == now
+    invariant rest.x.total == stroke.x.total and rest.x.direction == stroke.x.direction
+    invariant rest.y.total == stroke.y.total and rest.y.direction == stroke.y.direction
+    invariant whole.finish(path.walker(), progress(rest)) == whole.walk(start, effort)
     invariant every crossing in path.crossings { route.keeps_height(desk, settings, crossing) }
 
     // A pointer that never turns back can't leave a barrier's span and return on its other side.
@@ -73,7 +79,14 @@ pub fn follow(
     x_run = path.run(rest, :x, desk)
     y_run = path.run(rest, :y, desk)
     leg = rest.next_leg(x_run.steps, y_run.steps)
-    path.apply(if leg.direction.axis == :x { x_run } else { y_run }, leg, desk)
+    axis = leg.direction.axis
+    run = if axis == :x { x_run } else { y_run }
+    spec other_run = if axis == :x { y_run } else { x_run }
+    spec before = path.walker()
+    prove whole.may_go_ahead(progress(rest), axis, leg.steps, run.steps, other_run.steps)
+    proof walk.leg_is_its_steps(whole, before, progress(rest), axis, leg.steps, run, other_run)
+    path.apply(run, leg, desk)
+    prove path.walker() == whole.repeat(before, run.effect, axis, leg.steps)
     rest.advance(leg)
   }
 
@@ -85,7 +98,7 @@ fn Trace.run(self, stroke: Stroke, axis: Axis, desk: Desk) -> Run {
   claim @may_take(result, stroke.along(axis).direction, desk)
 
   claim if stroke.along(axis).remaining() > 0 {
-    result.effect == course(stroke, desk, @settings, @now).effect(@place, @effort, axis)
+    course(stroke, desk, @settings, @now).is_run(@place, @effort, axis, result)
   }
 
   if stroke.along(axis).remaining() == 0 { return stopped }
@@ -186,6 +199,18 @@ pub spec fn course(stroke: Stroke, desk: Desk, settings: Settings, now: Duration
   dx = if stroke.x.direction.is_forward { stroke.x.total } else { -stroke.x.total }
   dy = if stroke.y.direction.is_forward { stroke.y.total } else { -stroke.y.total }
   Course { desk, settings, now, dx, dy }
+}
+
+spec fn progress(stroke: Stroke) -> Progress { Progress { x: stroke.x.done, y: stroke.y.done } }
+
+pub spec fn Trace.walker(self) -> Walker {
+  Walker {
+    place: @place,
+    effort: @effort,
+    crossings: @crossings,
+    corner: @pressure?.on,
+    pressed: @pressed(),
+  }
 }
 
 spec fn Trace.pressed(self) -> Int { @pressure?.distance else 0 }

@@ -1,7 +1,7 @@
 // Says what a movement does, one micrometer at a time. Only proofs use this.
 //
 // It's the plain version of trace.stet, which takes many steps at once, so keep the two apart.
-part proofs/sliding
+part proofs/legs, proofs/sliding
 
 import ./bridge { Exit }
 import ./desk { Desk, Place }
@@ -9,9 +9,10 @@ import ./effort { Effort }
 import ./geometry { Axis, Direction, Point, Rect, max_length }
 import ./horizon { Stretch }
 import ./latch { HotCorner }
+import ./route
 import ./screen { Screen }
 import ./settings { Settings }
-import ./trace { Effect }
+import ./trace { Crossing, Effect, Run }
 
 // A movement, and all that stays the same during it.
 pub spec data Course { desk: Desk, settings: Settings, now: Duration, dx: Int, dy: Int }
@@ -100,5 +101,90 @@ pub spec fn moved(place: Place, direction: Direction, steps: Int) -> Place {
   Place {
     ..place,
     point: place.point.moved_to(direction.axis, max(-max_length, min(at, max_length))),
+  }
+}
+
+// All that a movement changes. pressed is the number of steps that went into the latest corner.
+pub spec data Walker {
+  place: Place,
+  effort: Effort,
+  crossings: List<Crossing>,
+  corner: HotCorner?,
+  pressed: Int,
+}
+
+// The steps that have been taken along each axis.
+pub spec data Progress { x: Int, y: Int }
+
+// Takes all of a movement's steps, from a place where some effort has been spent already.
+pub spec fn Course.walk(self, place: Place, effort: Effort) -> Walker {
+  walker = Walker {
+    place,
+    effort: effort.as_of(@now, @settings),
+    crossings: [],
+    corner: none,
+    pressed: 0,
+  }
+
+  @finish(walker, Progress { x: 0, y: 0 })
+}
+
+// Takes the steps that are left, in the order that they're due.
+pub spec fn Course.finish(self, walker: Walker, done: Progress) -> Walker {
+  opaque
+
+  decreases max(@total(:x) - done.x, 0) + max(@total(:y) - done.y, 0)
+
+  if done.x < @total(:x) and (done.y >= @total(:y) or @is_earlier(:x, done.x + 1, done.y + 1)) {
+    @finish(@step(walker, :x), Progress { x: done.x + 1, y: done.y })
+  } else if done.y < @total(:y) {
+    @finish(@step(walker, :y), Progress { x: done.x, y: done.y + 1 })
+  } else {
+    walker
+  }
+}
+
+pub spec fn Course.total(self, axis: Axis) -> Int { max(@amount(axis), -@amount(axis)) }
+
+// Whether a step along an axis comes before a step along the other. Step k of n is due at time
+// k / n, and x wins a tie.
+pub spec fn Course.is_earlier(self, axis: Axis, step: Int, other_step: Int) -> Bool {
+  match axis {
+    :x => step * @total(:y) <= other_step * @total(:x)
+    :y => step * @total(:x) < other_step * @total(:y)
+  }
+}
+
+pub spec fn Course.step(self, walker: Walker, axis: Axis) -> Walker {
+  @repeat(walker, @effect(walker.place, walker.effort, axis), axis, 1)
+}
+
+// Takes some steps that all have one effect.
+pub spec fn Course.repeat(self, walker: Walker, effect: Effect, axis: Axis, steps: Int) -> Walker {
+  if steps <= 0 { return walker }
+  direction = @direction(axis)
+  match effect {
+    :glide => Walker {
+      ..walker,
+      place: moved(walker.place, direction, steps),
+      effort: walker.effort.without(axis),
+    }
+    :stop => walker
+    :resist => Walker { ..walker, effort: walker.effort.after_pushing(direction, steps, @now) }
+    :press(hot) => Walker {
+      ..walker,
+      corner: hot,
+      pressed: steps + if walker.corner == hot { walker.pressed } else { 0 },
+    }
+    :cross(landing) => {
+      if not @desk.has(walker.place) or not @desk.has(landing) { return walker }
+      crossing = route.crossing_of(@desk, walker.place, landing, direction)
+      Walker {
+        ..walker,
+        place: landing,
+        effort: Effort(),
+        crossings: walker.crossings + [crossing],
+      }
+    }
   }
 }
