@@ -58,3 +58,7 @@ pub spec fn Effort.after_pushing(self, direction: Direction, steps: Int, now: Du
 
   if direction.axis == :x { Effort { ..self, x: push } } else { Effort { ..self, y: push } }
 }
+
+pub spec fn Effort.latest(self, axis: Axis) -> Duration? {
+  if axis == :x { @x?.latest } else { @y?.latest }
+}

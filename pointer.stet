@@ -15,7 +15,7 @@ import ./screen
 import ./settings
 import ./stroke { Stroke }
 import ./trace
-import ./walk { Course, Walker }
+import ./walk { Course }
 
 pub type Axis = geometry.Axis
 pub type Corner = geometry.Corner
@@ -39,10 +39,10 @@ pub data Rearrangement { position: Position, has_ended_confinement: Bool }
 
 pub type Pointer {
   pub readonly settings: Settings,
-  desk: Desk,
-  place: Place,
-  effort: Effort,
-  latch: Latch,
+  internal readonly desk: Desk,
+  internal readonly place: Place,
+  internal readonly effort: Effort,
+  internal readonly latch: Latch,
 }
   claim @desk.allows(@place)
 
@@ -118,7 +118,7 @@ pub fn Pointer.move(edit self, dx: Micrometers, dy: Micrometers, now: Duration) 
   claim @confinement() == (old self).confinement()
 
   // However fast it is, a movement does just what its steps would do one micrometer at a time.
-  spec walked = (old self).walk(dx, dy, now)
+  spec walked = (old self).course(dx, dy, now).walk(old @place, old @effort)
   claim @place == walked.place and @effort == walked.effort and result.crossings == walked.crossings
 
   claim if result.fired is some(corner) {
@@ -260,8 +260,8 @@ internal spec fn Pointer.is_in(self, hot: HotCorner, size: Int) -> Bool {
   hot.screen == @position().screen and @current_screen().is_in_corner(@position(), hot.corner, size)
 }
 
-internal spec fn Pointer.walk(self, dx: Int, dy: Int, now: Duration) -> Walker {
-  Course { desk: @desk, settings: @settings, now, dx, dy }.walk(@place, @effort)
+internal spec fn Pointer.course(self, dx: Int, dy: Int, now: Duration) -> Course {
+  Course { desk: @desk, settings: @settings, now, dx, dy }
 }
 
 internal spec fn Pointer.current_screen(self) -> Screen { @desk.screens[@place.screen] }

@@ -1,6 +1,8 @@
 // Laws about several calls. This file is only here for its proofs, and users can't import it.
+import ./geometry { Direction, Point, Rect }
 import ./latch { HotCorner }
 import ./pointer { Micrometers, Pointer, Position, Region, Screen, ScreenId, Settings }
+import ./walk { Course, Progress }
 
 pub data Movement { dx: Micrometers, dy: Micrometers, now: Duration }
 
@@ -58,6 +60,100 @@ pub fn gets_out(edit pointer: Pointer, regions: List<Region>, later: [Action]) -
   }
 
   false
+}
+
+// With nothing in the way, the pointer goes exactly as far as it's moved.
+pub fn crosses_open_space(edit pointer: Pointer, movement: Movement, box: Rect, end: Point) {
+  proved require walk.is_open_space(pointer.desk, pointer.place.screen, box)
+  proved require box.has(pointer.place.point) and box.has(end)
+  proved require end.x == pointer.place.point.x + movement.dx
+    and end.y == pointer.place.point.y + movement.dy
+  claim pointer.place.point == end and pointer.place.screen == old pointer.place.screen
+
+  spec course = course_of(pointer, movement)
+  proof walk.crosses_open_space(
+    course,
+    course.start(pointer.place, pointer.effort),
+    Progress { x: 0, y: 0 },
+    box,
+    end,
+  )
+  _ = pointer.move(movement.dx, movement.dy, movement.now)
+}
+
+// However gentle they are, steady pushes straight at an open edge get through once they add up to
+// more than its resistance.
+pub fn pushes_through(edit pointer: Pointer, direction: Direction, pushes: [Movement]) -> Bool {
+  spec start = old pointer
+  spec resistance = start.current_screen().resistance_at(start.place.point, start.settings)
+  proved require walk.has_way_on(pointer.desk, pointer.settings, pointer.place, direction)
+  proved require every push in pushes { is_straight(push, direction) }
+  proved require is_steady(pushes, pointer.settings)
+  claim if pushes.sum(length_of) > resistance { result }
+
+  for at, push in pushes {
+    invariant identical(pointer.desk, start.desk) and pointer.settings == start.settings
+    invariant pointer.place == start.place and pushes[..at].sum(length_of) <= resistance
+    invariant at == 0
+      or (pointer.effort.spent(direction) >= pushes[..at].sum(length_of)
+        and pointer.effort.latest(direction.axis) == pushes[at - 1].now)
+
+    spec course = course_of(pointer, push)
+    prove course.direction(direction.axis) == direction
+      and course.total(direction.axis) == length_of(push)
+    proof walk.pushes_on_edge(
+      course,
+      course.start(pointer.place, pointer.effort),
+      Progress { x: 0, y: 0 },
+      direction.axis,
+    )
+    if not pointer.move(push.dx, push.dy, push.now).crossings.is_empty() { return true }
+  }
+
+  false
+}
+
+// Whatever the gap or the ledge, an edge is open if a screen stands beside it within the limits,
+// unless there's a barrier, a confinement or a hot corner to close it.
+pub proof fn neighbor_opens_edge(pointer: Pointer, direction: Direction, neighbor: Screen) {
+  spec source = pointer.current_screen().frame()
+  spec target = neighbor.frame()
+  spec across = direction.axis.other()
+  spec height = pointer.place.point.along(across)
+
+  require any each in pointer.screens() { identical(each, neighbor) }
+  require source.room(pointer.place.point, direction) == 0
+  require 0 <= source.gap_to(target, direction) <= pointer.settings.max_gap
+  require source.along(across).overlaps(target.along(across))
+  require target.along(across).start - height <= pointer.settings.max_shift
+  require height - target.along(across).end < pointer.settings.max_shift
+  require pointer.confinement().is_empty()
+    and every each in pointer.screens() { each.barriers.is_empty() }
+  require pointer.current_screen().hot_corner_at(pointer.place.point, pointer.settings) is none
+
+  claim walk.has_way_on(pointer.desk, pointer.settings, pointer.place, direction)
+}
+
+spec fn course_of(pointer: Pointer, movement: Movement) -> Course {
+  pointer.course(movement.dx, movement.dy, movement.now)
+}
+
+spec fn length_of(movement: Movement) -> Int { movement.dx.abs() + movement.dy.abs() }
+
+spec fn is_straight(movement: Movement, direction: Direction) -> Bool {
+  match direction {
+    :left => movement.dx < 0 and movement.dy == 0
+    :right => movement.dx > 0 and movement.dy == 0
+    :up => movement.dx == 0 and movement.dy < 0
+    :down => movement.dx == 0 and movement.dy > 0
+  }
+}
+
+// The clock never goes back, and no pause is longer than max_pause.
+spec fn is_steady(pushes: [Movement], settings: Settings) -> Bool {
+  every i in 1..pushes.size {
+    0s <= pushes[i].now - pushes[i - 1].now <= settings.max_pause
+  }
 }
 
 // Returns whether a corner fired.

@@ -1,7 +1,7 @@
 // Says what a movement does, one micrometer at a time. Only proofs use this.
 //
 // It's the plain version of trace.stet, which takes many steps at once, so keep the two apart.
-part proofs/legs, proofs/sliding
+part proofs/gestures, proofs/legs, proofs/sliding
 
 import ./bridge { Exit }
 import ./desk { Desk, Place }
@@ -51,27 +51,26 @@ pub spec fn Course.effect(self, place: Place, effort: Effort, axis: Axis) -> Eff
     return :press(HotCorner { screen: screen.id, corner })
   }
 
-  landing = @way_out(place, axis) else return :stop
+  landing = way_out(@desk, @settings, place, direction, @drift(axis)) else return :stop
   resistance = screen.resistance_at(place.point, @settings)
   if effort.spent(direction) < resistance { :resist } else { :cross(landing) }
 }
 
 // Where an edge leads, unless a barrier or the confinement closes the way.
-pub spec fn Course.way_out(self, place: Place, axis: Axis) -> Place? {
+pub spec fn way_out(
+  desk: Desk,
+  settings: Settings,
+  place: Place,
+  direction: Direction,
+  drift: Direction?,
+) -> Place? {
   opaque
-  if not @desk.has(place) { return none }
-  direction = @direction(axis)
-  landing = try bridge.landing(@desk, @settings, place, direction, @drift(axis))
-  is_open = @desk.allows(landing)
-    and is_unbarred(
-      @desk.screens[place.screen],
-      place.point,
-      @desk.screens[landing.screen],
-      landing.point,
-      direction,
-    )
-
-  if is_open { landing } else { none }
+  if not desk.has(place) { return none }
+  landing = try bridge.landing(desk, settings, place, direction, drift)
+  source = desk.screens[place.screen]
+  target = desk.screens[landing.screen]
+  is_open = is_unbarred(source, place.point, target, landing.point, direction)
+  if is_open and desk.allows(landing) { landing } else { none }
 }
 
 // The pointer would meet no barrier if it slid along the edge until it was level with the landing,
@@ -116,17 +115,25 @@ pub spec data Walker {
 // The steps that have been taken along each axis.
 pub spec data Progress { x: Int, y: Int }
 
+spec fn Progress.along(self, axis: Axis) -> Int {
+  if axis == :x { @x } else { @y }
+}
+
+pub spec fn Progress.after(self, axis: Axis, steps: Int, other_steps: Int) -> Progress {
+  if axis == :x {
+    Progress { x: @x + steps, y: @y + other_steps }
+  } else {
+    Progress { x: @x + other_steps, y: @y + steps }
+  }
+}
+
 // Takes all of a movement's steps, from a place where some effort has been spent already.
 pub spec fn Course.walk(self, place: Place, effort: Effort) -> Walker {
-  walker = Walker {
-    place,
-    effort: effort.as_of(@now, @settings),
-    crossings: [],
-    corner: none,
-    pressed: 0,
-  }
+  @finish(@start(place, effort), Progress { x: 0, y: 0 })
+}
 
-  @finish(walker, Progress { x: 0, y: 0 })
+pub spec fn Course.start(self, place: Place, effort: Effort) -> Walker {
+  Walker { place, effort: effort.as_of(@now, @settings), crossings: [], corner: none, pressed: 0 }
 }
 
 // Takes the steps that are left, in the order that they're due.
@@ -135,13 +142,16 @@ pub spec fn Course.finish(self, walker: Walker, done: Progress) -> Walker {
 
   decreases max(@total(:x) - done.x, 0) + max(@total(:y) - done.y, 0)
 
-  if done.x < @total(:x) and (done.y >= @total(:y) or @is_earlier(:x, done.x + 1, done.y + 1)) {
-    @finish(@step(walker, :x), Progress { x: done.x + 1, y: done.y })
-  } else if done.y < @total(:y) {
-    @finish(@step(walker, :y), Progress { x: done.x, y: done.y + 1 })
-  } else {
-    walker
+  axis = @next_axis(done) else return walker
+  @finish(@step(walker, axis), done.after(axis, 1, 0))
+}
+
+spec fn Course.next_axis(self, done: Progress) -> Axis? {
+  if done.x >= @total(:x) {
+    return if done.y < @total(:y) { :y } else { none }
   }
+
+  if done.y >= @total(:y) or @is_earlier(:x, done.x + 1, done.y + 1) { :x } else { :y }
 }
 
 pub spec fn Course.total(self, axis: Axis) -> Int { max(@amount(axis), -@amount(axis)) }

@@ -36,18 +36,6 @@ pub spec fn Course.may_go_ahead(
     or (steps < run and @is_earlier(axis, last, other_done + other_run))
 }
 
-spec fn Progress.along(self, axis: Axis) -> Int {
-  if axis == :x { @x } else { @y }
-}
-
-pub spec fn Progress.after(self, axis: Axis, steps: Int, other_steps: Int) -> Progress {
-  if axis == :x {
-    Progress { x: @x + steps, y: @y + other_steps }
-  } else {
-    Progress { x: @x + other_steps, y: @y + steps }
-  }
-}
-
 pub proof fn leg_is_its_steps(
   course: Course,
   walker: Walker,

@@ -81,8 +81,8 @@ proof fn same_way_out(course: Course, place: Place, axis: Axis, stretch: Stretch
   require stretch.misses_barriers(screen)
     and stretch.misses_bridges(desk, course.settings, place, edge)
 
-  claim (course.way_out(later, axis.other()) is none)
-    == (course.way_out(place, axis.other()) is none)
+  claim (way_out(desk, course.settings, later, edge, direction) is none)
+    == (way_out(desk, course.settings, place, edge, direction) is none)
 
   prove desk.has(later) and stretch.joins(place.point, later.point)
   prove course.drift(axis.other()) == direction

@@ -1,0 +1,88 @@
+// Works out what the steps of some simple movements add up to, for the laws in proved.stet.
+part of walk
+
+// The box is within the pointer's screen and one region of its confinement, and no barrier cuts it.
+pub spec fn is_open_space(desk: Desk, index: Size, box: Rect) -> Bool {
+  screen = desk.screens.get(index) else return false
+  screen.frame().encloses(box)
+    and (desk.regions.is_empty()
+      or any region in desk.regions { screen.cover(region) is some(area) and area.encloses(box) })
+    and every barrier in screen.barriers {
+      along = box.along(barrier.axis)
+      across = box.along(barrier.axis.other())
+      ruler = screen.ruler(barrier.axis.other())
+      not along.start < screen.ruler(barrier.axis).start_of(barrier.at) < along.end
+        or across.end <= ruler.start_of(barrier.span.start)
+        or ruler.start_of(barrier.span.end) <= across.start
+    }
+}
+
+pub proof fn crosses_open_space(
+  course: Course,
+  walker: Walker,
+  done: Progress,
+  box: Rect,
+  end: Point,
+) {
+  require 0 <= done.x <= course.total(:x) and 0 <= done.y <= course.total(:y)
+  require is_open_space(course.desk, walker.place.screen, box)
+  require box.has(walker.place.point) and box.has(end)
+  require end.x == walker.place.point.x + course.dx - if course.dx < 0 { -done.x } else { done.x }
+  require end.y == walker.place.point.y + course.dy - if course.dy < 0 { -done.y } else { done.y }
+  decreases course.total(:x) - done.x + course.total(:y) - done.y
+  claim course.finish(walker, done).place == Place { screen: walker.place.screen, point: end }
+  claim course.finish(walker, done).crossings == walker.crossings
+
+  axis = course.next_axis(done) else return
+  glides_in_open_space(course, walker.place, walker.effort, axis, box)
+  crosses_open_space(course, course.step(walker, axis), done.after(axis, 1, 0), box, end)
+}
+
+proof fn glides_in_open_space(course: Course, place: Place, effort: Effort, axis: Axis, box: Rect) {
+  require is_open_space(course.desk, place.screen, box)
+  require box.has(place.point) and box.room(place.point, course.direction(axis)) > 0
+  claim course.effect(place, effort, axis) == :glide
+}
+
+// The pointer is at an edge that leads somewhere, and no hot corner holds it.
+pub spec fn has_way_on(desk: Desk, settings: Settings, place: Place, direction: Direction) -> Bool {
+  if not desk.has(place) { return false }
+  screen = desk.screens[place.screen]
+  screen.frame().room(place.point, direction) == 0
+    and not (screen.hot_corner_at(place.point, settings) is some(corner)
+      and corner.faces(direction))
+    and way_out(desk, settings, place, direction, none) is not none
+}
+
+pub proof fn pushes_on_edge(course: Course, walker: Walker, done: Progress, axis: Axis) {
+  spec direction = course.direction(axis)
+  spec left = course.total(axis) - done.along(axis)
+
+  require course.amount(axis.other()) == 0 and done.along(axis.other()) == 0 and left > 0
+  require has_way_on(course.desk, course.settings, walker.place, direction)
+  decreases left
+
+  spec screen = course.desk.screens[walker.place.screen]
+  claim if walker.effort.spent(direction) + left
+      <= screen.resistance_at(walker.place.point, course.settings) {
+    course.finish(walker, done) == course.repeat(walker, :resist, axis, left)
+  } else {
+    course.finish(walker, done).crossings.size > 0
+  }
+
+  next = course.step(walker, axis)
+  takes_earlier_step(course, walker, done, axis)
+  if course.effect(walker.place, walker.effort, axis) is :cross(_) {
+    keeps_crossings(course, next, done.after(axis, 1, 0))
+  } else if left > 1 {
+    pushes_on_edge(course, next, done.after(axis, 1, 0), axis)
+  }
+}
+
+proof fn keeps_crossings(course: Course, walker: Walker, done: Progress) {
+  decreases max(course.total(:x) - done.x, 0) + max(course.total(:y) - done.y, 0)
+  claim course.finish(walker, done).crossings.size >= walker.crossings.size
+
+  axis = course.next_axis(done) else return
+  keeps_crossings(course, course.step(walker, axis), done.after(axis, 1, 0))
+}
