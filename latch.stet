@@ -10,6 +10,7 @@ pub data HotCorner { screen: ScreenId, corner: Corner }
 pub data Pressure { on: HotCorner, distance: Size }
 
 pub data Push { on: HotCorner, distance: Length, started: Duration, latest: Duration }
+  where started <= latest
 
 // The pointer is in one corner at most, so one latch serves them all.
 pub type Latch = ready | pushing(Push) | fired(HotCorner)
@@ -65,5 +66,21 @@ fn Latch.after_pressing(self, pressure: Pressure, now: Duration, settings: Setti
     :fired(pressure.on)
   } else {
     :pushing(Push { ..earlier, distance, latest: now })
+  }
+}
+
+// Whether some more pressure on a corner would make a push that's hard enough and long enough.
+pub spec fn Latch.is_tripped_by(
+  self,
+  hot: HotCorner,
+  pressed: Int,
+  now: Duration,
+  settings: Settings,
+) -> Bool {
+  if self is :pushing(push) and push.on == hot and 0s <= now - push.latest <= settings.max_pause {
+    push.distance + pressed >= settings.corner_pressure
+      and now - push.started >= settings.corner_hold
+  } else {
+    pressed >= settings.corner_pressure and settings.corner_hold <= 0s
   }
 }

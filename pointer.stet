@@ -15,7 +15,7 @@ import ./screen
 import ./settings
 import ./stroke { Stroke }
 import ./trace
-import ./walk { Course }
+import ./walk { Course, Progress }
 
 pub type Axis = geometry.Axis
 pub type Corner = geometry.Corner
@@ -123,10 +123,25 @@ pub fn Pointer.move(edit self, dx: Micrometers, dy: Micrometers, now: Duration) 
 
   claim if result.fired is some(corner) {
     hot = HotCorner { screen: result.position.screen, corner }
-    @has_fired(hot) and @is_in(hot, @settings.corner_size)
+    @has_fired(hot)
+      and @is_in(hot, @settings.corner_size)
+      and @current_screen().hot_corners.has(corner)
   }
 
   claim if (old @latch) is :fired(hot) and @is_by(hot) { result.fired is none }
+
+  // A corner fires just when a movement that pushes on it, and ends in it, completes a push.
+  claim (result.fired is not none)
+    == (walked.corner is some(hot)
+      and @is_in(hot, @settings.corner_size)
+      and not ((old @latch) is :fired(earlier) and @is_by(earlier))
+      and (old @latch).is_tripped_by(hot, walked.pressed, now, @settings))
+
+  spec course = @course(dx, dy, now)
+  proof walk.presses_only_hot_corners(course, course.start(@place, @effort), Progress {
+    x: 0,
+    y: 0,
+  })
 
   path = trace.follow(Stroke(dx, dy), @desk, @settings, now, @place, @effort)
   @place = path.place

@@ -1,5 +1,5 @@
 // Laws about several calls. This file is only here for its proofs, and users can't import it.
-import ./geometry { Direction, Point, Rect }
+import ./geometry { Corner, Direction, Point, Rect, max_length }
 import ./latch { HotCorner }
 import ./pointer { Micrometers, Pointer, Position, Region, Screen, ScreenId, Settings }
 import ./walk { Course, Progress }
@@ -132,6 +132,64 @@ pub proof fn neighbor_opens_edge(pointer: Pointer, direction: Direction, neighbo
   require pointer.current_screen().hot_corner_at(pointer.place.point, pointer.settings) is none
 
   claim walk.has_way_on(pointer.desk, pointer.settings, pointer.place, direction)
+}
+
+// Steady pushes into a hot corner fire it once they add up to corner_pressure and have lasted for
+// corner_hold, unless a corner has fired and hasn't been left. A new push doesn't fire it sooner.
+pub fn fires_corner(edit pointer: Pointer, corner: Corner, pushes: [Movement]) -> Bool {
+  spec start = old pointer
+  spec hot = HotCorner { screen: start.current_screen().id, corner }
+  proved require pointer.latch is not :fired(_) and is_steady(pushes, pointer.settings)
+  proved require every push in pushes {
+    length_of(push) > 0 and course_of(pointer, push).presses(pointer.place, corner)
+  }
+
+  claim if is_enough(pushes, start.settings) { result }
+  claim if result { pointer.has_fired(hot) }
+  claim if result and start.latch == :ready { is_enough(pushes, start.settings) }
+
+  for at, push in pushes {
+    invariant identical(pointer.desk, start.desk) and pointer.settings == start.settings
+    invariant pointer.place == start.place and not is_enough(pushes[..at], start.settings)
+    invariant if at == 0 {
+      pointer.latch == start.latch
+    } else {
+      total = min(pushes[..at].sum(length_of), max_length)
+      pointer.latch is :pushing(kept)
+        and kept.on == hot
+        and kept.latest == pushes[at - 1].now
+        and kept.distance >= total
+        and kept.started <= pushes[0].now
+        and (start.latch != :ready or (kept.distance == total and kept.started == pushes[0].now))
+    }
+
+    spec course = course_of(pointer, push)
+    proof walk.presses_corner(
+      course,
+      course.start(pointer.place, pointer.effort),
+      Progress { x: 0, y: 0 },
+      corner,
+    )
+    prove pointer.is_in(hot, pointer.settings.corner_size)
+    proof stays_enough(pushes, at + 1, start.settings)
+    if pointer.move(push.dx, push.dy, push.now).fired is not none { return true }
+  }
+
+  false
+}
+
+spec fn is_enough(pushes: [Movement], settings: Settings) -> Bool {
+  pushes.size > 0
+    and pushes.sum(length_of) >= settings.corner_pressure
+    and pushes[pushes.size - 1].now - pushes[0].now >= settings.corner_hold
+}
+
+proof fn stays_enough(pushes: [Movement], count: Int, settings: Settings) {
+  require is_steady(pushes, settings) and 1 <= count <= pushes.size
+  decreases pushes.size - count
+  claim if is_enough(pushes[..count], settings) { is_enough(pushes, settings) }
+
+  if count < pushes.size { stays_enough(pushes, count + 1, settings) }
 }
 
 spec fn course_of(pointer: Pointer, movement: Movement) -> Course {

@@ -6,7 +6,7 @@ part proofs/gestures, proofs/legs, proofs/sliding
 import ./bridge { Exit }
 import ./desk { Desk, Place }
 import ./effort { Effort }
-import ./geometry { Axis, Direction, Point, Rect, max_length }
+import ./geometry { Axis, Corner, Direction, Point, Rect, max_length }
 import ./horizon { Stretch }
 import ./latch { HotCorner }
 import ./route

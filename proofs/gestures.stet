@@ -86,3 +86,51 @@ proof fn keeps_crossings(course: Course, walker: Walker, done: Progress) {
   axis = course.next_axis(done) else return
   keeps_crossings(course, course.step(walker, axis), done.after(axis, 1, 0))
 }
+
+// The pointer is in a hot corner, and is up against each edge that the movement heads for.
+pub spec fn Course.presses(self, place: Place, corner: Corner) -> Bool {
+  if not @desk.has(place) { return false }
+  screen = @desk.screens[place.screen]
+  screen.hot_corner_at(place.point, @settings) == corner
+    and (@dx == 0
+      or (@direction(:x) == corner.x and screen.frame().room(place.point, corner.x) == 0))
+    and (@dy == 0
+      or (@direction(:y) == corner.y and screen.frame().room(place.point, corner.y) == 0))
+}
+
+pub proof fn presses_corner(course: Course, walker: Walker, done: Progress, corner: Corner) {
+  require course.presses(walker.place, corner)
+  require 0 <= done.x <= course.total(:x) and 0 <= done.y <= course.total(:y)
+
+  spec left = course.total(:x) - done.x + course.total(:y) - done.y
+  spec hot = HotCorner { screen: course.desk.screens[walker.place.screen].id, corner }
+
+  decreases left
+
+  claim course.finish(walker, done) == course.repeat(walker, :press(hot), :x, left)
+
+  axis = course.next_axis(done) else return
+  prove course.effect(walker.place, walker.effort, axis) == :press(hot)
+  presses_corner(course, course.step(walker, axis), done.after(axis, 1, 0), corner)
+}
+
+// Steps only ever press on a corner that's hot.
+pub proof fn presses_only_hot_corners(course: Course, walker: Walker, done: Progress) {
+  require is_hot(course.desk, walker.corner)
+  decreases max(course.total(:x) - done.x, 0) + max(course.total(:y) - done.y, 0)
+  claim is_hot(course.desk, course.finish(walker, done).corner)
+
+  axis = course.next_axis(done) else return
+  prove if course.effect(walker.place, walker.effort, axis) is :press(hot) {
+    is_hot(course.desk, hot)
+  }
+
+  presses_only_hot_corners(course, course.step(walker, axis), done.after(axis, 1, 0))
+}
+
+pub spec fn is_hot(desk: Desk, pressed: HotCorner?) -> Bool {
+  hot = pressed else return true
+  any screen in desk.screens {
+    screen.id == hot.screen and screen.hot_corners.has(hot.corner)
+  }
+}
