@@ -123,3 +123,12 @@ test "on a screen one pixel wide, the corner opposite one that has fired waits t
   _ = pointer.plug(right_hot)
   expect push(edit pointer, 0, -9 * mm, start: 2s) == []
 }
+
+test "a push is timed rightly at either end of the clock" {
+  var pointer = in_top_left()
+  earliest = Duration.from_ms(Int.min_value())
+  latest = Duration.from_ms(Int.max_value())
+  expect pointer.move(-30 * mm, 0, earliest).fired is none
+  expect pointer.move(-30 * mm, 0, latest).fired is none
+  expect push(edit pointer, -9 * mm, 0, start: each(earliest, latest - 1h)) == [(:top_left, 200ms)]
+}

@@ -1,7 +1,7 @@
 // What must never happen to a user, tested without the model, which could share a mistaken rule.
-import pointer { Micrometers, Pointer, Screen }
-import random
-import ./helpers { at, laptop, monitor, pointer_at }
+import pointer { Crossing, Micrometers, Pointer, Screen, Settings }
+import random { Rng }
+import ./helpers { at, laptop, mm, monitor, pointer_at }
 
 // Sprinkles small screens over a desk. Each pixel is a micrometer, so a warp can reach any point.
 fn scattered_screens(seed: Int) -> Pointer {
@@ -61,6 +61,51 @@ test "no movements get out of a pen of barriers" (movements: List<(Micrometers, 
   for (dx, dy) in movements {
     position = pointer.move(dx, dy, 0s).position
     expect position.screen == 1 and position.x >= 2000 and 500 <= position.y < 600
+  }
+}
+
+test "a fast diagonal is held up just when its line passes through a short barrier" {
+  var screen = monitor()
+  height = each(1, 7)
+  screen.add_vertical_barrier(x: 1000, top: 600, height: height)
+  row = each(590..615)
+  (right, down) = (each(1, -1), each(1, -1))
+
+  // The line has a slope of a half, and meets the barrier's column inside that row.
+  start = at(1, 1000 - right * 800, row - down * 400)
+  var pointer = pointer_at(start, [screen])
+  end = pointer.move(right * 400 * mm, down * 200 * mm, 0s).position
+  expect end.y == row + down * 400
+  expect (end.x != 1000 + right * 800) == (600 <= row < 600 + height)
+}
+
+// Six real monitors, with gaps, ledges and short barriers, and controls by their right edges.
+fn cluttered_wall(edit rng: Rng) -> List<Screen> {
+  List.filled_by(6, id => {
+    left = id % 3 * 700 * mm + rng.below(100 * mm)
+    top = id / 3 * 500 * mm + rng.below(160 * mm)
+    var screen = if rng.below(2) == 0 { monitor(id, left, top) } else { laptop(id, left, top) }
+    for _ in 0..8 {
+      screen.add_vertical_barrier(rng.below(2401), rng.below(1360), 1 + rng.below(200))
+      screen.add_horizontal_barrier(rng.below(1361), rng.below(2400), 1 + rng.below(200))
+      screen.add_control(screen.columns() - 20, rng.below(1360), 20, 1 + rng.below(50))
+    }
+
+    screen
+  })
+}
+
+test "on real monitors, a flick ends just where the same movement made slowly does" {
+  var rng = random.new(each(0..100))
+  settings = Settings { max_shift: rng.below(200 * mm) }
+  var fast = Pointer(cluttered_wall(edit rng), settings)
+  var slow = copy fast
+  for _ in 0..10 {
+    (dx, dy) = (rng.below(4001) - 2000, rng.below(4001) - 2000)
+    var crossings = List<Crossing>()
+    for _ in 0..500 { crossings += slow.move(dx, dy, 0s).crossings }
+    flick = fast.move(500 * dx, 500 * dy, 0s)
+    expect flick.position == slow.position() and flick.crossings == crossings
   }
 }
 
