@@ -92,7 +92,6 @@ pub fn pushes_through(edit pointer: Pointer, direction: Direction, pushes: [Move
   claim if pushes.sum(length_of) > resistance { result }
 
   for at, push in pushes {
-    invariant identical(pointer.desk, start.desk) and pointer.settings == start.settings
     invariant pointer.place == start.place and pushes[..at].sum(length_of) <= resistance
     invariant at == 0
       or (pointer.effort.spent(direction) >= pushes[..at].sum(length_of)
@@ -149,7 +148,6 @@ pub fn fires_corner(edit pointer: Pointer, corner: Corner, pushes: [Movement]) -
   claim if result and start.latch == :ready { is_enough(pushes, start.settings) }
 
   for at, push in pushes {
-    invariant identical(pointer.desk, start.desk) and pointer.settings == start.settings
     invariant pointer.place == start.place and not is_enough(pushes[..at], start.settings)
     invariant if at == 0 {
       pointer.latch == start.latch

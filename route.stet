@@ -185,12 +185,6 @@ proof fn clearance_opens_edge(desk: Desk, place: Place, edge: Direction) {
   claim is_edge_open(desk, desk.position_of(place), edge)
 }
 
-proof fn pixel_covers_point(screen: Screen, point: Point, axis: Axis) {
-  require screen.frame().has(point)
-  claim extent(screen, screen.position_at(point), axis) is some(span)
-    and span.has(point.along(axis))
-}
-
 pub proof fn landing_keeps_height(
   desk: Desk,
   settings: Settings,
@@ -205,8 +199,6 @@ pub proof fn landing_keeps_height(
 
   source = desk.screens[from.screen]
   target = desk.screens[to.screen]
-  pixel_covers_point(source, from.point, direction.axis.other())
-  pixel_covers_point(target, to.point, direction.axis.other())
   prove keeps_height_between(source, target, desk, settings, crossing_of(desk, from, to, direction))
 }
 
@@ -240,15 +232,9 @@ pub proof fn open_bridge_is_passable(desk: Desk, from: Place, to: Place, directi
       (gate.point.along(across) - from.point.along(across)).abs(),
     )
     clearance_opens_edge(desk, gate, direction)
-    pixel_covers_point(source, gate.point, across)
-    pixel_covers_point(target, to.point, across)
     prove are_level(source, desk.position_of(gate), target, crossing.to, across)
-    prove is_clear_on(source, crossing.from, desk.position_of(gate))
-    prove is_edge_open_on(source, desk.position_of(gate), direction)
-    prove has_way_across(source, target, crossing)
   } else {
     clearance_opens_edge(desk, from, sideways)
     clearance_opens_edge(desk, to, sideways.opposite())
-    prove has_way_across(source, target, crossing)
   }
 }

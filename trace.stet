@@ -63,11 +63,7 @@ pub fn follow(
     decreases rest.remaining()
     invariant path.pressed() + rest.remaining() <= stroke.remaining()
     invariant route.respects_barriers(desk, origin, path.crossings, desk.position_of(path.place))
-    invariant path.settings == settings and path.now == now
-    invariant rest.x.total == stroke.x.total and rest.x.direction == stroke.x.direction
-    invariant rest.y.total == stroke.y.total and rest.y.direction == stroke.y.direction
     invariant whole.finish(path.walker(), progress(rest)) == whole.walk(start, effort)
-    invariant every crossing in path.crossings { route.keeps_height(desk, settings, crossing) }
 
     // A pointer that never turns back can't leave a barrier's span and return on its other side.
     invariant route.follows(
@@ -83,7 +79,6 @@ pub fn follow(
     run = if axis == :x { x_run } else { y_run }
     spec other_run = if axis == :x { y_run } else { x_run }
     spec before = path.walker()
-    prove whole.may_go_ahead(progress(rest), axis, leg.steps, run.steps, other_run.steps)
     proof walk.leg_is_its_steps(whole, before, progress(rest), axis, leg.steps, run, other_run)
     path.apply(run, leg, desk)
     prove path.walker() == whole.repeat(before, run.effect, axis, leg.steps)

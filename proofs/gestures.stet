@@ -71,7 +71,6 @@ pub proof fn pushes_on_edge(course: Course, walker: Walker, done: Progress, axis
   }
 
   next = course.step(walker, axis)
-  takes_earlier_step(course, walker, done, axis)
   if course.effect(walker.place, walker.effort, axis) is :cross(_) {
     keeps_crossings(course, next, done.after(axis, 1, 0))
   } else if left > 1 {
@@ -110,7 +109,6 @@ pub proof fn presses_corner(course: Course, walker: Walker, done: Progress, corn
   claim course.finish(walker, done) == course.repeat(walker, :press(hot), :x, left)
 
   axis = course.next_axis(done) else return
-  prove course.effect(walker.place, walker.effort, axis) == :press(hot)
   presses_corner(course, course.step(walker, axis), done.after(axis, 1, 0), corner)
 }
 
@@ -121,9 +119,6 @@ pub proof fn presses_only_hot_corners(course: Course, walker: Walker, done: Prog
   claim is_hot(course.desk, course.finish(walker, done).corner)
 
   axis = course.next_axis(done) else return
-  prove if course.effect(walker.place, walker.effort, axis) is :press(hot) {
-    is_hot(course.desk, hot)
-  }
 
   presses_only_hot_corners(course, course.step(walker, axis), done.after(axis, 1, 0))
 }

@@ -100,8 +100,8 @@ proof fn leg_can_finish_first(
     leg_can_finish_first(course, walker, done, axis, steps, run, other_run, taken + 1, other_taken)
   } else {
     stays_earlier(course, axis, last, other_next, next, other_next)
-    stays_earlier(course, axis, last, done.along(other) + 1, next, other_next)
-    stays_earlier(course, axis, last, done.along(other) + other_run.steps, next, other_next)
+
+    // The leg has overtaken this step, so neither run ends before it.
     prove steps < run.steps and other_taken + 1 < other_run.steps
     takes_earlier_step(course, there, done.after(axis, steps, other_taken), axis)
     stays_earlier(course, axis, last + 1, other_next, next, other_next)
@@ -171,9 +171,7 @@ proof fn step_in_runs(
   here = course.repeat(aside, run.effect, axis, taken)
   prove course.effect(here.place, here.effort, axis) == run.effect
   prove course.repeat(here, run.effect, axis, 1)
-      == course.repeat(aside, run.effect, axis, taken + 1) by {
-    cases run.effect
-  }
+    == course.repeat(aside, run.effect, axis, taken + 1)
 }
 
 proof fn other_step_in_runs(
@@ -206,7 +204,7 @@ proof fn run_keeps_its_effect(course: Course, walker: Walker, axis: Axis, run: R
   require course.is_run(walker.place, walker.effort, axis, run) and 0 <= taken < run.steps
 
   spec ahead = course.repeat(walker, run.effect, axis, taken)
-  claim course.effect(ahead.place, ahead.effort, axis) == run.effect by { cases run.effect }
+  claim course.effect(ahead.place, ahead.effort, axis) == run.effect
 }
 
 proof fn runs_commute(

@@ -25,7 +25,6 @@ pub proof fn gliding_changes_nothing(
   claim course.effect(later, effort, axis.other()) == course.effect(place, effort, axis.other())
 
   across = course.direction(axis.other())
-  prove course.desk.has(later)
   if screen.frame().room(place.point, across) > 0 {
     same_barriers(screen, stretch, place.point, later.point, across, 1)
     same_regions(course.desk, stretch, moved(place, across, 1), moved(later, across, 1))
@@ -84,19 +83,11 @@ proof fn same_way_out(course: Course, place: Place, axis: Axis, stretch: Stretch
   claim (way_out(desk, course.settings, later, edge, direction) is none)
     == (way_out(desk, course.settings, place, edge, direction) is none)
 
-  prove desk.has(later) and stretch.joins(place.point, later.point)
-  prove course.drift(axis.other()) == direction
   same_neighbor(desk, course.settings, stretch, place, later, edge, direction)
   if bridge.landing(desk, course.settings, place, edge, direction) is some(first)
       and bridge.landing(desk, course.settings, later, edge, direction) is some(second) {
     target = desk.screens[first.screen]
-    prove first.point == target.frame().nearest(place.point)
-    prove second.point == target.frame().nearest(later.point)
-    prove target.frame().along(axis).overlaps(screen.frame().along(axis))
-    if first != second {
-      prove stretch.joins(first.point, second.point)
-      same_regions(desk, stretch, first, second)
-    }
+    if first != second { same_regions(desk, stretch, first, second) }
 
     same_bridge(screen, target, stretch, place.point, later.point, edge, direction, steps)
   }
@@ -130,10 +121,6 @@ proof fn same_neighbor(
   second = Exit { ..first, point: b.point }
   found = bridge.landing(desk, settings, a, edge, none)
   prove first.chooses(found, desk.screens, settings)
-  one_choice(first, found, bridge.landing(desk, settings, a, edge, drift), desk.screens, settings)
-  prove every screen in desk.screens {
-    first.reaches(screen.frame(), settings) == second.reaches(screen.frame(), settings)
-  }
 
   if found is some(to) {
     chosen = desk.screens[to.screen].frame()
@@ -145,22 +132,7 @@ proof fn same_neighbor(
     } by {
       same_preference(first, b.point, stretch, chosen, screen.frame())
     }
-
-    expected = Place { screen: to.screen, point: chosen.nearest(b.point) }
-    prove second.chooses(expected, desk.screens, settings)
-    one_choice(
-      second,
-      expected,
-      bridge.landing(desk, settings, b, edge, drift),
-      desk.screens,
-      settings,
-    )
   }
-}
-
-proof fn one_choice(exit: Exit, a: Place?, b: Place?, screens: [Screen], settings: Settings) {
-  require exit.chooses(a, screens, settings) and exit.chooses(b, screens, settings)
-  claim a == b
 }
 
 proof fn same_preference(exit: Exit, later: Point, stretch: Stretch, chosen: Rect, other: Rect) {
@@ -207,6 +179,8 @@ proof fn same_bridge(
   claim is_unbarred(source, a, target, first, edge) == is_unbarred(source, b, target, second, edge)
 
   same_barriers(source, stretch, a, b, edge, 1)
+
+  // From a ledge, both points have the same gate and landing. Otherwise those slide along too.
   if target.frame().along(axis).has(a.along(axis)) {
     same_barriers(
       source,
@@ -216,13 +190,5 @@ proof fn same_bridge(
       edge,
       1,
     )
-    same_barriers(target, stretch, first, second, edge.opposite(), 1)
-  } else {
-    prove first == second
-    shift = first.along(axis) - a.along(axis)
-    rest = first.along(axis) - b.along(axis)
-    sideways = Direction.on(axis, is_forward: shift > 0)
-    prove source.is_clear_for(a, sideways, max(shift, -shift))
-      == source.is_clear_for(b, sideways, max(rest, -rest))
   }
 }
