@@ -5,6 +5,7 @@
 - **What unit is a movement in?** Micrometers on the glass, so that the pointer covers the same distance on every screen. The caller applies its own speed and acceleration.
 - **What happens where one screen is taller than its neighbor?** The pointer can't both keep its height and cross. It crosses, to the neighbor's nearest point, unless the caller limits that.
 - **What happens to a confinement whose screens are all unplugged?** It ends, and the caller is told, since the pointer has to rest on a real pixel.
+- **What if a hot corner is the only way to a screen?** A screen that lies only diagonally is reached through the corner that faces it. If that corner is hot, it holds the pointer and fires, so no movement reaches the screen. The hot corner wins over rule 6, and the caller isn't warned.
 - **May screens overlap?** No. Describe mirrored screens as one.
 
 ## Rules that must always hold

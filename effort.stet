@@ -34,8 +34,7 @@ fn Effort.set(edit self, axis: Axis, push: Push?) {
   if axis == :x { @x = push } else { @y = push }
 }
 
-// The rest of this file is for walk.stet, which says what a movement does without calling the
-// above.
+// The rest of this file is only for claims. walk.stet uses it in place of expire, forget and add.
 pub spec fn Effort.as_of(self, now: Duration, settings: Settings) -> Effort {
   Effort { x: unless_paused(@x, now, settings), y: unless_paused(@y, now, settings) }
 }

@@ -54,6 +54,7 @@ pub spec fn has_way_on(desk: Desk, settings: Settings, place: Place, direction: 
     and way_out(desk, settings, place, direction, none) is not none
 }
 
+// A straight push on an open edge either crosses, or is all counted against the resistance.
 pub proof fn pushes_on_edge(course: Course, walker: Walker, done: Progress, axis: Axis) {
   spec direction = course.direction(axis)
   spec left = course.total(axis) - done.along(axis)

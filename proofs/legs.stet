@@ -138,6 +138,7 @@ proof fn takes_earlier_step(course: Course, walker: Walker, done: Progress, axis
   }
 }
 
+// Anywhere within both runs, a step along one axis has its run's effect.
 proof fn step_in_runs(
   course: Course,
   walker: Walker,
@@ -174,6 +175,7 @@ proof fn step_in_runs(
     == course.repeat(aside, run.effect, axis, taken + 1)
 }
 
+// The same is true of the other axis, with the walker's steps in the same order.
 proof fn other_step_in_runs(
   course: Course,
   walker: Walker,
@@ -207,6 +209,7 @@ proof fn run_keeps_its_effect(course: Course, walker: Walker, axis: Axis, run: R
   claim course.effect(ahead.place, ahead.effort, axis) == run.effect
 }
 
+// Short of their last steps, two runs can be taken in either order.
 proof fn runs_commute(
   course: Course,
   walker: Walker,

@@ -93,6 +93,7 @@ proof fn same_way_out(course: Course, place: Place, axis: Axis, stretch: Stretch
   }
 }
 
+// All along the stretch, the edge leads to the same screen, or to none.
 proof fn same_neighbor(
   desk: Desk,
   settings: Settings,
@@ -153,6 +154,7 @@ proof fn same_preference(exit: Exit, later: Point, stretch: Stretch, chosen: Rec
     == (then.shift_to(chosen) == then.shift_to(other))
 }
 
+// All along the stretch, the bridge to that screen is open, or else all along it's barred.
 proof fn same_bridge(
   source: Screen,
   target: Screen,
