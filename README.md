@@ -58,17 +58,25 @@ A call that's refused fails with a `Problem`, and changes nothing. Screens can't
 NOTES.md has the finer rules. An ordinary movement takes about 0.3 microseconds (bench/main.stet).
 
 ## What's proved
-- After every call, the pointer is on a real pixel of a screen that's plugged in, and inside one of its regions if it's confined. No movement or warp changes the confinement.
-- A movement of any speed never leaves or enters a screen through a barrier on its edge. On each screen that it visits, if it starts and ends level with a barrier, it's on the same side at both times.
-- Once a corner has fired, nothing fires until the pointer has rested outside that corner's margin, whatever is called in between (proved.stet). The size of the corner and its margin is only tested.
-- If a screen stands beside the pointer's, within `max_gap` and `max_shift`, a bridge is found, and it changes the pointer's height no more than going to that screen would. So a screen straight ahead keeps the height. That a movement then takes the bridge is only tested.
-- No call panics if its arguments fit their types, and every movement comes to an end.
+These hold for every desk, every setting and movements of any speed. The claims are in pointer.stet and screen.stet, and the laws about several calls are in proved.stet.
+
+- **Real pixels.** After every call, the pointer is on a real pixel of a screen that's plugged in.
+- **Movement.** A movement ends in the same place, with the same crossings, as if it were taken one micrometer at a time by the rules in walk.stet. With nothing in the way on its screen, the pointer goes exactly as far as it's moved.
+- **Barriers.** None of those steps passes a barrier, so a short one catches a fast diagonal that starts and ends beyond its tips. No crossing goes through a barrier on either screen's edge. A ledge doesn't lead around one: the pointer could have slid along the edge to an opening that's level with where it lands. Warping, confining and rearranging aren't movements, and barriers don't stop them.
+- **Confinement.** A confined pointer is always inside one of its regions. Only `confine` and `release` change those, except that a region is dropped when none of its pixels is on a screen any more. `has_ended_confinement` is true just when that drops the last one.
+- **Height.** If a screen within `max_gap` is straight ahead of the whole pixel that a crossing leaves, the crossing lands on a pixel that's physically level with it, and doesn't leap over that screen. Any other bridge to a neighbor changes the height as little as it can.
+- **Never sticking.** An edge is open if a screen stands beside it within `max_gap` and `max_shift`, and no barrier, confinement or hot corner closes the way. Steady pushes straight at an open edge get through once they add up to more than its resistance, however gentle they are.
+- **Corners.** Only a hot corner that the pointer is in can fire. Steady pushes from a pointer that's up against it fire it when they reach `corner_pressure` and `corner_hold`, and a new push doesn't fire it sooner. After that, nothing fires until the pointer has rested outside the corner's margin, whatever is called in between, and being moved or placed there is enough. The margin reaches at least `corner_size` plus `corner_margin` from each edge, unless the middle of the screen comes first.
+- **Refusals.** Each call is refused just when its arguments can't be used, and a refused call changes nothing, on a pointer or on a screen. Only `arrange`, `plug` and `unplug` change the screens, and they change just those that they're told to. Only `configure` changes the settings.
+- **No crashes.** No call panics if its arguments fit their types, and every movement comes to an end.
+
+The claims use the same small helpers as the code, such as the table of directions and the gap between two rectangles (geometry.stet). A slip in one of those could change both, so the tests below are what check them.
 
 ## What's only tested
-Everything else is checked by examples, and by comparing the package on 12,000 random desks with a model that takes each micrometer separately. That includes:
-- That the pointer goes as far as it should, and that a call is refused only when it should be.
-- That a short barrier catches a movement that starts or ends beyond its tips, and that a ledge doesn't lead around one.
-- Resistance, and when a push is enough to fire a corner.
-- Where the pointer goes when the screens change, and which regions survive that.
+Everything else is checked by examples, and by comparing the package on 12,000 random desks with a separate model that takes each micrometer by itself. Those runs make every kind of call, and change the settings and plug screens in the middle of a push. What's only tested includes:
+- Which allowed pixel the pointer starts on, and which it goes to when it's confined or the screens change.
+- Whether a push carries on or starts again after a warp, a confinement or a change of screens.
+- How pressure on a corner adds up over several movements while the pointer moves about inside it.
+- Which `Problem` a refused call fails with.
 
-Another test checks that every screen of a random desk can be reached from every other.
+Other tests use no model. They check that every screen of a random desk without barriers or hot corners can be reached from every other, and that on real-sized monitors a flick ends where the same movement made slowly does.
