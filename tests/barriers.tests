@@ -48,6 +48,14 @@ test "a ledge doesn't lead around a barrier" {
   expect pointer.move(900 * mm, 0, 0s).position == at(1, 2399, 100)
 }
 
+test "a diagonal doesn't leap over a screen and its barrier" {
+  var fenced = monitor()
+  fenced.add_vertical_barrier(x: 2400, top: 0, height: 1360)
+  screens = [fenced, laptop(left: 150 * mm, top: 360 * mm), monitor(id: 3, left: 620 * mm)]
+  var pointer = pointer_at(at(2, 2990, 50), screens)
+  expect pointer.move(900 * mm, -600 * mm, 0s).position == at(1, 2399, 0)
+}
+
 test "a barrier that misses its screen is refused" {
   var screen = monitor()
   expect screen.add_vertical_barrier(x: each(-1, 2401), top: 0, height: 9) fails :off_screen(1)

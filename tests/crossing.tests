@@ -73,3 +73,12 @@ test "a screen that lies diagonally is reached through the corner, and not along
   expect pointer.move(5 * mm, 5 * mm, 0s).position == at(2, 49, 49)
   expect pointer.move(-9 * mm, -9 * mm, 0s).position.screen == 1
 }
+
+test "a screen that's straight above wins over the one beside it, which lies diagonally" {
+  // The laptop is under the middle of the monitor. The next monitor is level, or hangs a bit lower.
+  below = laptop(left: 150 * mm, top: 360 * mm)
+  beside = monitor(id: 3, left: 620 * mm, top: each(0, 1 * mm))
+  var pointer = pointer_at(at(2, 2990, 50), [monitor(), below, beside])
+  expect pointer.move(30 * mm, -20 * mm, 0s).crossings
+    == [Crossing { from: at(2, 2999, 0), to: at(1, 1799, 1359), direction: :up }]
+}
