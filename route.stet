@@ -51,9 +51,35 @@ pub spec fn is_passable(desk: Desk, crossing: Crossing) -> Bool {
       every target in desk.screens {
         if source.id == crossing.from.screen and target.id == crossing.to.screen {
           has_way_across(source, target, crossing)
+            and leaps_no_screen(desk, source, target, crossing.to)
         }
       }
     }
+}
+
+// No third screen lies between the one that was left and the pixel that was entered, so a crossing
+// can't skip that screen's barriers.
+spec fn leaps_no_screen(desk: Desk, source: Screen, target: Screen, to: Position) -> Bool {
+  any point: Point {
+    target.frame().has(point)
+      and target.position_at(point) == to
+      and has_nothing_between(desk, source, target, point)
+  }
+}
+
+spec fn has_nothing_between(desk: Desk, source: Screen, target: Screen, to: Point) -> Bool {
+  from = source.frame().nearest(to)
+  every other in desk.screens {
+    frame = other.frame()
+    other.id == source.id
+      or other.id == target.id
+      or not (meets(frame.x, from.x, to.x) and meets(frame.y, from.y, to.y))
+  }
+}
+
+// Whether a span has any of the micrometers from a to b.
+spec fn meets(span: Span, a: Int, b: Int) -> Bool {
+  span.start <= max(a, b) and min(a, b) < span.end
 }
 
 // A ledge doesn't lead around a barrier. The pointer could have slid along the edge to an opening
@@ -202,15 +228,17 @@ pub proof fn landing_keeps_height(
   prove keeps_height_between(source, target, desk, settings, crossing_of(desk, from, to, direction))
 }
 
-pub proof fn open_bridge_is_passable(desk: Desk, from: Place, to: Place, direction: Direction) {
-  require desk.has(from) and desk.has(to)
+pub proof fn open_bridge_is_passable(
+  desk: Desk,
+  settings: Settings,
+  from: Place,
+  to: Place,
+  direction: Direction,
+  drift: Direction?,
+) {
+  require desk.has(from) and desk.has(to) and drift?.axis != direction.axis
   require desk.screens[from.screen].frame().room(from.point, direction) == 0
-  require desk.screens[from.screen].frame().gap_to(desk.screens[to.screen].frame(), direction) >= 0
-  require desk.screens[from.screen].frame()
-      .along(direction.axis.other())
-      .overlaps(desk.screens[to.screen].frame().along(direction.axis.other()))
-    or desk.screens[from.screen].frame().nearest(to.point) == from.point
-  require to.point == desk.screens[to.screen].frame().nearest(from.point)
+  require bridge.landing(desk, settings, from, direction, drift) == to
   require bridge.is_open(desk, from, to, direction)
   claim is_passable(desk, crossing_of(desk, from, to, direction))
 
@@ -220,6 +248,7 @@ pub proof fn open_bridge_is_passable(desk: Desk, from: Place, to: Place, directi
   crossing = crossing_of(desk, from, to, direction)
   clearance_opens_edge(desk, from, direction)
   clearance_opens_edge(desk, to, direction.opposite())
+  prove has_nothing_between(desk, source, target, to.point)
 
   gate = Place { screen: from.screen, point: source.frame().nearest(to.point) }
   sideways = Direction.on(across, is_forward: to.point.along(across) > from.point.along(across))

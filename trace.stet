@@ -133,7 +133,7 @@ fn Trace.run_at_edge(self, direction: Direction, drift: Direction?, desk: Desk) 
     return stopped
   }
 
-  proof route.open_bridge_is_passable(desk, @place, landing, direction)
+  proof route.open_bridge_is_passable(desk, @settings, @place, landing, direction, drift)
   proof route.landing_keeps_height(desk, @settings, @place, landing, direction, drift)
   owed = screen.resistance_at(@place.point, @settings) - @effort.spent(direction)
   if owed > 0 {

@@ -53,6 +53,34 @@ test "one movement never comes back to a screen that it has left" {
   }
 }
 
+test "a screen that's under one monitor of an uneven row always leads straight to that one" {
+  var rng = random.new(each(0..200))
+
+  // The desk is flipped and turned at random, so that this tries every corner and both axes.
+  (flip, is_turned) = (2 * rng.below(2) - 1, rng.below(2) == 0)
+  var screens = List.filled_by(5, id => {
+    strip(id, id * 700 + rng.below(101), 600, flip * (250 + rng.below(100)), is_turned)
+  })
+
+  screens.push(strip(9, 1500 + rng.below(201), 300, -flip * rng.below(50), is_turned))
+  var pointer = Pointer(screens, Settings { edge_resistance: rng.below(2) * rng.below(50) })
+  for _ in 0..20 {
+    pointer.warp(at(9, rng.below(200), rng.below(200)))
+    (along, toward) = (rng.below(2001) - 1000, flip * (250 + rng.below(1000)))
+    (dx, dy) = if is_turned { (toward, along) } else { (along, toward) }
+    expect pointer.move(dx, dy, 0s).crossings.first()?.to.screen == 2
+  }
+}
+
+// A screen that's 200 micrometers deep. It lies along the x axis, or if it's turned, along y.
+fn strip(id: Int, start: Int, length: Int, depth: Int, is_turned: Bool) -> Screen {
+  if is_turned {
+    Screen(id, 200, length, left: depth, top: start, width: 200, height: length)
+  } else {
+    Screen(id, length, 200, left: start, top: depth, width: length, height: 200)
+  }
+}
+
 test "no movements get out of a pen of barriers" (movements: List<(Micrometers, Micrometers)>) {
   var screen = monitor()
   for x in [2000, 2400] { screen.add_vertical_barrier(x, top: 500, height: 100) }
