@@ -19,7 +19,7 @@
 ## Other rules
 - A movement is a staircase of one-micrometer steps, spread evenly. Where two steps are due together, the horizontal one goes first. A step that's blocked is dropped, and crossing any gap takes one step.
 - An edge leads to the screen beyond it that needs the least sideways shift, then to the one with the narrower gap, and then to the one that was listed first.
-- A screen that lies only diagonally from another is reached by pushing diagonally into the corner that faces it.
+- A screen that lies only diagonally from another is reached by pushing diagonally into the corner that faces it. A step doesn't go there if a screen is straight ahead of it, or if one is straight ahead of the corner's other edge and the diagonal screen isn't wholly nearer.
 - A bridge that shifts the pointer is closed by any barrier that it would meet by sliding along the edge and then crossing straight. A closed bridge is a wall: the pointer doesn't try the next screen.
 - A barrier may hang off its screen, but one that misses it altogether is refused.
 - A confined pointer passes between regions that touch or overlap, and over a bridge whose two ends are both in regions.

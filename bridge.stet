@@ -135,6 +135,31 @@ fn is_aimed_at(
   source.room(point, toward) == 0 and 0 <= source.gap_to(target, toward) <= settings.max_gap
 }
 
+// Whether a bridge to a screen that lies diagonally would skip one that's straight ahead of the
+// corner's other edge. Only a screen that's wholly nearer than that one is reached this way.
+pub fn skips_screen(
+  desk: Desk,
+  settings: Settings,
+  from: Place,
+  to: Place,
+  direction: Direction,
+) -> Bool {
+  require desk.has(from) and desk.has(to)
+
+  source = desk.screens[from.screen].frame()
+  target = desk.screens[to.screen].frame()
+  across = direction.axis.other()
+  if target.along(across).overlaps(source.along(across)) { return false }
+
+  sideways = Direction.on(across, is_forward: to.point.along(across) > from.point.along(across))
+  desk.screens.any(screen => {
+    other = screen.frame()
+    other.along(direction.axis).has(from.point.along(direction.axis))
+      and 0 <= source.gap_to(other, sideways) <= settings.max_gap
+      and target.gap_to(other, sideways) < 0
+  })
+}
+
 // Whether no barrier stands in the way of a bridge.
 //
 // One that shifts the pointer is treated as a slide along the edge to a gate, and then a straight

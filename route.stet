@@ -239,6 +239,7 @@ pub proof fn open_bridge_is_passable(
   require desk.has(from) and desk.has(to) and drift?.axis != direction.axis
   require desk.screens[from.screen].frame().room(from.point, direction) == 0
   require bridge.landing(desk, settings, from, direction, drift) == to
+  require not bridge.skips_screen(desk, settings, from, to, direction)
   require bridge.is_open(desk, from, to, direction)
   claim is_passable(desk, crossing_of(desk, from, to, direction))
 

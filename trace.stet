@@ -129,7 +129,9 @@ fn Trace.run_at_edge(self, direction: Direction, drift: Direction?, desk: Desk) 
   }
 
   landing = bridge.landing(desk, @settings, @place, direction, drift) else return stopped
-  if not desk.allows(landing) or not bridge.is_open(desk, @place, landing, direction) {
+  if not desk.allows(landing)
+      or bridge.skips_screen(desk, @settings, @place, landing, direction)
+      or not bridge.is_open(desk, @place, landing, direction) {
     return stopped
   }
 

@@ -56,7 +56,8 @@ pub spec fn Course.effect(self, place: Place, effort: Effort, axis: Axis) -> Eff
   if effort.spent(direction) < resistance { :resist } else { :cross(landing) }
 }
 
-// Where an edge leads, unless a barrier or the confinement closes the way.
+// Where an edge leads, unless that would skip a screen, or a barrier or the confinement closes the
+// way.
 pub spec fn way_out(
   desk: Desk,
   settings: Settings,
@@ -67,6 +68,7 @@ pub spec fn way_out(
   opaque
   if not desk.has(place) { return none }
   landing = try bridge.landing(desk, settings, place, direction, drift)
+  if bridge.skips_screen(desk, settings, place, landing, direction) { return none }
   source = desk.screens[place.screen]
   target = desk.screens[landing.screen]
   is_open = is_unbarred(source, place.point, target, landing.point, direction)

@@ -82,3 +82,9 @@ test "a screen that's straight above wins over the one beside it, which lies dia
   expect pointer.move(30 * mm, -20 * mm, 0s).crossings
     == [Crossing { from: at(2, 2999, 0), to: at(1, 1799, 1359), direction: :up }]
 }
+
+test "a screen under the gap between two others is still reached through the corner" {
+  screens = [monitor(), laptop(left: 610 * mm, top: 350 * mm), monitor(id: 3, left: 910 * mm)]
+  var pointer = pointer_at(at(1, 2390, 1359), screens)
+  expect pointer.move(3 * mm, 30 * mm, 0s).position.screen == 2
+}

@@ -270,7 +270,7 @@ fn Model.step(edit self, axis: Int, signs: Pair, now: Duration) -> Crossing? {
   }
 
   target = try @neighbor(axis, signs)
-  if @is_fenced_off(target, axis, signs[axis]) { return none }
+  if @gives_way(target, axis, signs) or @is_fenced_off(target, axis, signs[axis]) { return none }
   if not @allows(target, target.nearest(@point)) { return none }
   sign = signs[axis]
   pushed = if @shoves[axis] is some(shove) and shove.sign == sign { shove.distance } else { 0 }
@@ -332,6 +332,18 @@ fn Model.neighbor(self, axis: Int, signs: Pair) -> Monitor? {
     .filter(other => @on.shares(other, side) or (is_in_corner and @is_in_reach(other, side, signs)))
     .filter(other => @shift(other, side) <= @settings.max_shift)
     .min_by(other => (@shift(other, side), @on.gap(other, axis, signs[axis])))
+}
+
+// Whether the target lies diagonally, and isn't wholly in front of what the other edge leads
+// straight to.
+fn Model.gives_way(self, target: Monitor, axis: Int, signs: Pair) -> Bool {
+  side = 1 - axis
+  if @on.shares(target, side) { return false }
+  ahead = @monitors
+    .filter(other => @is_in_reach(other, side, signs) and @shift(other, axis) == 0)
+    .min_by(other => @on.gap(other, side, signs[side]))
+
+  ahead is some(other) and target.gap(other, side, signs[side]) < 0
 }
 
 fn Model.is_in_reach(self, other: Monitor, axis: Int, signs: Pair) -> Bool {
