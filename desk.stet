@@ -67,6 +67,14 @@ pub fn Desk.carry(self, place: Place, to: Desk) -> Place {
   require @has(place)
   claim to.allows(result)
 
+  spec source = @screens[place.screen]
+  claim every index, screen in to.screens {
+    if screen.id == source.id {
+      carried = Place { screen: index, point: source.carry(place.point, screen) }
+      if to.allows(carried) { result == carried }
+    }
+  }
+
   before = @screens[place.screen]
   after =
     to.screens.first_where(screen => screen.id == before.id) else return to.nearest(place.point)
@@ -158,10 +166,27 @@ pub fn Desk.room(self, place: Place, direction: Direction) -> Length {
 // Returns the allowed place that's physically nearest to a point.
 pub fn Desk.nearest(self, point: Point) -> Place {
   claim @allows(result)
+  claim every other: Place {
+    if @allows(other) {
+      result.point.distance_squared(point) <= other.point.distance_squared(point)
+    }
+  }
+
+  claim every other: Place {
+    if @allows(other) and other.point == point { result == other }
+  }
 
   var places = List<Place>()
   for index, screen in @screens {
     invariant every place in places { @allows(place) }
+    invariant every other: Place {
+      if other.screen < index and @allows(other) {
+        any place in places {
+          place.point.distance_squared(point) <= other.point.distance_squared(point)
+        }
+      }
+    }
+
     invariant if places.is_empty() {
       every earlier in @screens[..index] {
         not @regions.is_empty() and every region in @regions { earlier.cover(region) is none }
@@ -169,11 +194,13 @@ pub fn Desk.nearest(self, point: Point) -> Place {
     }
 
     if @regions.is_empty() {
+      proof geometry.none_is_nearer(screen.frame(), point)
       places.push(Place { screen: index, point: screen.frame().nearest(point) })
     }
 
     for region in @regions {
       if screen.cover(region) is some(area) {
+        proof geometry.none_is_nearer(area, point)
         places.push(Place { screen: index, point: area.nearest(point) })
       }
     }

@@ -65,6 +65,8 @@ pub fn Point.moved(self, direction: Direction, steps: Length) -> Point {
 }
 
 pub fn Point.distance_squared(self, other: Point) -> i128 {
+  claim result >= 0 and (result == 0) == (self == other)
+
   dx = i128(@x - other.x)
   dy = i128(@y - other.y)
   dx * dx + dy * dy
@@ -93,6 +95,21 @@ pub spec fn Rect.encloses(self, other: Rect) -> Bool {
 
 pub fn Rect.nearest(self, point: Point) -> Point {
   Point { x: @x.nearest(point.x), y: @y.nearest(point.y) }
+}
+
+pub proof fn none_is_nearer(rect: Rect, point: Point) {
+  claim every other: Point {
+    if rect.has(other) {
+      rect.nearest(point).distance_squared(point) <= other.distance_squared(point)
+    }
+  } by {
+    square_grows(rect.nearest(point).x - point.x, other.x - point.x)
+    square_grows(rect.nearest(point).y - point.y, other.y - point.y)
+  }
+}
+
+proof fn square_grows(a: Int, b: Int) {
+  claim if 0 <= a <= b or b <= a <= 0 { a * a <= b * b }
 }
 
 // Whether a point is within a margin of the rectangle on both axes.

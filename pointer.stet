@@ -61,6 +61,17 @@ pub type Pointer {
     @desk.regions == desk.still_showing(old @desk.regions, @desk.screens)
   }
 
+  // A call that leaves the pointer on its pixel loses no part of a slow movement, or of a push.
+  claim every pub method except [move] {
+    if @is_on_same_pixel(old self) { @place.point == old @place.point and @effort == old @effort }
+  }
+
+  claim every pub method except [move] {
+    if (old @latch) is :pushing(push) and @is_in(push.on, @settings.corner_size) {
+      @latch == old @latch
+    }
+  }
+
   // A corner that has fired is remembered for as long as the pointer stays by it.
   claim every pub method {
     if (old @latch) is :fired(hot) and @is_by(hot) { @has_fired(hot) }
@@ -246,6 +257,13 @@ spec fn Pointer.is_reported(self, change: Rearrangement, before: Pointer) -> Boo
   change.position == @position()
     and change.has_ended_confinement
       == (not before.confinement().is_empty() and @confinement().is_empty())
+}
+
+// The position is the same, and its screen hasn't been moved or remeasured, or changed resolution.
+spec fn Pointer.is_on_same_pixel(self, before: Pointer) -> Bool {
+  @position() == before.position()
+    and @current_screen().ruler(:x) == before.current_screen().ruler(:x)
+    and @current_screen().ruler(:y) == before.current_screen().ruler(:y)
 }
 
 // Every change of place that isn't a movement comes through here. A push carries on if the pointer

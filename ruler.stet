@@ -102,6 +102,9 @@ pub fn Ruler.middle_of(self, pixel: Length) -> Coordinate {
 // same pixels, rounding mustn't tip it onto another one.
 pub fn Ruler.carry(self, at: Coordinate, to: Ruler) -> Coordinate {
   require @span.has(at)
+  claim to.span.has(result)
+  claim if to == self { result == at }
+  claim if to.pixels == @pixels { to.pixel_at(result) == @pixel_at(at) }
 
   scaled = to.span.start + (at - @span.start) * to.length() / @length()
   if to.pixels != @pixels { return scaled }
