@@ -24,6 +24,7 @@
 - A barrier may hang off its screen, but one that misses it altogether is refused.
 - A confined pointer passes between regions that touch or overlap, and over a bridge whose two ends are both in regions.
 - Warping, confining and rearranging place the pointer without moving it along a path, so barriers don't stop them, and they report no crossing.
+- A warp goes to the middle of a pixel. One to the pixel that the pointer is already on doesn't move it, or interrupt a push.
 - When its screen is moved or remeasured, the pointer stays on its pixel. When the resolution changes, it keeps its fraction of the way across and down.
 - A region that no longer shows on any screen is dropped from the confinement, and doesn't come back with its screen.
 - Only leaving a screen is resisted, and where several resistances apply, the strongest counts. What the push uses up is lost, and the rest of the movement carries on.

@@ -170,7 +170,9 @@ pub fn Pointer.warp(edit self, position: Position) fails Problem {
   claim if succeeds { @position() == position }
   claim @confinement() == (old self).confinement()
 
-  @put(@desk.place_of(position), @desk)
+  // Going to the middle of its own pixel would undo a slow movement, or back off from an edge.
+  place = if position == @position() { @place } else { @desk.place_of(position) }
+  @put(place, @desk)
 }
 
 // Keeps the pointer inside some regions, in place of any that confined it before. If it's outside

@@ -115,8 +115,8 @@ fn shows(region: Region, screen: Int, x: Int, y: Int) -> Bool {
 
 pub fn Model.warp(edit self, monitor: Monitor, pixel: Pair) {
   before = @point
+  if monitor.id != @on.id or pixel != @on.pixel(@point) { @point = monitor.middle(pixel) }
   @on = monitor
-  @point = monitor.middle(pixel)
   @was_placed(before)
 }
 

@@ -100,8 +100,9 @@ fn Twins.new(monitors: List<Monitor>, settings: Settings) -> Twins {
   }
 }
 
-// Makes the same movement a few times, as a hand does. Sometimes the settings change in between, or
-// the pointer's screen is described again, while it's still pushing or has just fired a corner.
+// Makes the same movement a few times, as a hand does. Sometimes the settings change in between,
+// the pointer's screen is described again or it's warped to its own pixel, while it's still pushing
+// or has just fired a corner.
 fn Twins.move(edit self, edit rng: Rng) {
   [dx, dy] = map_pair([0, 1], _ => {
     reach = [0, 3, 20, 90][rng.below(4)]
@@ -114,6 +115,7 @@ fn Twins.move(edit self, edit rng: Rng) {
     match rng.below(16) {
       0 | 1 => @configure(any_settings(edit rng))
       2 => @plug(Monitor { ..@model.on, corners: any_corners(edit rng) })
+      3 => @warp_to(@model.on, [@model.position().x, @model.position().y])
       else => {}
     }
   }
@@ -126,7 +128,10 @@ fn Twins.configure(edit self, settings: Settings) {
 
 fn Twins.warp(edit self, edit rng: Rng) {
   monitor = @model.monitors[rng.below(@model.monitors.size)]
-  pixel = pair_below(edit rng, monitor.pixels)
+  @warp_to(monitor, pair_below(edit rng, monitor.pixels))
+}
+
+fn Twins.warp_to(edit self, monitor: Monitor, pixel: Pair) {
   position = Position { screen: monitor.id, x: pixel[0], y: pixel[1] }
   if not @model.allows(monitor, monitor.middle(pixel)) {
     expect @pointer.warp(position) fails :outside_confinement
