@@ -7,7 +7,7 @@ must not panic
 
 import ./desk { Desk, Place }
 import ./effort { Effort }
-import ./geometry
+import ./geometry { Point }
 import ./latch { HotCorner, Latch }
 import ./problem
 import ./route
@@ -59,6 +59,11 @@ pub type Pointer {
   // Only the caller lifts a confinement. Otherwise a region stays for as long as any of it shows.
   claim every pub method except [confine, release] {
     @desk.regions == desk.still_showing(old @desk.regions, @desk.screens)
+  }
+
+  // The pointer stays on its pixel if it can, even if its screen is moved or remeasured.
+  claim every pub method except [move, warp] {
+    if @has_room_for(old self) { @position() == (old self).position() }
   }
 
   // A call that leaves the pointer on its pixel loses no part of a slow movement, or of a push.
@@ -183,7 +188,9 @@ pub fn Pointer.confine(edit self, take regions: List<Region>) fails Problem {
       any each in @screens() { screen.shows(region, each) }
     })
 
-  claim if succeeds { @confinement() == old regions }
+  claim if succeeds {
+    @confinement() == old regions and @is_nearest_to(old @place.point)
+  }
 
   confined = @desk.confined(regions)
   @put(confined.nearest(@place.point), confined)
@@ -205,6 +212,8 @@ pub fn Pointer.arrange(edit self, take screens: List<Screen>) -> Rearrangement f
   claim if succeeds {
     identical(@screens(), old screens) and @is_reported(result, old self)
   }
+
+  claim if succeeds { @is_rescued(old self) }
 
   rearranged = @desk.rearranged(screens)
   has_ended_confinement = rearranged.regions.is_empty() and not @desk.regions.is_empty()
@@ -243,7 +252,7 @@ pub fn Pointer.unplug(edit self, id: ScreenId) -> Rearrangement fails Problem {
   spec removed = before.find_where(each => each.id == id)
   claim succeeds == (removed is not none and before.size > 1)
   claim if succeeds {
-    @is_reported(result, old self) and result.position.screen != id
+    @is_reported(result, old self) and result.position.screen != id and @is_rescued(old self)
   }
 
   claim if succeeds and removed is some(at) { identical(@screens(), before.without(at)) }
@@ -259,6 +268,31 @@ spec fn Pointer.is_reported(self, change: Rearrangement, before: Pointer) -> Boo
   change.position == @position()
     and change.has_ended_confinement
       == (not before.confinement().is_empty() and @confinement().is_empty())
+}
+
+// The screen that the pointer was on is still there with the same resolution, and the pixel that it
+// was on is allowed.
+spec fn Pointer.has_room_for(self, before: Pointer) -> Bool {
+  earlier = before.current_screen()
+  (@confinement().is_empty() or @confinement().any(region => region.has(before.position())))
+    and any each in @screens() {
+      each.id == earlier.id
+        and each.columns() == earlier.columns()
+        and each.rows() == earlier.rows()
+    }
+}
+
+// If the screen that the pointer was on has gone, it's as near to where it was as it's allowed.
+spec fn Pointer.is_rescued(self, before: Pointer) -> Bool {
+  @screens().any(each => each.id == before.position().screen) or @is_nearest_to(before.place.point)
+}
+
+spec fn Pointer.is_nearest_to(self, point: Point) -> Bool {
+  every other: Place {
+    if @desk.allows(other) {
+      @place.point.distance_squared(point) <= other.point.distance_squared(point)
+    }
+  }
 }
 
 // The position is the same, and its screen hasn't been moved or remeasured, or changed resolution.
