@@ -5,7 +5,11 @@
 - **What unit is a movement in?** Micrometers on the glass, so that the pointer covers the same distance on every screen. The caller applies its own speed and acceleration.
 - **What happens where one screen is taller than its neighbor?** The pointer can't both keep its height and cross. It crosses, to the neighbor's nearest point, unless the caller limits that.
 - **What happens to a confinement whose screens are all unplugged?** It ends, and the caller is told, since the pointer has to rest on a real pixel.
-- **What if a hot corner is the only way to a screen?** A screen that lies only diagonally is reached through the corner that faces it. If that corner is hot, it holds the pointer and fires, so no movement reaches the screen. The hot corner wins over rule 6, and the caller isn't warned.
+- **What if a hot corner is the only way to a screen?** A screen that lies only diagonally is reached through the corner that faces it. If that corner is hot, it holds the pointer and fires, so no movement reaches the screen. If only one of the two corners is hot, the pointer gets in and can't come back. The hot corner wins over rule 6, and the caller isn't warned. It could instead give way once it has fired.
+- **What if both edges of the corner that faces a diagonal screen lead straight to other screens?** The pointer keeps its height, by rule 5, so no movement reaches the middle one of five screens that stand in an X. The caller isn't warned. Such a desk could instead be refused.
+- **Does a diagonal push have to be one movement?** Yes. Movements that take turns to go right and down never reach a screen that lies only diagonally. They could instead count as one push.
+- **Should barriers on two screens join up?** They don't. Where the pixels differ in size, two barriers that are meant to be level are part of a pixel apart, and a pointer that slides along one can cross to the far side of the other. A short barrier on the edge closes the step. Barriers could instead be given in micrometers on the desk.
+- **May a confined pointer skip a screen that has none of its regions?** No. Confined to the two outer screens of a row of three, it stays on the one that it's on. The middle screen could instead count as a gap.
 - **May screens overlap?** No. Describe mirrored screens as one.
 
 ## Rules that must always hold

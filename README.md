@@ -28,7 +28,7 @@ x grows to the right and y downward. Pixels count from their own screen's top le
 | On a `Screen` | What it does |
 |-|-|
 | `Screen(id, columns, rows, left, top, width, height)` | Describes a screen's pixels, and where its picture is, in micrometers. |
-| `add_vertical_barrier(x, top, height)`, `add_horizontal_barrier(y, left, width)` | Adds a line between pixels, or on an edge, that stops the pointer both ways. |
+| `add_vertical_barrier(x, top, height)`, `add_horizontal_barrier(y, left, width)` | Adds a line between pixels, or on an edge, that stops the pointer both ways. It ends at its screen's edge, so join it to one on another screen with a short barrier along that edge. |
 | `add_control(left, top, width, height, resistance = 20_000)` | Marks pixels near which it takes a push to leave the screen. |
 | `add_hot_corner(corner)` | Makes a corner hold the pointer, and fire when it's pushed. |
 
@@ -55,13 +55,13 @@ A call that's refused fails with a `Problem`, and changes nothing. Screens can't
 | `corner_margin` | 5 mm | How far beyond a corner to go before it can fire again. |
 | `max_pause` | 150 ms | The longest pause within one push. |
 
-NOTES.md has the finer rules. An ordinary movement takes about 0.3 microseconds (bench/main.stet).
+NOTES.md has the finer rules. An ordinary movement takes about 0.3 microseconds (bench/main.stet). A long one slows with the square of the number of regions or barriers that it passes: a flick through a confinement of 100 regions takes about 4 ms, and through 1,000 about 0.4 s.
 
 ## What's proved
 These hold for every desk, every setting and movements of any speed. The claims are in pointer.stet and screen.stet, and the laws about several calls are in proved.stet.
 
 - **Real pixels.** After every call, the pointer is on a real pixel of a screen that's plugged in.
-- **Placing.** Confining or changing the screens leaves the pointer on its pixel if that's still allowed and its screen keeps its resolution. If it's outside a new confinement, or its screen is unplugged, it goes to the nearest point that's allowed. A call that leaves it on its pixel, with its screen where it was, loses no part of a push or of a slow movement.
+- **Placing.** Confining or changing the screens leaves the pointer on its pixel if that's still allowed and its screen keeps its resolution. If it's outside a new confinement, or its screen is unplugged, it goes to the nearest point that's allowed. If one of these, or a warp, leaves it on its pixel and its screen where it was, no part of a push or of a slow movement is lost.
 - **Movement.** A movement ends in the same place, with the same crossings, as if it were taken one micrometer at a time by the rules in walk.stet. If the rectangle between its start and its end is on one screen, inside one region of any confinement and free of barriers, the pointer goes exactly as far as it's moved.
 - **Barriers.** None of those steps passes a barrier, so a short one catches a fast diagonal that starts and ends beyond its tips. No crossing goes through a barrier on either screen's edge, or leaps over a third screen. A ledge doesn't lead around one: the pointer could have slid along the edge to an opening that's level with where it lands. Warping, confining and rearranging aren't movements, and barriers don't stop them.
 - **Confinement.** A confined pointer is always inside one of its regions. Only `confine` and `release` change those, except that a region is dropped when none of its pixels is on a screen any more. `has_ended_confinement` is true just when that drops the last one.
@@ -81,4 +81,4 @@ Everything else is checked by examples, and by comparing the package on 12,000 r
 - How pressure on a corner adds up over several movements while the pointer moves about inside it.
 - Which `Problem` a refused call fails with.
 
-Other tests use no model. They check that every screen of a random desk without barriers or hot corners can be reached from every other, and that on real-sized monitors a flick ends where the same movement made slowly does.
+Other tests use no model. They check that on 300 random desks without barriers or hot corners, every screen can be reached from every other, and that on real-sized monitors a flick ends where the same movement made slowly does. NOTES.md begins with the rare desks on which a screen can't be reached.

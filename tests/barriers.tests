@@ -56,6 +56,17 @@ test "a diagonal doesn't leap over a screen and its barrier" {
   expect pointer.move(900 * mm, -600 * mm, 0s).position == at(1, 2399, 0)
 }
 
+test "barriers on two screens only join if the step between them is closed" {
+  // The monitor's is 240.25 mm down the desk, and the laptop's is 240.2 mm down.
+  (is_closed, end) = each((false, at(2, 2999, 1999)), (true, at(1, 2399, 960)))
+  var left = monitor(), right = laptop()
+  left.add_horizontal_barrier(y: 961, left: 0, width: 2400)
+  right.add_horizontal_barrier(y: 1002, left: 0, width: 3000)
+  if is_closed { right.add_vertical_barrier(x: 0, top: 1002, height: 1) }
+  var pointer = pointer_at(at(1, 2000, 950), [left, right])
+  expect pointer.move(900 * mm, 900 * mm, 0s).position == end
+}
+
 test "a barrier that misses its screen is refused" {
   var screen = monitor()
   expect screen.add_vertical_barrier(x: each(-1, 2401), top: 0, height: 9) fails :off_screen(1)

@@ -40,3 +40,16 @@ test "a confinement that can't be kept is refused, and the old one stays" {
   expect pointer.confine([Region { ..window, height: 0 }]) fails :off_screen(1)
   expect pointer.confinement() == [window]
 }
+
+test "a screen that has no region is a wall between two that do" {
+  var pointer = pointer_at(at(1, 0, 960), [monitor(), laptop(), monitor(id: 3, left: 900 * mm)])
+  pointer.confine([1, 3].map(screen => Region {
+    screen,
+    left: 0,
+    top: 0,
+    width: 2400,
+    height: 1360,
+  }))
+
+  expect pointer.move(2000 * mm, 0, 0s).position == at(1, 2399, 960)
+}

@@ -88,3 +88,13 @@ test "a screen under the gap between two others is still reached through the cor
   var pointer = pointer_at(at(1, 2390, 1359), screens)
   expect pointer.move(3 * mm, 30 * mm, 0s).position.screen == 2
 }
+
+test "the corners that face the middle of an X lead straight on to the other screens" {
+  screens = [(0, 0), (2, 0), (1, 1), (0, 2), (2, 2)].map(((column, row)) => {
+    monitor(id: 3 * row + column, left: column * 600 * mm, top: row * 340 * mm)
+  })
+
+  (dx, dy, screen) = each((2 * mm, 1 * mm, 2), (1 * mm, 2 * mm, 6))
+  var pointer = pointer_at(at(0, 2399, 1359), screens)
+  expect pointer.move(dx, dy, 0s).crossings.first()?.to.screen == screen
+}

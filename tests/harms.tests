@@ -17,7 +17,7 @@ fn scattered_screens(seed: Int) -> Pointer {
   pointer
 }
 
-test "however the screens stand, each can be reached from every other" {
+test "on a desk of scattered screens, each can be reached from every other" {
   var pointer = scattered_screens(each(0..300))
   screens = copy pointer.screens()
   var links = Set<(Int, Int)>()
