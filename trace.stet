@@ -61,6 +61,8 @@ pub fn follow(
   spec origin = desk.position_of(start)
   while rest.remaining() > 0 {
     decreases rest.remaining()
+
+    // Each step adds at most one to the pressure, so that can't overflow.
     invariant path.pressed() + rest.remaining() <= stroke.remaining()
     invariant route.respects_barriers(desk, origin, path.crossings, desk.position_of(path.place))
     invariant whole.finish(path.walker(), progress(rest)) == whole.walk(start, effort)

@@ -131,6 +131,7 @@ proof fn same_neighbor(
           and first.prefers(screen.frame(), chosen) == second.prefers(screen.frame(), chosen)
       }
     } by {
+      // The nearer of two neighbors only changes halfway between them.
       same_preference(first, b.point, stretch, chosen, screen.frame())
     }
   }
