@@ -63,7 +63,7 @@ These hold for every desk, every setting and movements of any speed. The claims 
 - **Real pixels.** After every call, the pointer is on a real pixel of a screen that's plugged in.
 - **Placing.** Confining or changing the screens leaves the pointer on its pixel if that's still allowed and its screen keeps its resolution. If it's outside a new confinement, or its screen is unplugged, it goes to the nearest point that's allowed. If one of these, or a warp, leaves it on its pixel and its screen where it was, no part of a push or of a slow movement is lost.
 - **Movement.** A movement ends in the same place, with the same crossings, as if it were taken one micrometer at a time by the rules in walk.stet. If the rectangle between its start and its end is on one screen, inside one region of any confinement and free of barriers, the pointer goes exactly as far as it's moved.
-- **Barriers.** None of those steps passes a barrier, so a short one catches a fast diagonal that starts and ends beyond its tips. No crossing goes through a barrier on either screen's edge, or leaps over a third screen. A ledge doesn't lead around one: the pointer could have slid along the edge to an opening that's level with where it lands. Warping, confining and rearranging aren't movements, and barriers don't stop them.
+- **Barriers.** None of those steps passes a barrier, so a short one catches a fast diagonal that starts and ends beyond its tips. No crossing goes through a barrier on either screen's edge, or leaps over a third screen. A ledge doesn't lead around a barrier: the pointer could have slid along the edge to an opening that's level with where it lands. Warping, confining and rearranging aren't movements, and barriers don't stop them.
 - **Confinement.** A confined pointer is always inside one of its regions. Only `confine` and `release` change those, except that a region is dropped when none of its pixels is on a screen any more. `has_ended_confinement` is true just when that drops the last one.
 - **Height.** If a screen within `max_gap` is straight ahead of the whole pixel that a crossing leaves, the crossing lands on a pixel that's physically level with it, and doesn't leap over that screen. Any other bridge to a neighbor changes the height as little as it can.
 - **Never sticking.** An edge is open if a screen stands beside it within `max_gap` and `max_shift`, and no barrier, confinement or hot corner closes the way. Steady pushes straight at an open edge get through once they add up to more than its resistance, however gentle they are.
@@ -81,4 +81,4 @@ Everything else is checked by examples, and by comparing the package on 12,000 r
 - How pressure on a corner adds up over several movements while the pointer moves about inside it.
 - Which `Problem` a refused call fails with.
 
-Other tests use no model. They check that on 300 random desks without barriers or hot corners, every screen can be reached from every other, and that on real-sized monitors a flick ends where the same movement made slowly does. NOTES.md begins with the rare desks on which a screen can't be reached.
+Other tests use no model. They check that on 300 random desks without barriers or hot corners, every screen can be reached from every other, and that on real-sized monitors a flick ends where the same movement made slowly does. That isn't so on every desk, and NOTES.md's open questions give the exceptions.
