@@ -1,0 +1,71 @@
+// A laptop that lies only diagonally from the monitor, 20 mm to its right and 20 mm below it.
+import pointer { Corner, Crossing, Outcome, Pointer, Region, Screen, Settings }
+import ./helpers { at, laptop, mm, monitor, pointer_at }
+
+fn low_laptop() -> Screen { laptop(left: 620 * mm, top: 360 * mm) }
+
+fn with_hot(corner: Corner, take screen: Screen) -> Screen {
+  screen.add_hot_corner(corner)
+  screen
+}
+
+// Makes 100 movements, 10 ms apart, going round a list of them.
+fn push(edit pointer: Pointer, movements: [(Int, Int)]) -> List<Outcome> {
+  List.filled_by(100, tick => {
+    (dx, dy) = movements[tick % movements.size]
+    pointer.move(dx, dy, tick * 10ms)
+  })
+}
+
+// The movements that fired a corner, counting from 1.
+fn firings(outcomes: [Outcome]) -> List<Int> {
+  var numbers = List<Int>()
+  for index, outcome in outcomes {
+    if outcome.fired is not none { numbers.push(index + 1) }
+  }
+
+  numbers
+}
+
+test "a diagonal push goes through a hot corner to the screen beyond, and doesn't fire it" {
+  var pointer = pointer_at(at(2, 0, 0), [monitor(), with_hot(:top_left, low_laptop())])
+  outcomes = push(edit pointer, [(-1 * mm, -1 * mm)])
+  expect outcomes[0].crossings
+    == [Crossing { from: at(2, 0, 0), to: at(1, 2399, 1359), direction: :left }]
+
+  expect outcomes[0].position == at(1, 2396, 1356)
+  expect pointer.position() == at(1, 2000, 960) and firings(outcomes) == []
+}
+
+test "a straight push fires a corner that faces a diagonal screen" {
+  var pointer = pointer_at(at(2, 0, 0), [monitor(), with_hot(:top_left, low_laptop())])
+  outcomes = push(edit pointer, [(-1 * mm, 0)])
+  expect firings(outcomes) == [26] and outcomes.all(outcome => outcome.position == at(2, 0, 0))
+}
+
+type Closure = barrier | confinement | max_gap | max_shift
+
+test "a diagonal push fires the corner where the way is closed" {
+  var screen = with_hot(:top_left, low_laptop())
+  var pointer = pointer_at(at(2, 0, 0), [monitor(), screen])
+  match each(Closure.all) {
+    :barrier => {
+      screen.add_vertical_barrier(x: 0, top: 0, height: 2000)
+      _ = pointer.plug(screen)
+    }
+    :confinement =>
+      pointer.confine([Region { screen: 2, left: 0, top: 0, width: 3000, height: 2000 }])
+    :max_gap => pointer.configure(Settings { max_gap: 19 * mm })
+    :max_shift => pointer.configure(Settings { max_shift: 19 * mm })
+  }
+
+  outcomes = push(edit pointer, [(-1 * mm, -1 * mm)])
+  expect firings(outcomes) == [21] and outcomes.all(outcome => outcome.position == at(2, 0, 0))
+}
+
+test "a hot corner holds a diagonal push back from a screen that stands beside it" {
+  screens = [with_hot(:bottom_right, monitor()), laptop(left: 620 * mm)]
+  var pointer = pointer_at(at(1, 2399, 1359), screens)
+  outcomes = push(edit pointer, [(1 * mm, 1 * mm)])
+  expect firings(outcomes) == [21] and outcomes.all(outcome => outcome.crossings.is_empty())
+}
