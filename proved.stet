@@ -112,6 +112,45 @@ pub fn pushes_through(edit pointer: Pointer, direction: Direction, pushes: [Move
   false
 }
 
+// Steady diagonal pushes at an open way to a screen that lies only diagonally get through once they
+// add up to more than its resistance, whichever corners are hot.
+pub fn pushes_through_corner(
+  edit pointer: Pointer,
+  direction: Direction,
+  toward: Direction,
+  pushes: [Movement],
+) -> Bool {
+  spec start = old pointer
+  spec resistance = start.current_screen().resistance_at(start.place.point, start.settings)
+  proved require walk.has_diagonal_way(
+    pointer.desk, pointer.settings, pointer.place, direction, toward,
+  )
+  proved require every push in pushes { part_of(push, direction) > 0 and part_of(push, toward) > 0 }
+  proved require is_steady(pushes, pointer.settings)
+  claim if total_of(pushes, direction) > resistance { result }
+
+  for at, push in pushes {
+    invariant pointer.place == start.place and total_of(pushes[..at], direction) <= resistance
+    invariant at == 0
+      or (pointer.effort.spent(direction) >= total_of(pushes[..at], direction)
+        and pointer.effort.latest(direction.axis) == pushes[at - 1].now)
+
+    spec course = course_of(pointer, push)
+    prove course.direction(direction.axis) == direction
+      and course.total(direction.axis) == part_of(push, direction)
+    proof walk.pushes_on_corner(
+      course,
+      course.start(pointer.place, pointer.effort),
+      Progress { x: 0, y: 0 },
+      direction,
+      toward,
+    )
+    if not pointer.move(push.dx, push.dy, push.now).crossings.is_empty() { return true }
+  }
+
+  false
+}
+
 // Whatever the gap or the ledge, an edge is open if a screen stands beside it within the limits,
 // unless there's a barrier, a confinement or a hot corner to close it.
 pub proof fn neighbor_opens_edge(pointer: Pointer, direction: Direction, neighbor: Screen) {
@@ -195,6 +234,20 @@ spec fn course_of(pointer: Pointer, movement: Movement) -> Course {
 }
 
 spec fn length_of(movement: Movement) -> Int { movement.dx.abs() + movement.dy.abs() }
+
+// How far a movement goes in a direction. It's negative if it goes the opposite way.
+spec fn part_of(movement: Movement, direction: Direction) -> Int {
+  match direction {
+    :left => -movement.dx
+    :right => movement.dx
+    :up => -movement.dy
+    :down => movement.dy
+  }
+}
+
+spec fn total_of(pushes: [Movement], direction: Direction) -> Int {
+  pushes.sum(push => part_of(push, direction))
+}
 
 spec fn is_straight(movement: Movement, direction: Direction) -> Bool {
   match direction {

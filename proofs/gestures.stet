@@ -79,6 +79,60 @@ pub proof fn pushes_on_edge(course: Course, walker: Walker, done: Progress, axis
   }
 }
 
+// The pointer is up against two edges, and a step over the first that's heading for the second too
+// leads to a screen that lies only diagonally. It doesn't matter whether the corner is hot.
+pub spec fn has_diagonal_way(
+  desk: Desk,
+  settings: Settings,
+  place: Place,
+  direction: Direction,
+  toward: Direction,
+) -> Bool {
+  if not desk.has(place) or toward.axis == direction.axis { return false }
+  landing = way_out(desk, settings, place, direction, toward) else return false
+  target = desk.screens.get(landing.screen) else return false
+  source = desk.screens[place.screen].frame()
+  source.room(place.point, direction) == 0
+    and source.room(place.point, toward) == 0
+    and source.gap_to(target.frame(), toward) >= 0
+}
+
+// A diagonal push on such a way either crosses, or is all counted against the resistance.
+pub proof fn pushes_on_corner(
+  course: Course,
+  walker: Walker,
+  done: Progress,
+  direction: Direction,
+  toward: Direction,
+) {
+  spec left = course.total(direction.axis) - done.along(direction.axis)
+
+  require 0 <= done.x <= course.total(:x) and 0 <= done.y <= course.total(:y)
+  require course.direction(direction.axis) == direction and course.drift(direction.axis) == toward
+  require has_diagonal_way(course.desk, course.settings, walker.place, direction, toward)
+  decreases course.total(:x) - done.x + course.total(:y) - done.y
+
+  spec screen = course.desk.screens[walker.place.screen]
+  spec end = course.finish(walker, done)
+  claim end.crossings.size > 0
+    or (end.place == walker.place
+      and end.effort.spent(direction) == walker.effort.spent(direction) + left
+      and if left > 0 {
+        end.effort.spent(direction) <= screen.resistance_at(walker.place.point, course.settings)
+          and end.effort.latest(direction.axis) == course.now
+      } else {
+        end.effort.latest(direction.axis) == walker.effort.latest(direction.axis)
+      })
+
+  axis = course.next_axis(done) else return
+  next = course.step(walker, axis)
+  if course.effect(walker.place, walker.effort, axis) is :cross(_) {
+    keeps_crossings(course, next, done.after(axis, 1, 0))
+  } else {
+    pushes_on_corner(course, next, done.after(axis, 1, 0), direction, toward)
+  }
+}
+
 proof fn keeps_crossings(course: Course, walker: Walker, done: Progress) {
   decreases max(course.total(:x) - done.x, 0) + max(course.total(:y) - done.y, 0)
   claim course.finish(walker, done).crossings.size >= walker.crossings.size

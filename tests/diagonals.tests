@@ -1,5 +1,6 @@
 // A laptop that lies only diagonally from the monitor, 20 mm to its right and 20 mm below it.
 import pointer { Corner, Crossing, Outcome, Pointer, Region, Screen, Settings }
+import random { Rng }
 import ./helpers { at, laptop, mm, monitor, pointer_at }
 
 fn low_laptop() -> Screen { laptop(left: 620 * mm, top: 360 * mm) }
@@ -68,4 +69,56 @@ test "a hot corner holds a diagonal push back from a screen that stands beside i
   var pointer = pointer_at(at(1, 2399, 1359), screens)
   outcomes = push(edit pointer, [(1 * mm, 1 * mm)])
   expect firings(outcomes) == [21] and outcomes.all(outcome => outcome.crossings.is_empty())
+}
+
+// A screen with others scattered around it, and a pointer in one of its corners. Each pixel is a
+// micrometer. diagonals has the ids of the screens that share no row or column with that one.
+type Scene { pointer: Pointer, corner: Corner, dx: Int, dy: Int, diagonals: Set<Int> }
+
+fn any_scene(edit rng: Rng) -> Scene {
+  corner = Corner.all[rng.below(4)]
+  (dx, dy) = (corner.x.sign(), corner.y.sign())
+  settings = Settings {
+    max_gap: 4 + rng.below(16),
+    max_shift: rng.below(16),
+    edge_resistance: rng.below(2) * rng.below(30),
+    corner_pressure: 5,
+    corner_hold: 0s,
+  }
+
+  home = Screen(0, columns: 8, rows: 8, left: 0, top: 0, width: 8, height: 8)
+  var pointer = pointer_at(at(0, max(7 * dx, 0), max(7 * dy, 0)), [home], settings)
+  var diagonals = Set<Int>()
+  for id in 1..2 + rng.below(12) {
+    (left, top, size) = (rng.below(32) - 16, rng.below(32) - 16, 1 + rng.below(8))
+    _ = pointer.plug(Screen(id, size, size, left, top, size, size)) catch :overlapping(_, _) {
+      continue
+    }
+
+    if [left, top].all(start => start >= 8 or start + size <= 0) { diagonals.add(id) }
+  }
+
+  Scene { pointer, corner, dx, dy, diagonals }
+}
+
+fn Scene.heated(self) -> Pointer {
+  var pointer = copy @pointer
+  _ = pointer.plug(with_hot(@corner, pointer.screens()[0]))
+  pointer
+}
+
+fn first_crossing(take pointer: Pointer, movements: [(Int, Int)]) -> Crossing? {
+  push(edit pointer, movements).flat_map(outcome => outcome.crossings).first()
+}
+
+test "making a corner hot closes no way to a diagonal screen, and leaves no other open" {
+  var rng = random.new(each(0..2000))
+  scene = any_scene(edit rng)
+  movement = (scene.dx * (1 + rng.below(3)), scene.dy * (1 + rng.below(3)))
+  hot = first_crossing(scene.heated(), [movement])
+  if hot is some(crossing) { expect scene.diagonals.has(crossing.to.screen) }
+  if first_crossing(scene.pointer, [movement]) is some(cold)
+      and scene.diagonals.has(cold.to.screen) {
+    expect hot == cold
+  }
 }
