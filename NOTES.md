@@ -5,7 +5,6 @@
 - **What unit is a movement in?** Micrometers on the glass, so that the pointer covers the same distance on every screen. The caller applies its own speed and acceleration.
 - **What happens where one screen is taller than its neighbor?** The pointer can't both keep its height and cross. It crosses, to the neighbor's nearest point, unless the caller limits that.
 - **What happens to a confinement whose screens are all unplugged?** It ends, and the caller is told, since the pointer has to rest on a real pixel.
-- **What if a hot corner is the only way to a screen?** A screen that lies only diagonally is reached through the corner that faces it. If that corner is hot, it holds the pointer and fires, so no movement reaches the screen. If only one of the two corners is hot, the pointer gets in and can't come back. The hot corner wins over rule 6, and the caller isn't warned. It could instead give way once it has fired.
 - **What if both edges of the corner that faces a diagonal screen lead straight to other screens?** The pointer keeps its height, by rule 5, so no movement reaches the middle one of five screens that stand in an X. The caller isn't warned. Such a desk could instead be refused.
 - **Does a diagonal push have to be one movement?** Yes. Movements that take turns to go right and down never reach a screen that lies only diagonally. They could instead count as one push.
 - **Should barriers on two screens join up?** They don't. Where the pixels differ in size, two barriers that are meant to be level are part of a pixel apart, and a pointer that slides along one can cross to the far side of the other. A short barrier on the edge closes the step. Barriers could instead be given in micrometers on the desk.
@@ -19,6 +18,7 @@
 4. A corner fires once per push, and not again until I've left it.
 5. When I cross to a screen that's straight ahead, the pointer keeps its physical height.
 6. The pointer never sticks where there's a way on: gaps and ledges are bridged, and a resistant edge gives way if I keep pushing.
+7. Making a corner hot never closes the way to a screen that lies only diagonally.
 
 ## Other rules
 - A movement is a staircase of one-micrometer steps, spread evenly. Where two steps are due together, the horizontal one goes first. A step that's blocked is dropped, and crossing any gap takes one step.
@@ -33,6 +33,7 @@
 - A region that no longer shows on any screen is dropped from the confinement, and doesn't come back with its screen.
 - Only leaving a screen is resisted, and where several resistances apply, the strongest counts. What the push uses up is lost, and the rest of the movement carries on.
 - A push against an edge survives sliding along it. It starts again if the pointer backs off, is placed elsewhere or pauses too long, or if the clock goes back.
+- A hot corner doesn't hold a step that would lead to a screen that lies only diagonally, were the corner not hot. That step meets the usual resistance, and makes no pressure. The corner holds every other step: a straight push, a diagonal one whose way is closed, and one to a screen that stands beside it.
 - A corner is rounded up to whole pixels, and neither it nor its margin goes past the middle of the screen.
 - Pressure is the movement that the corner's two screen edges stop, added together. A barrier or a region's border further in doesn't make any. Corners work while the pointer is confined, if it can reach them.
 - A push on a corner starts again if the pointer leaves the corner, pushes on another or pauses too long, or if the clock goes back. Only a movement that pushes, and ends in the corner, can fire it.

@@ -30,7 +30,7 @@ x grows to the right and y downward. Pixels count from their own screen's top le
 | `Screen(id, columns, rows, left, top, width, height)` | Describes a screen's pixels, and where its picture is, in micrometers. |
 | `add_vertical_barrier(x, top, height)`, `add_horizontal_barrier(y, left, width)` | Adds a line between pixels, or on an edge, that stops the pointer both ways. It ends at its screen's edge, so join it to one on another screen with a short barrier along that edge. |
 | `add_control(left, top, width, height, resistance = 20_000)` | Marks pixels near which it takes a push to leave the screen. |
-| `add_hot_corner(corner)` | Makes a corner hold the pointer, and fire when it's pushed. |
+| `add_hot_corner(corner)` | Makes a corner hold the pointer, and fire when it's pushed. It lets a diagonal push through to a screen that lies only diagonally. |
 
 | On a `Pointer` | What it does |
 |-|-|
@@ -66,8 +66,8 @@ These hold for every desk, every setting and movements of any speed. The claims 
 - **Barriers.** None of those steps passes a barrier, so a short one catches a fast diagonal that starts and ends beyond its tips. No crossing goes through a barrier on either screen's edge, or leaps over a third screen. A ledge doesn't lead around a barrier: the pointer could have slid along the edge to an opening that's level with where it lands. Warping, confining and rearranging aren't movements, and barriers don't stop them.
 - **Confinement.** A confined pointer is always inside one of its regions. Only `confine` and `release` change those, except that a region is dropped when none of its pixels is on a screen any more. `has_ended_confinement` is true just when that drops the last one.
 - **Height.** If a screen within `max_gap` is straight ahead of the whole pixel that a crossing leaves, the crossing lands on a pixel that's physically level with it, and doesn't leap over that screen. Any other bridge to a neighbor changes the height as little as it can.
-- **Never sticking.** An edge is open if a screen stands beside it within `max_gap` and `max_shift`, and no barrier, confinement or hot corner closes the way. Steady pushes straight at an open edge get through once they add up to more than its resistance, however gentle they are.
-- **Corners.** Only a hot corner that the pointer is in can fire. Steady pushes from a pointer that's up against it fire it when they reach `corner_pressure` and `corner_hold`, and a new push doesn't fire it sooner. After that, nothing fires until the pointer has rested outside the corner's margin, whatever is called in between, and being moved or placed there is enough. The margin reaches at least `corner_size` plus `corner_margin` from each edge, unless the middle of the screen comes first.
+- **Never sticking.** An edge is open if a screen stands beside it within `max_gap` and `max_shift`, and no barrier, confinement or hot corner closes the way. Steady pushes straight at an open edge get through once they add up to more than its resistance, however gentle they are. So do steady diagonal pushes at an open way to a screen that lies only diagonally, even if the corner is hot.
+- **Corners.** Only a hot corner that the pointer is in can fire. Steady pushes from a pointer that's up against it fire it when they reach `corner_pressure` and `corner_hold`, unless they lead to a screen that lies only diagonally, and a new push doesn't fire it sooner. After that, nothing fires until the pointer has rested outside the corner's margin, whatever is called in between, and being moved or placed there is enough. The margin reaches at least `corner_size` plus `corner_margin` from each edge, unless the middle of the screen comes first.
 - **Refusals.** Each call is refused just when its arguments can't be used, and a refused call changes nothing, on a pointer or on a screen. Only `arrange`, `plug` and `unplug` change the screens, and they change just those that they're told to. Only `configure` changes the settings.
 - **No crashes.** No call panics if its arguments fit their types, and every movement comes to an end.
 

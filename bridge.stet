@@ -135,6 +135,15 @@ fn is_aimed_at(
   source.room(point, toward) == 0 and 0 <= source.gap_to(target, toward) <= settings.max_gap
 }
 
+// Whether a bridge leads to a screen that lies only diagonally, and not to one that stands beside.
+pub fn is_diagonal(desk: Desk, from: Place, to: Place, direction: Direction) -> Bool {
+  require desk.has(from) and desk.has(to)
+
+  across = direction.axis.other()
+  source = desk.screens[from.screen].frame()
+  not desk.screens[to.screen].frame().along(across).overlaps(source.along(across))
+}
+
 // Whether a bridge to a screen that lies diagonally would skip one that's straight ahead of the
 // corner's other edge. Only a screen that's wholly nearer than that one is reached this way.
 pub fn skips_screen(
@@ -146,11 +155,11 @@ pub fn skips_screen(
 ) -> Bool {
   require desk.has(from) and desk.has(to)
 
+  if not is_diagonal(desk, from, to, direction) { return false }
+
   source = desk.screens[from.screen].frame()
   target = desk.screens[to.screen].frame()
   across = direction.axis.other()
-  if target.along(across).overlaps(source.along(across)) { return false }
-
   sideways = Direction.on(across, is_forward: to.point.along(across) > from.point.along(across))
   desk.screens.any(screen => {
     other = screen.frame()
@@ -183,11 +192,11 @@ pub fn is_open(desk: Desk, from: Place, to: Place, direction: Direction) -> Bool
   shift = to.point.along(across) - from.point.along(across)
   sideways = Direction.on(across, is_forward: shift > 0)
   gate = source.frame().nearest(to.point)
-  is_diagonal = gate.along(across) != to.point.along(across)
+  turns_corner = gate.along(across) != to.point.along(across)
 
   source.clearance(from.point, direction) > 0
     and source.clearance(from.point, sideways) >= shift.abs()
     and source.clearance(gate, direction) > 0
     and target.clearance(to.point, direction.opposite()) > 0
-    and (not is_diagonal or target.clearance(to.point, sideways.opposite()) > 0)
+    and (not turns_corner or target.clearance(to.point, sideways.opposite()) > 0)
 }

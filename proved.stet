@@ -174,6 +174,7 @@ pub proof fn neighbor_opens_edge(pointer: Pointer, direction: Direction, neighbo
 
 // Steady pushes into a hot corner fire it once they add up to corner_pressure and have lasted for
 // corner_hold, unless a corner has fired and hasn't been left. A new push doesn't fire it sooner.
+// This leaves out pushes that lead to a screen that lies only diagonally.
 pub fn fires_corner(edit pointer: Pointer, corner: Corner, pushes: [Movement]) -> Bool {
   spec start = old pointer
   spec hot = HotCorner { screen: start.current_screen().id, corner }

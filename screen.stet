@@ -137,7 +137,8 @@ pub fn Screen.add_control(
   @controls.push(Control { area, resistance })
 }
 
-// Makes a corner fire when it's pushed against. It holds the pointer even beside another screen.
+// Makes a corner fire when it's pushed against. It holds the pointer even beside another screen,
+// but lets it through to one that lies only diagonally.
 pub fn Screen.add_hot_corner(edit self, corner: Corner) {
   claim identical(self, Screen { ..old self, hot_corners: @hot_corners })
   claim @hot_corners

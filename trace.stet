@@ -126,25 +126,44 @@ fn Trace.run_at_edge(self, direction: Direction, drift: Direction?, desk: Desk) 
   claim @may_take(result, direction, desk)
 
   screen = desk.screens[@place.screen]
-  if screen.hot_corner_at(@place.point, @settings) is some(corner) and corner.faces(direction) {
+  way = @way_out(direction, drift, desk)
+
+  // A hot corner gives way to a screen that lies only diagonally, since nothing else leads there.
+  if screen.hot_corner_at(@place.point, @settings) is some(corner)
+      and corner.faces(direction)
+      and not (way is some(to) and bridge.is_diagonal(desk, @place, to, direction)) {
     return Run { effect: :press(HotCorner { screen: screen.id, corner }), steps: max_length }
   }
 
-  landing = bridge.landing(desk, @settings, @place, direction, drift) else return stopped
-  if not desk.allows(landing)
-      or bridge.skips_screen(desk, @settings, @place, landing, direction)
-      or not bridge.is_open(desk, @place, landing, direction) {
-    return stopped
-  }
-
-  proof route.open_bridge_is_passable(desk, @settings, @place, landing, direction, drift)
-  proof route.landing_keeps_height(desk, @settings, @place, landing, direction, drift)
+  landing = way else return stopped
   owed = screen.resistance_at(@place.point, @settings) - @effort.spent(direction)
   if owed > 0 {
     Run { effect: :resist, steps: owed }
   } else {
     Run { effect: :cross(landing), steps: 1 }
   }
+}
+
+// Where the edge that the pointer is at leads, if the way is open.
+fn Trace.way_out(self, direction: Direction, drift: Direction?, desk: Desk) -> Place? {
+  proved require desk.has(@place)
+  proved require desk.screens[@place.screen].frame().room(@place.point, direction) == 0
+  proved require drift?.axis != direction.axis
+  claim result == walk.way_out(desk, @settings, @place, direction, drift)
+  claim if result is some(to) {
+    @may_take(Run { effect: :cross(to), steps: 1 }, direction, desk)
+  }
+
+  landing = try bridge.landing(desk, @settings, @place, direction, drift)
+  if not desk.allows(landing)
+      or bridge.skips_screen(desk, @settings, @place, landing, direction)
+      or not bridge.is_open(desk, @place, landing, direction) {
+    return none
+  }
+
+  proof route.open_bridge_is_passable(desk, @settings, @place, landing, direction, drift)
+  proof route.landing_keeps_height(desk, @settings, @place, landing, direction, drift)
+  landing
 }
 
 fn Trace.apply(edit self, run: Run, leg: Leg, desk: Desk) {

@@ -34,8 +34,8 @@ pub spec fn Course.drift(self, axis: Axis) -> Direction? {
 }
 
 // What one step along an axis does. Within a screen, only a barrier or the confinement stops it. At
-// an edge, a hot corner takes it, and otherwise it crosses once it has pushed through the
-// resistance.
+// an edge, a hot corner takes it unless it leads to a screen that lies only diagonally. Otherwise
+// it crosses once it has pushed through the resistance.
 pub spec fn Course.effect(self, place: Place, effort: Effort, axis: Axis) -> Effect {
   opaque
   if not @desk.has(place) { return :stop }
@@ -47,13 +47,28 @@ pub spec fn Course.effect(self, place: Place, effort: Effort, axis: Axis) -> Eff
     return if is_free { :glide } else { :stop }
   }
 
-  if screen.hot_corner_at(place.point, @settings) is some(corner) and corner.faces(direction) {
+  if screen.hot_corner_at(place.point, @settings) is some(corner)
+      and corner.faces(direction)
+      and not @leads_diagonally(place, axis) {
     return :press(HotCorner { screen: screen.id, corner })
   }
 
-  landing = way_out(@desk, @settings, place, direction, @drift(axis)) else return :stop
+  landing = @way(place, axis) else return :stop
   resistance = screen.resistance_at(place.point, @settings)
   if effort.spent(direction) < resistance { :resist } else { :cross(landing) }
+}
+
+// Where a step over an edge would lead, were no corner hot.
+pub spec fn Course.way(self, place: Place, axis: Axis) -> Place? {
+  way_out(@desk, @settings, place, @direction(axis), @drift(axis))
+}
+
+// Whether that's to a screen that's wholly to one side of the pointer's.
+pub spec fn Course.leads_diagonally(self, place: Place, axis: Axis) -> Bool {
+  landing = @way(place, axis) else return false
+  source = @desk.screens.get(place.screen)?.frame() else return false
+  target = @desk.screens.get(landing.screen)?.frame() else return false
+  not source.along(axis.other()).overlaps(target.along(axis.other()))
 }
 
 // Where an edge leads, unless that would skip a screen, or a barrier or the confinement closes the

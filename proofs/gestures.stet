@@ -141,15 +141,20 @@ proof fn keeps_crossings(course: Course, walker: Walker, done: Progress) {
   keeps_crossings(course, course.step(walker, axis), done.after(axis, 1, 0))
 }
 
-// The pointer is in a hot corner, and is up against each edge that the movement heads for.
+// The pointer is in a hot corner, and is up against each edge that the movement heads for. None of
+// its steps leads to a screen that lies only diagonally.
 pub spec fn Course.presses(self, place: Place, corner: Corner) -> Bool {
   if not @desk.has(place) { return false }
-  screen = @desk.screens[place.screen]
-  screen.hot_corner_at(place.point, @settings) == corner
-    and (@dx == 0
-      or (@direction(:x) == corner.x and screen.frame().room(place.point, corner.x) == 0))
-    and (@dy == 0
-      or (@direction(:y) == corner.y and screen.frame().room(place.point, corner.y) == 0))
+  @desk.screens[place.screen].hot_corner_at(place.point, @settings) == corner
+    and (@dx == 0 or @is_held(place, corner.x))
+    and (@dy == 0 or @is_held(place, corner.y))
+}
+
+spec fn Course.is_held(self, place: Place, edge: Direction) -> Bool {
+  screen = @desk.screens.get(place.screen) else return false
+  @direction(edge.axis) == edge
+    and screen.frame().room(place.point, edge) == 0
+    and not @leads_diagonally(place, edge.axis)
 }
 
 pub proof fn presses_corner(course: Course, walker: Walker, done: Progress, corner: Corner) {

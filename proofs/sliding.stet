@@ -83,6 +83,10 @@ proof fn same_way_out(course: Course, place: Place, axis: Axis, stretch: Stretch
   claim (way_out(desk, course.settings, later, edge, direction) is none)
     == (way_out(desk, course.settings, place, edge, direction) is none)
 
+  // Neither point is at the end of the edge, so a hot corner gives way at neither.
+  claim not course.leads_diagonally(place, edge.axis)
+    and not course.leads_diagonally(later, edge.axis)
+
   same_neighbor(desk, course.settings, stretch, place, later, edge, direction)
   if bridge.landing(desk, course.settings, place, edge, direction) is some(first)
       and bridge.landing(desk, course.settings, later, edge, direction) is some(second) {

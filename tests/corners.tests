@@ -113,13 +113,6 @@ test "a hot corner holds the pointer beside another screen, and the edge above i
   expect pointer.move(9 * mm, 0, 9s).position.screen == 2
 }
 
-test "a hot corner closes the way to a screen that lies only diagonally beyond it" {
-  screens = [with_hot_corners(), laptop(left: 610 * mm, top: 350 * mm)]
-  var pointer = pointer_at(at(1, 2399, 1359), screens)
-  expect push(edit pointer, 9 * mm, 9 * mm) == [(:bottom_right, 200ms)]
-  expect pointer.position() == at(1, 2399, 1359)
-}
-
 test "on a screen one pixel wide, the corner opposite one that has fired waits too" {
   strip = Screen(1, columns: 1, rows: 100, left: 0, top: 0, width: 1 * mm, height: 100 * mm)
   var left_hot = strip, right_hot = strip

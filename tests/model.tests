@@ -193,7 +193,7 @@ pub fn Model.move(edit self, by_amount: Pair, now: Duration) -> Outcome {
   steps.sort()
   var crossings = List<Crossing>(), pressed = List<(Int, Corner)>()
   for (_, axis) in steps {
-    if @corner_ahead(axis, signs[axis]) is some(corner) {
+    if @corner_ahead(axis, signs[axis]) is some(corner) and not @leads_diagonally(axis, signs) {
       pressed.push((@on.id, corner))
     } else if @step(axis, signs, now) is some(crossing) {
       crossings.push(crossing)
@@ -269,9 +269,7 @@ fn Model.step(edit self, axis: Int, signs: Pair, now: Duration) -> Crossing? {
     return none
   }
 
-  target = try @neighbor(axis, signs)
-  if @gives_way(target, axis, signs) or @is_fenced_off(target, axis, signs[axis]) { return none }
-  if not @allows(target, target.nearest(@point)) { return none }
+  target = try @way_out(axis, signs)
   sign = signs[axis]
   pushed = if @shoves[axis] is some(shove) and shove.sign == sign { shove.distance } else { 0 }
   if pushed < @resistance() {
@@ -284,6 +282,16 @@ fn Model.step(edit self, axis: Int, signs: Pair, now: Duration) -> Crossing? {
   @point = target.nearest(@point)
   @on = target
   Crossing { from, to: @position(), direction: direction(axis, signs[axis]) }
+}
+
+fn Model.way_out(self, axis: Int, signs: Pair) -> Monitor? {
+  target = try @neighbor(axis, signs)
+  if @gives_way(target, axis, signs) or @is_fenced_off(target, axis, signs[axis]) { return none }
+  if @allows(target, target.nearest(@point)) { target } else { none }
+}
+
+fn Model.leads_diagonally(self, axis: Int, signs: Pair) -> Bool {
+  @way_out(axis, signs) is some(target) and not @on.shares(target, 1 - axis)
 }
 
 fn Model.resistance(self) -> Int {
