@@ -60,8 +60,9 @@ test "a diagonal push fires the corner where the way is closed" {
     :max_shift => pointer.configure(Settings { max_shift: 19 * mm })
   }
 
-  outcomes = push(edit pointer, [(-1 * mm, -1 * mm)])
-  expect firings(outcomes) == [21] and outcomes.all(outcome => outcome.position == at(2, 0, 0))
+  (movements, firing) = each(([(-1 * mm, -1 * mm)][..], 21), ([(-1 * mm, 0), (0, -1 * mm)][..], 26))
+  outcomes = push(edit pointer, movements)
+  expect firings(outcomes) == [firing] and outcomes.all(outcome => outcome.position == at(2, 0, 0))
 }
 
 test "a hot corner holds a diagonal push back from a screen that stands beside it" {
@@ -69,6 +70,66 @@ test "a hot corner holds a diagonal push back from a screen that stands beside i
   var pointer = pointer_at(at(1, 2399, 1359), screens)
   outcomes = push(edit pointer, [(1 * mm, 1 * mm)])
   expect firings(outcomes) == [21] and outcomes.all(outcome => outcome.crossings.is_empty())
+}
+
+fn in_bottom_right(settings: Settings = Settings {}) -> Pointer {
+  pointer_at(at(1, 2399, 1359), [monitor(), low_laptop()], settings)
+}
+
+test "a movement down still heads right, until max_pause after the last movement right" {
+  var pointer = in_bottom_right(), late = in_bottom_right()
+  _ = pointer.move(1 * mm, 0, 0ms)
+  outcome = pointer.move(0, 1 * mm, 150ms)
+  expect outcome.crossings.map(crossing => crossing.direction) == [:down]
+  expect outcome.position == at(2, 0, 8)
+
+  _ = late.move(1 * mm, 0, 0ms)
+  expect late.move(0, 1 * mm, 151ms).position == at(1, 2399, 1359)
+}
+
+test "movements that take turns push through a resistant corner, hot or not" {
+  var pointer = in_bottom_right(Settings { edge_resistance: 10 * mm })
+  if each(false, true) { _ = pointer.plug(with_hot(:bottom_right, monitor())) }
+  outcomes = push(edit pointer, [(1 * mm, 0), (0, 1 * mm)])
+  expect outcomes.find_where(outcome => not outcome.crossings.is_empty()) == 21
+  expect outcomes[21].position == at(2, 0, 8) and firings(outcomes) == []
+}
+
+test "a heading is forgotten when the pointer is warped, except to its own pixel" {
+  (row, end) = each((1358, at(1, 2399, 1359)), (1359, at(2, 0, 8)))
+  var pointer = in_bottom_right()
+  _ = pointer.move(1 * mm, 0, 0ms)
+  pointer.warp(at(1, 2399, row))
+  expect pointer.move(0, 1 * mm, 10ms).position == end
+}
+
+test "a heading is forgotten when the clock goes back, even to a time after it was set" {
+  (now, screen) = each((19ms, 1), (20ms, 2))
+  var pointer = in_bottom_right()
+  _ = pointer.move(1 * mm, 0, 0ms)
+  _ = pointer.move(0, each(0, 1), 20ms)
+  _ = pointer.move(0, 0, now)
+  expect pointer.move(0, 1 * mm, 30ms).position.screen == screen
+}
+
+test "only the last movement along an axis gives the heading" {
+  var pointer = in_bottom_right()
+  _ = pointer.move(0, -1, 0ms)
+  _ = pointer.move(0, 1 * mm, 1ms)
+  _ = pointer.move(0, -1, 2ms)
+  _ = pointer.move(1 * mm, 0, 3ms)
+  expect pointer.position() == at(1, 2399, 1359)
+}
+
+test "a step that has a way out without its heading takes that way, or is held by a hot corner" {
+  // The ledge to screen 3 is a longer shift than the laptop, so a diagonal movement doesn't take
+  // it.
+  (screen, end) = each((monitor(), 3), (with_hot(:bottom_right, monitor()), 1))
+  var pointer = pointer_at(at(1, 2399, 1359), [screen, low_laptop(), laptop(id: 3, top: 0)])
+  _ = pointer.move(0, 1 * mm, 0ms)
+  var diagonal = copy pointer
+  expect pointer.move(1 * mm, 0, 10ms).position.screen == end
+  expect diagonal.move(2 * mm, 1 * mm, 10ms).position.screen == 2
 }
 
 // A screen with others scattered around it, and a pointer in one of its corners. Each pixel is a
