@@ -113,7 +113,8 @@ pub fn pushes_through(edit pointer: Pointer, direction: Direction, pushes: [Move
 }
 
 // Steady diagonal pushes at an open way to a screen that lies only diagonally get through once they
-// add up to more than its resistance, whichever corners are hot.
+// add up to more than its resistance, whichever corners are hot, and whether the two axes arrive
+// together or take turns. They count from the first that heads toward the corner's other edge.
 pub fn pushes_through_corner(
   edit pointer: Pointer,
   direction: Direction,
@@ -125,25 +126,39 @@ pub fn pushes_through_corner(
   proved require walk.has_diagonal_way(
     pointer.desk, pointer.settings, pointer.place, direction, toward,
   )
-  proved require every push in pushes { part_of(push, direction) > 0 and part_of(push, toward) > 0 }
+  proved require every push in pushes {
+    part_of(push, direction) >= 0 and part_of(push, toward) >= 0
+  }
+
+  proved require pushes.size > 0 and part_of(pushes[0], toward) > 0
   proved require is_steady(pushes, pointer.settings)
+  proved require keeps_up(pushes, direction, pointer.settings)
+    and keeps_up(pushes, toward, pointer.settings)
+
+  // If the edge also leads to a screen that stands beside it, a straight push is for that one.
+  proved require walk.way_out(pointer.desk, pointer.settings, pointer.place, direction, none)
+      is none
+    or every push in pushes { part_of(push, toward) > 0 }
+
   claim if total_of(pushes, direction) > resistance { result }
 
   for at, push in pushes {
     invariant pointer.place == start.place and total_of(pushes[..at], direction) <= resistance
-    invariant at == 0
-      or (pointer.effort.spent(direction) >= total_of(pushes[..at], direction)
-        and pointer.effort.latest(direction.axis) == pushes[at - 1].now)
+    invariant match last_time(pushes[..at], direction) {
+      some(time) => pointer.effort.spent(direction) >= total_of(pushes[..at], direction)
+        and pointer.effort.latest(direction.axis) == time
+        and time <= pushes[at - 1].now
+      none => total_of(pushes[..at], direction) == 0
+    }
 
     spec course = course_of(pointer, push)
-    prove course.direction(direction.axis) == direction
-      and course.total(direction.axis) == part_of(push, direction)
+    prove course.total(direction.axis) == part_of(push, direction)
+    prove part_of(push, direction) == 0 or course.leads_diagonally(pointer.place, direction.axis)
     proof walk.pushes_on_corner(
       course,
       course.start(pointer.place, pointer.effort),
       Progress { x: 0, y: 0 },
       direction,
-      toward,
     )
     if not pointer.move(push.dx, push.dy, push.now).crossings.is_empty() { return true }
   }
@@ -263,6 +278,23 @@ spec fn is_straight(movement: Movement, direction: Direction) -> Bool {
 spec fn is_steady(pushes: [Movement], settings: Settings) -> Bool {
   every i in 1..pushes.size {
     0s <= pushes[i].now - pushes[i - 1].now <= settings.max_pause
+  }
+}
+
+// When the last push that went some way in a direction came.
+spec fn last_time(pushes: [Movement], direction: Direction) -> Duration? {
+  last = try pushes.last()
+  if part_of(last, direction) > 0 {
+    last.now
+  } else {
+    last_time(pushes[..pushes.size - 1], direction)
+  }
+}
+
+// Once the pushes have begun to go in a direction, they don't leave off for longer than max_pause.
+spec fn keeps_up(pushes: [Movement], direction: Direction, settings: Settings) -> Bool {
+  every at, push in pushes {
+    if last_time(pushes[..at], direction) is some(time) { push.now - time <= settings.max_pause }
   }
 }
 

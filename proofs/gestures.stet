@@ -97,19 +97,27 @@ pub spec fn has_diagonal_way(
     and source.gap_to(target.frame(), toward) >= 0
 }
 
-// A diagonal push on such a way either crosses, or is all counted against the resistance.
+// Whether no step of the movement along an axis can move the pointer on its screen.
+spec fn Course.is_at_edge(self, place: Place, axis: Axis) -> Bool {
+  screen = @desk.screens.get(place.screen) else return false
+  @amount(axis) == 0 or screen.frame().room(place.point, @direction(axis)) == 0
+}
+
+// A push on such a way either crosses, or is all counted against the resistance.
 pub proof fn pushes_on_corner(
   course: Course,
   walker: Walker,
   done: Progress,
   direction: Direction,
-  toward: Direction,
 ) {
   spec left = course.total(direction.axis) - done.along(direction.axis)
 
   require 0 <= done.x <= course.total(:x) and 0 <= done.y <= course.total(:y)
-  require course.direction(direction.axis) == direction and course.drift(direction.axis) == toward
-  require has_diagonal_way(course.desk, course.settings, walker.place, direction, toward)
+  require course.desk.has(walker.place)
+  require course.is_at_edge(walker.place, :x) and course.is_at_edge(walker.place, :y)
+  require left == 0
+    or (course.direction(direction.axis) == direction
+      and course.leads_diagonally(walker.place, direction.axis))
   decreases course.total(:x) - done.x + course.total(:y) - done.y
 
   spec screen = course.desk.screens[walker.place.screen]
@@ -129,7 +137,7 @@ pub proof fn pushes_on_corner(
   if course.effect(walker.place, walker.effort, axis) is :cross(_) {
     keeps_crossings(course, next, done.after(axis, 1, 0))
   } else {
-    pushes_on_corner(course, next, done.after(axis, 1, 0), direction, toward)
+    pushes_on_corner(course, next, done.after(axis, 1, 0), direction)
   }
 }
 

@@ -183,3 +183,27 @@ test "making a corner hot closes no way to a diagonal screen, and leaves no othe
     expect hot == cold
   }
 }
+
+test "where a push into a corner leads only to a diagonal screen, it may be split up in any way" {
+  var rng = random.new(each(0..2000))
+  scene = any_scene(edit rng)
+  along_x = (scene.dx, 0)
+  along_y = (0, scene.dy)
+  both = (scene.dx, scene.dy)
+  if [along_x, along_y].any(straight => first_crossing(scene.pointer, [straight]) is not none) {
+    return
+  }
+
+  var turns = List.filled_by(rng.below(12), _ => [along_x, along_y, both, (0, 0)][rng.below(4)])
+  turns.extend([along_x, along_y])
+  rng.shuffle(edit turns)
+
+  // Even one such movement in each round gets through the strongest resistance in time.
+  split = turns.map(((dx, dy)) => (5 * dx, 5 * dy))
+  is_open = first_crossing(scene.pointer, [both]) is not none
+  for pointer in [scene.pointer, scene.heated()] {
+    crossing = first_crossing(pointer, split)
+    expect (crossing is not none) == is_open
+    if crossing is some(found) { expect scene.diagonals.has(found.to.screen) }
+  }
+}
