@@ -6,7 +6,6 @@
 - **What happens where one screen is taller than its neighbor?** The pointer can't both keep its height and cross. It crosses, to the neighbor's nearest point, unless the caller limits that.
 - **What happens to a confinement whose screens are all unplugged?** It ends, and the caller is told, since the pointer has to rest on a real pixel.
 - **What if both edges of the corner that faces a diagonal screen lead straight to other screens?** The pointer keeps its height, by rule 5, so no movement reaches the middle one of five screens that stand in an X. The caller isn't warned. Such a desk could instead be refused.
-- **Does a diagonal push have to be one movement?** Yes. Movements that take turns to go right and down never reach a screen that lies only diagonally. They could instead count as one push.
 - **Should barriers on two screens join up?** They don't. Where the pixels differ in size, two barriers that are meant to be level are part of a pixel apart, and a pointer that slides along one can cross to the far side of the other. A short barrier on the edge closes the step. Barriers could instead be given in micrometers on the desk.
 - **May a confined pointer skip a screen that has none of its regions?** No. Confined to the two outer screens of a row of three, it stays on the one that it's on. The middle screen could instead count as a gap.
 - **May screens overlap?** No. Describe mirrored screens as one.
@@ -19,11 +18,15 @@
 5. When I cross to a screen that's straight ahead, the pointer keeps its physical height.
 6. The pointer never sticks where there's a way on: gaps and ledges are bridged, and a resistant edge gives way if I keep pushing.
 7. Making a corner hot never closes the way to a screen that lies only diagonally.
+8. If I keep pushing diagonally at an open way to such a screen, I get through, whether the two axes arrive together or take turns.
 
 ## Other rules
 - A movement is a staircase of one-micrometer steps, spread evenly. Where two steps are due together, the horizontal one goes first. A step that's blocked is dropped, and crossing any gap takes one step.
 - An edge leads to the screen beyond it that needs the least sideways shift, then to the one with the narrower gap, and then to the one that was listed first.
 - A screen that lies only diagonally from another is reached by pushing diagonally into the corner that faces it. A step doesn't go there if a screen is straight ahead of it, or if one is straight ahead of the corner's other edge and the diagonal screen isn't wholly nearer.
+- A movement with no part along one axis still heads the way of the last movement that had a part along it, if that came at most `max_pause` earlier. This only lets a step reach a diagonal screen, as a diagonal movement's step would, also through a hot corner. It adds no distance and no push, so each axis pushes against a resistance by itself, and starts again if that axis pauses too long.
+- A step that has a way out without that heading takes that way. If it's to a screen that stands beside a hot corner, the corner holds the step.
+- The heading is forgotten when the pointer is placed elsewhere, or when any movement comes at an earlier time than the one before it. A crossing doesn't end it.
 - A bridge that shifts the pointer is closed by any barrier that it would meet by sliding along the edge and then crossing straight. A closed bridge is a wall: the pointer doesn't try the next screen.
 - A barrier may hang off its screen, but one that misses it altogether is refused.
 - A confined pointer passes between regions that touch or overlap, and over a bridge whose two ends are both in regions.

@@ -53,7 +53,7 @@ A call that's refused fails with a `Problem`, and changes nothing. Screens can't
 | `corner_size` | 3 mm | How far a hot corner extends along each edge. |
 | `corner_pressure`, `corner_hold` | 25 mm, 200 ms | How far and how long to push before a corner fires. |
 | `corner_margin` | 5 mm | How far beyond a corner to go before it can fire again. |
-| `max_pause` | 150 ms | The longest pause within one push. |
+| `max_pause` | 150 ms | The longest pause within one push. For this long, a straight movement also keeps the last heading on the other axis, so that a slow diagonal reaches a screen that lies only diagonally. |
 
 NOTES.md has the finer rules. An ordinary movement takes about 0.3 microseconds (bench/main.stet). A long one slows with the square of the number of regions or barriers that it passes: a flick through a confinement of 100 regions takes about 4 ms, and through 1,000 about 0.4 s.
 
@@ -66,7 +66,7 @@ These hold for every desk, every setting and movements of any speed. The claims 
 - **Barriers.** None of those steps passes a barrier, so a short one catches a fast diagonal that starts and ends beyond its tips. No crossing goes through a barrier on either screen's edge, or leaps over a third screen. A ledge doesn't lead around a barrier: the pointer could have slid along the edge to an opening that's level with where it lands. Warping, confining and rearranging aren't movements, and barriers don't stop them.
 - **Confinement.** A confined pointer is always inside one of its regions. Only `confine` and `release` change those, except that a region is dropped when none of its pixels is on a screen any more. `has_ended_confinement` is true just when that drops the last one.
 - **Height.** If a screen within `max_gap` is straight ahead of the whole pixel that a crossing leaves, the crossing lands on a pixel that's physically level with it, and doesn't leap over that screen. Any other bridge to a neighbor changes the height as little as it can.
-- **Never sticking.** An edge is open if a screen stands beside it within `max_gap` and `max_shift`, and no barrier, confinement or hot corner closes the way. Steady pushes straight at an open edge get through once they add up to more than its resistance, however gentle they are. So do steady diagonal pushes at an open way to a screen that lies only diagonally, even if the corner is hot.
+- **Never sticking.** An edge is open if a screen stands beside it within `max_gap` and `max_shift`, and no barrier, confinement or hot corner closes the way. Steady pushes straight at an open edge get through once they add up to more than its resistance, however gentle they are. So do steady diagonal pushes at an open way to a screen that lies only diagonally, even if the corner is hot. Their two axes may take turns, if neither pauses for longer than `max_pause` and the edge doesn't also lead to a screen that stands beside it. If the corner's other edge is open too, the pointer may leave by that one first.
 - **Corners.** Only a hot corner that the pointer is in can fire. Steady pushes from a pointer that's up against it fire it when they reach `corner_pressure` and `corner_hold`, unless they lead to a screen that lies only diagonally, and a new push doesn't fire it sooner. After that, nothing fires until the pointer has rested outside the corner's margin, whatever is called in between, and being moved or placed there is enough. The margin reaches at least `corner_size` plus `corner_margin` from each edge, unless the middle of the screen comes first.
 - **Refusals.** Each call is refused just when its arguments can't be used, and a refused call changes nothing, on a pointer or on a screen. Only `arrange`, `plug` and `unplug` change the screens, and they change just those that they're told to. Only `configure` changes the settings.
 - **No crashes.** No call panics if its arguments fit their types, and every movement comes to an end.
@@ -77,7 +77,7 @@ The claims use the same small helpers as the code, such as the table of directio
 Everything else is checked by examples, and by comparing the package on 12,000 random desks with a separate model that takes each micrometer by itself. Those runs make every kind of call, and change the settings and plug screens in the middle of a push. What's only tested includes:
 - Which pixel the pointer starts on, and which allowed one it goes to when its screen's resolution changes.
 - That a push starts again when the pointer is placed elsewhere.
-- Just when a screen that lies only diagonally is reached.
+- Just when a screen that lies only diagonally is reached, and that a heading ends after `max_pause` or when the clock goes back.
 - How pressure on a corner adds up over several movements while the pointer moves about inside it.
 - Which `Problem` a refused call fails with.
 

@@ -8,6 +8,7 @@ must not panic
 import ./desk { Desk, Place }
 import ./effort { Effort }
 import ./geometry { Point }
+import ./heading { Heading }
 import ./latch { HotCorner, Latch }
 import ./problem
 import ./route
@@ -42,6 +43,7 @@ pub type Pointer {
   internal readonly desk: Desk,
   internal readonly place: Place,
   internal readonly effort: Effort,
+  internal readonly heading: Heading,
   internal readonly latch: Latch,
 }
   claim @desk.allows(@place)
@@ -69,6 +71,11 @@ pub type Pointer {
   // A call that leaves the pointer on its pixel loses no part of a slow movement, or of a push.
   claim every pub method except [move] {
     if @is_on_same_pixel(old self) { @place.point == old @place.point and @effort == old @effort }
+  }
+
+  // The heading is forgotten just when the pointer is placed elsewhere.
+  claim every pub method except [move] {
+    @heading == if @place.point == old @place.point { old @heading } else { Heading() }
   }
 
   claim every pub method except [move] {
@@ -105,6 +112,7 @@ pub fn Pointer.new(take screens: List<Screen>, settings: Settings = Settings {})
     desk: new_desk,
     place: new_desk.place_of(middle),
     effort: Effort(),
+    heading: Heading(),
     latch: :ready,
   }
 }
@@ -136,6 +144,7 @@ pub fn Pointer.move(edit self, dx: Micrometers, dy: Micrometers, now: Duration) 
   // However fast it is, a movement does just what its steps would do one micrometer at a time.
   spec walked = (old self).course(dx, dy, now).walk(old @place, old @effort)
   claim @place == walked.place and @effort == walked.effort and result.crossings == walked.crossings
+  claim @heading == (old @heading).after(dx, dy, now)
 
   claim if result.fired is some(corner) {
     hot = HotCorner { screen: result.position.screen, corner }
@@ -159,7 +168,8 @@ pub fn Pointer.move(edit self, dx: Micrometers, dy: Micrometers, now: Duration) 
     y: 0,
   })
 
-  path = trace.follow(Stroke(dx, dy), @desk, @settings, now, @place, @effort)
+  @heading = @heading.after(dx, dy, now)
+  path = trace.follow(Stroke(dx, dy), @heading, @desk, @settings, now, @place, @effort)
   @place = path.place
   @effort = path.effort
   fired = @latch.update(@desk.screens[@place.screen], @place.point, path.pressure, now, @settings)
@@ -307,7 +317,11 @@ spec fn Pointer.is_on_same_pixel(self, before: Pointer) -> Bool {
 fn Pointer.put(edit self, place: Place, take new_desk: Desk) {
   proved require new_desk.allows(place)
 
-  if place.point != @place.point { @effort = Effort() }
+  if place.point != @place.point {
+    @effort = Effort()
+    @heading = Heading()
+  }
+
   @latch = @latch.after_arriving(new_desk.screens[place.screen], place.point, @settings)
   @desk = new_desk
   @place = place
@@ -330,7 +344,7 @@ internal spec fn Pointer.is_in(self, hot: HotCorner, size: Int) -> Bool {
 }
 
 internal spec fn Pointer.course(self, dx: Int, dy: Int, now: Duration) -> Course {
-  Course { desk: @desk, settings: @settings, now, dx, dy }
+  Course { desk: @desk, settings: @settings, now, dx, dy, heading: @heading.after(dx, dy, now) }
 }
 
 internal spec fn Pointer.current_screen(self) -> Screen { @desk.screens[@place.screen] }

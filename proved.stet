@@ -1,5 +1,6 @@
 // Laws about several calls. This file is only here for its proofs, and users can't import it.
 import ./geometry { Corner, Direction, Point, Rect, max_length }
+import ./heading { Heading }
 import ./latch { HotCorner }
 import ./pointer { Micrometers, Pointer, Position, Region, Screen, ScreenId, Settings }
 import ./walk { Course, Progress }
@@ -151,6 +152,12 @@ pub fn pushes_through_corner(
       none => total_of(pushes[..at], direction) == 0
     }
 
+    invariant at == 0
+      or (last_time(pushes[..at], toward) is some(time)
+        and pointer.heading.last_went(toward) == time
+        and time <= pushes[at - 1].now
+        and pointer.heading.latest() == pushes[at - 1].now)
+
     spec course = course_of(pointer, push)
     prove course.total(direction.axis) == part_of(push, direction)
     prove part_of(push, direction) == 0 or course.leads_diagonally(pointer.place, direction.axis)
@@ -194,8 +201,10 @@ pub fn fires_corner(edit pointer: Pointer, corner: Corner, pushes: [Movement]) -
   spec start = old pointer
   spec hot = HotCorner { screen: start.current_screen().id, corner }
   proved require pointer.latch is not :fired(_) and is_steady(pushes, pointer.settings)
-  proved require every push in pushes {
-    length_of(push) > 0 and course_of(pointer, push).presses(pointer.place, corner)
+  proved require every at, push in pushes {
+    heading = heading_after(pointer.heading, pushes[..at + 1])
+    length_of(push) > 0
+      and Course { ..course_of(pointer, push), heading }.presses(pointer.place, corner)
   }
 
   claim if is_enough(pushes, start.settings) { result }
@@ -204,6 +213,7 @@ pub fn fires_corner(edit pointer: Pointer, corner: Corner, pushes: [Movement]) -
 
   for at, push in pushes {
     invariant pointer.place == start.place and not is_enough(pushes[..at], start.settings)
+    invariant pointer.heading == heading_after(start.heading, pushes[..at])
     invariant if at == 0 {
       pointer.latch == start.latch
     } else {
@@ -229,6 +239,11 @@ pub fn fires_corner(edit pointer: Pointer, corner: Corner, pushes: [Movement]) -
   }
 
   false
+}
+
+spec fn heading_after(heading: Heading, movements: [Movement]) -> Heading {
+  last = movements.last() else return heading
+  heading_after(heading, movements[..movements.size - 1]).after(last.dx, last.dy, last.now)
 }
 
 spec fn is_enough(pushes: [Movement], settings: Settings) -> Bool {

@@ -3,6 +3,7 @@ import ./bridge
 import ./desk { Desk, Place }
 import ./effort { Effort }
 import ./geometry { Axis, Direction, max_length }
+import ./heading { Heading }
 import ./horizon
 import ./latch { HotCorner, Pressure }
 import ./route
@@ -17,6 +18,7 @@ pub data Crossing { from: Position, to: Position, direction: Direction }
 pub data Trace {
   settings: Settings,
   now: Duration,
+  heading: Heading,
   place: Place,
   effort: Effort,
   crossings: List<Crossing> = [],
@@ -36,6 +38,7 @@ const stopped = Run { effect: :stop, steps: max_length }
 // The pointer starts at a place, with some effort already spent there.
 pub fn follow(
   stroke: Stroke,
+  heading: Heading,
   desk: Desk,
   settings: Settings,
   now: Duration,
@@ -53,10 +56,10 @@ pub fn follow(
 
   claim every crossing in result.crossings { route.keeps_height(desk, settings, crossing) }
 
-  spec whole = course(stroke, desk, settings, now)
+  spec whole = course(stroke, heading, desk, settings, now)
   claim result.walker() == whole.walk(start, effort)
 
-  var path = Trace { settings, now, place: start, effort }, rest = stroke
+  var path = Trace { settings, now, heading, place: start, effort }, rest = stroke
   path.effort.expire(now, settings)
   spec origin = desk.position_of(start)
   while rest.remaining() > 0 {
@@ -95,7 +98,7 @@ fn Trace.run(self, stroke: Stroke, axis: Axis, desk: Desk) -> Run {
   claim @may_take(result, stroke.along(axis).direction, desk)
 
   claim if stroke.along(axis).remaining() > 0 {
-    course(stroke, desk, @settings, @now).is_run(@place, @effort, axis, result)
+    course(stroke, @heading, desk, @settings, @now).is_run(@place, @effort, axis, result)
   }
 
   if stroke.along(axis).remaining() == 0 { return stopped }
@@ -126,7 +129,7 @@ fn Trace.run_at_edge(self, direction: Direction, drift: Direction?, desk: Desk) 
   claim @may_take(result, direction, desk)
 
   screen = desk.screens[@place.screen]
-  way = @way_out(direction, drift, desk)
+  way = @way_taken(direction, drift, desk)
 
   // A hot corner gives way to a screen that lies only diagonally, since nothing else leads there.
   if screen.hot_corner_at(@place.point, @settings) is some(corner)
@@ -142,6 +145,24 @@ fn Trace.run_at_edge(self, direction: Direction, drift: Direction?, desk: Desk) 
   } else {
     Run { effect: :cross(landing), steps: 1 }
   }
+}
+
+// Where a step over the edge leads. In a corner, a straight movement may be one turn of a slow
+// diagonal, so if it has no way out by itself, it goes by its heading.
+fn Trace.way_taken(self, direction: Direction, drift: Direction?, desk: Desk) -> Place? {
+  proved require desk.has(@place)
+  proved require desk.screens[@place.screen].frame().room(@place.point, direction) == 0
+  proved require drift?.axis != direction.axis
+  claim result == walk.way_taken(desk, @settings, @place, direction, drift, @heading)
+  claim if result is some(to) {
+    @may_take(Run { effect: :cross(to), steps: 1 }, direction, desk)
+  }
+
+  own = @way_out(direction, drift, desk)
+  if own is not none or drift is not none { return own }
+  toward = try @heading.along(direction.axis.other(), @settings)
+  if desk.screens[@place.screen].frame().room(@place.point, toward) > 0 { return none }
+  @way_out(direction, toward, desk)
 }
 
 // Where the edge that the pointer is at leads, if the way is open.
@@ -213,10 +234,16 @@ fn Trace.apply(edit self, run: Run, leg: Leg, desk: Desk) {
   }
 }
 
-pub spec fn course(stroke: Stroke, desk: Desk, settings: Settings, now: Duration) -> Course {
+pub spec fn course(
+  stroke: Stroke,
+  heading: Heading,
+  desk: Desk,
+  settings: Settings,
+  now: Duration,
+) -> Course {
   dx = if stroke.x.direction.is_forward { stroke.x.total } else { -stroke.x.total }
   dy = if stroke.y.direction.is_forward { stroke.y.total } else { -stroke.y.total }
-  Course { desk, settings, now, dx, dy }
+  Course { desk, settings, now, dx, dy, heading }
 }
 
 spec fn progress(stroke: Stroke) -> Progress { Progress { x: stroke.x.done, y: stroke.y.done } }

@@ -7,6 +7,7 @@ import ./bridge { Exit }
 import ./desk { Desk, Place }
 import ./effort { Effort }
 import ./geometry { Axis, Corner, Direction, Point, Rect, max_length }
+import ./heading { Heading }
 import ./horizon { Stretch }
 import ./latch { HotCorner }
 import ./route
@@ -15,7 +16,14 @@ import ./settings { Settings }
 import ./trace { Crossing, Effect, Run }
 
 // A movement, and all that stays the same during it.
-pub spec data Course { desk: Desk, settings: Settings, now: Duration, dx: Int, dy: Int }
+pub spec data Course {
+  desk: Desk,
+  settings: Settings,
+  now: Duration,
+  dx: Int,
+  dy: Int,
+  heading: Heading,
+}
 
 pub spec fn Course.amount(self, axis: Axis) -> Int {
   if axis == :x { @dx } else { @dy }
@@ -28,7 +36,7 @@ pub spec fn Course.direction(self, axis: Axis) -> Direction {
   }
 }
 
-// Where the movement is heading on the other axis, if anywhere.
+// Where the movement itself goes on the other axis, if anywhere.
 pub spec fn Course.drift(self, axis: Axis) -> Direction? {
   if @amount(axis.other()) == 0 { none } else { @direction(axis.other()) }
 }
@@ -60,7 +68,7 @@ pub spec fn Course.effect(self, place: Place, effort: Effort, axis: Axis) -> Eff
 
 // Where a step over an edge would lead, were no corner hot.
 pub spec fn Course.way(self, place: Place, axis: Axis) -> Place? {
-  way_out(@desk, @settings, place, @direction(axis), @drift(axis))
+  way_taken(@desk, @settings, place, @direction(axis), @drift(axis), @heading)
 }
 
 // Whether that's to a screen that's wholly to one side of the pointer's.
@@ -69,6 +77,24 @@ pub spec fn Course.leads_diagonally(self, place: Place, axis: Axis) -> Bool {
   source = @desk.screens.get(place.screen)?.frame() else return false
   target = @desk.screens.get(landing.screen)?.frame() else return false
   not source.along(axis.other()).overlaps(target.along(axis.other()))
+}
+
+// A straight movement that has no way out by itself goes by its heading on the other axis.
+pub spec fn way_taken(
+  desk: Desk,
+  settings: Settings,
+  place: Place,
+  direction: Direction,
+  drift: Direction?,
+  heading: Heading,
+) -> Place? {
+  way_out(desk, settings, place, direction, drift) else way_out(
+    desk,
+    settings,
+    place,
+    direction,
+    drift else heading.along(direction.axis.other(), settings),
+  )
 }
 
 // Where an edge leads, unless that would skip a screen, or a barrier or the confinement closes the

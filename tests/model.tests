@@ -31,6 +31,9 @@ pub data Model {
   regions: List<Region> = [],
   shoves: [Shove?; 2] = [none, none],
 
+  // Every movement since the pointer was last placed elsewhere, or the clock went back.
+  history: List<(Pair, Duration)> = [],
+
   // Each corner of each screen is followed separately, with the time of every step pushed into it.
   presses: Map<(Int, Corner), List<Duration>> = Map(),
   spent: Set<(Int, Corner)> = Set(),
@@ -181,6 +184,9 @@ pub fn Model.move(edit self, by_amount: Pair, now: Duration) -> Outcome {
     if shove is some(last) and not 0s <= now - last.latest <= @settings.max_pause { shove = none }
   }
 
+  if @history.last() is some((_, time)) and now < time { @history.clear() }
+  @history.push((by_amount, now))
+
   counts = map_pair(by_amount, amount => amount.abs())
   signs = map_pair(by_amount, amount => amount.sign())
 
@@ -193,15 +199,27 @@ pub fn Model.move(edit self, by_amount: Pair, now: Duration) -> Outcome {
   steps.sort()
   var crossings = List<Crossing>(), pressed = List<(Int, Corner)>()
   for (_, axis) in steps {
-    if @corner_ahead(axis, signs[axis]) is some(corner) and not @leads_diagonally(axis, signs) {
+    heading = @heading(axis, signs, now)
+    if @corner_ahead(axis, signs[axis]) is some(corner) and not @leads_diagonally(axis, heading) {
       pressed.push((@on.id, corner))
-    } else if @step(axis, signs, now) is some(crossing) {
+    } else if @step(axis, heading, now) is some(crossing) {
       crossings.push(crossing)
     }
   }
 
   @leave_corners()
   Outcome { position: @position(), crossings, fired: @press(pressed, now) }
+}
+
+// A step with no way out takes the way that it would have in a diagonal movement, if that's to a
+// diagonal screen.
+fn Model.heading(self, axis: Int, signs: Pair, now: Duration) -> Pair {
+  side = 1 - axis
+  if signs[side] != 0 or @on.covers(stepped(@point, axis, signs[axis])) { return signs }
+  (amount, time) = @history.last_where(movement => movement.0[side] != 0) else return signs
+  if now - time > @settings.max_pause or @way_out(axis, signs) is not none { return signs }
+  diagonal = stepped(signs, side, amount[side].sign())
+  if @leads_diagonally(axis, diagonal) { diagonal } else { signs }
 }
 
 fn sides(corner: Corner) -> Pair {
@@ -309,7 +327,11 @@ fn Model.is_near(self, button: Button, axis: Int) -> Bool {
 
 // Notices that the pointer was placed, and not moved, since it was at a point.
 fn Model.was_placed(edit self, before: Pair) {
-  if @point != before { @shoves = [none, none] }
+  if @point != before {
+    @shoves = [none, none]
+    @history.clear()
+  }
+
   @leave_corners()
 }
 

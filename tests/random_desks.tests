@@ -100,18 +100,20 @@ fn Twins.new(monitors: List<Monitor>, settings: Settings) -> Twins {
   }
 }
 
-// Makes the same movement a few times, as a hand does. Sometimes the settings change in between,
-// the pointer's screen is described again or it's warped to its own pixel, while it's still pushing
-// or has just fired a corner.
+// Makes the same movement a few times, as a hand does, or sends its two axes by turns. Sometimes
+// the settings change in between, the pointer's screen is described again or it's warped to its own
+// pixel, while it's still pushing or has just fired a corner.
 fn Twins.move(edit self, edit rng: Rng) {
   [dx, dy] = map_pair([0, 1], _ => {
     reach = [0, 3, 20, 90][rng.below(4)]
     between(edit rng, -reach, reach)
   })
 
-  for _ in 0..between(edit rng, 1, 3) {
+  turns: List<Pair> = if rng.below(4) == 0 { [[dx, 0], [0, dy]] } else { [[dx, dy]] }
+  for tick in 0..between(edit rng, 1, 3) * turns.size {
     @now += between(edit rng, -1, 11) * 1ms
-    expect @pointer.move(dx, dy, @now) == @model.move([dx, dy], @now)
+    amount = turns[tick % turns.size]
+    expect @pointer.move(amount[0], amount[1], @now) == @model.move(amount, @now)
     match rng.below(16) {
       0 | 1 => @configure(any_settings(edit rng))
       2 => @plug(Monitor { ..@model.on, corners: any_corners(edit rng) })
