@@ -1,14 +1,7 @@
 # Notes
 
 ## Open questions
-- **What happens when the last screen is unplugged?** No real pixel would be left, so the call is refused and the pointer keeps that screen until the caller supplies another.
-- **What unit is a movement in?** Micrometers on the glass, so that the pointer covers the same distance on every screen. The caller applies its own speed and acceleration.
-- **What happens where one screen is taller than its neighbor?** The pointer can't both keep its height and cross. It crosses, to the neighbor's nearest point, unless the caller limits that.
-- **What happens to a confinement whose screens are all unplugged?** It ends, and the caller is told, since the pointer has to rest on a real pixel.
-- **What if both edges of the corner that faces a diagonal screen lead straight to other screens?** The pointer keeps its height, by rule 5, so no movement reaches the middle one of five screens that stand in an X. The caller isn't warned. Such a desk could instead be refused.
-- **Should barriers on two screens join up?** They don't. Where the pixels differ in size, two barriers that are meant to be level are part of a pixel apart, and a pointer that slides along one can cross to the far side of the other. A short barrier on the edge closes the step. Barriers could instead be given in micrometers on the desk.
-- **May a confined pointer skip a screen that has none of its regions?** No. Confined to the two outer screens of a row of three, it stays on the one that it's on. The middle screen could instead count as a gap.
-- **May screens overlap?** No. Describe mirrored screens as one.
+None.
 
 ## Rules that must always hold
 1. My pointer is always on a real pixel of a screen that's plugged in, even after I unplug one.
@@ -16,24 +9,30 @@
 3. A confined pointer never gets out.
 4. A corner fires once per push, and not again until I've left it.
 5. When I cross to a screen that's straight ahead, the pointer keeps its physical height.
-6. The pointer never sticks where there's a way on: gaps and ledges are bridged, and a resistant edge gives way if I keep pushing.
+6. The pointer never sticks where there's a way on: gaps and ledges are bridged, and a resistant edge gives way if I keep pushing. The limit is that rule 5 wins. If both edges of the corner that faces a diagonal screen lead straight to other screens, the pointer goes to those, so no movement reaches the middle one of five screens that stand in an X.
 7. Making a corner hot never closes the way to a screen that lies only diagonally.
 8. If I keep pushing diagonally at an open way to such a screen, I get through, whether the two axes arrive together or take turns.
 
 ## Other rules
+- Screens can't overlap. Describe mirrored screens as one.
+- The last screen can't be unplugged, since no real pixel would be left. The pointer keeps that screen until the caller supplies another.
+- A movement is in micrometers on the glass, so the pointer covers the same distance on every screen. The caller applies its own speed and acceleration.
 - A movement is a staircase of one-micrometer steps, spread evenly. Where two steps are due together, the horizontal one goes first. A step that's blocked is dropped, and crossing any gap takes one step.
 - An edge leads to the screen beyond it that needs the least sideways shift, then to the one with the narrower gap, and then to the one that was listed first.
+- Where one screen is taller than its neighbor, the pointer crosses the ledge to the neighbor's nearest point, unless `max_shift` limits that.
 - A screen that lies only diagonally from another is reached by pushing diagonally into the corner that faces it. A step doesn't go there if a screen is straight ahead of it, or if one is straight ahead of the corner's other edge and the diagonal screen isn't wholly nearer.
 - A movement with no part along one axis still heads the way of the last movement that had a part along it, if that came at most `max_pause` earlier. This only lets a step reach a diagonal screen, as a diagonal movement's step would, also through a hot corner. It adds no distance and no push, so each axis pushes against a resistance by itself, and starts again if that axis pauses too long.
 - A step that has a way out without that heading takes that way. If it's to a screen that stands beside a hot corner, the corner holds the step.
 - The heading is forgotten when the pointer is placed elsewhere, or when any movement comes at an earlier time than the one before it. A crossing doesn't end it.
 - A bridge that shifts the pointer is closed by any barrier that it would meet by sliding along the edge and then crossing straight. A closed bridge is a wall: the pointer doesn't try the next screen.
 - A barrier may hang off its screen, but one that misses it altogether is refused.
+- Barriers on two screens don't join by themselves. Where the pixels differ in size, two that are meant to be level are part of a pixel apart, and a pointer that slides along one can cross to the far side of the other. A short barrier on the edge closes the step.
 - A confined pointer passes between regions that touch or overlap, and over a bridge whose two ends are both in regions.
+- A confined pointer doesn't skip a screen that has none of its regions. Confined to the two outer screens of a row of three, it stays on the one that it's on.
 - Warping, confining and rearranging place the pointer without moving it along a path, so barriers don't stop them, and they report no crossing.
 - A warp goes to the middle of a pixel. One to the pixel that the pointer is already on doesn't move it, or interrupt a push.
 - When its screen is moved or remeasured, the pointer stays on its pixel. When the resolution changes, it keeps its fraction of the way across and down.
-- A region that no longer shows on any screen is dropped from the confinement, and doesn't come back with its screen.
+- A region that no longer shows on any screen is dropped from the confinement, and doesn't come back with its screen. A confinement ends with the last of its screens, and the caller is told.
 - Only leaving a screen is resisted, and where several resistances apply, the strongest counts. What the push uses up is lost, and the rest of the movement carries on.
 - A push against an edge survives sliding along it. It starts again if the pointer backs off, is placed elsewhere or pauses too long, or if the clock goes back.
 - A hot corner doesn't hold a step that would lead to a screen that lies only diagonally, were the corner not hot. That step meets the usual resistance, and makes no pressure. The corner holds every other step: a straight push, a diagonal one whose way is closed, and one to a screen that stands beside it.

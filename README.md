@@ -55,6 +55,8 @@ A call that's refused fails with a `Problem`, and changes nothing. Screens can't
 | `corner_margin` | 5 mm | How far beyond a corner to go before it can fire again. |
 | `max_pause` | 150 ms | The longest pause within one push. For this long, a straight movement also keeps the last heading on the other axis, so that a slow diagonal reaches a screen that lies only diagonally. |
 
+A screen that lies only diagonally is reached by pushing into the corner that faces it. Keeping the pointer's height comes first, so if both edges of that corner lead straight to other screens, the pointer goes to those. No movement reaches the middle one of five screens that stand in an X, and such a desk isn't refused.
+
 NOTES.md has the finer rules. An ordinary movement takes about 0.3 microseconds (bench/main.stet). A long one slows with the square of the number of regions or barriers that it passes: a flick through a confinement of 100 regions takes about 4 ms, and through 1,000 about 0.4 s.
 
 ## What's proved
@@ -81,4 +83,4 @@ Everything else is checked by examples, and by comparing the package on 12,000 r
 - How pressure on a corner adds up over several movements while the pointer moves about inside it.
 - Which `Problem` a refused call fails with.
 
-Other tests use no model. They check that on 300 random desks without barriers or hot corners, every screen can be reached from every other, and that on real-sized monitors a flick ends where the same movement made slowly does. That isn't so on every desk, and NOTES.md's open questions give the exceptions.
+Other tests use no model. They check that on 300 random desks without barriers or hot corners, every screen can be reached from every other, and that on real-sized monitors a flick ends where the same movement made slowly does. On 2,000 more, they check that making a corner hot closes no way to a diagonal screen, and that a diagonal push gets there however it's split into turns.
