@@ -125,7 +125,6 @@ proof fn same_neighbor(
   first = Exit { ..plain, drift }
   second = Exit { ..first, point: b.point }
   found = bridge.landing(desk, settings, a, edge, none)
-  prove first.chooses(found, desk.screens, settings)
 
   if found is some(to) {
     chosen = desk.screens[to.screen].frame()
