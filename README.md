@@ -63,7 +63,7 @@ NOTES.md has the finer rules. An ordinary movement takes about 0.3 microseconds 
 These hold for every desk, every setting and movements of any speed. The claims are in pointer.stet and screen.stet, and the laws about several calls are in proved.stet.
 
 - **Real pixels.** After every call, the pointer is on a real pixel of a screen that's plugged in.
-- **Placing.** Confining or changing the screens leaves the pointer on its pixel if that's still allowed and its screen keeps its resolution. If it's outside a new confinement, or its screen is unplugged, it goes to the nearest point that's allowed. If one of these, or a warp, leaves it on its pixel and its screen where it was, no part of a push or of a slow movement is lost.
+- **Placing.** Confining or changing the screens leaves the pointer on its pixel if that's still allowed and its screen keeps its resolution. If it's outside a new confinement, or its screen is unplugged, it goes to the nearest point that's allowed. If one of these, or a warp, leaves it on its pixel and its screen where it was, no part of a push or of a slow movement is lost, and nor is its heading. Placing it elsewhere forgets the heading.
 - **Movement.** A movement ends in the same place, with the same crossings, as if it were taken one micrometer at a time by the rules in walk.stet. If the rectangle between its start and its end is on one screen, inside one region of any confinement and free of barriers, the pointer goes exactly as far as it's moved.
 - **Barriers.** None of those steps passes a barrier, so a short one catches a fast diagonal that starts and ends beyond its tips. No crossing goes through a barrier on either screen's edge, or leaps over a third screen. A ledge doesn't lead around a barrier: the pointer could have slid along the edge to an opening that's level with where it lands. Warping, confining and rearranging aren't movements, and barriers don't stop them.
 - **Confinement.** A confined pointer is always inside one of its regions. Only `confine` and `release` change those, except that a region is dropped when none of its pixels is on a screen any more. `has_ended_confinement` is true just when that drops the last one.

@@ -95,6 +95,25 @@ test "movements that take turns push through a resistant corner, hot or not" {
   expect outcomes[21].position == at(2, 0, 8) and firings(outcomes) == []
 }
 
+test "a push of 20 mm/s gets through a resistant corner, however often the mouse reports" {
+  var rng = random.new(each(0..50))
+  var pointer = in_bottom_right(Settings { edge_resistance: 10 * mm })
+  if each(false, true) { _ = pointer.plug(with_hot(:bottom_right, monitor())) }
+  rate = each(125, 1000)
+
+  // The hand goes about 14 mm/s along each axis, and the mouse reports whole counts of 250.
+  var x = rng.below(250), y = rng.below(250)
+  for tick in 0..3 * rate {
+    x += 14 * mm / rate
+    y += 14 * mm / rate
+    expect pointer.move(x / 250 * 250, y / 250 * 250, tick * 1s / rate).fired is none
+    x %= 250
+    y %= 250
+  }
+
+  expect pointer.position().screen == 2
+}
+
 test "a heading is forgotten when the pointer is warped, except to its own pixel" {
   (row, end) = each((1358, at(1, 2399, 1359)), (1359, at(2, 0, 8)))
   var pointer = in_bottom_right()
