@@ -129,22 +129,43 @@ fn Trace.run_at_edge(self, direction: Direction, drift: Direction?, desk: Desk) 
   claim @may_take(result, direction, desk)
 
   screen = desk.screens[@place.screen]
-  way = @way_taken(direction, drift, desk)
 
   // A hot corner gives way to a screen that lies only diagonally, since nothing else leads there.
   if screen.hot_corner_at(@place.point, @settings) is some(corner)
       and corner.faces(direction)
-      and not (way is some(to) and bridge.is_diagonal(desk, @place, to, direction)) {
+      and not @leads_diagonally(direction, drift, desk) {
     return Run { effect: :press(HotCorner { screen: screen.id, corner }), steps: max_length }
   }
 
-  landing = way else return stopped
+  landing = @way_taken(direction, drift, desk) else return stopped
   owed = screen.resistance_at(@place.point, @settings) - @effort.spent(direction)
   if owed > 0 {
     Run { effect: :resist, steps: owed }
   } else {
     Run { effect: :cross(landing), steps: 1 }
   }
+}
+
+fn Trace.leads_diagonally(self, direction: Direction, drift: Direction?, desk: Desk) -> Bool {
+  proved require desk.has(@place)
+  proved require desk.screens[@place.screen].frame().room(@place.point, direction) == 0
+  proved require drift?.axis != direction.axis
+  claim result
+    == (walk.way_taken(desk, @settings, @place, direction, drift, @heading) is some(to)
+      and bridge.is_diagonal(desk, @place, to, direction))
+
+  @other_edge(direction, drift, desk) is not none
+    and @way_taken(direction, drift, desk) is some(to)
+    and bridge.is_diagonal(desk, @place, to, direction)
+}
+
+// The edge that the movement is heading for on the other axis, if the pointer is up against it. No
+// diagonal screen is reached without one, so asking this first saves a search of the screens.
+fn Trace.other_edge(self, direction: Direction, drift: Direction?, desk: Desk) -> Direction? {
+  proved require desk.has(@place)
+
+  toward = try (drift else @heading.along(direction.axis.other(), @settings))
+  if desk.screens[@place.screen].frame().room(@place.point, toward) == 0 { toward } else { none }
 }
 
 // Where a step over the edge leads. In a corner, a straight movement may be one turn of a slow
@@ -160,9 +181,7 @@ fn Trace.way_taken(self, direction: Direction, drift: Direction?, desk: Desk) ->
 
   own = @way_out(direction, drift, desk)
   if own is not none or drift is not none { return own }
-  toward = try @heading.along(direction.axis.other(), @settings)
-  if desk.screens[@place.screen].frame().room(@place.point, toward) > 0 { return none }
-  @way_out(direction, toward, desk)
+  @way_out(direction, try @other_edge(direction, drift, desk), desk)
 }
 
 // Where the edge that the pointer is at leads, if the way is open.

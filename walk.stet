@@ -88,13 +88,9 @@ pub spec fn way_taken(
   drift: Direction?,
   heading: Heading,
 ) -> Place? {
-  way_out(desk, settings, place, direction, drift) else way_out(
-    desk,
-    settings,
-    place,
-    direction,
-    drift else heading.along(direction.axis.other(), settings),
-  )
+  toward = drift else heading.along(direction.axis.other(), settings)
+  way_out(desk, settings, place, direction, drift)
+    else way_out(desk, settings, place, direction, toward)
 }
 
 // Where an edge leads, unless that would skip a screen, or a barrier or the confinement closes the
