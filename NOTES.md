@@ -11,7 +11,7 @@ None.
 5. When I cross to a screen that's straight ahead, the pointer keeps its physical height.
 6. The pointer never sticks where there's a way on: gaps and ledges are bridged, and a resistant edge gives way if I keep pushing. The limit is that rule 5 wins. If both edges of the corner that faces a diagonal screen lead straight to other screens, the pointer goes to those, so no movement reaches the middle one of five screens that stand in an X.
 7. Making a corner hot never closes the way to a screen that lies only diagonally.
-8. If I keep pushing diagonally at an open way to such a screen, I get through, whether the two axes arrive together or take turns.
+8. If I keep pushing diagonally at an open way to such a screen, I get through, whether the two axes arrive together or take turns. The limit is that a turn which has a way out by itself takes that way, or is held by a hot corner.
 
 ## Other rules
 - Screens can't overlap. Describe mirrored screens as one.

@@ -68,8 +68,8 @@ These hold for every desk, every setting and movements of any speed. The claims 
 - **Barriers.** None of those steps passes a barrier, so a short one catches a fast diagonal that starts and ends beyond its tips. No crossing goes through a barrier on either screen's edge, or leaps over a third screen. A ledge doesn't lead around a barrier: the pointer could have slid along the edge to an opening that's level with where it lands. Warping, confining and rearranging aren't movements, and barriers don't stop them.
 - **Confinement.** A confined pointer is always inside one of its regions. Only `confine` and `release` change those, except that a region is dropped when none of its pixels is on a screen any more. `has_ended_confinement` is true just when that drops the last one.
 - **Height.** If a screen within `max_gap` is straight ahead of the whole pixel that a crossing leaves, the crossing lands on a pixel that's physically level with it, and doesn't leap over that screen. Any other bridge to a neighbor changes the height as little as it can.
-- **Never sticking.** An edge is open if a screen stands beside it within `max_gap` and `max_shift`, and no barrier, confinement or hot corner closes the way. Steady pushes straight at an open edge get through once they add up to more than its resistance, however gentle they are. So do steady diagonal pushes at an open way to a screen that lies only diagonally, even if the corner is hot. Their two axes may take turns, if neither pauses for longer than `max_pause` and the edge doesn't also lead to a screen that stands beside it. If the corner's other edge is open too, the pointer may leave by that one first.
-- **Corners.** Only a hot corner that the pointer is in can fire. Steady pushes from a pointer that's up against it fire it when they reach `corner_pressure` and `corner_hold`, unless they lead to a screen that lies only diagonally, and a new push doesn't fire it sooner. After that, nothing fires until the pointer has rested outside the corner's margin, whatever is called in between, and being moved or placed there is enough. The margin reaches at least `corner_size` plus `corner_margin` from each edge, unless the middle of the screen comes first.
+- **Never sticking.** An edge is open if a screen stands beside it within `max_gap` and `max_shift`, and no barrier, confinement or hot corner closes the way. Steady pushes straight at an open edge get through once they add up to more than its resistance, however gentle they are. So do steady diagonal pushes from a corner that has an open way to a screen that lies only diagonally, even if it's hot, once their parts along that way's axis add up to more than the resistance. Their two axes may take turns, if neither pauses for longer than `max_pause` and the edge doesn't also lead to a screen that stands beside it. If the corner's other edge is open too, the pointer may leave by that one first.
+- **Corners.** Only a hot corner that the pointer is in can fire. If none of their steps leads to a screen that lies only diagonally, steady pushes from a pointer that's up against it fire it when they reach `corner_pressure` and `corner_hold`, and a new push doesn't fire it sooner. After that, nothing fires until the pointer has rested outside the corner's margin, whatever is called in between, and being moved or placed there is enough. The margin reaches at least `corner_size` plus `corner_margin` from each edge, unless the middle of the screen comes first.
 - **Refusals.** Each call is refused just when its arguments can't be used, and a refused call changes nothing, on a pointer or on a screen. Only `arrange`, `plug` and `unplug` change the screens, and they change just those that they're told to. Only `configure` changes the settings.
 - **No crashes.** No call panics if its arguments fit their types, and every movement comes to an end.
 
@@ -83,4 +83,4 @@ Everything else is checked by examples, and by comparing the package on 12,000 r
 - How pressure on a corner adds up over several movements while the pointer moves about inside it.
 - Which `Problem` a refused call fails with.
 
-Other tests use no model. They check that on 300 random desks without barriers or hot corners, every screen can be reached from every other, and that on real-sized monitors a flick ends where the same movement made slowly does. On 2,000 more, they check that making a corner hot closes no way to a diagonal screen, and that a diagonal push gets there however it's split into turns.
+Other tests use no model. They check that on 300 random desks without barriers or hot corners, every screen can be reached from every other, and that on real-sized monitors a flick ends where the same movement made slowly does. The X above is a desk where a screen can't be reached. On 2,000 more desks, they check that making a corner hot closes no way to a diagonal screen, and that where a corner leads nowhere else, a diagonal push gets there however it's split into turns.

@@ -122,6 +122,16 @@ test "a heading is forgotten when the pointer is warped, except to its own pixel
   expect pointer.move(0, 1 * mm, 10ms).position == end
 }
 
+// A warp also backs off from the edge, to the middle of a pixel, but confining doesn't.
+test "a heading is forgotten when the pointer is placed further along the same edge" {
+  (row, screen) = each((1358, 1), (1359, 2))
+  var pointer = pointer_at(at(1, 2399, row), [monitor(), low_laptop()])
+  _ = pointer.move(1 * mm, 0, 0ms)
+  pointer.confine([Region { screen: 1, left: 0, top: 1359, width: 2400, height: 1 }])
+  pointer.release()
+  expect pointer.move(0, 1 * mm, 10ms).position.screen == screen
+}
+
 test "a heading is forgotten when the clock goes back, even to a time after it was set" {
   (now, screen) = each((19ms, 1), (20ms, 2))
   var pointer = in_bottom_right()
