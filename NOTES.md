@@ -1,7 +1,7 @@
 # Notes
 
 ## Open questions
-None.
+- Should a warp to the pointer's own point put new settings into effect? It does, as a warp to its own pixel always has. So if `corner_size` has just shrunk and left the pointer outside the corner that it was pushing, that push is over, though the next movement might have carried it back in. This is the one limit on rule 11.
 
 ## Rules that must always hold
 1. My pointer is always on a real pixel of a screen that's plugged in, even after I unplug one.
@@ -12,6 +12,9 @@ None.
 6. The pointer never sticks where there's a way on: gaps and ledges are bridged, and a resistant edge gives way if I keep pushing. The limit is that rule 5 wins. If both edges of the corner that faces a diagonal screen lead straight to other screens, the pointer goes to those, so no movement reaches the middle one of five screens that stand in an X.
 7. Making a corner hot never closes the way to a screen that lies only diagonally.
 8. If I keep pushing diagonally at an open way to such a screen, I get through, whether the two axes arrive together or take turns. The limit is that a turn which has a way out by itself takes that way, or is held by a hot corner.
+9. When screens are made from a layout, a monitor that's wholly left of or above another in the layout is placed so on the desk, with at least both bezels between them.
+10. While I'm confined to rectangles of the layout and the screens don't change, my point is inside one.
+11. Warping to my own point, however often, never moves the pointer or interrupts a push.
 
 ## Other rules
 - Screens can't overlap. Describe mirrored screens as one.
@@ -42,3 +45,15 @@ None.
 - New settings take effect when the pointer is next moved or placed. A push carries on, and all that it has pushed so far counts. A corner that has fired stays quiet until the pointer comes to rest outside the margin that's then in force.
 - Being placed outside a corner's margin counts as leaving it.
 - On a screen that's one pixel wide or high, corners share pixels. The first that was made hot is the one that works, and none fires until the one that last fired has been left.
+- A screen's rectangle in the layout changes no movement. It can't be empty, reach more than 2^31 units from the origin, or overlap another screen's. Rectangles may touch, and a screen needn't have one.
+- If either side of a monitor's size is 0, both come from its rectangle, at 96 units to 25.4 mm, rounded down to micrometers. A size that's given has its sides swapped if it's wider than high and the pixels are higher than wide, or the reverse. A negative side is refused, even if the other is 0.
+- Monitors are placed from a layout in five steps:
+  1. The first goes at (0, 0).
+  2. The next is the unplaced one of the nearest pair of an unplaced and a placed monitor, by their rectangles' gaps across and down, added. Ties go to the longest stretch shared on either axis, then the first listed unplaced one, then the first listed placed one.
+  3. On an axis where the two share no stretch, the new one goes on its side of the other, with both bezels between the pictures.
+  4. Where they share one, and their starts or their ends are flush, but not both, the pictures are flush there too, unless a third rectangle, placed or not, touches a stretch of either of their facing edges. Otherwise the stretch's exact middle is level on both, measured from each picture's start and rounded down.
+  5. When all are placed, each moves right and down, even the first, by the least that makes rule 9 true.
+- Only where a screen ends up after step 5 has to be within 2^31 micrometers of the origin. A bezel has no upper limit of its own.
+- A pixel's point is the unit that holds its middle, and a warp to a point goes to the pixel that holds that unit's middle. A middle on a border belongs to the later unit or pixel.
+- A warp to the pointer's own point is a warp to its own pixel. A warp to any other point is refused if its pixel is outside the confinement, even if the point is inside a rectangle that the pointer was confined to.
+- Confining to rectangles is an ordinary confinement to the pixels whose points are inside, and stays with those pixels if the layout changes. It has one region for each rectangle and each screen with such a pixel, in that order. A rectangle may reach any distance past the screens, but is refused if it has no such pixel.
