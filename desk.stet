@@ -1,5 +1,6 @@
 // The screens that are plugged in, and the places on them where the pointer may be.
 import ./geometry { Direction, Length, Point, Rect }
+import ./layout
 import ./problem { Problem, ScreenId }
 import ./screen { Position, Region, Screen }
 
@@ -13,7 +14,8 @@ pub type Desk { pub readonly screens: List<Screen>, pub readonly regions: List<R
 // A point on the screen that has this index in the desk's list.
 pub data Place { screen: Size, point: Point }
 
-// There's at least one screen, and no two have the same id or cover the same point.
+// There's at least one screen, and no two have the same id, or cover the same point of the desk or
+// of the layout.
 pub spec fn can_stand_together(screens: [Screen]) -> Bool {
   screens.size > 0 and every i in 0..screens.size {
     every j in 0..i { are_apart(screens[i], screens[j]) }
@@ -24,6 +26,9 @@ pub spec fn are_apart(a: Screen, b: Screen) -> Bool {
   a.id != b.id
     and (min(a.frame().x.end, b.frame().x.end) <= max(a.frame().x.start, b.frame().x.start)
       or min(a.frame().y.end, b.frame().y.end) <= max(a.frame().y.start, b.frame().y.start))
+    and if a.rectangle() is some(first) and b.rectangle() is some(second) {
+      layout.are_apart(first, second)
+    }
 }
 
 pub fn Desk.new(take screens: List<Screen>) -> Desk fails Problem {
@@ -39,6 +44,11 @@ pub fn Desk.new(take screens: List<Screen>) -> Desk fails Problem {
 
       // A point on two screens would have no one pixel, and the edges between them no order.
       if earlier.frame().overlaps(screen.frame()) { fail :overlapping(earlier.id, screen.id) }
+      if screen.layout_area is some(area)
+          and earlier.layout_area is some(other)
+          and area.overlaps(other) {
+        fail :overlapping_rectangles(earlier.id, screen.id)
+      }
     }
   }
 

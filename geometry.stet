@@ -1,5 +1,5 @@
-// Points and rectangles. The same types hold micrometers on the desk and pixels on a screen, and in
-// both x grows to the right and y grows downward.
+// Points and rectangles. The same types hold micrometers on the desk, pixels on a screen and units
+// of the layout, and in each x grows to the right and y grows downward.
 
 // A little over 2 km in micrometers. Any 32-bit number is within it, and the product of two such
 // lengths fits in an Int.

@@ -10,6 +10,7 @@ import ./effort { Effort }
 import ./geometry { Point }
 import ./heading { Heading }
 import ./latch { HotCorner, Latch }
+import ./layout
 import ./problem
 import ./route
 import ./screen
@@ -22,6 +23,7 @@ pub type Axis = geometry.Axis
 pub type Corner = geometry.Corner
 pub type Crossing = trace.Crossing
 pub type Direction = geometry.Direction
+pub type LayoutRect = layout.LayoutRect
 pub type Length = geometry.Length
 pub type Micrometers = geometry.Coordinate
 pub type Position = screen.Position

@@ -12,6 +12,8 @@ pub type Problem =
   | off_screen(ScreenId)
   | no_regions
   | outside_confinement
+  | bad_rectangle(ScreenId)
+  | overlapping_rectangles(ScreenId, ScreenId)
 
 Problem is Shown {
   fn text(self) -> Text {
@@ -25,6 +27,10 @@ Problem is Shown {
       :off_screen(id) => "no part of that is on screen {id}"
       :no_regions => "a confinement needs at least one region"
       :outside_confinement => "that pixel is outside the regions that confine the pointer"
+      :bad_rectangle(id) =>
+        "screen {id} needs a rectangle that isn't empty, within 2^31 units of the origin"
+      :overlapping_rectangles(first, second) =>
+        "the rectangles of screens {first} and {second} overlap"
     }
   }
 }

@@ -1,5 +1,6 @@
 // One monitor: its pixels, and where its picture is on the desk.
 import ./geometry { Axis, Corner, Direction, Length, Point, Rect, Span, max_length }
+import ./layout { LayoutRect }
 import ./problem { Problem, ScreenId }
 import ./ruler { Ruler }
 import ./settings { Settings }
@@ -39,6 +40,7 @@ pub type Screen {
   pub readonly id: ScreenId,
   x: Ruler,
   y: Ruler,
+  internal readonly layout_area: Rect? = none,
   internal readonly barriers: List<Barrier> = [],
   internal readonly controls: List<Control> = [],
   internal readonly hot_corners: List<Corner> = [],
@@ -65,12 +67,22 @@ pub fn Screen.new(
       and (result.frame().x.start == left and result.frame().x.end == left + width)
       and (result.frame().y.start == top and result.frame().y.end == top + height)
       and (result.barriers.is_empty() and result.controls.is_empty())
-      and result.hot_corners.is_empty()
+      and (result.hot_corners.is_empty() and result.rectangle() is none)
   }
 
   x = Ruler.checked(left, width, columns) else fail :bad_size(id)
   y = Ruler.checked(top, height, rows) else fail :bad_size(id)
   Screen { id, x, y }
+}
+
+// Says where the screen is in the system's layout. This changes no movement.
+pub fn Screen.set_rectangle(edit self, rectangle: LayoutRect) fails Problem {
+  claim succeeds == rectangle.fits()
+  claim identical(self, Screen { ..old self, layout_area: @layout_area })
+  claim if succeeds { @rectangle() == rectangle }
+
+  area = rectangle.checked() else fail :bad_rectangle(@id)
+  @layout_area = area
 }
 
 // Adds a barrier along the left of column x. With x equal to columns(), it's on the right edge.
@@ -150,6 +162,17 @@ pub fn Screen.add_hot_corner(edit self, corner: Corner) {
 pub fn Screen.columns(self) -> Int { @x.pixels }
 
 pub fn Screen.rows(self) -> Int { @y.pixels }
+
+// The picture's place on the desk and its size, in micrometers.
+pub fn Screen.left(self) -> Int { @x.span.start }
+
+pub fn Screen.top(self) -> Int { @y.span.start }
+
+pub fn Screen.width(self) -> Int { @x.length() }
+
+pub fn Screen.height(self) -> Int { @y.length() }
+
+pub fn Screen.rectangle(self) -> LayoutRect? { LayoutRect.of(try @layout_area) }
 
 pub fn Screen.has(self, position: Position) -> Bool {
   position.screen == @id and 0 <= position.x < @columns() and 0 <= position.y < @rows()

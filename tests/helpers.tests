@@ -1,4 +1,4 @@
-import pointer { Pointer, Position, Screen, Settings }
+import pointer { LayoutRect, Pointer, Position, Screen, Settings }
 
 pub const mm = 1000
 
@@ -11,6 +11,23 @@ pub fn monitor(id: Int = 1, left: Int = 0, top: Int = 0) -> Screen {
 // right edge, and their bottom edges are level.
 pub fn laptop(id: Int = 2, left: Int = 600 * mm, top: Int = 140 * mm) -> Screen {
   Screen(id, columns: 3000, rows: 2000, left: left, top: top, width: 300 * mm, height: 200 * mm)
+}
+
+pub fn rect(left: Int, top: Int, width: Int, height: Int) -> LayoutRect {
+  LayoutRect { left, top, width, height }
+}
+
+pub fn with_rectangle(take screen: Screen, rectangle: LayoutRect) -> Screen {
+  screen.set_rectangle(rectangle)
+  screen
+}
+
+// The monitor and the laptop, 15 mm apart. A unit of the layout is two of the laptop's pixels.
+pub fn first_desk() -> List<Screen> {
+  [
+    with_rectangle(monitor(), rect(0, 0, 2400, 1360)),
+    with_rectangle(laptop(left: 615 * mm), rect(2400, 360, 1500, 1000)),
+  ]
 }
 
 pub fn at(screen: Int, x: Int, y: Int) -> Position { Position { screen, x, y } }
