@@ -1,6 +1,6 @@
 // The screens that are plugged in, and the places on them where the pointer may be.
 import ./geometry { Direction, Length, Point, Rect }
-import ./layout
+import ./layout { LayoutPoint }
 import ./problem { Problem, ScreenId }
 import ./screen { Position, Region, Screen }
 
@@ -121,6 +121,15 @@ pub fn Desk.place_of(self, position: Position) -> Place fails Problem {
   place = Place { screen: index, point: @screens[index].middle_of(position) }
   if not @allows(place) { fail :outside_confinement }
   place
+}
+
+// Returns the pixel that a point of the layout stands for.
+pub fn Desk.pixel_for(self, point: LayoutPoint) -> Position fails Problem {
+  for screen in @screens {
+    if screen.pixel_for(point) is some(position) { return position }
+  }
+
+  fail :off_layout
 }
 
 pub fn Desk.confined(self, take regions: List<Region>) -> Desk fails Problem {

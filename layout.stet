@@ -1,8 +1,14 @@
 // The system's own layout, in which each screen has a rectangle. Its units needn't be the size of a
 // screen's pixels, and say nothing of micrometers.
-import ./geometry { Rect, Span, max_length }
+import ./geometry { Coordinate, Length, Rect, Span, max_length }
+
+pub data LayoutPoint { x: Int, y: Int }
 
 pub data LayoutRect { left: Int, top: Int, width: Int, height: Int }
+
+pub fn LayoutRect.has(self, point: LayoutPoint) -> Bool {
+  0 <= i128(point.x) - @left < @width and 0 <= i128(point.y) - @top < @height
+}
 
 // Whether a screen may have the rectangle: it isn't empty, and is within 2^31 units of the origin.
 internal spec fn LayoutRect.fits(self) -> Bool {
@@ -36,4 +42,33 @@ internal fn LayoutRect.of(area: Rect) -> LayoutRect {
 pub spec fn are_apart(a: LayoutRect, b: LayoutRect) -> Bool {
   min(a.left + a.width, b.left + b.width) <= max(a.left, b.left)
     or min(a.top + a.height, b.top + b.height) <= max(a.top, b.top)
+}
+
+// Converts between units and pixels, along one axis of one screen. Either may be the larger.
+pub data Scale { units: Span, pixels: Length } where pixels >= 1
+
+fn Scale.length(self) -> Int { @units.end - @units.start }
+
+// Returns the unit that holds a pixel's middle.
+pub fn Scale.unit_of(self, pixel: Length) -> Coordinate {
+  require pixel < @pixels
+  claim @units.has(result)
+  claim holds_middle(result - @units.start, @units.end - @units.start, pixel, @pixels)
+
+  @units.start + Int(i128(2 * pixel + 1) * @length() / (2 * @pixels))
+}
+
+// Returns the pixel that holds a unit's middle.
+pub fn Scale.pixel_of(self, unit: Int) -> Length {
+  require @units.has(unit)
+  claim result < @pixels
+  claim holds_middle(result, @pixels, unit - @units.start, @units.end - @units.start)
+
+  Int(i128(2 * (unit - @units.start) + 1) * @pixels / (2 * @length()))
+}
+
+// A length is cut evenly into cells, and again into parts. Whether one of the cells holds the
+// middle of one of the parts. A middle on a border belongs to the later cell.
+pub spec fn holds_middle(cell: Int, cells: Int, part: Int, parts: Int) -> Bool {
+  2 * cell * parts <= (2 * part + 1) * cells < 2 * (cell + 1) * parts
 }

@@ -23,6 +23,7 @@ pub type Axis = geometry.Axis
 pub type Corner = geometry.Corner
 pub type Crossing = trace.Crossing
 pub type Direction = geometry.Direction
+pub type LayoutPoint = layout.LayoutPoint
 pub type LayoutRect = layout.LayoutRect
 pub type Length = geometry.Length
 pub type Micrometers = geometry.Coordinate
@@ -66,7 +67,7 @@ pub type Pointer {
   }
 
   // The pointer stays on its pixel if it can, even if its screen is moved or remeasured.
-  claim every pub method except [move, warp] {
+  claim every pub method except [move, warp, warp_to_point] {
     if @has_room_for(old self) { @position() == (old self).position() }
   }
 
@@ -134,6 +135,25 @@ pub fn Pointer.position(self) -> Position {
   @desk.position_of(@place)
 }
 
+// Where the pointer is in the system's layout, unless its screen has no rectangle.
+pub fn Pointer.point(self) -> LayoutPoint? {
+  claim result == @point_of(@position())
+
+  @point_of(@position())
+}
+
+// Returns the unit of the layout that holds a pixel's middle. It's none if there's no such pixel,
+// or its screen has no rectangle.
+pub fn Pointer.point_of(self, position: Position) -> LayoutPoint? {
+  claim (result is not none)
+    == @screens().any(each => each.has(position) and each.rectangle() is not none)
+  claim if result is some(point) {
+    any each in @screens() { each.is_point_of(position, point) }
+  }
+
+  (try @desk.screens.first_where(each => each.id == position.screen)).point_of(position)
+}
+
 // Moves the pointer by a physical distance, sliding along whatever is in its way. now is the
 // movement's time, on any clock that the caller keeps to.
 pub fn Pointer.move(edit self, dx: Micrometers, dy: Micrometers, now: Duration) -> Outcome {
@@ -190,6 +210,24 @@ pub fn Pointer.warp(edit self, position: Position) fails Problem {
   // Going to the middle of its own pixel would undo a slow movement, or back off from an edge.
   place = if position == @position() { @place } else { @desk.place_of(position) }
   @put(place, @desk)
+}
+
+// Warps to the pixel that holds the middle of a unit of the layout.
+pub fn Pointer.warp_to_point(edit self, point: LayoutPoint) fails Problem {
+  spec is_echo = (old self).point() == point
+  claim if is_echo { succeeds and @is_on_same_pixel(old self) }
+  claim if not is_echo {
+    succeeds == any each in @screens() {
+      each.pixel_for(point) is some(position)
+        and (@confinement().is_empty() or @confinement().any(region => region.has(position)))
+    }
+  }
+
+  claim if succeeds and not is_echo { @current_screen().is_pixel_of(point, @position()) }
+  claim @confinement() == (old self).confinement()
+
+  // Systems echo the pointer's point back, and its unit's middle may be on another pixel.
+  @warp(if @point() == point { @position() } else { @desk.pixel_for(point) })
 }
 
 // Keeps the pointer inside some regions, in place of any that confined it before. If it's outside

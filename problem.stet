@@ -14,6 +14,7 @@ pub type Problem =
   | outside_confinement
   | bad_rectangle(ScreenId)
   | overlapping_rectangles(ScreenId, ScreenId)
+  | off_layout
 
 Problem is Shown {
   fn text(self) -> Text {
@@ -31,6 +32,7 @@ Problem is Shown {
         "screen {id} needs a rectangle that isn't empty, within 2^31 units of the origin"
       :overlapping_rectangles(first, second) =>
         "the rectangles of screens {first} and {second} overlap"
+      :off_layout => "no screen has a pixel at that place in the layout"
     }
   }
 }

@@ -1,6 +1,6 @@
 // One monitor: its pixels, and where its picture is on the desk.
 import ./geometry { Axis, Corner, Direction, Length, Point, Rect, Span, max_length }
-import ./layout { LayoutRect }
+import ./layout { LayoutPoint, LayoutRect, Scale }
 import ./problem { Problem, ScreenId }
 import ./ruler { Ruler }
 import ./settings { Settings }
@@ -197,6 +197,51 @@ internal fn Screen.middle_of(self, position: Position) -> Point {
   claim @frame().has(result) and @position_at(result) == position
 
   Point { x: @x.middle_of(position.x), y: @y.middle_of(position.y) }
+}
+
+// Returns the unit of the layout that holds a pixel's middle.
+internal fn Screen.point_of(self, position: Position) -> LayoutPoint? {
+  claim (result is not none) == (@has(position) and @rectangle() is not none)
+  claim if result is some(point) { @is_point_of(position, point) }
+
+  if not @has(position) { return none }
+  area = try @layout_area
+  LayoutPoint { x: @scale(area, :x).unit_of(position.x), y: @scale(area, :y).unit_of(position.y) }
+}
+
+// Returns the pixel that holds the middle of a unit of the layout.
+internal fn Screen.pixel_for(self, point: LayoutPoint) -> Position? {
+  claim (result is not none) == (@rectangle() is some(rectangle) and rectangle.has(point))
+  claim if result is some(position) { @is_pixel_of(point, position) }
+
+  area = try @layout_area
+  if not (area.x.has(point.x) and area.y.has(point.y)) { return none }
+  Position {
+    screen: @id,
+    x: @scale(area, :x).pixel_of(point.x),
+    y: @scale(area, :y).pixel_of(point.y),
+  }
+}
+
+fn Screen.scale(self, area: Rect, axis: Axis) -> Scale {
+  Scale { units: area.along(axis), pixels: @ruler(axis).pixels }
+}
+
+// This and is_pixel_of are what claims mean by the two conversions, so they don't use a Scale.
+internal spec fn Screen.is_point_of(self, position: Position, point: LayoutPoint) -> Bool {
+  @has(position)
+    and @rectangle() is some(rectangle)
+    and rectangle.has(point)
+    and layout.holds_middle(point.x - rectangle.left, rectangle.width, position.x, @columns())
+    and layout.holds_middle(point.y - rectangle.top, rectangle.height, position.y, @rows())
+}
+
+internal spec fn Screen.is_pixel_of(self, point: LayoutPoint, position: Position) -> Bool {
+  @has(position)
+    and @rectangle() is some(rectangle)
+    and rectangle.has(point)
+    and layout.holds_middle(position.x, @columns(), point.x - rectangle.left, rectangle.width)
+    and layout.holds_middle(position.y, @rows(), point.y - rectangle.top, rectangle.height)
 }
 
 // Returns where a point goes if this screen is described anew. It stays on its pixel if it can, and

@@ -1,4 +1,4 @@
-import pointer { LayoutRect, Pointer, Position, Screen, Settings }
+import pointer { LayoutPoint, LayoutRect, Pointer, Position, Screen, Settings }
 
 pub const mm = 1000
 
@@ -12,6 +12,8 @@ pub fn monitor(id: Int = 1, left: Int = 0, top: Int = 0) -> Screen {
 pub fn laptop(id: Int = 2, left: Int = 600 * mm, top: Int = 140 * mm) -> Screen {
   Screen(id, columns: 3000, rows: 2000, left: left, top: top, width: 300 * mm, height: 200 * mm)
 }
+
+pub fn point(x: Int, y: Int) -> LayoutPoint { LayoutPoint { x, y } }
 
 pub fn rect(left: Int, top: Int, width: Int, height: Int) -> LayoutRect {
   LayoutRect { left, top, width, height }
