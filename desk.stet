@@ -1,6 +1,6 @@
 // The screens that are plugged in, and the places on them where the pointer may be.
 import ./geometry { Direction, Length, Point, Rect }
-import ./layout { LayoutPoint }
+import ./layout { LayoutPoint, LayoutRect }
 import ./problem { Problem, ScreenId }
 import ./screen { Position, Region, Screen }
 
@@ -130,6 +130,19 @@ pub fn Desk.pixel_for(self, point: LayoutPoint) -> Position fails Problem {
   }
 
   fail :off_layout
+}
+
+// Returns the pixels whose points are inside some rectangles of the layout. One that has none is
+// refused, since its owner would be counting on it.
+pub fn Desk.regions_for(self, rectangles: [LayoutRect]) -> List<Region> fails Problem {
+  var regions = List<Region>()
+  for rectangle in rectangles {
+    parts = @screens.filter_map(screen => screen.region_for(rectangle))
+    if parts.is_empty() { fail :off_layout }
+    regions.append(parts)
+  }
+
+  regions
 }
 
 pub fn Desk.confined(self, take regions: List<Region>) -> Desk fails Problem {

@@ -67,6 +67,28 @@ pub fn Scale.pixel_of(self, unit: Int) -> Length {
   Int(i128(2 * (unit - @units.start) + 1) * @pixels / (2 * @length()))
 }
 
+// Returns the pixels whose units are in a run, if there are any. The run may reach past the screen.
+pub fn Scale.pixels_in(self, first: Int, count: Int) -> Span? {
+  claim if result is some(span) { 0 <= span.start and span.end <= @pixels }
+  claim every pixel in 0..@pixels {
+    (result is some(span) and span.has(pixel)) == (first <= @unit_of(pixel) < first + count)
+  }
+
+  start = @count_before(first)
+  end = @count_before(i128(first) + count)
+  if start < end { Span { start, end } } else { none }
+}
+
+// Returns how many pixels have a unit that's before this one.
+fn Scale.count_before(self, unit: i128) -> Length {
+  claim result <= @pixels
+  claim every pixel in 0..@pixels { (pixel < result) == (@unit_of(pixel) < unit) }
+
+  if unit <= @units.start { return 0 }
+  if unit >= @units.end { return @pixels }
+  Int((2 * (unit - @units.start) * @pixels + @length() - 1) / (2 * @length()))
+}
+
 // A length is cut evenly into cells, and again into parts. Whether one of the cells holds the
 // middle of one of the parts. A middle on a border belongs to the later cell.
 pub spec fn holds_middle(cell: Int, cells: Int, part: Int, parts: Int) -> Bool {

@@ -62,7 +62,7 @@ pub type Pointer {
   }
 
   // Only the caller lifts a confinement. Otherwise a region stays for as long as any of it shows.
-  claim every pub method except [confine, release] {
+  claim every pub method except [confine, confine_to_rectangles, release] {
     @desk.regions == desk.still_showing(old @desk.regions, @desk.screens)
   }
 
@@ -244,6 +244,12 @@ pub fn Pointer.confine(edit self, take regions: List<Region>) fails Problem {
 
   confined = @desk.confined(regions)
   @put(confined.nearest(@place.point), confined)
+}
+
+// Confines the pointer to the pixels whose points are inside some rectangles of the layout. The
+// confinement stays with those pixels if the layout changes.
+pub fn Pointer.confine_to_rectangles(edit self, rectangles: [LayoutRect]) fails Problem {
+  @confine(@desk.regions_for(rectangles))
 }
 
 pub fn Pointer.release(edit self) {

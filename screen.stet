@@ -223,6 +223,26 @@ internal fn Screen.pixel_for(self, point: LayoutPoint) -> Position? {
   }
 }
 
+// Returns the pixels whose points are inside a rectangle of the layout, if there are any.
+internal fn Screen.region_for(self, rectangle: LayoutRect) -> Region? {
+  claim if result is some(region) { shows(region, self) }
+  claim every position: Position {
+    (result is some(region) and region.has(position))
+      == (@point_of(position) is some(point) and rectangle.has(point))
+  }
+
+  area = try @layout_area
+  x = try @scale(area, :x).pixels_in(rectangle.left, rectangle.width)
+  y = try @scale(area, :y).pixels_in(rectangle.top, rectangle.height)
+  Region {
+    screen: @id,
+    left: x.start,
+    top: y.start,
+    width: x.end - x.start,
+    height: y.end - y.start,
+  }
+}
+
 fn Screen.scale(self, area: Rect, axis: Axis) -> Scale {
   Scale { units: area.along(axis), pixels: @ruler(axis).pixels }
 }
