@@ -11,6 +11,7 @@ import ./geometry { Point }
 import ./heading { Heading }
 import ./latch { HotCorner, Latch }
 import ./layout
+import ./monitor
 import ./problem
 import ./route
 import ./screen
@@ -27,6 +28,7 @@ pub type LayoutPoint = layout.LayoutPoint
 pub type LayoutRect = layout.LayoutRect
 pub type Length = geometry.Length
 pub type Micrometers = geometry.Coordinate
+pub type Monitor = monitor.Monitor
 pub type Position = screen.Position
 pub type Problem = problem.Problem
 pub type Region = screen.Region
@@ -40,6 +42,12 @@ pub data Outcome { position: Position, crossings: List<Crossing>, fired: Corner?
 
 // What came of a change to the screens. A confinement ends when none of its regions is left.
 pub data Rearrangement { position: Position, has_ended_confinement: Bool }
+
+// Returns a screen for each monitor, in the same order. Where they stand is a guess, so screens
+// that touch in the layout may not lead straight to each other.
+pub fn screens_from_layout(monitors: [Monitor]) -> List<Screen> fails Problem {
+  monitor.screens_of(monitors)
+}
 
 pub type Pointer {
   pub readonly settings: Settings,

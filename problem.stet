@@ -15,6 +15,7 @@ pub type Problem =
   | bad_rectangle(ScreenId)
   | overlapping_rectangles(ScreenId, ScreenId)
   | off_layout
+  | negative_length(ScreenId)
 
 Problem is Shown {
   fn text(self) -> Text {
@@ -33,6 +34,7 @@ Problem is Shown {
       :overlapping_rectangles(first, second) =>
         "the rectangles of screens {first} and {second} overlap"
       :off_layout => "no screen has a pixel at that place in the layout"
+      :negative_length(id) => "monitor {id} has a negative size or bezel"
     }
   }
 }
