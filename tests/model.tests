@@ -1,6 +1,9 @@
 // A slow, plain pointer that takes every micrometer separately. It's written from the rules in
 // README.md and NOTES.md, and borrows only the package's records for settings and results.
-import pointer { Corner, Crossing, Direction, Outcome, Position, Rearrangement, Region, Settings }
+import pointer {
+  Corner, Crossing, Direction, LayoutPoint, LayoutRect, Outcome, Position, Rearrangement, Region,
+  Settings,
+}
 
 // Index 0 is x, and index 1 is y.
 pub type Pair = [Int; 2]
@@ -21,6 +24,7 @@ pub data Monitor {
   fences: List<Fence>,
   buttons: List<Button>,
   corners: List<Corner>,
+  rectangle: LayoutRect? = none,
 }
 
 pub data Model {
@@ -65,6 +69,54 @@ pub fn Monitor.middle(self, pixel: Pair) -> Pair {
   })
 }
 
+// A length is cut evenly into cells, and again into parts. Returns the last cell that starts no
+// later than the middle of a part.
+fn cell_under(part: Int, parts: Int, cells: Int) -> Int {
+  var cell = 0
+  while 2 * (cell + 1) * parts <= (2 * part + 1) * cells { cell += 1 }
+  cell
+}
+
+pub fn Monitor.point_of(self, pixel: Pair) -> LayoutPoint? {
+  rectangle = try @rectangle
+  LayoutPoint {
+    x: rectangle.left + cell_under(pixel[0], @pixels[0], rectangle.width),
+    y: rectangle.top + cell_under(pixel[1], @pixels[1], rectangle.height),
+  }
+}
+
+pub fn Monitor.pixel_for(self, point: LayoutPoint) -> Pair? {
+  rectangle = try @rectangle
+  if not is_inside(point, rectangle) { return none }
+  [
+    cell_under(point.x - rectangle.left, rectangle.width, @pixels[0]),
+    cell_under(point.y - rectangle.top, rectangle.height, @pixels[1]),
+  ]
+}
+
+pub fn is_inside(point: LayoutPoint, rectangle: LayoutRect) -> Bool {
+  rectangle.left <= point.x < rectangle.left + rectangle.width
+    and rectangle.top <= point.y < rectangle.top + rectangle.height
+}
+
+// Tries every pixel.
+pub fn Monitor.region_for(self, rectangle: LayoutRect) -> Region? {
+  inside = List
+    .filled_by(@pixels[0] * @pixels[1], i => [i % @pixels[0], i / @pixels[0]])
+    .filter(pixel => @point_of(pixel) is some(point) and is_inside(point, rectangle))
+
+  [left, top] = try inside.first()
+  [right, bottom] = try inside.last()
+  Region { screen: @id, left, top, width: right - left + 1, height: bottom - top + 1 }
+}
+
+pub fn Monitor.shares_a_unit(self, other: Monitor) -> Bool {
+  (some(mine), some(theirs)) = (@rectangle, other.rectangle) else return false
+  mine.width.any_below(x => mine.height.any_below(y => {
+    is_inside(LayoutPoint { x: mine.left + x, y: mine.top + y }, theirs)
+  }))
+}
+
 fn Monitor.gap(self, other: Monitor, axis: Int, sign: Int) -> Int {
   if sign > 0 { other.start[axis] - @end(axis) } else { @start[axis] - other.end(axis) }
 }
@@ -104,6 +156,8 @@ fn direction(axis: Int, sign: Int) -> Direction {
 }
 
 pub fn Model.position(self) -> Position { @on.position(@point) }
+
+pub fn Model.layout_point(self) -> LayoutPoint? { @on.point_of(@on.pixel(@point)) }
 
 pub fn Model.allows(self, monitor: Monitor, point: Pair) -> Bool {
   [x, y] = monitor.pixel(point)

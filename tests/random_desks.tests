@@ -1,8 +1,8 @@
 // Runs the package and the model side by side. The desks are a few dozen micrometers wide, so that
 // the pointer often meets edges, ties and pixel boundaries exactly.
-import pointer { Corner, Pointer, Position, Region, Screen, Settings }
+import pointer { Corner, LayoutPoint, LayoutRect, Pointer, Position, Region, Screen, Settings }
 import random { Rng }
-import ./model { Button, Fence, Model, Monitor, Pair, map_pair }
+import ./model { Button, Fence, Model, Monitor, Pair, is_inside, map_pair }
 
 fn between(edit rng: Rng, low: Int, high: Int) -> Int { low + rng.below(high - low + 1) }
 
@@ -29,7 +29,15 @@ fn any_monitor(edit rng: Rng, id: Int) -> Monitor {
     resistance: rng.below(30),
   })
 
-  Monitor { id, pixels, start, size, fences, buttons, corners: any_corners(edit rng) }
+  corners = any_corners(edit rng)
+  rectangle = if rng.below(8) == 0 { none } else { any_rectangle(edit rng) }
+  Monitor { id, pixels, start, size, fences, buttons, corners, rectangle }
+}
+
+// It has nothing to do with where a monitor stands, or how many pixels it has.
+fn any_rectangle(edit rng: Rng) -> LayoutRect {
+  [left, top] = map_pair([0, 1], _ => between(edit rng, -20, 20))
+  LayoutRect { left, top, width: between(edit rng, 1, 16), height: between(edit rng, 1, 16) }
 }
 
 fn any_corners(edit rng: Rng) -> List<Corner> { Corner.all.filter(_ => rng.below(3) == 0) }
@@ -37,7 +45,8 @@ fn any_corners(edit rng: Rng) -> List<Corner> { Corner.all.filter(_ => rng.below
 fn any_monitors(edit rng: Rng) -> List<Monitor> {
   var monitors = List<Monitor>()
   for id in 0..between(edit rng, 1, 8) {
-    monitor = any_monitor(edit rng, id)
+    var monitor = any_monitor(edit rng, id)
+    if monitors.any(other => other.shares_a_unit(monitor)) { monitor.rectangle = none }
     if not monitors.any(other => other.overlaps(monitor)) { monitors.push(monitor) }
   }
 
@@ -86,10 +95,12 @@ fn screen_of(monitor: Monitor) -> Screen {
   }
 
   for corner in monitor.corners { screen.add_hot_corner(corner) }
+  if monitor.rectangle is some(rectangle) { screen.set_rectangle(rectangle) }
   screen
 }
 
-type Twins { pointer: Pointer, model: Model, now: Duration = 0s }
+// The rectangles are those that confine the pointer, until the screens change.
+type Twins { pointer: Pointer, model: Model, now: Duration = 0s, rectangles: List<LayoutRect> = [] }
 
 fn Twins.new(monitors: List<Monitor>, settings: Settings) -> Twins {
   on = monitors[0]
@@ -102,7 +113,7 @@ fn Twins.new(monitors: List<Monitor>, settings: Settings) -> Twins {
 
 // Makes the same movement a few times, as a hand does, or sends its two axes by turns. Sometimes
 // the settings change in between, the pointer's screen is described again or it's warped to its own
-// pixel, while it's still pushing or has just fired a corner.
+// pixel or point, while it's still pushing or has just fired a corner.
 fn Twins.move(edit self, edit rng: Rng) {
   [dx, dy] = map_pair([0, 1], _ => {
     reach = [0, 3, 20, 90][rng.below(4)]
@@ -118,6 +129,7 @@ fn Twins.move(edit self, edit rng: Rng) {
       0 | 1 => @configure(any_settings(edit rng))
       2 => @plug(Monitor { ..@model.on, corners: any_corners(edit rng) })
       3 => @warp_to(@model.on, [@model.position().x, @model.position().y])
+      4 => if @model.layout_point() is some(own) { @warp_to_point(own) }
       else => {}
     }
   }
@@ -144,6 +156,52 @@ fn Twins.warp_to(edit self, monitor: Monitor, pixel: Pair) {
   @model.warp(monitor, pixel)
 }
 
+// Picks a point that's in a monitor's rectangle, or just outside it.
+fn Twins.any_point(self, edit rng: Rng) -> LayoutPoint {
+  near = @model.monitors[rng.below(@model.monitors.size)].rectangle else any_rectangle(edit rng)
+  LayoutPoint {
+    x: near.left + between(edit rng, -1, near.width),
+    y: near.top + between(edit rng, -1, near.height),
+  }
+}
+
+fn Twins.warp_to_point(edit self, point: LayoutPoint) {
+  target = if @model.layout_point() == point {
+    (@model.on, [@model.position().x, @model.position().y])
+  } else {
+    @model.monitors.filter_map(monitor => (monitor, try monitor.pixel_for(point))).first()
+  }
+
+  match target {
+    none => expect @pointer.warp_to_point(point) fails :off_layout
+    some((monitor, pixel)) if @model.allows(monitor, monitor.middle(pixel)) => {
+      @pointer.warp_to_point(point)
+      @model.warp(monitor, pixel)
+    }
+    else => expect @pointer.warp_to_point(point) fails :outside_confinement
+  }
+}
+
+fn Twins.confine_to_rectangles(edit self, edit rng: Rng) {
+  rectangles = List.filled_by(between(edit rng, 1, 3), _ => {
+    point = @any_point(edit rng)
+    [width, height] = map_pair([0, 1], _ => between(edit rng, 1, 24))
+    LayoutRect { left: point.x - rng.below(width), top: point.y - rng.below(height), width, height }
+  })
+
+  parts = rectangles.map(
+    rectangle => @model.monitors.filter_map(monitor => monitor.region_for(rectangle))
+  )
+  if parts.any(regions => regions.is_empty()) {
+    expect @pointer.confine_to_rectangles(rectangles) fails :off_layout
+    return
+  }
+
+  @pointer.confine_to_rectangles(rectangles)
+  @model.confine(parts.flat_map(regions => regions))
+  @rectangles = rectangles
+}
+
 fn Twins.confine(edit self, edit rng: Rng) {
   regions = List.filled_by(between(edit rng, 1, 6), _ => {
     monitor = @model.monitors[rng.below(@model.monitors.size)]
@@ -154,27 +212,40 @@ fn Twins.confine(edit self, edit rng: Rng) {
 
   @pointer.confine(regions)
   @model.confine(regions)
+  @rectangles = []
 }
 
 fn Twins.release(edit self) {
   @pointer.release()
   @model.regions = []
+  @rectangles = []
 }
 
 fn Twins.rearrange(edit self, edit rng: Rng) {
   monitors = any_monitors(edit rng)
   expect @pointer.arrange(monitors.map(screen_of)) == @model.arrange(monitors)
+  @rectangles = []
 }
 
 fn Twins.plug(edit self, added: Monitor) {
-  if @model.monitors.any(other => other.id != added.id and other.overlaps(added)) {
-    expect @pointer.plug(screen_of(added)) fails :overlapping(_, _)
+  clash = @model.monitors.first_where(other => {
+    other.id != added.id and (other.overlaps(added) or other.shares_a_unit(added))
+  })
+
+  if clash is some(other) {
+    if other.overlaps(added) {
+      expect @pointer.plug(screen_of(added)) fails :overlapping(_, _)
+    } else {
+      expect @pointer.plug(screen_of(added)) fails :overlapping_rectangles(_, _)
+    }
+
     return
   }
 
   var monitors = @model.monitors.map(other => if other.id == added.id { added } else { other })
   if not monitors.has(added) { monitors.push(added) }
   expect @pointer.plug(screen_of(added)) == @model.arrange(monitors)
+  @rectangles = []
 }
 
 fn Twins.unplug(edit self, edit rng: Rng) {
@@ -185,13 +256,14 @@ fn Twins.unplug(edit self, edit rng: Rng) {
   }
 
   expect @pointer.unplug(id) == @model.arrange(@model.monitors.filter(monitor => monitor.id != id))
+  @rectangles = []
 }
 
 fn compare(seed: Int) {
   var rng = random.new(seed)
   var twins = Twins(any_monitors(edit rng), any_settings(edit rng))
-  for _ in 0..64 {
-    match rng.below(32) {
+  for _ in 0..68 {
+    match rng.below(34) {
       0 | 1 => twins.warp(edit rng)
       2 => twins.confine(edit rng)
       3 | 4 => twins.release()
@@ -199,11 +271,18 @@ fn compare(seed: Int) {
       6 => twins.unplug(edit rng)
       7 => twins.plug(any_monitor(edit rng, rng.below(8)))
       8 => twins.configure(any_settings(edit rng))
+      9 => twins.warp_to_point(twins.any_point(edit rng))
+      10 => twins.confine_to_rectangles(edit rng)
       else => twins.move(edit rng)
     }
 
     expect twins.pointer.position() == twins.model.position()
     expect twins.pointer.confinement() == twins.model.regions
+    expect twins.pointer.point() == twins.model.layout_point()
+    if not twins.rectangles.is_empty() {
+      expect twins.pointer.point() is some(point)
+        and twins.rectangles.any(rectangle => is_inside(point, rectangle))
+    }
   }
 }
 
