@@ -1,6 +1,6 @@
 // Times movements on a pair of screens, and on video walls, all with barriers, controls and
-// corners.
-import pointer { Pointer, Screen }
+// corners. Then times the calls that work in the system's layout.
+import pointer { LayoutRect, Monitor, Pointer, Screen, screens_from_layout }
 import random
 
 const mm = 1000
@@ -33,9 +33,44 @@ fn time(across: Int, down: Int, title: Str, reach: Int, count: Int) {
   Console.print("{across * down} screens, {title}: {each} ns each, {crossings} crossings in all")
 }
 
+fn time_layout(across: Int, down: Int) {
+  monitors = List.filled_by(across * down, id => {
+    rectangle = LayoutRect {
+      left: id % across * 1920,
+      top: id / across * 1080,
+      width: 1920,
+      height: 1080,
+    }
+
+    Monitor {
+      id,
+      columns: 3840,
+      rows: 2160,
+      width: (500 + id % 97) * mm,
+      height: 336 * mm,
+      rectangle,
+    }
+  })
+
+  started = Clock.monotonic()
+  var pointer = Pointer(screens_from_layout(monitors))
+  placed = Clock.monotonic()
+  pointer.confine_to_rectangles([LayoutRect { left: 1, top: 1, width: 1 << 31, height: 1 << 31 }])
+  confined = Clock.monotonic()
+  for _ in 0..1000 {
+    pointer.warp_to_point(pointer.point() else panic("it has a rectangle"))
+  }
+
+  Console.print(
+    "{monitors.size} monitors: placed in {placed - started}, confined in {confined - placed}, "
+      + "1,000 echoes in {Clock.monotonic() - confined}"
+  )
+}
+
 fn main() {
   for (across, down) in [(2, 1), (8, 8), (32, 32)] {
     time(across, down, "ordinary movements", 10 * mm, 1_000_000)
     time(across, down, "the longest movements", 1 << 31, 200)
+    time_layout(across, down)
   }
 }
