@@ -1,7 +1,7 @@
 # Notes
 
 ## Open questions
-- Should a warp to the pointer's own point put new settings into effect? It does, as a warp to its own pixel always has. So if `corner_size` has just shrunk and left the pointer outside the corner that it was pushing, that push is over, though the next movement might have carried it back in. This is the one limit on rule 11.
+None.
 
 ## Rules that must always hold
 1. My pointer is always on a real pixel of a screen that's plugged in, even after I unplug one.
@@ -55,5 +55,6 @@
   5. When all are placed, each moves right and down, even the first, by the least that makes rule 9 true.
 - Only where a screen ends up after step 5 has to be within 2^31 micrometers of the origin. A bezel has no upper limit of its own.
 - A pixel's point is the unit that holds its middle, and a warp to a point goes to the pixel that holds that unit's middle. A middle on a border belongs to the later unit or pixel.
-- A warp to the pointer's own point is a warp to its own pixel. A warp to any other point is refused if its pixel is outside the confinement, even if the point is inside a rectangle that the pointer was confined to.
+- A warp to the pointer's own point is a warp to its own pixel, except that a push on a corner carries on even if new settings have just left the pointer outside that corner.
+- A warp to any other point is refused if its pixel is outside the confinement, even if the point is inside a rectangle that the pointer was confined to.
 - Confining to rectangles is an ordinary confinement to the pixels whose points are inside, and stays with those pixels if the layout changes. It has one region for each rectangle and each screen with such a pixel, in that order. A rectangle may reach any distance past the screens, but is refused if it has no such pixel.

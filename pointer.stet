@@ -234,8 +234,14 @@ pub fn Pointer.warp_to_point(edit self, point: LayoutPoint) fails Problem {
   claim if succeeds and not is_echo { @current_screen().is_pixel_of(point, @position()) }
   claim @confinement() == (old self).confinement()
 
-  // Systems echo the pointer's point back, and its unit's middle may be on another pixel.
-  @warp(if @point() == point { @position() } else { @desk.pixel_for(point) })
+  // Systems echo the pointer's point back, and its unit's middle may be on another pixel. An echo
+  // mustn't end a push, as even a warp to its own pixel does if new settings have shrunk the
+  // corner.
+  if @point() != point {
+    @warp(@desk.pixel_for(point))
+  } else if @latch is not :pushing(_) {
+    @warp(@position())
+  }
 }
 
 // Keeps the pointer inside some regions, in place of any that confined it before. If it's outside

@@ -177,6 +177,13 @@ pub fn Model.warp(edit self, monitor: Monitor, pixel: Pair) {
   @was_placed(before)
 }
 
+// A warp to the pointer's own point, which ends no push.
+pub fn Model.echo(edit self) {
+  presses = copy @presses
+  @was_placed(@point)
+  @presses = presses
+}
+
 pub fn Model.confine(edit self, take regions: List<Region>) {
   before = @point
   @regions = regions

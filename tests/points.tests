@@ -79,6 +79,16 @@ test "echoes don't interrupt a push on a corner, or make it fire twice" {
   }
 }
 
+test "an echo doesn't interrupt a push on a corner that new settings have shrunk" {
+  var screens = first_desk()
+  screens[0].add_hot_corner(:top_left)
+  var pointer = pointer_at(at(1, 32, 0), screens, Settings { corner_size: 10 * mm })
+  _ = pointer.move(0, -20 * mm, 0ms)
+  pointer.configure(Settings { corner_hold: 100ms })
+  if each(false, true) { echo(edit pointer) }
+  expect pointer.move(-15 * mm, 0, 100ms).fired == :top_left
+}
+
 test "the largest rectangle converts exactly on the densest screen" {
   screen = Screen(1, columns: far, rows: 1, left: 0, top: 0, width: far, height: 1)
   var pointer = Pointer([with_rectangle(screen, rect(-far, -far, 2 * far, 2 * far))])

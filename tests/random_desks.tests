@@ -166,13 +166,13 @@ fn Twins.any_point(self, edit rng: Rng) -> LayoutPoint {
 }
 
 fn Twins.warp_to_point(edit self, point: LayoutPoint) {
-  target = if @model.layout_point() == point {
-    (@model.on, [@model.position().x, @model.position().y])
-  } else {
-    @model.monitors.filter_map(monitor => (monitor, try monitor.pixel_for(point))).first()
+  if @model.layout_point() == point {
+    @pointer.warp_to_point(point)
+    @model.echo()
+    return
   }
 
-  match target {
+  match @model.monitors.filter_map(monitor => (monitor, try monitor.pixel_for(point))).first() {
     none => expect @pointer.warp_to_point(point) fails :off_layout
     some((monitor, pixel)) if @model.allows(monitor, monitor.middle(pixel)) => {
       @pointer.warp_to_point(point)
