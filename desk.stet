@@ -135,14 +135,40 @@ pub fn Desk.pixel_for(self, point: LayoutPoint) -> Position fails Problem {
 // Returns the pixels whose points are inside some rectangles of the layout. One that has none is
 // refused, since its owner would be counting on it.
 pub fn Desk.regions_for(self, rectangles: [LayoutRect]) -> List<Region> fails Problem {
+  claim succeeds == every rectangle in rectangles { @has_pixel_in(rectangle) }
+  claim if succeeds {
+    @are_pixels_in(result, rectangles) and result.is_empty() == rectangles.is_empty()
+  }
+
+  claim if succeeds {
+    every region in result {
+      any each in @screens { screen.shows(region, each) }
+    }
+  }
+
   var regions = List<Region>()
-  for rectangle in rectangles {
-    parts = @screens.filter_map(screen => screen.region_for(rectangle))
+  for at, rectangle in rectangles {
+    invariant @are_pixels_in(regions, rectangles[..at])
+
+    parts = @screens.filter_map(each => each.region_for(rectangle))
     if parts.is_empty() { fail :off_layout }
     regions.append(parts)
   }
 
   regions
+}
+
+pub spec fn Desk.has_pixel_in(self, rectangle: LayoutRect) -> Bool {
+  any screen in @screens { screen.has_pixel_in(rectangle) }
+}
+
+// Some regions have just the pixels whose points are inside some rectangles.
+pub spec fn Desk.are_pixels_in(self, regions: [Region], rectangles: [LayoutRect]) -> Bool {
+  every position: Position {
+    regions.any(region => region.has(position)) == any rectangle in rectangles {
+      any screen in @screens { screen.has_point_in(position, rectangle) }
+    }
+  }
 }
 
 pub fn Desk.confined(self, take regions: List<Region>) -> Desk fails Problem {

@@ -144,11 +144,7 @@ pub fn Pointer.position(self) -> Position {
 }
 
 // Where the pointer is in the system's layout, unless its screen has no rectangle.
-pub fn Pointer.point(self) -> LayoutPoint? {
-  claim result == @point_of(@position())
-
-  @point_of(@position())
-}
+pub fn Pointer.point(self) -> LayoutPoint? { @point_of(@position()) }
 
 // Returns the unit of the layout that holds a pixel's middle. It's none if there's no such pixel,
 // or its screen has no rectangle.
@@ -263,6 +259,15 @@ pub fn Pointer.confine(edit self, take regions: List<Region>) fails Problem {
 // Confines the pointer to the pixels whose points are inside some rectangles of the layout. The
 // confinement stays with those pixels if the layout changes.
 pub fn Pointer.confine_to_rectangles(edit self, rectangles: [LayoutRect]) fails Problem {
+  claim succeeds
+    == (not rectangles.is_empty()
+      and every rectangle in rectangles { @desk.has_pixel_in(rectangle) })
+
+  claim if succeeds { @desk.are_pixels_in(@confinement(), rectangles) }
+  claim if succeeds {
+    not @confinement().is_empty() and @is_nearest_to(old @place.point)
+  }
+
   @confine(@desk.regions_for(rectangles))
 }
 

@@ -2,6 +2,7 @@
 import ./geometry { Corner, Direction, Point, Rect, max_length }
 import ./heading { Heading }
 import ./latch { HotCorner }
+import ./layout { LayoutPoint, LayoutRect }
 import ./pointer { Micrometers, Pointer, Position, Region, Screen, ScreenId, Settings }
 import ./walk { Course, Progress }
 
@@ -10,7 +11,9 @@ pub data Movement { dx: Micrometers, dy: Micrometers, now: Duration }
 pub type Action =
   | move(Movement)
   | warp(Position)
+  | warp_to_point(LayoutPoint)
   | confine(List<Region>)
+  | confine_to_rectangles(List<LayoutRect>)
   | release
   | arrange(List<Screen>)
   | plug(Screen)
@@ -50,7 +53,7 @@ pub fn gets_out(edit pointer: Pointer, regions: List<Region>, later: [Action]) -
     invariant not pointer.confinement().is_empty()
     invariant every region in pointer.confinement() { regions.has(region) }
 
-    if action is :confine(_) | :release { return false }
+    if action is :confine(_) | :confine_to_rectangles(_) | :release { return false }
     before = copy pointer.confinement()
     _ = perform(edit pointer, action) catch _ { false }
     if not before.any(region => pointer.screens().any(each => each.cover(region) is not none)) {
@@ -61,6 +64,47 @@ pub fn gets_out(edit pointer: Pointer, regions: List<Region>, later: [Action]) -
   }
 
   false
+}
+
+// While the pointer is confined to rectangles and the screens don't change, its point is inside
+// one.
+pub fn leaves_rectangles(edit pointer: Pointer, rectangles: [LayoutRect], later: [Action]) -> Bool {
+  claim not result
+
+  pointer.confine_to_rectangles(rectangles) catch _ { return false }
+  spec confined = pointer
+  for action in later {
+    invariant identical(pointer.desk, confined.desk)
+
+    if action is not :move(_) | :warp(_) | :warp_to_point(_) | :configure(_) { break }
+    _ = perform(edit pointer, action) catch _ { false }
+  }
+
+  not (pointer.point() is some(point) and rectangles.any(rectangle => rectangle.has(point)))
+}
+
+// However often it's done, warping to the pointer's own point is never refused, and changes
+// nothing. Like any warp, it only notices if new settings have left the pointer outside a fired
+// corner's margin.
+pub fn echoes(edit pointer: Pointer, count: Size) {
+  spec start = old pointer
+  claim succeeds and is_undisturbed(pointer, start)
+
+  for _ in 0..count {
+    invariant is_undisturbed(pointer, start)
+
+    if pointer.point() is some(point) { pointer.warp_to_point(point) }
+  }
+}
+
+spec fn is_undisturbed(pointer: Pointer, start: Pointer) -> Bool {
+  identical(pointer.desk, start.desk)
+    and pointer.settings == start.settings
+    and (pointer.place == start.place
+      and pointer.effort == start.effort
+      and pointer.heading == start.heading)
+    and (pointer.latch == start.latch
+      or (start.latch is :fired(hot) and not start.is_by(hot) and pointer.latch == :ready))
 }
 
 // With nothing in the way, the pointer goes exactly as far as it's moved.
@@ -318,7 +362,9 @@ fn perform(edit pointer: Pointer, action: Action) -> Bool {
   match action {
     :move(movement) => return pointer.move(movement.dx, movement.dy, movement.now).fired is not none
     :warp(position) => pointer.warp(position)
+    :warp_to_point(point) => pointer.warp_to_point(point)
     :confine(regions) => pointer.confine(regions)
+    :confine_to_rectangles(rectangles) => pointer.confine_to_rectangles(rectangles)
     :release => pointer.release()
     :arrange(screens) => _ = pointer.arrange(screens)
     :plug(added) => _ = pointer.plug(added)

@@ -225,15 +225,16 @@ internal fn Screen.pixel_for(self, point: LayoutPoint) -> Position? {
 
 // Returns the pixels whose points are inside a rectangle of the layout, if there are any.
 internal fn Screen.region_for(self, rectangle: LayoutRect) -> Region? {
+  claim (result is not none) == @has_pixel_in(rectangle)
   claim if result is some(region) { shows(region, self) }
   claim every position: Position {
-    (result is some(region) and region.has(position))
-      == (@point_of(position) is some(point) and rectangle.has(point))
+    (result is some(region) and region.has(position)) == @has_point_in(position, rectangle)
   }
 
   area = try @layout_area
   x = try @scale(area, :x).pixels_in(rectangle.left, rectangle.width)
   y = try @scale(area, :y).pixels_in(rectangle.top, rectangle.height)
+  prove @has_point_in(Position { screen: @id, x: x.start, y: y.start }, rectangle)
   Region {
     screen: @id,
     left: x.start,
@@ -241,6 +242,14 @@ internal fn Screen.region_for(self, rectangle: LayoutRect) -> Region? {
     width: x.end - x.start,
     height: y.end - y.start,
   }
+}
+
+internal spec fn Screen.has_pixel_in(self, rectangle: LayoutRect) -> Bool {
+  any position: Position { @has_point_in(position, rectangle) }
+}
+
+internal spec fn Screen.has_point_in(self, position: Position, rectangle: LayoutRect) -> Bool {
+  @point_of(position) is some(point) and rectangle.has(point)
 }
 
 fn Screen.scale(self, area: Rect, axis: Axis) -> Scale {
