@@ -46,6 +46,10 @@ pub data Rearrangement { position: Position, has_ended_confinement: Bool }
 // Returns a screen for each monitor, in the same order. Where they stand is a guess, so screens
 // that touch in the layout may not lead straight to each other.
 pub fn screens_from_layout(monitors: [Monitor]) -> List<Screen> fails Problem {
+  claim if succeeds {
+    monitor.are_screens_for(result, monitors) and desk.can_stand_together(result)
+  }
+
   monitor.screens_of(monitors)
 }
 
