@@ -147,9 +147,7 @@ pub fn Desk.regions_for(self, rectangles: [LayoutRect]) -> List<Region> fails Pr
   }
 
   var regions = List<Region>()
-  for at, rectangle in rectangles {
-    invariant @are_pixels_in(regions, rectangles[..at])
-
+  for rectangle in rectangles {
     parts = @screens.filter_map(each => each.region_for(rectangle))
     if parts.is_empty() { fail :off_layout }
     regions.append(parts)

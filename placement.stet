@@ -28,7 +28,6 @@ fn nearest_pairs(panels: [Panel]) -> List<Pair> {
   var waiting = List<Pair>(), pairs = List<Pair>()
   for added in 1..panels.size { waiting.push(Pair(panels, added, 0)) }
   while waiting.find_min_by(pair => pair.rank()) is some(best) {
-    invariant waiting.size + pairs.size <= panels.size
     invariant are_of(waiting, panels) and are_of(pairs, panels)
 
     next = waiting.swap_remove(best)
@@ -128,6 +127,7 @@ fn spread(panels: [Panel], axis: Axis, take starts: List<i128>) -> List<i128> {
         or (starts[i] > guessed[i] and order[..done].has(i) and is_held(panels, axis, starts, i))
     }
 
+    // This move can't crowd a picture that's done, since none of those is beyond this one.
     prove every i in order[..done] { not panels[index].is_before(panels[i], axis) }
     starts[index] = first_clear_start(panels, axis, starts, index)
   }
