@@ -1,9 +1,9 @@
 // Places random layouts by the package, and by a slow, plain reading of the five steps in NOTES.md.
 // The layouts are a few units wide, so that rectangles often touch, line up and tie.
-import arrays
 import pointer { Monitor, Pointer, screens_from_layout }
 import random { Rng }
 import ./helpers { rect }
+import ./model { map_pair }
 
 fn any_monitors(edit rng: Rng) -> List<Monitor> {
   var monitors = List<Monitor>()
@@ -115,7 +115,7 @@ fn plain_places(monitors: [Monitor]) -> List<[Int; 2]> {
 
     (_, _, added, placed) = pairs.sorted()[0]
     from = places.get(placed) else panic("it's placed")
-    places[added] = arrays.map([0, 1], axis => {
+    places[added] = map_pair([0, 1], axis => {
       beside(monitors, monitors[added], monitors[placed], axis, from[axis])
     })
   }
