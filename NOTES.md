@@ -1,7 +1,7 @@
 # Notes
 
 ## Open questions
-None.
+- Should a confined pointer go back when its screen returns? The ticket doesn't mention confinement, and a returning screen has none of the regions, so going back would break rule 3. For now it doesn't go back, and the place is forgotten. That's so even if the confinement covered the place before its screen went.
 
 ## Rules that must always hold
 1. My pointer is always on a real pixel of a screen that's plugged in, even after I unplug one.
@@ -15,6 +15,8 @@ None.
 9. When screens are made from a layout, a monitor that's wholly left of or above another in the layout is placed so on the desk, with at least both bezels between them.
 10. While I'm confined to rectangles of the layout and the screens don't change, my point is inside one.
 11. Warping to my own point, however often, never moves the pointer or interrupts a push.
+12. Once I've moved or warped the pointer to another pixel, no returning screen sends it back to a place from before that.
+13. Unplugging and plugging back a screen that the pointer isn't on, and isn't waiting for, never changes its pixel.
 
 ## Other rules
 - Screens can't overlap. Describe mirrored screens as one.
@@ -35,6 +37,10 @@ None.
 - Warping, confining and rearranging place the pointer without moving it along a path, so barriers don't stop them, and they report no crossing.
 - A warp goes to the middle of a pixel. One to the pixel that the pointer is already on doesn't move it, or interrupt a push.
 - When its screen is moved or remeasured, the pointer stays on its pixel. When the resolution changes, it keeps its fraction of the way across and down.
+- When the pointer's screen goes, its place is remembered, with no time limit. When a screen with that id comes back, the pointer is placed there, on the same pixel wherever the screen now stands, or at the same fraction of a new resolution. Then the place is forgotten.
+- The place is also forgotten when a movement or a warp ends on another pixel than it started from. Confining the pointer or changing the other screens doesn't forget it, even if that puts the pointer on another pixel.
+- Only the first place is remembered. If the screen that the pointer was sent to goes too, that one isn't waited for, even if it goes in the same call that brings the first one back.
+- A pointer that's still confined when its screen comes back doesn't go back, then or when it's released. It does go back if the same call ends the confinement.
 - A region that no longer shows on any screen is dropped from the confinement, and doesn't come back with its screen. A confinement ends with the last of its screens, and the caller is told.
 - Only leaving a screen is resisted, and where several resistances apply, the strongest counts. What the push uses up is lost, and the rest of the movement carries on.
 - A push against an edge survives sliding along it. It starts again if the pointer backs off, is placed elsewhere or pauses too long, or if the clock goes back.
@@ -43,7 +49,7 @@ None.
 - Pressure is the movement that the corner's two screen edges stop, added together. A barrier or a region's border further in doesn't make any. Corners work while the pointer is confined, if it can reach them.
 - A push on a corner starts again if the pointer leaves the corner, pushes on another or pauses too long, or if the clock goes back. Only a movement that pushes, and ends in the corner, can fire it.
 - New settings take effect when the pointer is next moved or placed. A push carries on, and all that it has pushed so far counts. A corner that has fired stays quiet until the pointer comes to rest outside the margin that's then in force.
-- Being placed outside a corner's margin counts as leaving it.
+- Being placed outside a corner's margin counts as leaving it. So a pointer that goes back to a corner with its screen can fire it again, by a whole new push.
 - On a screen that's one pixel wide or high, corners share pixels. The first that was made hot is the one that works, and none fires until the one that last fired has been left.
 - A screen's rectangle in the layout changes no movement. It can't be empty, reach more than 2^31 units from the origin, or overlap another screen's. Rectangles may touch, and a screen needn't have one.
 - If either side of a monitor's size is 0, both come from its rectangle, at 96 units to 25.4 mm, rounded down to micrometers. A size that's given has its sides swapped if it's wider than high and the pixels are higher than wide, or the reverse. A negative side is refused, even if the other is 0.
