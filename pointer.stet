@@ -5,6 +5,7 @@ pub module
 // A panic here would take down the program that drives the screens.
 must not panic
 
+import ./bookmark { Bookmark }
 import ./desk { Desk, Place }
 import ./effort { Effort }
 import ./geometry { Point }
@@ -60,6 +61,7 @@ pub type Pointer {
   internal readonly effort: Effort,
   internal readonly heading: Heading,
   internal readonly latch: Latch,
+  internal readonly bookmark: Bookmark? = none,
 }
   claim @desk.allows(@place)
 
@@ -200,6 +202,7 @@ pub fn Pointer.move(edit self, dx: Micrometers, dy: Micrometers, now: Duration) 
 
   @heading = @heading.after(dx, dy, now)
   path = trace.follow(Stroke(dx, dy), @heading, @desk, @settings, now, @place, @effort)
+  if @bookmark is not none and @desk.position_of(path.place) != @position() { @bookmark = none }
   @place = path.place
   @effort = path.effort
   fired = @latch.update(@desk.screens[@place.screen], @place.point, path.pressure, now, @settings)
@@ -217,6 +220,7 @@ pub fn Pointer.warp(edit self, position: Position) fails Problem {
 
   // Going to the middle of its own pixel would undo a slow movement, or back off from an edge.
   place = if position == @position() { @place } else { @desk.place_of(position) }
+  if position != @position() { @bookmark = none }
   @put(place, @desk)
 }
 
@@ -285,7 +289,8 @@ pub fn Pointer.release(edit self) {
 pub fn Pointer.confinement(self) -> [Region] { @desk.regions }
 
 // Replaces all the screens. The pointer moves with its screen, or if that has gone, to the nearest
-// point where it's allowed.
+// point where it's allowed. It goes back when that screen returns, unless it's confined then, or
+// has been moved or warped to another pixel since.
 pub fn Pointer.arrange(edit self, take screens: List<Screen>) -> Rearrangement fails Problem {
   claim succeeds == desk.can_stand_together(old screens)
   claim if succeeds {
@@ -296,7 +301,19 @@ pub fn Pointer.arrange(edit self, take screens: List<Screen>) -> Rearrangement f
 
   rearranged = @desk.rearranged(screens)
   has_ended_confinement = rearranged.regions.is_empty() and not @desk.regions.is_empty()
-  @put(@desk.carry(@place, rearranged), rearranged)
+  var place = @desk.carry(@place, rearranged)
+  current = @desk.screens[@place.screen]
+  if @bookmark is some(waiting) {
+    if waiting.place_on(rearranged) is some(back) {
+      // Going back mustn't take the pointer out of a confinement.
+      if rearranged.allows(back) { place = back }
+      @bookmark = none
+    }
+  } else if not rearranged.screens.any(each => each.id == current.id) {
+    @bookmark = Bookmark { screen: current, point: @place.point }
+  }
+
+  @put(place, rearranged)
   Rearrangement { position: @position(), has_ended_confinement }
 }
 

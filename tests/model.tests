@@ -41,6 +41,9 @@ pub data Model {
   // Each corner of each screen is followed separately, with the time of every step pushed into it.
   presses: Map<(Int, Corner), List<Duration>> = Map(),
   spent: Set<(Int, Corner)> = Set(),
+
+  // The monitor that the pointer is waiting for, and where it was on that.
+  awaited: (Monitor, Pair)? = none,
 }
 
 fn Monitor.end(self, axis: Int) -> Int { @start[axis] + @size[axis] }
@@ -172,7 +175,11 @@ fn shows(region: Region, screen: Int, x: Int, y: Int) -> Bool {
 
 pub fn Model.warp(edit self, monitor: Monitor, pixel: Pair) {
   before = @point
-  if monitor.id != @on.id or pixel != @on.pixel(@point) { @point = monitor.middle(pixel) }
+  if monitor.id != @on.id or pixel != @on.pixel(@point) {
+    @point = monitor.middle(pixel)
+    @awaited = none
+  }
+
   @on = monitor
   @was_placed(before)
 }
@@ -196,6 +203,19 @@ pub fn Model.arrange(edit self, take monitors: List<Monitor>) -> Rearrangement {
   was_confined = not @regions.is_empty()
   @monitors = monitors
   @regions = @regions.filter(region => @monitors.any(monitor => monitor.shows(region)))
+  if @awaited is none and @monitors.all(monitor => monitor.id != @on.id) {
+    @awaited = (@on, @point)
+  }
+
+  if @awaited is some((gone, point)) and @monitors.any(monitor => monitor.id == gone.id) {
+    if @regions.is_empty() {
+      @on = gone
+      @point = point
+    }
+
+    @awaited = none
+  }
+
   if @monitors.first_where(monitor => monitor.id == @on.id) is some(moved) {
     pixel = @on.pixel(@point)
     for axis in [0, 1] {
@@ -258,6 +278,7 @@ pub fn Model.move(edit self, by_amount: Pair, now: Duration) -> Outcome {
   }
 
   steps.sort()
+  start = @position()
   var crossings = List<Crossing>(), pressed = List<(Int, Corner)>()
   for (_, axis) in steps {
     heading = @heading(axis, signs, now)
@@ -268,6 +289,7 @@ pub fn Model.move(edit self, by_amount: Pair, now: Duration) -> Outcome {
     }
   }
 
+  if @position() != start { @awaited = none }
   @leave_corners()
   Outcome { position: @position(), crossings, fired: @press(pressed, now) }
 }

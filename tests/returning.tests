@@ -1,0 +1,168 @@
+import pointer { Monitor, Pointer, Rearrangement, Region, Screen, Settings, screens_from_layout }
+import ./helpers { at, laptop, mm, monitor, point, pointer_at, rect }
+
+// The pointer was on the monitor's (300, 960), and the monitor has been unplugged.
+fn waiting() -> Pointer {
+  var pointer = pointer_at(at(1, 300, 960), [monitor(), laptop()])
+  expect pointer.unplug(1).position == at(2, 0, 1001)
+  pointer
+}
+
+fn third() -> Screen { monitor(id: 3, left: 900 * mm) }
+
+test "the pointer goes back when its screen is plugged in again" {
+  var pointer = waiting()
+  expect pointer.plug(monitor())
+    == Rearrangement { position: at(1, 300, 960), has_ended_confinement: false }
+  expect pointer.position() == at(1, 300, 960)
+}
+
+test "it goes back when the whole list is replaced" {
+  var pointer = pointer_at(at(1, 300, 960), [monitor(), laptop()])
+  expect pointer.arrange([laptop()]).position == at(2, 0, 1001)
+  expect pointer.arrange(each([monitor(), laptop()], [laptop(), monitor()])).position
+    == at(1, 300, 960)
+}
+
+test "the place is forgotten once its screen has come back" {
+  var pointer = waiting()
+  _ = pointer.plug(monitor())
+  pointer.warp(at(2, 5, 5))
+  _ = pointer.unplug(1)
+  expect pointer.plug(monitor()).position == at(2, 5, 5)
+}
+
+test "a movement to another pixel forgets the place" {
+  var pointer = waiting()
+  _ = pointer.move(1 * mm, 0, 0s)
+  expect pointer.plug(monitor()).position == at(2, 10, 1001)
+}
+
+test "moving back again doesn't bring the place back" {
+  var pointer = waiting()
+  _ = pointer.move(1 * mm, 0, 0s)
+  _ = pointer.move(-1 * mm, 0, 0s)
+  expect pointer.plug(monitor()).position == at(2, 0, 1001)
+}
+
+test "a warp to another pixel forgets the place" {
+  var pointer = waiting()
+  pointer.warp(at(2, 5, 5))
+  expect pointer.plug(monitor()).position == at(2, 5, 5)
+}
+
+test "movements and warps that end on the same pixel keep the place, however late they come" {
+  var pointer = waiting()
+  _ = pointer.move(50, 0, 0s)
+  _ = pointer.move(-1 * mm, 0, each(0s, 100_000h))
+  pointer.warp(at(2, 0, 1001))
+  expect pointer.warp(at(2, 3000, 0)) fails :off_screen(2)
+  expect pointer.plug(monitor()).position == at(1, 300, 960)
+}
+
+test "it goes to the same pixel wherever the screen stands, and whatever its size" {
+  var pointer = waiting()
+  (width, height) = each((600 * mm, 340 * mm), (2401, 1361), (527_003, 296_001))
+  expect pointer.plug(Screen(1, 2400, 1360, 900 * mm, -70 * mm, width, height)).position
+    == at(1, 300, 960)
+}
+
+test "it keeps its fraction of the way across and down a new resolution" {
+  var pointer = waiting()
+  expect pointer.plug(Screen(1, 1200, 680, 900 * mm, 0, 600 * mm, 340 * mm)).position
+    == at(1, 150, 480)
+}
+
+test "a refused plug keeps the place, and neither a barrier nor a resistance stops the return" {
+  var pointer = waiting(), fenced = monitor()
+  pointer.configure(Settings { edge_resistance: each(0, 50 * mm) })
+  expect pointer.plug(monitor(left: 1 * mm)) fails :overlapping(2, 1)
+  fenced.add_vertical_barrier(x: 2400, top: 0, height: 1360)
+  expect pointer.plug(fenced).position == at(1, 300, 960)
+  expect pointer.move(0, 0, 0s).crossings.is_empty()
+}
+
+test "it still waits for the first screen when a second one goes" {
+  var pointer = pointer_at(at(3, 300, 960), [monitor(), laptop(), third()])
+  expect pointer.unplug(3).position == at(2, 2999, 1001)
+  expect pointer.unplug(2).position == at(1, 2399, 960)
+  expect pointer.plug(laptop()).position == at(1, 2399, 960)
+  expect pointer.plug(third()).position == at(3, 300, 960)
+}
+
+test "a screen that goes just as the first one returns isn't waited for" {
+  var pointer = waiting()
+  expect pointer.arrange([monitor()]).position == at(1, 300, 960)
+  expect pointer.plug(laptop()).position == at(1, 300, 960)
+}
+
+test "it goes back between layouts, and an echo of its point keeps the place" {
+  large = Monitor {
+    id: 1,
+    columns: 2400,
+    rows: 1360,
+    width: 600 * mm,
+    height: 340 * mm,
+    bezel: 10 * mm,
+    rectangle: rect(0, 0, 2400, 1360),
+  }
+
+  small = Monitor {
+    id: 2,
+    columns: 3000,
+    rows: 2000,
+    width: 300 * mm,
+    height: 200 * mm,
+    bezel: 5 * mm,
+    rectangle: rect(2400, 360, 1500, 1000),
+  }
+
+  var pointer = Pointer(screens_from_layout([large, small]))
+  pointer.warp_to_point(point(300, 300))
+  alone = screens_from_layout([Monitor { ..small, rectangle: rect(0, 0, 1500, 1000) }])
+  expect pointer.arrange(alone).position == at(2, 751, 751) and pointer.point() == point(375, 375)
+  pointer.warp_to_point(point(375, 375))
+  expect pointer.arrange(screens_from_layout([large, small])).position == at(1, 300, 300)
+}
+
+test "a confined pointer stays where it is, and the place is forgotten" {
+  var pointer = waiting()
+  pointer.confine([Region { screen: 2, left: 100, top: 0, width: 500, height: 500 }])
+  expect pointer.plug(monitor(left: 900 * mm)).position == at(2, 100, 499)
+  pointer.release()
+  expect pointer.plug(monitor()).position == at(2, 100, 499)
+}
+
+test "a region that went with its screen doesn't let the pointer back" {
+  var pointer = pointer_at(at(1, 5, 5), [monitor(), laptop()])
+  pointer.confine([1, 2].map(screen => Region { screen, left: 0, top: 0, width: 50, height: 50 }))
+  expect pointer.unplug(1).position == at(2, 0, 0)
+  expect pointer.plug(monitor()).position == at(2, 0, 0)
+}
+
+test "a confinement that has been released keeps the place, though it moved the pointer" {
+  var pointer = waiting()
+  pointer.confine([Region { screen: 2, left: 100, top: 0, width: 500, height: 500 }])
+  pointer.release()
+  expect pointer.plug(monitor()).position == at(1, 300, 960)
+}
+
+test "it goes back if the same call ends its confinement" {
+  var pointer = waiting()
+  pointer.confine([Region { screen: 2, left: 100, top: 0, width: 500, height: 500 }])
+  expect pointer.arrange([third(), monitor()])
+    == Rearrangement { position: at(1, 300, 960), has_ended_confinement: true }
+}
+
+test "back in a corner that had fired, it takes a whole new push to fire again" {
+  var hot = monitor()
+  hot.add_hot_corner(:top_left)
+  var pointer = pointer_at(at(1, 0, 0), [hot, laptop()])
+  for start in [0ms, 210ms] {
+    expect pointer.move(-30 * mm, 0, start).fired is none
+    expect pointer.move(-30 * mm, 0, start + 100ms).fired is none
+    expect pointer.move(-30 * mm, 0, start + 200ms).fired == :top_left
+    _ = pointer.unplug(1)
+    expect pointer.plug(hot).position == at(1, 0, 0)
+  }
+}
