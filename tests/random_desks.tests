@@ -248,8 +248,7 @@ fn Twins.plug(edit self, added: Monitor) {
   @rectangles = []
 }
 
-fn Twins.unplug(edit self, edit rng: Rng) {
-  id = @model.monitors[rng.below(@model.monitors.size)].id
+fn Twins.unplug(edit self, id: Int) {
   if @model.monitors.size == 1 {
     expect @pointer.unplug(id) fails :no_screens
     return
@@ -259,31 +258,46 @@ fn Twins.unplug(edit self, edit rng: Rng) {
   @rectangles = []
 }
 
-fn compare(seed: Int) {
-  var rng = random.new(seed)
-  var twins = Twins(any_monitors(edit rng), any_settings(edit rng))
-  for _ in 0..68 {
-    match rng.below(34) {
-      0 | 1 => twins.warp(edit rng)
-      2 => twins.confine(edit rng)
-      3 | 4 => twins.release()
-      5 => twins.rearrange(edit rng)
-      6 => twins.unplug(edit rng)
-      7 => twins.plug(any_monitor(edit rng, rng.below(8)))
-      8 => twins.configure(any_settings(edit rng))
-      9 => twins.warp_to_point(twins.any_point(edit rng))
-      10 => twins.confine_to_rectangles(edit rng)
-      else => twins.move(edit rng)
-    }
+// Makes one of some choices of call, and checks that the two still agree. All but the first 11
+// choices are movements.
+fn Twins.act(edit self, edit rng: Rng, choices: Int) {
+  match rng.below(choices) {
+    0 | 1 => @warp(edit rng)
+    2 => @confine(edit rng)
+    3 | 4 => @release()
+    5 => @rearrange(edit rng)
+    6 => @unplug(@model.monitors[rng.below(@model.monitors.size)].id)
+    7 => @plug(any_monitor(edit rng, rng.below(8)))
+    8 => @configure(any_settings(edit rng))
+    9 => @warp_to_point(@any_point(edit rng))
+    10 => @confine_to_rectangles(edit rng)
+    else => @move(edit rng)
+  }
 
-    expect twins.pointer.position() == twins.model.position()
-    expect twins.pointer.confinement() == twins.model.regions
-    expect twins.pointer.point() == twins.model.layout_point()
-    if not twins.rectangles.is_empty() {
-      expect twins.pointer.point() is some(point)
-        and twins.rectangles.any(rectangle => is_inside(point, rectangle))
-    }
+  expect @pointer.position() == @model.position()
+  expect @pointer.confinement() == @model.regions
+  expect @pointer.point() == @model.layout_point()
+  if not @rectangles.is_empty() {
+    expect @pointer.point() is some(point)
+      and @rectangles.any(rectangle => is_inside(point, rectangle))
   }
 }
 
-test "the pointer does just what the model does" { compare(each(0..12_000)) }
+test "the pointer does just what the model does" {
+  var rng = random.new(each(0..12_000))
+  var twins = Twins(any_monitors(edit rng), any_settings(edit rng))
+  for _ in 0..68 { twins.act(edit rng, choices: 34) }
+}
+
+// Most movements forget the place, so these runs have fewer of them.
+test "it does so when its screen keeps dropping out, and coming back changed or not" {
+  var rng = random.new(each(0..2000))
+  var twins = Twins(any_monitors(edit rng), any_settings(edit rng))
+  for _ in 0..12 {
+    gone = twins.model.on
+    twins.unplug(gone.id)
+    for _ in 0..rng.below(4) { twins.act(edit rng, choices: 14) }
+    twins.plug(if rng.below(2) == 0 { gone } else { any_monitor(edit rng, gone.id) })
+    twins.act(edit rng, choices: 34)
+  }
+}
