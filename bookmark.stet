@@ -8,6 +8,22 @@ pub data Bookmark { screen: Screen, point: Point } where screen.frame().has(poin
 
 // Returns the same place on a desk, if that has a screen with the same id.
 pub fn Bookmark.place_on(self, desk: Desk) -> Place? {
+  claim (result is not none) == desk.has_screen(@screen.id)
+  claim if result is some(place) {
+    desk.has(place) and @is_at(desk.screens[place.screen], place.point)
+  }
+
   index = try desk.screens.find_where(each => each.id == @screen.id)
   Place { screen: index, point: @screen.carry(@point, desk.screens[index]) }
+}
+
+// A point of a screen with the same id is in the same column and row, unless their number has
+// changed, and is just where it would be if the screen had changed without going.
+pub spec fn Bookmark.is_at(self, screen: Screen, point: Point) -> Bool {
+  if not screen.frame().has(point) { return false }
+  (before, after) = (@screen.position_at(@point), screen.position_at(point))
+  after.screen == before.screen
+    and (after.x == before.x or screen.columns() != @screen.columns())
+    and (after.y == before.y or screen.rows() != @screen.rows())
+    and point == @screen.carry(@point, screen)
 }

@@ -95,6 +95,10 @@ pub fn Desk.index_of(self, id: ScreenId) -> Size fails Problem {
   @screens.find_where(screen => screen.id == id) else fail :unknown_screen(id)
 }
 
+pub spec fn Desk.has_screen(self, id: ScreenId) -> Bool {
+  any screen in @screens { screen.id == id }
+}
+
 // Whether the place is on a real pixel.
 pub fn Desk.has(self, place: Place) -> Bool {
   place.screen < @screens.size and @screens[place.screen].frame().has(place.point)

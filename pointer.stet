@@ -64,6 +64,7 @@ pub type Pointer {
   internal readonly bookmark: Bookmark? = none,
 }
   claim @desk.allows(@place)
+  claim if @bookmark is some(waiting) { not @desk.has_screen(waiting.screen.id) }
 
   // A call that's refused changes nothing.
   claim every pub method {
@@ -80,9 +81,26 @@ pub type Pointer {
     @desk.regions == desk.still_showing(old @desk.regions, @desk.screens)
   }
 
-  // The pointer stays on its pixel if it can, even if its screen is moved or remeasured.
+  // Unless it's going back, the pointer stays on its pixel if it can, even if its screen is moved
+  // or remeasured.
   claim every pub method except [move, warp, warp_to_point] {
-    if @has_room_for(old self) { @position() == (old self).position() }
+    if @has_room_for(old self) and not @is_due_back(old self) {
+      @position() == (old self).position()
+    }
+  }
+
+  claim every pub method {
+    if @is_due_back(old self) { (old @bookmark) is some(waiting) and @is_back_at(waiting) }
+  }
+
+  // A movement or a warp forgets the place just when it ends on another pixel.
+  claim every pub method except [arrange, plug, unplug, confine, confine_to_rectangles] {
+    identical(@bookmark, if @position() == (old self).position() { old @bookmark } else { none })
+  }
+
+  // Otherwise the first place whose screen goes is kept until that screen is back.
+  claim every pub method except [move, warp, warp_to_point] {
+    identical(@bookmark, @unless_plugged_in((old @bookmark) else (old self).here()))
   }
 
   // A call that leaves the pointer on its pixel loses no part of a slow movement, or of a push.
@@ -119,7 +137,7 @@ pub fn Pointer.new(take screens: List<Screen>, settings: Settings = Settings {})
     identical(result.screens(), old screens) and result.settings == settings
   }
 
-  claim if succeeds { result.confinement().is_empty() }
+  claim if succeeds { result.confinement().is_empty() and result.bookmark is none }
 
   new_desk = Desk(screens)
   first = new_desk.screens[0]
@@ -297,23 +315,33 @@ pub fn Pointer.arrange(edit self, take screens: List<Screen>) -> Rearrangement f
     identical(@screens(), old screens) and @is_reported(result, old self)
   }
 
-  claim if succeeds { @is_rescued(old self) }
+  claim if succeeds and not @is_due_back(old self) { @is_rescued(old self) }
 
   rearranged = @desk.rearranged(screens)
   has_ended_confinement = rearranged.regions.is_empty() and not @desk.regions.is_empty()
-  var place = @desk.carry(@place, rearranged)
-  current = @desk.screens[@place.screen]
-  if @bookmark is some(waiting) {
-    if waiting.place_on(rearranged) is some(back) {
-      // Going back mustn't take the pointer out of a confinement.
-      if rearranged.allows(back) { place = back }
-      @bookmark = none
-    }
-  } else if not rearranged.screens.any(each => each.id == current.id) {
-    @bookmark = Bookmark { screen: current, point: @place.point }
+
+  // A screen's regions went when it did, so a confinement has none on a screen that returns.
+  prove if @bookmark is some(waiting) {
+    every region in rearranged.regions { region.screen != waiting.screen.id }
+  }
+
+  // The pointer wants the place that it's waiting for, or else the one that it has.
+  wanted = @bookmark.take() else @here()
+  found = wanted.place_on(rearranged)
+
+  // Going back mustn't take it out of a confinement.
+  place = if found is some(back) and rearranged.allows(back) {
+    back
+  } else {
+    @desk.carry(@place, rearranged)
+  }
+
+  prove if (old @bookmark) is not none and found is some(back) {
+    rearranged.allows(back) == rearranged.regions.is_empty()
   }
 
   @put(place, rearranged)
+  if found is none { @bookmark = wanted }
   Rearrangement { position: @position(), has_ended_confinement }
 }
 
@@ -383,6 +411,21 @@ spec fn Pointer.is_rescued(self, before: Pointer) -> Bool {
   @screens().any(each => each.id == before.position().screen) or @is_nearest_to(before.place.point)
 }
 
+// The screen that the pointer was waiting for is plugged in, and no confinement holds it back.
+internal spec fn Pointer.is_due_back(self, before: Pointer) -> Bool {
+  before.bookmark is some(waiting)
+    and @desk.has_screen(waiting.screen.id)
+    and @confinement().is_empty()
+}
+
+internal spec fn Pointer.is_back_at(self, mark: Bookmark) -> Bool {
+  mark.is_at(@current_screen(), @place.point)
+}
+
+spec fn Pointer.unless_plugged_in(self, mark: Bookmark) -> Bookmark? {
+  if @desk.has_screen(mark.screen.id) { none } else { mark }
+}
+
 spec fn Pointer.is_nearest_to(self, point: Point) -> Bool {
   every other: Place {
     if @desk.allows(other) {
@@ -402,6 +445,7 @@ spec fn Pointer.is_on_same_pixel(self, before: Pointer) -> Bool {
 // stays where it is, so that a caller can update its screens or its confinement on every frame.
 fn Pointer.put(edit self, place: Place, take new_desk: Desk) {
   proved require new_desk.allows(place)
+  proved require if @bookmark is some(waiting) { not new_desk.has_screen(waiting.screen.id) }
 
   if place.point != @place.point {
     @effort = Effort()
@@ -411,6 +455,10 @@ fn Pointer.put(edit self, place: Place, take new_desk: Desk) {
   @latch = @latch.after_arriving(new_desk.screens[place.screen], place.point, @settings)
   @desk = new_desk
   @place = place
+}
+
+internal fn Pointer.here(self) -> Bookmark {
+  Bookmark { screen: @desk.screens[@place.screen], point: @place.point }
 }
 
 // Whether the pointer is in a corner or its margin.

@@ -1,4 +1,5 @@
 // Laws about several calls. This file is only here for its proofs, and users can't import it.
+import ./desk
 import ./geometry { Corner, Direction, Point, Rect, max_length }
 import ./heading { Heading }
 import ./latch { HotCorner }
@@ -60,6 +61,8 @@ pub fn gets_out(edit pointer: Pointer, regions: List<Region>, later: [Action]) -
       return false
     }
 
+    prove not pointer.confinement().is_empty()
+    prove every region in pointer.confinement() { regions.has(region) }
     if not regions.any(region => region.has(pointer.position())) { return true }
   }
 
@@ -359,6 +362,10 @@ spec fn keeps_up(pushes: [Movement], direction: Direction, settings: Settings) -
 
 // Returns whether a corner fired.
 fn perform(edit pointer: Pointer, action: Action) -> Bool {
+  claim if action is not :confine(_) | :confine_to_rectangles(_) | :release {
+    pointer.desk.regions == desk.still_showing(old pointer.desk.regions, pointer.desk.screens)
+  }
+
   match action {
     :move(movement) => return pointer.move(movement.dx, movement.dy, movement.now).fired is not none
     :warp(position) => pointer.warp(position)
