@@ -396,7 +396,7 @@ spec fn Pointer.is_reported(self, change: Rearrangement, before: Pointer) -> Boo
 
 // The screen that the pointer was on is still there with the same resolution, and the pixel that it
 // was on is allowed.
-spec fn Pointer.has_room_for(self, before: Pointer) -> Bool {
+internal spec fn Pointer.has_room_for(self, before: Pointer) -> Bool {
   earlier = before.current_screen()
   (@confinement().is_empty() or @confinement().any(region => region.has(before.position())))
     and any each in @screens() {
@@ -407,12 +407,12 @@ spec fn Pointer.has_room_for(self, before: Pointer) -> Bool {
 }
 
 // If the screen that the pointer was on has gone, it's as near to where it was as it's allowed.
-spec fn Pointer.is_rescued(self, before: Pointer) -> Bool {
+internal spec fn Pointer.is_rescued(self, before: Pointer) -> Bool {
   @screens().any(each => each.id == before.position().screen) or @is_nearest_to(before.place.point)
 }
 
 // The screen that the pointer was waiting for is plugged in, and no confinement holds it back.
-internal spec fn Pointer.is_due_back(self, before: Pointer) -> Bool {
+spec fn Pointer.is_due_back(self, before: Pointer) -> Bool {
   before.bookmark is some(waiting)
     and @desk.has_screen(waiting.screen.id)
     and @confinement().is_empty()

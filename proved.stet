@@ -110,6 +110,75 @@ spec fn is_undisturbed(pointer: Pointer, start: Pointer) -> Bool {
       or (start.latch is :fired(hot) and not start.is_by(hot) and pointer.latch == :ready))
 }
 
+// When its screen goes, a pointer that isn't waiting for another is put back by the first call that
+// brings that screen back, unless it's confined then. Anything may be done in between, except to
+// move or warp it to another pixel. Returns whether it came to that.
+pub fn comes_back(edit pointer: Pointer, without: List<Screen>, later: [Action]) -> Bool {
+  proved require pointer.bookmark is none
+  spec start = (old pointer).here()
+  claim if result { pointer.is_back_at(start) }
+
+  id = pointer.position().screen
+  _ = pointer.arrange(without) catch _ { return false }
+  if pointer.screens().any(each => each.id == id) { return false }
+  for action in later {
+    invariant identical(pointer.bookmark, start)
+
+    if moves_or_warps(edit pointer, action) { return false }
+    if pointer.screens().any(each => each.id == id) { return pointer.confinement().is_empty() }
+  }
+
+  false
+}
+
+// Once the pointer has been moved or warped to another pixel, no returning screen sends it back to
+// a place from before that. A later change of screens leaves it on its pixel if it can, or sends it
+// to the nearest point if its screen has gone, or else puts it back where it has rested since.
+// Returns the pointer after each call from that one on, but the last.
+pub fn stays_since_moving(
+  edit pointer: Pointer,
+  first: Action,
+  later: [Action],
+  last: Action,
+) -> List<Pointer> {
+  proved require last is :arrange(_) | :plug(_) | :unplug(_)
+  claim if result.last() is some(before) {
+    (pointer.is_rescued(before)
+        and if pointer.has_room_for(before) { pointer.position() == before.position() })
+      or any since in result { pointer.is_back_at(since.here()) }
+  }
+
+  if not moves_or_warps(edit pointer, first) { return [] }
+  var states: List<Pointer> = [pointer]
+  for action in later {
+    invariant identical(states.last(), pointer)
+    invariant if pointer.bookmark is some(waiting) {
+      any since in states { identical(since.here(), waiting) }
+    }
+
+    _ = perform(edit pointer, action) catch _ { false }
+    states.push(pointer)
+  }
+
+  _ = perform(edit pointer, last) catch _ { false }
+  states
+}
+
+// Unplugging and plugging back a screen that the pointer isn't on, and isn't waiting for, never
+// changes its pixel, even if the screen comes back changed.
+pub fn is_moved_by_another_screen(edit pointer: Pointer, other: Screen) -> Bool {
+  proved require other.id != pointer.position().screen
+  claim not result
+
+  start = pointer.position()
+
+  // It's never waiting for a screen that's there to be unplugged.
+  _ = pointer.unplug(other.id) catch _ { return pointer.position() != start }
+  if pointer.position() != start { return true }
+  _ = pointer.plug(other) catch _ { return pointer.position() != start }
+  pointer.position() != start
+}
+
 // With nothing in the way, the pointer goes exactly as far as it's moved.
 pub fn crosses_open_space(edit pointer: Pointer, movement: Movement, box: Rect, end: Point) {
   proved require walk.is_open_space(pointer.desk, pointer.place.screen, box)
@@ -358,6 +427,13 @@ spec fn keeps_up(pushes: [Movement], direction: Direction, settings: Settings) -
   every at, push in pushes {
     if last_time(pushes[..at], direction) is some(time) { push.now - time <= settings.max_pause }
   }
+}
+
+// Performs an action, and returns whether it was a movement or a warp to another pixel.
+fn moves_or_warps(edit pointer: Pointer, action: Action) -> Bool {
+  before = pointer.position()
+  _ = perform(edit pointer, action) catch _ { false }
+  action is :move(_) | :warp(_) | :warp_to_point(_) and pointer.position() != before
 }
 
 // Returns whether a corner fired.
