@@ -1,5 +1,5 @@
 // Times movements on a pair of screens, and on video walls, all with barriers, controls and
-// corners. Then times the calls that work in the system's layout.
+// corners. Then times the calls that work in the system's layout, and a screen that drops out.
 import pointer { LayoutRect, Monitor, Pointer, Screen, screens_from_layout }
 import random
 
@@ -67,10 +67,20 @@ fn time_layout(across: Int, down: Int) {
   )
 }
 
+fn time_return(across: Int, down: Int) {
+  var pointer = wall(across, down)
+  (start, screen) = (pointer.position(), pointer.screens()[0])
+  started = Clock.monotonic()
+  _ = pointer.unplug(screen.id)
+  if pointer.plug(screen).position != start { panic("the pointer didn't go back") }
+  Console.print("{across * down} screens: out and back in {Clock.monotonic() - started}")
+}
+
 fn main() {
   for (across, down) in [(2, 1), (8, 8), (32, 32)] {
     time(across, down, "ordinary movements", 10 * mm, 1_000_000)
     time(across, down, "the longest movements", 1 << 31, 200)
     time_layout(across, down)
+    time_return(across, down)
   }
 }
