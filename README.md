@@ -1,5 +1,5 @@
 # pointer
-A Stet package that carries a pointer between monitors of different sizes and densities, by where they physically stand. It keeps the pointer's height at a border, bridges gaps and ledges, slows crossings near edge controls, and fires hot corners on a sustained push. You give it the screens, the movements and the time, and it does no input or output of its own.
+A Stet package that carries a pointer between monitors of different sizes and densities, by where they physically stand. It keeps the pointer's height at a border, bridges gaps and ledges, slows crossings near edge controls, and fires hot corners on a sustained push. If the pointer's screen drops out and returns, it puts the pointer back. You give it the screens, the movements and the time, and it does no input or output of its own.
 
 Add it to your program with `stet add PATH_TO_THIS_FOLDER desk/pointer`.
 
@@ -50,6 +50,11 @@ fn main() {
 
 **Where the screens stand is a guess,** by the five steps in NOTES.md. Screens that touch in the layout may not lead straight to each other. If you know where a screen stands, place it yourself and call `set_rectangle`.
 
+## When a screen drops out
+If the pointer's screen goes, by `unplug` or `arrange`, the pointer goes to the nearest point of another, and its place is remembered. The `plug` or `arrange` that brings back a screen with that id puts it there again, and returns that position. So give a monitor the same id each time.
+
+A movement or a warp that ends on another pixel forgets the place, and only the first place is remembered. **A pointer that's still confined when its screen returns doesn't go back,** since that would take it out of its confinement.
+
 ## Calls
 x grows to the right and y downward. Pixels count from their own screen's top left. A movement is a distance on the glass, so multiply a mouse's counts by your own speed, such as 250 micrometers a count. `now` is the time since any fixed moment, such as an input event's timestamp.
 
@@ -96,7 +101,8 @@ NOTES.md has the finer rules. An ordinary movement takes about 0.3 microseconds 
 These hold for every desk, every setting and movements of any speed. The claims are in pointer.stet, screen.stet and monitor.stet, and the laws about several calls are in proved.stet.
 
 - **Real pixels.** After every call, the pointer is on a real pixel of a screen that's plugged in.
-- **Placing.** Confining or changing the screens leaves the pointer on its pixel if that's still allowed and its screen keeps its resolution. If it's outside a new confinement, or its screen is unplugged, it goes to the nearest point that's allowed. If one of these, or a warp, leaves it on its pixel and its screen where it was, no part of a push or of a slow movement is lost, and nor is its heading. Placing it elsewhere forgets the heading.
+- **Placing.** Unless it's going back to a screen that has returned, confining or changing the screens leaves the pointer on its pixel if that's still allowed and its screen keeps its resolution. If it's outside a new confinement, or its screen is unplugged and it isn't going back, it goes to the nearest point that's allowed. If one of these, or a warp, leaves it on its pixel and its screen where it was, no part of a push or of a slow movement is lost, and nor is its heading. Placing it elsewhere forgets the heading.
+- **Going back.** The first place whose screen goes is remembered until that screen is back, or a movement or a warp ends on another pixel, and nothing else forgets it. When the screen is back, a pointer that isn't confined goes to it, and to the same pixel if the resolution is the same. Once it has been moved or warped to another pixel, it only ever goes back to a place where it has rested since. Unplugging and plugging back a screen that it isn't on, and isn't waiting for, never changes its pixel.
 - **Movement.** A movement ends in the same place, with the same crossings, as if it were taken one micrometer at a time by the rules in walk.stet. If the rectangle between its start and its end is on one screen, inside one region of any confinement and free of barriers, the pointer goes exactly as far as it's moved.
 - **Barriers.** None of those steps passes a barrier, so a short one catches a fast diagonal that starts and ends beyond its tips. No crossing goes through a barrier on either screen's edge, or leaps over a third screen. A ledge doesn't lead around a barrier: the pointer could have slid along the edge to an opening that's level with where it lands. Warping, confining and rearranging aren't movements, and barriers don't stop them.
 - **Confinement.** A confined pointer is always inside one of its regions. Only `confine`, `confine_to_rectangles` and `release` change those, except that a region is dropped when none of its pixels is on a screen any more. `has_ended_confinement` is true just when that drops the last one.
@@ -112,8 +118,8 @@ These hold for every desk, every setting and movements of any speed. The claims 
 The claims use the same small helpers as the code, such as the table of directions and the gap between two rectangles (geometry.stet). A slip in one of those could change both, so the tests below are what check them.
 
 ## What's only tested
-Everything else is checked by examples, and by comparing the package on 12,000 random desks with a separate model that takes each micrometer by itself. Those runs make every kind of call, and change the settings and plug screens in the middle of a push. What's only tested includes:
-- Which pixel the pointer starts on, and which allowed one it goes to when its screen's resolution changes.
+Everything else is checked by examples, and by comparing the package on 12,000 random desks with a separate model that takes each micrometer by itself. Those runs make every kind of call, and change the settings and plug screens in the middle of a push. On 2,000 more, the pointer's screen keeps dropping out and coming back. What's only tested includes:
+- Which pixel the pointer starts on, and which allowed one it goes to when its screen's resolution changes, or its screen returns with another.
 - That a push starts again when the pointer is placed elsewhere.
 - Just when a screen that lies only diagonally is reached, and that a heading ends after `max_pause` or when the clock goes back.
 - How pressure on a corner adds up over several movements while the pointer moves about inside it.
