@@ -51,6 +51,7 @@ pub fn gets_out(edit pointer: Pointer, regions: List<Region>, later: [Action]) -
 
   pointer.confine(regions) catch _ { return false }
   for action in later {
+    // The pointer is still confined, and only by regions that it was given.
     invariant not pointer.confinement().is_empty()
     invariant every region in pointer.confinement() { regions.has(region) }
 
@@ -61,7 +62,6 @@ pub fn gets_out(edit pointer: Pointer, regions: List<Region>, later: [Action]) -
       return false
     }
 
-    prove not pointer.confinement().is_empty()
     prove every region in pointer.confinement() { regions.has(region) }
     if not regions.any(region => region.has(pointer.position())) { return true }
   }
