@@ -98,20 +98,23 @@ A screen that lies only diagonally is reached by pushing into the corner that fa
 NOTES.md has the finer rules. An ordinary movement takes about 0.3 microseconds (bench/main.stet). A long one slows with the square of the number of regions or barriers that it passes: a flick through a confinement of 100 regions takes about 4 ms, and through 1,000 about 0.4 s. Placing monitors slows with the square of their number, and 1,000 take about 6 ms.
 
 ## What's proved
-These hold for every desk, every setting and movements of any speed. The claims are in pointer.stet, screen.stet and monitor.stet, and the laws about several calls are in proved.stet.
+These hold for every desk, every setting and movements of any speed. The claims are in pointer.stet, screen.stet and monitor.stet, and the laws about several calls are in proved.stet. Pushes are *steady* if the clock never goes back and no pause is longer than `max_pause`.
 
 - **Real pixels.** After every call, the pointer is on a real pixel of a screen that's plugged in.
-- **Placing.** Unless it's going back to a screen that has returned, confining or changing the screens leaves the pointer on its pixel if that's still allowed and its screen keeps its resolution. If it's outside a new confinement, or its screen is unplugged and it isn't going back, it goes to the nearest point that's allowed. If one of these, or a warp, leaves it on its pixel and its screen where it was, no part of a push or of a slow movement is lost, and nor is its heading. Placing it elsewhere forgets the heading.
-- **Going back.** The first place whose screen goes is remembered until that screen is back, or a movement or a warp ends on another pixel, and nothing else forgets it. When the screen is back, a pointer that isn't confined goes to it, and to the same pixel if the resolution is the same. Once it has been moved or warped to another pixel, it only ever goes back to a place where it has rested since. Unplugging and plugging back a screen that it isn't on, and isn't waiting for, never changes its pixel.
+- **Placing.** Confining or changing the screens leaves the pointer on its pixel, if that pixel is still allowed and its screen keeps its resolution. If it's outside a new confinement, or its screen is unplugged, it goes to the nearest point that's allowed. Going back, below, is the one exception to both.
+- **Staying put.** If a warp, a confinement or a change of screens leaves the pointer on its pixel and its screen where it was, no part of a push or of a slow movement is lost. Nor is its heading, which is the way that it last moved on each axis. Placing it at another spot on the desk forgets the heading.
+- **Going back.** When the pointer's screen goes, its place is remembered, unless it's already waiting for another screen. The place is kept until its screen is back, or a movement or a warp ends on another pixel, and nothing else forgets it. When the screen is back, a pointer that isn't confined goes to it, and to the same pixel if the resolution is the same. Once it has been moved or warped to another pixel, it only ever goes back to a place where it has rested since. Unplugging and plugging back a screen that it isn't on, and isn't waiting for, never changes its pixel.
 - **Movement.** A movement ends in the same place, with the same crossings, as if it were taken one micrometer at a time by the rules in walk.stet. If the rectangle between its start and its end is on one screen, inside one region of any confinement and free of barriers, the pointer goes exactly as far as it's moved.
 - **Barriers.** None of those steps passes a barrier, so a short one catches a fast diagonal that starts and ends beyond its tips. No crossing goes through a barrier on either screen's edge, or leaps over a third screen. A ledge doesn't lead around a barrier: the pointer could have slid along the edge to an opening that's level with where it lands. Warping, confining and rearranging aren't movements, and barriers don't stop them.
 - **Confinement.** A confined pointer is always inside one of its regions. Only `confine`, `confine_to_rectangles` and `release` change those, except that a region is dropped when none of its pixels is on a screen any more. `has_ended_confinement` is true just when that drops the last one.
 - **Height.** If a screen within `max_gap` is straight ahead of the whole pixel that a crossing leaves, the crossing lands on a pixel that's physically level with it, and doesn't leap over that screen. Any other bridge to a neighbor changes the height as little as it can.
-- **Never sticking.** An edge is open if a screen stands beside it within `max_gap` and `max_shift`, and no barrier, confinement or hot corner closes the way. Steady pushes straight at an open edge get through once they add up to more than its resistance, however gentle they are. So do steady diagonal pushes from a corner that has an open way to a screen that lies only diagonally, even if it's hot, once their parts along that way's axis add up to more than the resistance. Their two axes may take turns, if neither pauses for longer than `max_pause` and the edge doesn't also lead to a screen that stands beside it. If the corner's other edge is open too, the pointer may leave by that one first.
-- **Corners.** Only a hot corner that the pointer is in can fire. If none of their steps leads to a screen that lies only diagonally, steady pushes from a pointer that's up against it fire it when they reach `corner_pressure` and `corner_hold`, and a new push doesn't fire it sooner. After that, nothing fires until the pointer has rested outside the corner's margin, whatever is called in between, and being moved or placed there is enough. The margin reaches at least `corner_size` plus `corner_margin` from each edge, unless the middle of the screen comes first.
+- **Never sticking.** Steady pushes straight at an open edge get through once they add up to more than its resistance, however gentle they are. An edge is open if a screen stands beside it within `max_gap` and `max_shift`, and no barrier, confinement or hot corner closes the way. If several screens stand beside it, only the one that changes the height least is tried. If the way to that one is closed, the pointer stops, even though another is open.
+- **Diagonal screens.** Steady diagonal pushes get through a corner that has an open way to a screen that lies only diagonally, even if the corner is hot. Their parts across the edge that leads there have to add up to more than its resistance. The two axes may take turns, if each is steady and that edge doesn't also lead to a screen that stands beside it. If the corner's other edge is open too, the pointer may leave by that one first.
+- **Corners.** Only a hot corner that the pointer is in can fire. Steady pushes from a pointer that's up against it fire it once they reach `corner_pressure` and `corner_hold`, unless they lead to a screen that lies only diagonally. They don't fire it sooner, unless an earlier push still counts. When an earlier push stops counting is only tested.
+- **Firing once.** After a corner fires, nothing fires until the pointer has rested outside that corner's margin, whatever is called in between. Being moved or placed there is enough, so **a corner can fire again if its screen drops out and returns,** even if the hand never stopped pushing. The margin reaches at least `corner_size` plus `corner_margin` from each edge, unless the middle of the screen comes first.
 - **Screens from a layout.** If a layout is accepted, each monitor gets a screen with its id, pixels, size and rectangle, in order, and a pointer accepts those screens. A monitor that's wholly left of or above another in the layout is so on the desk, with at least both bezels between them. The last step moves none further than that takes. These rely on the standard library's sort, which isn't proved.
-- **Points.** Just the real pixels of screens with rectangles have points, and each has the unit that holds its middle. A warp to any point but the pointer's own lands on the pixel that holds that unit's middle. Warping to its own point, however often, is never refused, doesn't move it, and loses no part of a push, a slow movement or a heading.
-- **Rectangles.** Confining to rectangles allows just the pixels whose points are inside one. Through any movements, warps and changes of settings after that, the pointer's point is inside one.
+- **Points.** Just the real pixels of screens with rectangles have points, and each has the unit that holds its middle. A warp to any point but the pointer's own lands on the pixel that holds that unit's middle, if there is one and it's allowed. Warping to its own point, however often, is never refused, doesn't move it, and loses no part of a push, a slow movement or a heading.
+- **Rectangles.** Confining to rectangles allows just the pixels whose points are inside one. Through any movements, warps and changes of settings after that, the pointer's point is inside one. It can't always move to every allowed pixel: where a rectangle spans two screens and its parts aren't level on the desk, the pointer may cross only one way, or neither.
 - **Refusals.** Each call on a pointer or a screen is refused just when its arguments can't be used, and a refused call changes nothing. Only `arrange`, `plug` and `unplug` change the screens, and they change just those that they're told to. Only `configure` changes the settings.
 - **No crashes.** No call panics if its arguments fit their types, and every movement comes to an end.
 
@@ -120,7 +123,7 @@ The claims use the same small helpers as the code, such as the table of directio
 ## What's only tested
 Everything else is checked by examples, and by comparing the package on 12,000 random desks with a separate model that takes each micrometer by itself. Those runs make every kind of call, and change the settings and plug screens in the middle of a push. On 2,000 more, the pointer's screen keeps dropping out and coming back. What's only tested includes:
 - Which pixel the pointer starts on, and which allowed one it goes to when its screen's resolution changes, or its screen returns with another.
-- That a push starts again when the pointer is placed elsewhere.
+- That a push starts again when the pointer is placed elsewhere, and that a push on a corner starts again after a pause, when the clock goes back or when the pointer leaves the corner.
 - Just when a screen that lies only diagonally is reached, and that a heading ends after `max_pause` or when the clock goes back.
 - How pressure on a corner adds up over several movements while the pointer moves about inside it.
 - Where the first four steps place a monitor, and just when a layout is refused. Those are checked by examples, and on 5,000 random layouts against a plain reading of the steps.
