@@ -20,3 +20,27 @@ Each of these follows NOTES.md, but could hurt a user. The worst is first. The m
 4. **The pointer sticks at a ledge beside a screen that it may enter.** Put a second monitor at (900 mm, 0), with a barrier on its whole left edge. From the first monitor's (2399, 100), a push of 100 mm to the right goes nowhere, though the laptop touches that edge lower down and is open. It's the same without the barrier, if the pointer is confined to the first monitor and the laptop. Should an edge try the next screen when the first is closed, as rule 6 suggests?
 
 Two gaps that the owner has accepted are as described: no movement reaches the middle of an X, and barriers on two screens don't join by themselves.
+
+## 2027-01-09, second review, at 8357926
+**One small bug found.** The monitor and the laptop are those above, and the settings are the defaults unless they're given.
+
+### What I tried
+I read the code and the two earlier tickets that add features, and called the package from a separate program. I looked at pushes, clocks and reaching screens, and didn't repeat the runs above.
+- 20,000 runs on real-sized desks with barriers, controls, hot corners, confinements, unplugging and new settings. Each was repeated three times: mirrored, moved as far as the desk's limit, with other ids and with the clock offset. Every position, crossing and firing agreed.
+- Every way out of every edge pixel, on 700,000 small desks of 2 to 8 screens. With up to four, every screen can be reached. With more, about 1 desk in 3,000 has one that can't, and those that I looked at are the accepted X. That also happens where a corner's edge leads over a ledge, though rule 6 says "straight".
+- The same on 100,000 desks with every corner hot, which found case 5 below.
+- 3.6 million long movements, most with a small `max_gap`. None came back to a screen that it had left.
+- Clocks that go back, a shaky push, and a flick along 1,000 controls, which takes 7 ms.
+
+### Bugs
+1. **A push can carry on after the clock goes back,** if a movement that doesn't push comes in between. NOTES.md says that a push on an edge or on a corner starts again "if the clock goes back", and README.md says so of corners. A heading is forgotten in just this case. The harm is small: a crossing or a firing comes early, for a caller whose timestamps arrive out of order, as two devices' may. For both inputs, make the monitor's top left hot, and set `edge_resistance` to 20 mm.
+   - **Edge.** Warp to the monitor's (2399, 960). Move (15 mm, 0) at 1,000 ms, (0, 1 mm) at 1,100 ms and (15 mm, 0) at 1,050 ms. The pointer should stay at (2399, 964), since the new push is only 15 mm. It crosses to the laptop's (98, 1011).
+   - **Corner.** Warp to the monitor's (0, 0). Move (-10 mm, 0) at 1,000 ms and at 1,100 ms, (0, 1 mm) at 0 ms, and (-10 mm, 0) at 1,200 ms. Nothing should fire, since the new push is only 10 mm and has lasted no time. The last movement fires the corner.
+
+   Each gives the right answer if the (0, 1 mm) also pushes by one micrometer.
+
+### For the owner to decide
+These follow NOTES.md too, and are numbered on from the four above.
+
+5. **Hot corners can cut off a whole screen that overlaps its neighbors by 3 mm or less.** Make screens from a layout of three monitors like screen 1, without bezels, whose rectangles start at (0, 1355), (2400, 0) and (4800, 1355). So the middle one is raised, and five units short of lying diagonally. Make the left one's top right and the right one's top left hot. In 200,000 random gestures the pointer never entered the middle one, and without the hot corners it did 13,785 times. With 1360 or 1340 in place of 1355, it gets in, hot or not. Should a corner give way to a screen that only its own pixels lead to, as it does to a diagonal one?
+6. **A tremor that's too small to see keeps a resistant edge shut.** Give the monitor the control (2384, 0, 16, 1360), and warp to its (2399, 960). Move (1 mm, 0) every 10 ms, but make every 15th movement (-1 micrometer, 0). After 10 s and over 900 mm of pushing, the pointer hasn't crossed, or once left its pixel. With (0, 0) for those, it crosses on the 22nd. A push on a corner lasts until the pointer leaves the corner. Should backing off from an edge count only once the pointer leaves its pixel?
