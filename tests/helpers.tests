@@ -1,4 +1,4 @@
-import pointer { LayoutPoint, LayoutRect, Pointer, Position, Screen, Settings }
+import pointer { LayoutPoint, LayoutRect, Pointer, Position, Region, Screen, Settings }
 
 pub const mm = 1000
 
@@ -30,6 +30,10 @@ pub fn first_desk() -> List<Screen> {
     with_rectangle(monitor(), rect(0, 0, 2400, 1360)),
     with_rectangle(laptop(left: 615 * mm), rect(2400, 360, 1500, 1000)),
   ]
+}
+
+pub fn whole(screen: Screen) -> Region {
+  Region { screen: screen.id, left: 0, top: 0, width: screen.columns(), height: screen.rows() }
 }
 
 pub fn at(screen: Int, x: Int, y: Int) -> Position { Position { screen, x, y } }

@@ -1,5 +1,5 @@
 import pointer { Monitor, Pointer, Rearrangement, Region, Screen, Settings, screens_from_layout }
-import ./helpers { at, laptop, mm, monitor, point, pointer_at, rect }
+import ./helpers { at, laptop, mm, monitor, point, pointer_at, rect, whole }
 
 // The pointer was on the monitor's (300, 960), and the monitor has been unplugged.
 fn waiting() -> Pointer {
@@ -152,6 +152,69 @@ test "it goes back if the same call ends its confinement" {
   pointer.confine([Region { screen: 2, left: 100, top: 0, width: 500, height: 500 }])
   expect pointer.arrange([third(), monitor()])
     == Rearrangement { position: at(1, 300, 960), has_ended_confinement: true }
+}
+
+// The same as waiting(), but the pointer was confined to both screens first.
+fn waiting_confined() -> Pointer {
+  var pointer = pointer_at(at(1, 300, 960), [monitor(), laptop()])
+  pointer.confine([whole(monitor()), whole(laptop())])
+  expect pointer.unplug(1).position == at(2, 0, 1001) and pointer.confinement() == [whole(laptop())]
+  pointer
+}
+
+test "a confined pointer goes back with its screen, which has its regions again" {
+  var pointer = waiting_confined()
+  expect pointer.plug(monitor())
+    == Rearrangement { position: at(1, 300, 960), has_ended_confinement: false }
+  expect pointer.confinement() == [whole(monitor()), whole(laptop())]
+}
+
+test "a confined pointer that has moved on can cross to the screen that came back" {
+  var pointer = waiting_confined()
+  _ = pointer.move(1 * mm, 0, 10ms)
+  expect pointer.plug(monitor()).position == at(2, 10, 1001)
+  expect pointer.move(-2 * mm, 0, 20ms).position == at(1, 2396, 960)
+}
+
+test "confining anew discards the regions of a screen that's away" {
+  var pointer = waiting_confined()
+  pointer.confine([whole(laptop())])
+  expect pointer.plug(monitor()).position == at(2, 0, 1001)
+  expect pointer.move(-500 * mm, 0, 10ms).position == at(2, 0, 1001)
+}
+
+test "releasing discards them too" {
+  var pointer = waiting_confined()
+  pointer.release()
+  expect pointer.plug(monitor()).position == at(1, 300, 960) and pointer.confinement() == []
+}
+
+test "a confinement lasts if one of its screens returns just as the other goes" {
+  var pointer = waiting_confined()
+  expect pointer.arrange([monitor()])
+    == Rearrangement { position: at(1, 300, 960), has_ended_confinement: false }
+  expect pointer.confinement() == [whole(monitor())]
+}
+
+test "a confinement that has ended doesn't come back with its screen" {
+  var pointer = pointer_at(at(1, 300, 960), [monitor(), laptop()])
+  pointer.confine([whole(monitor())])
+  expect pointer.unplug(1).has_ended_confinement
+  expect pointer.plug(monitor()).position == at(1, 300, 960)
+  expect pointer.move(600 * mm, 0, 10ms).position == at(2, 751, 1001)
+}
+
+test "a region that a lower resolution hides counts again when it shows" {
+  right = Region { ..whole(monitor()), left: 1200 }
+  var pointer = pointer_at(at(1, 2000, 960), [monitor(), laptop()])
+  pointer.confine([right, whole(laptop())])
+  _ = pointer.unplug(1)
+  expect pointer.plug(Screen(1, 1200, 680, 0, 0, 600 * mm, 340 * mm)).position == at(2, 0, 1001)
+  expect pointer.confinement() == [whole(laptop())]
+
+  // The place was outside the confinement when its screen returned, so it's forgotten.
+  expect pointer.plug(monitor()).position == at(2, 0, 1001)
+  expect pointer.confinement() == [right, whole(laptop())]
 }
 
 test "back in a corner that had fired, it takes a whole new push to fire again" {
