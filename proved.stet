@@ -69,6 +69,29 @@ pub fn gets_out(edit pointer: Pointer, regions: List<Region>, later: [Action]) -
   false
 }
 
+// For as long as a confinement lasts, it has all the regions that it was given and that show, in
+// their order, whatever the screens did in between. Returns whether it has lasted.
+pub fn keeps_regions(edit pointer: Pointer, regions: List<Region>, later: [Action]) -> Bool {
+  claim if result {
+    pointer.confinement() == desk.still_showing(regions, pointer.screens())
+  }
+
+  pointer.confine(regions) catch _ { return false }
+  for action in later {
+    invariant pointer.confinement() == desk.still_showing(regions, pointer.screens())
+
+    if action is :confine(_) | :confine_to_rectangles(_) | :release { return false }
+    _ = perform(edit pointer, action) catch _ { false }
+    if not any_shows(regions, pointer.screens()) { return false }
+  }
+
+  true
+}
+
+fn any_shows(regions: [Region], screens: [Screen]) -> Bool {
+  regions.any(region => screens.any(each => each.cover(region) is not none))
+}
+
 // While the pointer is confined to rectangles and the screens don't change, its point is inside
 // one.
 pub fn leaves_rectangles(edit pointer: Pointer, rectangles: [LayoutRect], later: [Action]) -> Bool {

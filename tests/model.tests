@@ -32,6 +32,8 @@ pub data Model {
   settings: Settings,
   on: Monitor,
   point: Pair,
+
+  // All that the latest confinement was given, until it ends.
   regions: List<Region> = [],
   shoves: [Shove?; 2] = [none, none],
 
@@ -162,6 +164,10 @@ pub fn Model.position(self) -> Position { @on.position(@point) }
 
 pub fn Model.layout_point(self) -> LayoutPoint? { @on.point_of(@on.pixel(@point)) }
 
+pub fn Model.confinement(self) -> List<Region> {
+  @regions.filter(region => @monitors.any(monitor => monitor.shows(region)))
+}
+
 pub fn Model.allows(self, monitor: Monitor, point: Pair) -> Bool {
   [x, y] = monitor.pixel(point)
   @regions.is_empty() or @regions.any(region => shows(region, monitor.id, x, y))
@@ -202,13 +208,14 @@ pub fn Model.arrange(edit self, take monitors: List<Monitor>) -> Rearrangement {
   before = @point
   was_confined = not @regions.is_empty()
   @monitors = monitors
-  @regions = @regions.filter(region => @monitors.any(monitor => monitor.shows(region)))
+  if @confinement().is_empty() { @regions.clear() }
   if @awaited is none and @monitors.all(monitor => monitor.id != @on.id) {
     @awaited = (@on, @point)
   }
 
-  if @awaited is some((gone, point)) and @monitors.any(monitor => monitor.id == gone.id) {
-    if @regions.is_empty() {
+  if @awaited is some((gone, point))
+      and @monitors.first_where(monitor => monitor.id == gone.id) is some(back) {
+    if @allows(back, gone.carry(point, back)) {
       @on = gone
       @point = point
     }
@@ -217,14 +224,7 @@ pub fn Model.arrange(edit self, take monitors: List<Monitor>) -> Rearrangement {
   }
 
   if @monitors.first_where(monitor => monitor.id == @on.id) is some(moved) {
-    pixel = @on.pixel(@point)
-    for axis in [0, 1] {
-      @point[axis] =
-        moved.start[axis] + (@point[axis] - @on.start[axis]) * moved.size[axis] / @on.size[axis]
-      while moved.pixels[axis] == @on.pixels[axis] and moved.pixel(@point)[axis] != pixel[axis] {
-        @point[axis] += (pixel[axis] - moved.pixel(@point)[axis]).sign()
-      }
-    }
+    @point = @on.carry(@point, moved)
   }
 
   @settle()
@@ -233,6 +233,21 @@ pub fn Model.arrange(edit self, take monitors: List<Monitor>) -> Rearrangement {
     position: @position(),
     has_ended_confinement: was_confined and @regions.is_empty(),
   }
+}
+
+// Where a point goes when the monitor is described anew.
+fn Monitor.carry(self, point: Pair, moved: Monitor) -> Pair {
+  pixel = @pixel(point)
+  var carried = point
+  for axis in [0, 1] {
+    carried[axis] =
+      moved.start[axis] + (point[axis] - @start[axis]) * moved.size[axis] / @size[axis]
+    while moved.pixels[axis] == @pixels[axis] and moved.pixel(carried)[axis] != pixel[axis] {
+      carried[axis] += (pixel[axis] - moved.pixel(carried)[axis]).sign()
+    }
+  }
+
+  carried
 }
 
 fn Monitor.shows(self, region: Region) -> Bool {

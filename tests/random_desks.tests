@@ -275,7 +275,7 @@ fn Twins.act(edit self, edit rng: Rng, choices: Int) {
   }
 
   expect @pointer.position() == @model.position()
-  expect @pointer.confinement() == @model.regions
+  expect @pointer.confinement() == @model.confinement()
   expect @pointer.point() == @model.layout_point()
   if not @rectangles.is_empty() {
     expect @pointer.point() is some(point)
