@@ -1,12 +1,9 @@
 # Notes
 
-## Open questions
-- Should a confined pointer go back when its screen returns? The ticket doesn't mention confinement, and a returning screen has none of the regions, so going back would break rule 3. For now it doesn't go back, and the place is forgotten. That's so even if the confinement covered the place before its screen went.
-
 ## Rules that must always hold
 1. My pointer is always on a real pixel of a screen that's plugged in, even after I unplug one.
 2. However fast I move, the pointer never jumps a barrier.
-3. A confined pointer never gets out.
+3. A confined pointer is always inside a region of my latest confinement. While that lasts, a screen that drops out and returns unchanged has all its regions again.
 4. A corner fires once per push, and not again until I've left it.
 5. When I cross to a screen that's straight ahead, the pointer keeps its physical height.
 6. The pointer never sticks where there's a way on: gaps and ledges are bridged, and a resistant edge gives way if I keep pushing. The limit is that rule 5 wins. If both edges of the corner that faces a diagonal screen lead straight to other screens, the pointer goes to those, so no movement reaches the middle one of five screens that stand in an X.
@@ -40,8 +37,8 @@
 - When the pointer's screen goes, its place is remembered, with no time limit. When a screen with that id comes back, the pointer is placed there, on the same pixel wherever the screen now stands, or at the same fraction of a new resolution. Then the place is forgotten.
 - The place is also forgotten when a movement or a warp ends on another pixel than it started from. Confining the pointer or changing the other screens doesn't forget it, even if that puts the pointer on another pixel.
 - Only the first place is remembered. If the screen that the pointer was sent to goes too, that one isn't waited for, even if it goes in the same call that brings the first one back.
-- A pointer that's still confined when its screen comes back doesn't go back, then or when it's released. It does go back if the same call ends the confinement.
-- A region that no longer shows on any screen is dropped from the confinement, and doesn't come back with its screen. A confinement ends with the last of its screens, and the caller is told.
+- A confined pointer goes back with its screen if the place is inside the confinement after that call, or the call ends the confinement. Otherwise it doesn't, then or later, since the place is forgotten.
+- A region that stops showing counts again as soon as it shows again. Confining anew or releasing discards all the old regions. So does a call after which none shows, which ends the confinement and says so.
 - Only leaving a screen is resisted, and where several resistances apply, the strongest counts. What the push uses up is lost, and the rest of the movement carries on.
 - A push against an edge survives sliding along it. It starts again if the pointer backs off, is placed elsewhere or pauses too long, or if the clock goes back.
 - A hot corner doesn't hold a step that would lead to a screen that lies only diagonally, were the corner not hot. That step meets the usual resistance, and makes no pressure. The corner holds every other step: a straight push, a diagonal one whose way is closed, and one to a screen that stands beside it.

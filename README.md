@@ -53,7 +53,7 @@ fn main() {
 ## When a screen drops out
 If the pointer's screen goes, by `unplug` or `arrange`, the pointer goes to the nearest point of another, and its place is remembered. The `plug` or `arrange` that brings back a screen with that id puts it there again, and returns that position. So give a monitor the same id each time.
 
-A movement or a warp that ends on another pixel forgets the place, and only the first place is remembered. **A pointer that's still confined when its screen returns doesn't go back,** since that would take it out of its confinement.
+A movement or a warp that ends on another pixel forgets the place, and only the first place is remembered. A confinement keeps the regions of a screen that's away, so long as another of its regions shows. **A confined pointer goes back only if the place is inside its confinement.**
 
 ## Calls
 x grows to the right and y downward. Pixels count from their own screen's top left. A movement is a distance on the glass, so multiply a mouse's counts by your own speed, such as 250 micrometers a count. `now` is the time since any fixed moment, such as an input event's timestamp.
@@ -78,7 +78,7 @@ x grows to the right and y downward. Pixels count from their own screen's top le
 | `confine_to_rectangles(rectangles)` | Confines it to the pixels whose points are inside some rectangles of the layout. It stays with those pixels if the layout changes. |
 | `plug(screen)`, `unplug(id)`, `arrange(screens)` | Changes the screens, and returns the new `position` and `has_ended_confinement`. To change a screen's barriers, controls, corners or rectangle, plug it again. |
 | `configure(settings)` | Changes the settings. |
-| `position()`, `screens()`, `confinement()`, `settings` | Reads the state. |
+| `position()`, `screens()`, `confinement()`, `settings` | Reads the state. The confinement is the regions that show, in their given order. |
 
 A call that's refused fails with a `Problem`, and changes nothing. Screens can't overlap, on the desk or in the layout, and the last one can't be unplugged. Lengths go up to 2^31 micrometers, which is over 2 km, and a screen's rectangle stays within 2^31 units of the origin. A movement or a setting has that range in its type, so test a number that you don't trust with `Micrometers.of(n)` or `Length.of(n)`.
 
@@ -103,10 +103,10 @@ These hold for every desk, every setting and movements of any speed. The claims 
 - **Real pixels.** After every call, the pointer is on a real pixel of a screen that's plugged in.
 - **Placing.** Confining or changing the screens leaves the pointer on its pixel, if that pixel is still allowed and its screen keeps its resolution. If it's outside a new confinement, or its screen is unplugged, it goes to the nearest point that's allowed. Going back, below, is the one exception to both.
 - **Staying put.** If a warp, a confinement or a change of screens leaves the pointer on its pixel and its screen where it was, no part of a push or of a slow movement is lost. Nor is its heading, which is the way that it last moved on each axis. Placing it at another spot on the desk forgets the heading.
-- **Going back.** When the pointer's screen goes, its place is remembered, unless it's already waiting for another screen. The place is kept until its screen is back, or a movement or a warp ends on another pixel, and nothing else forgets it. When the screen is back, a pointer that isn't confined goes to it, and to the same pixel if the resolution is the same. Once it has been moved or warped to another pixel, it only ever goes back to a place where it has rested since. Unplugging and plugging back a screen that it isn't on, and isn't waiting for, never changes its pixel.
+- **Going back.** When the pointer's screen goes, its place is remembered, unless it's already waiting for another screen. The place is kept until its screen is back, or a movement or a warp ends on another pixel, and nothing else forgets it. When the screen is back, the pointer goes to it, and to the same pixel if the resolution is the same, unless the place is outside its confinement. Once it has been moved or warped to another pixel, it only ever goes back to a place where it has rested since. Unplugging and plugging back a screen that it isn't on, and isn't waiting for, never changes its pixel.
 - **Movement.** A movement ends in the same place, with the same crossings, as if it were taken one micrometer at a time by the rules in walk.stet. If the rectangle between its start and its end is on one screen, inside one region of any confinement and free of barriers, the pointer goes exactly as far as it's moved.
 - **Barriers.** None of those steps passes a barrier, so a short one catches a fast diagonal that starts and ends beyond its tips. No crossing goes through a barrier on either screen's edge, or leaps over a third screen. A ledge doesn't lead around a barrier: the pointer could have slid along the edge to an opening that's level with where it lands. Warping, confining and rearranging aren't movements, and barriers don't stop them.
-- **Confinement.** A confined pointer is always inside one of its regions. Only `confine`, `confine_to_rectangles` and `release` change those, except that a region is dropped when none of its pixels is on a screen any more. `has_ended_confinement` is true just when that drops the last one.
+- **Confinement.** A confined pointer is always inside a region of its latest confinement. That has just the given regions that show, in their order, so a screen that drops out and returns unchanged has all its regions again. It lasts until `confine`, `confine_to_rectangles` or `release`, or until none of its regions shows. `has_ended_confinement` is true just in that last case.
 - **Height.** If a screen within `max_gap` is straight ahead of the whole pixel that a crossing leaves, the crossing lands on a pixel that's physically level with it, and doesn't leap over that screen. Any other bridge to a neighbor changes the height as little as it can.
 - **Never sticking.** Steady pushes straight at an open edge get through once they add up to more than its resistance, however gentle they are. An edge is open if a screen stands beside it within `max_gap` and `max_shift`, and no barrier, confinement or hot corner closes the way. If several screens stand beside it, only the one that changes the height least is tried. If the way to that one is closed, the pointer stops, even though another is open.
 - **Diagonal screens.** Steady diagonal pushes get through a corner that has an open way to a screen that lies only diagonally, even if the corner is hot. Their parts across the edge that leads there have to add up to more than its resistance. The two axes may take turns, if each is steady and that edge doesn't also lead to a screen that stands beside it. If the corner's other edge is open too, the pointer may leave by that one first.

@@ -9,6 +9,7 @@ pub data Bookmark { screen: Screen, point: Point } where screen.frame().has(poin
 // Returns the same place on a desk, if that has a screen with the same id.
 pub fn Bookmark.place_on(self, desk: Desk) -> Place? {
   claim (result is not none) == desk.has_screen(@screen.id)
+  claim (result is some(place) and desk.allows(place)) == @is_allowed_on(desk)
   claim if result is some(place) {
     desk.has(place) and @is_at(desk.screens[place.screen], place.point)
   }
@@ -26,4 +27,14 @@ pub spec fn Bookmark.is_at(self, screen: Screen, point: Point) -> Bool {
     and (after.x == before.x or screen.columns() != @screen.columns())
     and (after.y == before.y or screen.rows() != @screen.rows())
     and point == @screen.carry(@point, screen)
+}
+
+// The desk has a screen with the same id, and the place's pixel on that is inside any confinement.
+pub spec fn Bookmark.is_allowed_on(self, desk: Desk) -> Bool {
+  opaque
+  any screen in desk.screens {
+    pixel = screen.position_at(@screen.carry(@point, screen))
+    screen.id == @screen.id
+      and (desk.regions.is_empty() or desk.regions.any(region => region.has(pixel)))
+  }
 }

@@ -4,9 +4,17 @@ import ./layout { LayoutPoint, LayoutRect }
 import ./problem { Problem, ScreenId }
 import ./screen { Position, Region, Screen }
 
-// The pointer is confined to the regions, unless there are none.
-pub type Desk { pub readonly screens: List<Screen>, pub readonly regions: List<Region> = [] }
+pub type Desk {
+  pub readonly screens: List<Screen>,
+
+  // All of the confinement's regions, since one that doesn't show now may show again.
+  pub readonly given: List<Region> = [],
+
+  // Those that show. The pointer is confined to them, unless there are none.
+  pub readonly regions: List<Region> = [],
+}
   claim can_stand_together(@screens)
+  claim @regions == still_showing(@given, @screens) and @regions.is_empty() == @given.is_empty()
   claim every region in @regions {
     any screen in @screens { screen.cover(region) is not none }
   }
@@ -55,15 +63,17 @@ pub fn Desk.new(take screens: List<Screen>) -> Desk fails Problem {
   Desk { screens }
 }
 
-// Returns a desk of other screens, which keeps the regions that still show on one of them.
+// Returns a desk of other screens, which keeps the confinement if any of it shows on them.
 pub fn Desk.rearranged(self, take screens: List<Screen>) -> Desk fails Problem {
   claim succeeds == can_stand_together(old screens)
   claim if succeeds { identical(result.screens, old screens) }
-  claim if succeeds { result.regions == still_showing(@regions, old screens) }
+  claim if succeeds { result.regions == still_showing(@given, old screens) }
+  claim if succeeds { result.regions.is_empty() or result.given == @given }
 
   desk = Desk(screens)
-  regions = @regions.filter(region => desk.screens.any(screen => screen.cover(region) is not none))
-  Desk { screens: desk.screens, regions }
+  regions = @given.filter(region => desk.screens.any(screen => screen.cover(region) is not none))
+  if regions.is_empty() { return desk }
+  Desk { screens: desk.screens, given: @given, regions }
 }
 
 // The regions that have a pixel on one of some screens.
@@ -180,7 +190,9 @@ pub fn Desk.confined(self, take regions: List<Region>) -> Desk fails Problem {
     })
 
   claim if succeeds {
-    identical(result.screens, @screens) and result.regions == old regions
+    identical(result.screens, @screens)
+      and result.given == old regions
+      and result.regions == old regions
   }
 
   if regions.is_empty() { fail :no_regions }
@@ -188,10 +200,13 @@ pub fn Desk.confined(self, take regions: List<Region>) -> Desk fails Problem {
     if @screens[@index_of(region.screen)].cover(region) is none { fail :off_screen(region.screen) }
   }
 
-  Desk { screens: @screens, regions }
+  Desk { screens: @screens, given: regions, regions }
 }
 
-pub fn Desk.release(edit self) { @regions.clear() }
+pub fn Desk.release(edit self) {
+  @given.clear()
+  @regions.clear()
+}
 
 // Returns a distance that the pointer can go on its screen while staying where it's allowed. It's 0
 // only if the next step isn't allowed, but may stop short where one region runs into another.

@@ -41,7 +41,7 @@ pub type Settings = settings.Settings
 // is on the screen where the pointer now is.
 pub data Outcome { position: Position, crossings: List<Crossing>, fired: Corner? }
 
-// What came of a change to the screens. A confinement ends when none of its regions is left.
+// What came of a change to the screens. A confinement ends when none of its regions shows.
 pub data Rearrangement { position: Position, has_ended_confinement: Bool }
 
 // Returns a screen for each monitor, in the same order. Where they stand is a guess, so screens
@@ -76,9 +76,10 @@ pub type Pointer {
     identical(@desk.screens, old @desk.screens)
   }
 
-  // Only the caller lifts a confinement. Otherwise a region stays for as long as any of it shows.
+  // Unless the caller lifts it, a confinement keeps all its regions for as long as any one shows.
   claim every pub method except [confine, confine_to_rectangles, release] {
-    @desk.regions == desk.still_showing(old @desk.regions, @desk.screens)
+    @desk.regions == desk.still_showing(old @desk.given, @desk.screens)
+      and (@desk.regions.is_empty() or @desk.given == old @desk.given)
   }
 
   // Unless it's going back, the pointer stays on its pixel if it can, even if its screen is moved
@@ -275,7 +276,9 @@ pub fn Pointer.confine(edit self, take regions: List<Region>) fails Problem {
     })
 
   claim if succeeds {
-    @confinement() == old regions and @is_nearest_to(old @place.point)
+    @confinement() == old regions
+      and @desk.given == old regions
+      and @is_nearest_to(old @place.point)
   }
 
   confined = @desk.confined(regions)
@@ -289,7 +292,10 @@ pub fn Pointer.confine_to_rectangles(edit self, rectangles: [LayoutRect]) fails 
     == (not rectangles.is_empty()
       and every rectangle in rectangles { @desk.has_pixel_in(rectangle) })
 
-  claim if succeeds { @desk.are_pixels_in(@confinement(), rectangles) }
+  claim if succeeds {
+    @desk.are_pixels_in(@confinement(), rectangles) and @desk.given == @confinement()
+  }
+
   claim if succeeds {
     not @confinement().is_empty() and @is_nearest_to(old @place.point)
   }
@@ -303,12 +309,12 @@ pub fn Pointer.release(edit self) {
   @desk.release()
 }
 
-// This is empty while the pointer is free.
+// The regions that show, in the order that they were given. It's empty while the pointer is free.
 pub fn Pointer.confinement(self) -> [Region] { @desk.regions }
 
 // Replaces all the screens. The pointer moves with its screen, or if that has gone, to the nearest
-// point where it's allowed. It goes back when that screen returns, unless it's confined then, or
-// has been moved or warped to another pixel since.
+// point where it's allowed. It goes back when that screen returns, unless the place is outside its
+// confinement then, or it has been moved or warped to another pixel since.
 pub fn Pointer.arrange(edit self, take screens: List<Screen>) -> Rearrangement fails Problem {
   claim succeeds == desk.can_stand_together(old screens)
   claim if succeeds {
@@ -320,11 +326,6 @@ pub fn Pointer.arrange(edit self, take screens: List<Screen>) -> Rearrangement f
   rearranged = @desk.rearranged(screens)
   has_ended_confinement = rearranged.regions.is_empty() and not @desk.regions.is_empty()
 
-  // A screen's regions went when it did, so a confinement has none on a screen that returns.
-  prove if @bookmark is some(waiting) {
-    every region in rearranged.regions { region.screen != waiting.screen.id }
-  }
-
   // The pointer wants the place that it's waiting for, or else the one that it has.
   wanted = @bookmark.take() else @here()
   found = wanted.place_on(rearranged)
@@ -334,10 +335,6 @@ pub fn Pointer.arrange(edit self, take screens: List<Screen>) -> Rearrangement f
     back
   } else {
     @desk.carry(@place, rearranged)
-  }
-
-  prove if (old @bookmark) is not none and found is some(back) {
-    rearranged.allows(back) == rearranged.regions.is_empty()
   }
 
   @put(place, rearranged)
@@ -413,9 +410,7 @@ internal spec fn Pointer.is_rescued(self, before: Pointer) -> Bool {
 
 // The screen that the pointer was waiting for is plugged in, and no confinement holds it back.
 spec fn Pointer.is_due_back(self, before: Pointer) -> Bool {
-  before.bookmark is some(waiting)
-    and @desk.has_screen(waiting.screen.id)
-    and @confinement().is_empty()
+  before.bookmark is some(waiting) and waiting.is_allowed_on(@desk)
 }
 
 internal spec fn Pointer.is_back_at(self, mark: Bookmark) -> Bool {

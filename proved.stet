@@ -51,18 +51,12 @@ pub fn gets_out(edit pointer: Pointer, regions: List<Region>, later: [Action]) -
 
   pointer.confine(regions) catch _ { return false }
   for action in later {
-    // The pointer is still confined, and only by regions that it was given.
     invariant not pointer.confinement().is_empty()
-    invariant every region in pointer.confinement() { regions.has(region) }
+    invariant pointer.desk.given == regions
 
     if action is :confine(_) | :confine_to_rectangles(_) | :release { return false }
-    before = copy pointer.confinement()
     _ = perform(edit pointer, action) catch _ { false }
-    if not before.any(region => pointer.screens().any(each => each.cover(region) is not none)) {
-      return false
-    }
-
-    prove every region in pointer.confinement() { regions.has(region) }
+    if not any_shows(regions, pointer.screens()) { return false }
     if not regions.any(region => region.has(pointer.position())) { return true }
   }
 
@@ -78,7 +72,7 @@ pub fn keeps_regions(edit pointer: Pointer, regions: List<Region>, later: [Actio
 
   pointer.confine(regions) catch _ { return false }
   for action in later {
-    invariant pointer.confinement() == desk.still_showing(regions, pointer.screens())
+    invariant pointer.desk.given == regions
 
     if action is :confine(_) | :confine_to_rectangles(_) | :release { return false }
     _ = perform(edit pointer, action) catch _ { false }
@@ -134,12 +128,12 @@ spec fn is_undisturbed(pointer: Pointer, start: Pointer) -> Bool {
 }
 
 // When its screen goes, a pointer that isn't waiting for another is put back by the first call that
-// brings that screen back, unless it's confined then. Anything may be done in between, except to
-// move or warp it to another pixel. Returns whether it came to that.
+// brings that screen back, unless the place is outside its confinement then. Anything may be done
+// in between, except to move or warp it to another pixel. Returns whether the screen came back.
 pub fn comes_back(edit pointer: Pointer, without: List<Screen>, later: [Action]) -> Bool {
   proved require pointer.bookmark is none
   spec start = (old pointer).here()
-  claim if result { pointer.is_back_at(start) }
+  claim if result and start.is_allowed_on(pointer.desk) { pointer.is_back_at(start) }
 
   id = pointer.position().screen
   _ = pointer.arrange(without) catch _ { return false }
@@ -148,7 +142,7 @@ pub fn comes_back(edit pointer: Pointer, without: List<Screen>, later: [Action])
     invariant identical(pointer.bookmark, start)
 
     if moves_or_warps(edit pointer, action) { return false }
-    if pointer.screens().any(each => each.id == id) { return pointer.confinement().is_empty() }
+    if pointer.screens().any(each => each.id == id) { return true }
   }
 
   false
@@ -198,7 +192,10 @@ pub fn is_moved_by_another_screen(edit pointer: Pointer, other: Screen) -> Bool 
   // It's never waiting for a screen that's there to be unplugged.
   _ = pointer.unplug(other.id) catch _ { return pointer.position() != start }
   if pointer.position() != start { return true }
+  spec unplugged = pointer
   _ = pointer.plug(other) catch _ { return pointer.position() != start }
+  prove any each in pointer.screens() { identical(each, unplugged.current_screen()) }
+  prove pointer.has_room_for(unplugged)
   pointer.position() != start
 }
 
@@ -462,7 +459,8 @@ fn moves_or_warps(edit pointer: Pointer, action: Action) -> Bool {
 // Returns whether a corner fired.
 fn perform(edit pointer: Pointer, action: Action) -> Bool {
   claim if action is not :confine(_) | :confine_to_rectangles(_) | :release {
-    pointer.desk.regions == desk.still_showing(old pointer.desk.regions, pointer.desk.screens)
+    pointer.desk.regions == desk.still_showing(old pointer.desk.given, pointer.desk.screens)
+      and (pointer.desk.regions.is_empty() or pointer.desk.given == old pointer.desk.given)
   }
 
   match action {

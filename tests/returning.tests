@@ -125,7 +125,7 @@ test "it goes back between layouts, and an echo of its point keeps the place" {
   expect pointer.arrange(screens_from_layout([large, small])).position == at(1, 300, 300)
 }
 
-test "a confined pointer stays where it is, and the place is forgotten" {
+test "a pointer that's confined elsewhere stays where it is, and the place is forgotten" {
   var pointer = waiting()
   pointer.confine([Region { screen: 2, left: 100, top: 0, width: 500, height: 500 }])
   expect pointer.plug(monitor(left: 900 * mm)).position == at(2, 100, 499)
@@ -133,11 +133,11 @@ test "a confined pointer stays where it is, and the place is forgotten" {
   expect pointer.plug(monitor()).position == at(2, 100, 499)
 }
 
-test "a region that went with its screen doesn't let the pointer back" {
+test "a region that went with its screen lets the pointer back" {
   var pointer = pointer_at(at(1, 5, 5), [monitor(), laptop()])
   pointer.confine([1, 2].map(screen => Region { screen, left: 0, top: 0, width: 50, height: 50 }))
   expect pointer.unplug(1).position == at(2, 0, 0)
-  expect pointer.plug(monitor()).position == at(2, 0, 0)
+  expect pointer.plug(monitor()).position == at(1, 5, 5)
 }
 
 test "a confinement that has been released keeps the place, though it moved the pointer" {
