@@ -1,4 +1,4 @@
-import pointer { Pointer, Screen, Settings }
+import pointer { Pointer, Position, Screen, Settings }
 import ./helpers { at, laptop, mm, monitor, pointer_at }
 
 // The scroll bar is 2 mm short of the right edge, and runs from 200 to 250 mm down.
@@ -65,4 +65,39 @@ test "edge_resistance applies to every crossing" {
   screens = [monitor(), laptop(), monitor(id: 3, left: 900 * mm)]
   var pointer = pointer_at(at(1, 2396, 900), screens, Settings { edge_resistance: 5 * mm })
   expect pointer.move(321 * mm, 0, 0s).position == at(3, 40, 900)
+}
+
+// The scroll bar runs down the whole of the right edge, and the pointer is on the last column.
+fn on_scroll_bar(settings: Settings = Settings {}) -> Pointer {
+  var screen = monitor()
+  screen.add_control(left: 2384, top: 0, width: 16, height: 1360)
+  pointer_at(at(1, 2399, 960), [screen, laptop()], settings)
+}
+
+test "a tremor doesn't keep the edge shut" {
+  (slip, end) = each((-1, at(2, 8, 1001)), (-250, at(2, 6, 1001)))
+  var pointer = on_scroll_bar()
+  for tick in 1..=22 {
+    outcome = pointer.move(if tick == 15 { slip } else { 1 * mm }, 0, tick * 10ms)
+    expect outcome.crossings.is_empty() == (tick < 22)
+  }
+
+  expect pointer.position() == end
+}
+
+// Pushes 15 mm at 10 ms, backs off, and then moves 15 mm again.
+fn after_slip(take pointer: Pointer, back: Int, slipped: Duration, resumed: Duration) -> Position {
+  _ = pointer.move(15 * mm, 0, 10ms)
+  _ = pointer.move(-back, 0, slipped)
+  pointer.move(15 * mm, 0, resumed).position
+}
+
+test "a push survives backing off by a millimeter, and no more" {
+  expect after_slip(on_scroll_bar(), 1000, 20ms, 30ms) == at(2, 88, 1001)
+  expect after_slip(on_scroll_bar(), 1001, 20ms, 30ms) == at(1, 2399, 960)
+}
+
+test "backing off counts as part of a pause" {
+  expect after_slip(on_scroll_bar(), 500, 100ms, 160ms) == at(2, 93, 1001)
+  expect after_slip(on_scroll_bar(), 500, 100ms, 161ms) == at(1, 2399, 960)
 }
