@@ -249,6 +249,29 @@ pub fn pushes_through(edit pointer: Pointer, direction: Direction, pushes: [Move
   false
 }
 
+// Backing off from an edge, or coming back no further than it, neither adds to a push nor takes
+// from it, and the pause goes on. The push ends just if the pointer backs off to beyond edge_slack.
+// Returns whether the pointer stayed on its screen.
+pub fn slips(edit pointer: Pointer, edge: Direction, movement: Movement) -> Bool {
+  spec start = old pointer
+  spec earlier = start.effort.as_of(movement.now, start.settings)
+  proved require part_of(movement, edge) <= distance_to(pointer, edge)
+  claim if result {
+    if distance_to(pointer, edge) > max(distance_to(start, edge), start.settings.edge_slack) {
+      pointer.effort.spent(edge) == 0
+    } else {
+      pointer.effort.spent(edge) == earlier.spent(edge)
+        and pointer.effort.latest(edge.axis) == earlier.latest(edge.axis)
+    }
+  }
+
+  pointer.move(movement.dx, movement.dy, movement.now).crossings.is_empty()
+}
+
+spec fn distance_to(pointer: Pointer, edge: Direction) -> Int {
+  pointer.current_screen().frame().room(pointer.place.point, edge)
+}
+
 // Steady diagonal pushes at an open way to a screen that lies only diagonally get through once they
 // add up to more than its resistance, whichever corners are hot, and whether the two axes arrive
 // together or take turns. They count from the first that heads toward the corner's other edge.

@@ -12,6 +12,9 @@ pub data Settings {
   // The movement that it takes to push through any edge to another screen.
   edge_resistance: Length = 0,
 
+  // A push on an edge ends if the pointer backs off to more than this far from it.
+  edge_slack: Length = 1_000,
+
   // An edge has a control's resistance wherever it's this close to the control.
   control_reach: Length = 3_000,
 

@@ -148,3 +148,21 @@ test "the longest movement crosses the largest desk" {
   expect pointer.move(far, far, 0s).position == at(2, far - 1, far - 1)
   expect pointer.unplug(2).position == at(1, far - 1, far - 1)
 }
+
+test "slipping back within edge_slack and returning never changes where a push ends up" {
+  var rng = random.new(each(0..500))
+  (x, y) = each((1, 0), (-1, 0), (0, 1), (0, -1))
+  settings = Settings { edge_resistance: rng.below(100), edge_slack: rng.below(20) }
+
+  size = 1 + rng.below(30)
+  screens = [0, 1].map(id => Screen(id, size, size, id * x * size, id * y * size, size, size))
+  var steady = pointer_at(at(0, max(x, 0) * (size - 1), max(y, 0) * (size - 1)), screens, settings)
+  var shaky = copy steady
+  while steady.position().screen == 0 {
+    slip = rng.below(min(settings.edge_slack, size - 1) + 1)
+    _ = shaky.move(-x * slip, -y * slip, 0s)
+    push = 1 + rng.below(5)
+    expect shaky.move(x * (slip + push), y * (slip + push), 0s)
+      == steady.move(x * push, y * push, 0s)
+  }
+}

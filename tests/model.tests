@@ -14,7 +14,8 @@ pub data Fence { axis: Int, at: Int, first: Int, count: Int }
 
 pub data Button { first: Pair, count: Pair, resistance: Int }
 
-pub data Shove { sign: Int, distance: Int, latest: Duration }
+// A push on the edge whose outermost micrometer is at edge.
+pub data Shove { edge: Int, distance: Int, latest: Duration }
 
 pub data Monitor {
   id: Int,
@@ -35,7 +36,9 @@ pub data Model {
 
   // All that the latest confinement was given, until it ends.
   regions: List<Region> = [],
-  shoves: [Shove?; 2] = [none, none],
+
+  // Each edge is followed separately, by its axis and its sign.
+  shoves: Map<(Int, Int), Shove> = Map(),
 
   // Every movement since the pointer was last placed elsewhere, or the clock went back.
   history: List<(Pair, Duration)> = [],
@@ -49,6 +52,10 @@ pub data Model {
 }
 
 fn Monitor.end(self, axis: Int) -> Int { @start[axis] + @size[axis] }
+
+fn Monitor.edge(self, axis: Int, sign: Int) -> Int {
+  if sign < 0 { @start[axis] } else { @end(axis) - 1 }
+}
 
 fn Monitor.covers(self, point: Pair) -> Bool {
   [0, 1].all(axis => @start[axis] <= point[axis] < @end(axis))
@@ -276,10 +283,7 @@ fn Model.settle(edit self) {
 }
 
 pub fn Model.move(edit self, by_amount: Pair, now: Duration) -> Outcome {
-  for edit shove in @shoves {
-    if shove is some(last) and not 0s <= now - last.latest <= @settings.max_pause { shove = none }
-  }
-
+  @shoves.retain((_, shove) => 0s <= now - shove.latest <= @settings.max_pause)
   if @history.last() is some((_, time)) and now < time { @history.clear() }
   @history.push((by_amount, now))
 
@@ -379,7 +383,9 @@ fn Model.step(edit self, axis: Int, signs: Pair, now: Duration) -> Crossing? {
   if @on.covers(next) {
     if @allows(@on, next) {
       @point = next
-      @shoves[axis] = none
+      if (@point[axis] - @on.edge(axis, -signs[axis])).abs() > @settings.edge_slack {
+        _ = @shoves.swap_remove((axis, -signs[axis]))
+      }
     }
 
     return none
@@ -387,13 +393,13 @@ fn Model.step(edit self, axis: Int, signs: Pair, now: Duration) -> Crossing? {
 
   target = try @way_out(axis, signs)
   sign = signs[axis]
-  pushed = if @shoves[axis] is some(shove) and shove.sign == sign { shove.distance } else { 0 }
+  pushed = @shoves.get((axis, sign))?.distance else 0
   if pushed < @resistance() {
-    @shoves[axis] = Shove { sign, distance: pushed + 1, latest: now }
+    @shoves[(axis, sign)] = Shove { edge: @point[axis], distance: pushed + 1, latest: now }
     return none
   }
 
-  @shoves = [none, none]
+  @shoves.clear()
   from = @position()
   @point = target.nearest(@point)
   @on = target
@@ -426,10 +432,11 @@ fn Model.is_near(self, button: Button, axis: Int) -> Bool {
 // Notices that the pointer was placed, and not moved, since it was at a point.
 fn Model.was_placed(edit self, before: Pair) {
   if @point != before {
-    @shoves = [none, none]
+    @shoves.clear()
     @history.clear()
   }
 
+  @shoves.retain((key, shove) => shove.edge == @on.edge(key.0, key.1))
   @leave_corners()
 }
 

@@ -62,6 +62,7 @@ fn any_settings(edit rng: Rng) -> Settings {
     max_gap: any_limit(edit rng),
     max_shift: any_limit(edit rng),
     edge_resistance: rng.below(2) * rng.below(9),
+    edge_slack: rng.below(3) * rng.below(12),
     control_reach: rng.below(4),
     corner_size: rng.below(5),
     corner_pressure: rng.below(40),
@@ -112,8 +113,8 @@ fn Twins.new(monitors: List<Monitor>, settings: Settings) -> Twins {
 }
 
 // Makes the same movement a few times, as a hand does, or sends its two axes by turns. Sometimes
-// the settings change in between, the pointer's screen is described again or it's warped to its own
-// pixel or point, while it's still pushing or has just fired a corner.
+// the hand slips or the settings change in between, the pointer's screen is described again or it's
+// warped to its own pixel or point, while it's still pushing or has just fired a corner.
 fn Twins.move(edit self, edit rng: Rng) {
   [dx, dy] = map_pair([0, 1], _ => {
     reach = [0, 3, 20, 90][rng.below(4)]
@@ -130,6 +131,10 @@ fn Twins.move(edit self, edit rng: Rng) {
       2 => @plug(Monitor { ..@model.on, corners: any_corners(edit rng) })
       3 => @warp_to(@model.on, [@model.position().x, @model.position().y])
       4 => if @model.layout_point() is some(own) { @warp_to_point(own) }
+      5..=7 => {
+        slip = map_pair([0, 1], _ => between(edit rng, -6, 6))
+        expect @pointer.move(slip[0], slip[1], @now) == @model.move(slip, @now)
+      }
       else => {}
     }
   }
