@@ -6,7 +6,7 @@
 3. A confined pointer is always inside a region of my latest confinement. While that lasts, a screen that drops out and returns unchanged has all its regions again.
 4. A corner fires once per push, and not again until I've left it.
 5. When I cross to a screen that's straight ahead, the pointer keeps its physical height.
-6. The pointer never sticks where there's a way on: gaps and ledges are bridged, and a resistant edge gives way if I keep pushing. The limit is that rule 5 wins. If both edges of the corner that faces a diagonal screen lead straight to other screens, the pointer goes to those, so no movement reaches the middle one of five screens that stand in an X.
+6. The pointer never sticks where there's a way on: gaps and ledges are bridged, and a resistant edge gives way if I keep pushing, even if I slip back by up to `edge_slack`. The limit is that rule 5 wins. If both edges of the corner that faces a diagonal screen lead straight to other screens, the pointer goes to those, so no movement reaches the middle one of five screens that stand in an X.
 7. Making a corner hot never closes the way to a screen that lies only diagonally.
 8. If I keep pushing diagonally at an open way to such a screen, I get through, whether the two axes arrive together or take turns. The limit is that a turn which has a way out by itself takes that way, or is held by a hot corner.
 9. When screens are made from a layout, a monitor that's wholly left of or above another in the layout is placed so on the desk, with at least both bezels between them.
@@ -40,7 +40,8 @@
 - A confined pointer goes back with its screen if the place is inside the confinement after that call, or the call ends the confinement. Otherwise it doesn't, then or later, since the place is forgotten.
 - A region that stops showing counts again as soon as it shows again. Confining anew or releasing discards all the old regions. So does a call after which none shows, which ends the confinement and says so.
 - Only leaving a screen is resisted, and where several resistances apply, the strongest counts. What the push uses up is lost, and the rest of the movement carries on.
-- A push against an edge survives sliding along it. It starts again if the pointer backs off, is placed elsewhere or pauses too long, or if the clock goes back.
+- A push against an edge survives sliding along it. It starts again if the pointer is placed elsewhere or pauses too long, if a change of screens moves that edge, or if the clock goes back.
+- Backing off ends a push only when a step away from the edge leaves the pointer more than `edge_slack` from it. Backing off and returning neither add to the push nor take from it, and count as part of a pause. Each edge has its own push, even two opposite ones.
 - A hot corner doesn't hold a step that would lead to a screen that lies only diagonally, were the corner not hot. That step meets the usual resistance, and makes no pressure. The corner holds every other step: a straight push, a diagonal one whose way is closed, and one to a screen that stands beside it.
 - A corner is rounded up to whole pixels, and neither it nor its margin goes past the middle of the screen.
 - Pressure is the movement that the corner's two screen edges stop, added together. A barrier or a region's border further in doesn't make any. Corners work while the pointer is confined, if it can reach them.

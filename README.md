@@ -87,6 +87,7 @@ A call that's refused fails with a `Problem`, and changes nothing. Screens can't
 | `max_gap` | any | The widest gap that's bridged. |
 | `max_shift` | any | How far sideways a bridge may carry the pointer where no screen is straight ahead. |
 | `edge_resistance` | 0 | The push that every crossing takes. |
+| `edge_slack` | 1 mm | How far the pointer may back off from an edge without ending a push. With 0, any backing off ends it. |
 | `control_reach` | 3 mm | How near to a control an edge resists. |
 | `corner_size` | 3 mm | How far a hot corner extends along each edge. |
 | `corner_pressure`, `corner_hold` | 25 mm, 200 ms | How far and how long to push before a corner fires. |
@@ -109,6 +110,7 @@ These hold for every desk, every setting and movements of any speed. The claims 
 - **Confinement.** A confined pointer is always inside a region of its latest confinement. That has just the given regions that show, in their order, so a screen that drops out and returns unchanged has all its regions again. It lasts until `confine`, `confine_to_rectangles` or `release`, or until none of its regions shows. `has_ended_confinement` is true just in that last case.
 - **Height.** If a screen within `max_gap` is straight ahead of the whole pixel that a crossing leaves, the crossing lands on a pixel that's physically level with it, and doesn't leap over that screen. Any other bridge to a neighbor changes the height as little as it can.
 - **Never sticking.** Steady pushes straight at an open edge get through once they add up to more than its resistance, however gentle they are. An edge is open if a screen stands beside it within `max_gap` and `max_shift`, and no barrier, confinement or hot corner closes the way. If several screens stand beside it, only the one that changes the height least is tried. If the way to that one is closed, the pointer stops, even though another is open.
+- **Backing off.** Backing off from an edge and returning to it neither add to a push nor take from it, and count as part of a pause. Backing off ends the push just when it leaves the pointer more than `edge_slack` from the edge.
 - **Diagonal screens.** Steady diagonal pushes get through a corner that has an open way to a screen that lies only diagonally, even if the corner is hot. Their parts across the edge that leads there have to add up to more than its resistance. The two axes may take turns, if each is steady and that edge doesn't also lead to a screen that stands beside it. If the corner's other edge is open too, the pointer may leave by that one first.
 - **Corners.** Only a hot corner that the pointer is in can fire. Steady pushes from a pointer that's up against it fire it once they reach `corner_pressure` and `corner_hold`, unless they lead to a screen that lies only diagonally. They don't fire it sooner, unless an earlier push still counts. When an earlier push stops counting is only tested.
 - **Firing once.** After a corner fires, nothing fires until the pointer has rested outside that corner's margin, whatever is called in between. Being moved or placed there is enough, so **a corner can fire again if its screen drops out and returns,** even if the hand never stopped pushing. The margin reaches at least `corner_size` plus `corner_margin` from each edge, unless the middle of the screen comes first.

@@ -447,6 +447,11 @@ fn Pointer.put(edit self, place: Place, take new_desk: Desk) {
     @heading = Heading()
   }
 
+  // Another screen may have taken this one's place, and a push doesn't pass to an edge elsewhere.
+  @effort.keep_shared_edges(
+    @desk.screens[@place.screen].frame(),
+    new_desk.screens[place.screen].frame(),
+  )
   @latch = @latch.after_arriving(new_desk.screens[place.screen], place.point, @settings)
   @desk = new_desk
   @place = place

@@ -232,7 +232,7 @@ pub fn pushes_through(edit pointer: Pointer, direction: Direction, pushes: [Move
     invariant pointer.place == start.place and pushes[..at].sum(length_of) <= resistance
     invariant at == 0
       or (pointer.effort.spent(direction) >= pushes[..at].sum(length_of)
-        and pointer.effort.latest(direction.axis) == pushes[at - 1].now)
+        and pointer.effort.latest(direction) == pushes[at - 1].now)
 
     spec course = course_of(pointer, push)
     prove course.direction(direction.axis) == direction
@@ -261,10 +261,17 @@ pub fn slips(edit pointer: Pointer, edge: Direction, movement: Movement) -> Bool
       pointer.effort.spent(edge) == 0
     } else {
       pointer.effort.spent(edge) == earlier.spent(edge)
-        and pointer.effort.latest(edge.axis) == earlier.latest(edge.axis)
+        and pointer.effort.latest(edge) == earlier.latest(edge)
     }
   }
 
+  spec course = course_of(pointer, movement)
+  proof walk.slips(
+    course,
+    course.start(pointer.place, pointer.effort),
+    Progress { x: 0, y: 0 },
+    edge,
+  )
   pointer.move(movement.dx, movement.dy, movement.now).crossings.is_empty()
 }
 
@@ -306,7 +313,7 @@ pub fn pushes_through_corner(
     invariant pointer.place == start.place and total_of(pushes[..at], direction) <= resistance
     invariant match last_time(pushes[..at], direction) {
       some(time) => pointer.effort.spent(direction) >= total_of(pushes[..at], direction)
-        and pointer.effort.latest(direction.axis) == time
+        and pointer.effort.latest(direction) == time
         and time <= pushes[at - 1].now
       none => total_of(pushes[..at], direction) == 0
     }

@@ -231,7 +231,10 @@ fn Trace.apply(edit self, run: Run, leg: Leg, desk: Desk) {
       spec before = @place
       @place.point = @place.point.moved(leg.direction, leg.steps)
       proof route.clearance_is_clear(desk, before, @place, leg.direction, leg.steps)
-      @effort.forget(leg.direction.axis)
+      behind = leg.direction.opposite()
+      if desk.screens[@place.screen].frame().room(@place.point, behind) > @settings.edge_slack {
+        @effort.forget(behind)
+      }
     }
     :stop => {}
     :resist => @effort.add(leg, @now)

@@ -142,6 +142,12 @@ pub spec fn moved(place: Place, direction: Direction, steps: Int) -> Place {
   }
 }
 
+// How far a place is from an edge of its screen.
+pub spec fn Course.distance_to(self, place: Place, edge: Direction) -> Int {
+  screen = @desk.screens.get(place.screen) else return 0
+  screen.frame().room(place.point, edge)
+}
+
 // All that a movement changes. pressed is the number of steps that went into the latest corner.
 pub spec data Walker {
   place: Place,
@@ -213,10 +219,15 @@ pub spec fn Course.repeat(self, walker: Walker, effect: Effect, axis: Axis, step
   if steps <= 0 { return walker }
   direction = @direction(axis)
   match effect {
-    :glide => Walker {
-      ..walker,
-      place: moved(walker.place, direction, steps),
-      effort: walker.effort.without(axis),
+    :glide => {
+      place = moved(walker.place, direction, steps)
+      behind = direction.opposite()
+      is_far = @distance_to(place, behind) > @settings.edge_slack
+      Walker {
+        ..walker,
+        place,
+        effort: if is_far { walker.effort.without(behind) } else { walker.effort },
+      }
     }
     :stop => walker
     :resist => Walker { ..walker, effort: walker.effort.after_pushing(direction, steps, @now) }

@@ -79,6 +79,36 @@ pub proof fn pushes_on_edge(course: Course, walker: Walker, done: Progress, axis
   }
 }
 
+// Steps that don't go past an edge leave a push on it alone, unless they back off too far.
+pub proof fn slips(course: Course, walker: Walker, done: Progress, edge: Direction) {
+  spec is_toward = course.direction(edge.axis) == edge
+  spec before = course.distance_to(walker.place, edge)
+
+  require 0 <= done.x <= course.total(:x) and 0 <= done.y <= course.total(:y)
+  require course.desk.has(walker.place)
+  require not is_toward or course.total(edge.axis) - done.along(edge.axis) <= before
+  decreases course.total(:x) - done.x + course.total(:y) - done.y
+
+  spec end = course.finish(walker, done)
+  spec after = course.distance_to(end.place, edge)
+  claim end.crossings.size > 0 or if is_toward { after <= before } else { after >= before }
+  claim end.crossings.size > 0
+    or if after > max(before, course.settings.edge_slack) {
+      end.effort.spent(edge) == 0
+    } else {
+      end.effort.spent(edge) == walker.effort.spent(edge)
+        and end.effort.latest(edge) == walker.effort.latest(edge)
+    }
+
+  axis = course.next_axis(done) else return
+  next = course.step(walker, axis)
+  if course.effect(walker.place, walker.effort, axis) is :cross(_) {
+    keeps_crossings(course, next, done.after(axis, 1, 0))
+  } else {
+    slips(course, next, done.after(axis, 1, 0), edge)
+  }
+}
+
 // The pointer is up against two edges, and a step over the first that's heading for the second too
 // leads to a screen that lies only diagonally. It doesn't matter whether the corner is hot.
 pub spec fn has_diagonal_way(
@@ -127,9 +157,9 @@ pub proof fn pushes_on_corner(
       and end.effort.spent(direction) == walker.effort.spent(direction) + left
       and if left > 0 {
         end.effort.spent(direction) <= screen.resistance_at(walker.place.point, course.settings)
-          and end.effort.latest(direction.axis) == course.now
+          and end.effort.latest(direction) == course.now
       } else {
-        end.effort.latest(direction.axis) == walker.effort.latest(direction.axis)
+        end.effort.latest(direction) == walker.effort.latest(direction)
       })
 
   axis = course.next_axis(done) else return

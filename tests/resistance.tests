@@ -30,9 +30,10 @@ test "a push gets through, less the resistance, whether it's one movement or man
   expect pointer.position() == at(2, 91, 851)
 }
 
-test "a push starts again after a pause, a step back, or a clock that goes back" {
+test "a push starts again after a pause, a step back with no slack, or a clock that goes back" {
   for (back, next, screen) in [(0, 1150ms, 2), (0, 1151ms, 1), (-1, 1001ms, 1), (0, 999ms, 1)] {
     var pointer = beside_edge(900)
+    pointer.configure(Settings { edge_slack: 0 })
     _ = pointer.move(15 * mm, 0, 1s)
     _ = pointer.move(back, 0, 1s)
     expect pointer.move(15 * mm, 0, next).position.screen == screen
@@ -95,9 +96,37 @@ fn after_slip(take pointer: Pointer, back: Int, slipped: Duration, resumed: Dura
 test "a push survives backing off by a millimeter, and no more" {
   expect after_slip(on_scroll_bar(), 1000, 20ms, 30ms) == at(2, 88, 1001)
   expect after_slip(on_scroll_bar(), 1001, 20ms, 30ms) == at(1, 2399, 960)
+  expect after_slip(on_scroll_bar(Settings { edge_slack: 0 }), 1, 20ms, 30ms) == at(1, 2399, 960)
 }
 
 test "backing off counts as part of a pause" {
   expect after_slip(on_scroll_bar(), 500, 100ms, 160ms) == at(2, 93, 1001)
   expect after_slip(on_scroll_bar(), 500, 100ms, 161ms) == at(1, 2399, 960)
+}
+
+test "only a step away from the edge ends a push, even if edge_slack has shrunk" {
+  (step, screen) = each((0, 2), (1, 2), (-1, 1))
+  var pointer = on_scroll_bar()
+  _ = pointer.move(15 * mm, 0, 10ms)
+  _ = pointer.move(-500, 0, 20ms)
+  pointer.configure(Settings { edge_slack: 100 })
+  _ = pointer.move(step, 1 * mm, 30ms)
+  expect pointer.move(15 * mm, 0, 40ms).position.screen == screen
+}
+
+test "within edge_slack, a push on the opposite edge doesn't end a push" {
+  screens = [monitor(), laptop(), monitor(id: 3, left: 900 * mm)]
+  settings = Settings { edge_resistance: 20 * mm, edge_slack: 300 * mm }
+  var pointer = pointer_at(at(2, 2999, 1001), screens, settings)
+  _ = pointer.move(15 * mm, 0, 10ms)
+  expect pointer.move(-305 * mm, 0, 20ms).position == at(2, 0, 1001)
+  expect pointer.move(310 * mm, 0, 30ms).position.screen == 3
+}
+
+test "a push doesn't pass to the further edge of a screen that takes its screen's place" {
+  var pointer =
+    pointer_at(at(1, 2399, 960), [monitor(), laptop()], Settings { edge_resistance: 20 * mm })
+  _ = pointer.move(15 * mm, 0, 10ms)
+  _ = pointer.arrange([monitor(id: 3, left: 100 * mm), laptop(left: 700 * mm)])
+  expect pointer.move(115 * mm, 0, 20ms).position == at(3, 2399, 960)
 }
