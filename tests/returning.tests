@@ -229,3 +229,63 @@ test "back in a corner that had fired, it takes a whole new push to fire again" 
     expect pointer.plug(hot).position == at(1, 0, 0)
   }
 }
+
+fn with_top_left(take screen: Screen) -> Screen {
+  screen.add_hot_corner(:top_left)
+  screen
+}
+
+// Moves 1 mm left every 10 ms from one time to another, and returns when a corner fired, in ms.
+fn firings(edit pointer: Pointer, first: Int, last: Int) -> List<Int> {
+  var times = List<Int>()
+  for time in first..=last by 10 {
+    if pointer.move(-1 * mm, 0, time * 1ms).fired is not none { times.push(time) }
+  }
+
+  times
+}
+
+// The monitor's top left has fired, and the monitor has been unplugged in the middle of that push.
+fn waiting_quietly(other: Screen) -> Pointer {
+  var pointer = pointer_at(at(1, 0, 0), [with_top_left(monitor()), other])
+  expect firings(edit pointer, 10, 500) == [260]
+  expect pointer.unplug(1).position == at(2, 0, 0)
+  pointer
+}
+
+test "one push fires once, though its screen drops out and returns" {
+  var pointer = waiting_quietly(each(laptop(), with_top_left(laptop())))
+  expect firings(edit pointer, 510, 1500) == []
+  expect pointer.plug(with_top_left(monitor())).position == at(1, 0, 0)
+  expect firings(edit pointer, 1510, 3000) == []
+  _ = pointer.move(10 * mm, 0, 3010ms)
+  expect firings(edit pointer, 3020, 4000) == [3360]
+}
+
+test "moving on from the place counts as leaving its corner" {
+  var pointer = waiting_quietly(with_top_left(laptop()))
+  expect firings(edit pointer, 510, 1000) == []
+  if each(false, true) { pointer.warp(at(2, 0, 1)) } else { _ = pointer.move(0, 100, 1000ms) }
+  expect firings(edit pointer, 1010, 1500).size == 1
+}
+
+test "so does being kept from going back, even if the pointer lands in that corner" {
+  var pointer = pointer_at(at(1, 0, 0), [with_top_left(monitor()), laptop()])
+  pointer.confine([whole(laptop()), Region { ..whole(monitor()), top: 4, width: 1, height: 1 }])
+  pointer.warp(at(1, 0, 4))
+  expect firings(edit pointer, 10, 500) == [260]
+  _ = pointer.unplug(1)
+
+  // With twice the rows, the place comes to row 9, and the region's one pixel is in the corner too.
+  finer = Screen(1, 2400, 2720, 0, 0, 600 * mm, 340 * mm)
+  expect pointer.arrange([with_top_left(finer)]).position == at(1, 0, 4)
+  expect firings(edit pointer, 510, 1000).size == 1
+}
+
+test "corners fire while the pointer waits, if none was quiet when its screen went" {
+  var pointer = pointer_at(at(1, 0, 0), [with_top_left(monitor()), with_top_left(laptop())])
+  _ = pointer.unplug(1)
+  expect firings(edit pointer, 10, 500) == [250]
+  expect pointer.plug(with_top_left(monitor())).position == at(1, 0, 0)
+  expect firings(edit pointer, 510, 1000) == [760]
+}
