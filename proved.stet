@@ -22,7 +22,8 @@ pub type Action =
   | configure(Settings)
 
 // Once a corner has fired, nothing fires until the pointer has rested outside that corner's margin,
-// whatever is done in between, and whatever the clock says.
+// whatever is done in between, and whatever the clock says. It hasn't left while it's waiting to go
+// back there, but it has if that place is forgotten.
 pub fn fires_again_without_leaving(
   edit pointer: Pointer,
   first: Movement,
@@ -34,14 +35,23 @@ pub fn fires_again_without_leaving(
   corner = outcome.fired else return false
   hot = HotCorner { screen: outcome.position.screen, corner }
   for action in later {
-    invariant pointer.has_fired(hot)
+    invariant pointer.has_fired(hot) or pointer.bookmark?.screen.id == hot.screen
 
-    has_fired = perform(edit pointer, action) catch _ { false }
-    if not pointer.is_by(hot) { return false }
+    before = copy pointer
+    has_fired = perform(edit pointer, action) catch _ { continue }
+    if action is not :configure(_) | :release and has_left(pointer, before, hot) { return false }
     if has_fired { return true }
   }
 
   false
+}
+
+fn has_left(pointer: Pointer, before: Pointer, hot: HotCorner) -> Bool {
+  if pointer.bookmark?.screen.id == hot.screen { return false }
+  not pointer.is_by(hot)
+    or (before.bookmark is some(waiting)
+      and waiting.screen.id == hot.screen
+      and waiting.place_on(pointer.desk) != pointer.place)
 }
 
 // Unless the caller confines it anew or releases it, a confined pointer stays inside the regions

@@ -186,11 +186,17 @@ fn shows(region: Region, screen: Int, x: Int, y: Int) -> Bool {
     and region.top <= y < region.top + region.height
 }
 
+// Forgetting the place without going back counts as leaving its corner.
+fn Model.give_up_waiting(edit self) {
+  (gone, _) = @awaited.take() else return
+  @spent.retain(key => key.0 != gone.id)
+}
+
 pub fn Model.warp(edit self, monitor: Monitor, pixel: Pair) {
   before = @point
   if monitor.id != @on.id or pixel != @on.pixel(@point) {
     @point = monitor.middle(pixel)
-    @awaited = none
+    @give_up_waiting()
   }
 
   @on = monitor
@@ -225,9 +231,10 @@ pub fn Model.arrange(edit self, take monitors: List<Monitor>) -> Rearrangement {
     if @allows(back, gone.carry(point, back)) {
       @on = gone
       @point = point
+      @awaited = none
+    } else {
+      @give_up_waiting()
     }
-
-    @awaited = none
   }
 
   if @monitors.first_where(monitor => monitor.id == @on.id) is some(moved) {
@@ -308,7 +315,7 @@ pub fn Model.move(edit self, by_amount: Pair, now: Duration) -> Outcome {
     }
   }
 
-  if @position() != start { @awaited = none }
+  if @position() != start { @give_up_waiting() }
   @leave_corners()
   Outcome { position: @position(), crossings, fired: @press(pressed, now) }
 }
@@ -357,7 +364,10 @@ fn Model.leave_corners(edit self) {
     none
   }))
 
-  @spent = Set.of(@spent.keys().filter(key => @is_in(key, size + @settings.corner_margin)))
+  @spent = Set.of(@spent.keys().filter(key => {
+    @is_in(key, size + @settings.corner_margin)
+      or (@awaited is some((gone, _)) and gone.id == key.0)
+  }))
 }
 
 fn Model.press(edit self, pressed: [(Int, Corner)], now: Duration) -> Corner? {

@@ -140,6 +140,15 @@ fn Twins.move(edit self, edit rng: Rng) {
   }
 }
 
+// Pushes diagonally toward a corner for long enough to fire it.
+fn Twins.lean(edit self, corner: Corner) {
+  amount: Pair = [30 * corner.x.sign(), 30 * corner.y.sign()]
+  for _ in 0..3 {
+    @now += 4ms
+    expect @pointer.move(amount[0], amount[1], @now) == @model.move(amount, @now)
+  }
+}
+
 fn Twins.configure(edit self, settings: Settings) {
   @pointer.configure(settings)
   @model.settings = settings
@@ -304,5 +313,23 @@ test "it does so when its screen keeps dropping out, and coming back changed or 
     for _ in 0..rng.below(4) { twins.act(edit rng, choices: 14) }
     twins.plug(if rng.below(2) == 0 { gone } else { any_monitor(edit rng, gone.id) })
     twins.act(edit rng, choices: 34)
+  }
+}
+
+test "it does so when its screen drops out while the hand leans on a corner" {
+  var rng = random.new(each(0..2000))
+  monitors = any_monitors(edit rng).map(monitor => Monitor { ..monitor, corners: copy Corner.all })
+  var twins = Twins(monitors, any_settings(edit rng))
+  for _ in 0..4 {
+    corner = Corner.all[rng.below(4)]
+    twins.lean(corner)
+    gone = twins.model.on
+    twins.unplug(gone.id)
+    for _ in 0..rng.below(3) {
+      if rng.below(2) == 0 { twins.lean(corner) } else { twins.act(edit rng, choices: 14) }
+    }
+
+    twins.plug(if rng.below(4) == 0 { any_monitor(edit rng, gone.id) } else { gone })
+    twins.lean(corner)
   }
 }
