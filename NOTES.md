@@ -4,7 +4,7 @@
 1. My pointer is always on a real pixel of a screen that's plugged in, even after I unplug one.
 2. However fast I move, the pointer never jumps a barrier.
 3. A confined pointer is always inside a region of my latest confinement. While that lasts, a screen that drops out and returns unchanged has all its regions again.
-4. A corner fires once per push, and not again until I've left it.
+4. A corner fires once per push, and not again until I've left it. If it was quiet after firing when its screen went, going back never lets it fire again before I've left its margin.
 5. When I cross to a screen that's straight ahead, the pointer keeps its physical height.
 6. The pointer never sticks where there's a way on: gaps and ledges are bridged, and a resistant edge gives way if I keep pushing, even if I slip back by up to `edge_slack`. The limit is that rule 5 wins. If both edges of the corner that faces a diagonal screen lead straight to other screens, the pointer goes to those, so no movement reaches the middle one of five screens that stand in an X.
 7. Making a corner hot never closes the way to a screen that lies only diagonally.
@@ -47,7 +47,8 @@
 - Pressure is the movement that the corner's two screen edges stop, added together. A barrier or a region's border further in doesn't make any. Corners work while the pointer is confined, if it can reach them.
 - A push on a corner starts again if the pointer leaves the corner, pushes on another or pauses too long, or if the clock goes back. Only a movement that pushes, and ends in the corner, can fire it.
 - New settings take effect when the pointer is next moved or placed. A push carries on, and all that it has pushed so far counts. A corner that has fired stays quiet until the pointer comes to rest outside the margin that's then in force.
-- Being placed outside a corner's margin counts as leaving it. So a pointer that goes back to a corner with its screen can fire it again, by a whole new push.
+- If a corner is quiet after firing when the pointer's place is remembered, nothing fires while that place is remembered, and pushing in that time doesn't count later. Forgetting the place without going back counts as leaving the corner.
+- Otherwise, being placed outside a corner's margin counts as leaving it. So does going back to a place that new settings or a changed screen have put outside the margin.
 - On a screen that's one pixel wide or high, corners share pixels. The first that was made hot is the one that works, and none fires until the one that last fired has been left.
 - A screen's rectangle in the layout changes no movement. It can't be empty, reach more than 2^31 units from the origin, or overlap another screen's. Rectangles may touch, and a screen needn't have one.
 - If either side of a monitor's size is 0, both come from its rectangle, at 96 units to 25.4 mm, rounded down to micrometers. A size that's given has its sides swapped if it's wider than high and the pixels are higher than wide, or the reverse. A negative side is refused, even if the other is 0.

@@ -53,7 +53,7 @@ fn main() {
 ## When a screen drops out
 If the pointer's screen goes, by `unplug` or `arrange`, the pointer goes to the nearest point of another, and its place is remembered. The `plug` or `arrange` that brings back a screen with that id puts it there again, and returns that position. So give a monitor the same id each time.
 
-A movement or a warp that ends on another pixel forgets the place, and only the first place is remembered. A confinement keeps the regions of a screen that's away, so long as another of its regions shows. **A confined pointer goes back only if the place is inside its confinement.**
+A movement or a warp that ends on another pixel forgets the place, and only the first place is remembered. If a corner was quiet after firing when its screen went, nothing fires while the place is remembered, and the corner stays quiet after going back. A confinement keeps the regions of a screen that's away, so long as another of its regions shows. **A confined pointer goes back only if the place is inside its confinement.**
 
 ## Calls
 x grows to the right and y downward. Pixels count from their own screen's top left. A movement is a distance on the glass, so multiply a mouse's counts by your own speed, such as 250 micrometers a count. `now` is the time since any fixed moment, such as an input event's timestamp.
@@ -112,8 +112,8 @@ These hold for every desk, every setting and movements of any speed. The claims 
 - **Never sticking.** Steady pushes straight at an open edge get through once they add up to more than its resistance, however gentle they are. An edge is open if a screen stands beside it within `max_gap` and `max_shift`, and no barrier, confinement or hot corner closes the way. If several screens stand beside it, only the one that changes the height least is tried. If the way to that one is closed, the pointer stops, even though another is open.
 - **Backing off.** Backing off from an edge and returning to it neither add to a push nor take from it, and count as part of a pause. Backing off ends the push just when it leaves the pointer more than `edge_slack` from the edge.
 - **Diagonal screens.** Steady diagonal pushes get through a corner that has an open way to a screen that lies only diagonally, even if the corner is hot. Their parts across the edge that leads there have to add up to more than its resistance. The two axes may take turns, if each is steady and that edge doesn't also lead to a screen that stands beside it. If the corner's other edge is open too, the pointer may leave by that one first.
-- **Corners.** Only a hot corner that the pointer is in can fire. Steady pushes from a pointer that's up against it fire it once they reach `corner_pressure` and `corner_hold`, unless they lead to a screen that lies only diagonally. They don't fire it sooner, unless an earlier push still counts. When an earlier push stops counting is only tested.
-- **Firing once.** After a corner fires, nothing fires until the pointer has rested outside that corner's margin, whatever is called in between. Being moved or placed there is enough, so **a corner can fire again if its screen drops out and returns,** even if the hand never stopped pushing. The margin reaches at least `corner_size` plus `corner_margin` from each edge, unless the middle of the screen comes first.
+- **Corners.** Only a hot corner that the pointer is in can fire. Steady pushes from a pointer that's up against it fire it once they reach `corner_pressure` and `corner_hold`, unless they lead to a screen that lies only diagonally, or a corner has fired and hasn't been left. They don't fire it sooner, unless an earlier push still counts. When an earlier push stops counting is only tested.
+- **Firing once.** After a corner fires, nothing fires until the pointer has rested outside that corner's margin, whatever is called in between. Being moved or placed there is enough, except while it waits to go back to that corner. Nothing fires then, and the corner is still quiet after going back. Forgetting the place without going back counts as leaving. The margin reaches at least `corner_size` plus `corner_margin` from each edge, unless the middle of the screen comes first.
 - **Screens from a layout.** If a layout is accepted, each monitor gets a screen with its id, pixels, size and rectangle, in order, and a pointer accepts those screens. A monitor that's wholly left of or above another in the layout is so on the desk, with at least both bezels between them. The last step moves none further than that takes. These rely on the standard library's sort, which isn't proved.
 - **Points.** Just the real pixels of screens with rectangles have points, and each has the unit that holds its middle. A warp to any point but the pointer's own lands on the pixel that holds that unit's middle, if there is one and it's allowed. Warping to its own point, however often, is never refused, doesn't move it, and loses no part of a push, a slow movement or a heading.
 - **Rectangles.** Confining to rectangles allows just the pixels whose points are inside one. Through any movements, warps and changes of settings after that, the pointer's point is inside one. It can't always move to every allowed pixel: where a rectangle spans two screens and its parts aren't level on the desk, the pointer may cross only one way, or neither.

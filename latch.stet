@@ -20,6 +20,11 @@ pub fn HotCorner.holds(self, screen: Screen, point: Point, size: Size) -> Bool {
   screen.id == @screen and screen.corner_area(@corner, size).has(point)
 }
 
+// The corner that's quiet after firing, if one is.
+pub fn Latch.quiet_corner(self) -> HotCorner? {
+  if self is :fired(hot) { hot } else { none }
+}
+
 // Takes in a movement that ended at a point, and returns the corner that it fired, if any. Pressure
 // on a corner that the pointer only passed through doesn't count.
 pub fn Latch.update(

@@ -66,6 +66,12 @@ pub type Pointer {
   claim @desk.allows(@place)
   claim if @bookmark is some(waiting) { not @desk.has_screen(waiting.screen.id) }
 
+  // A corner that's quiet is on the pointer's screen, or on the one that it's waiting for.
+  claim if @latch is :fired(hot) { hot.screen == @desk.screens[@place.screen].id }
+  claim if @bookmark is some(waiting) and waiting.fired is some(hot) {
+    hot.screen == waiting.screen.id and @latch == :ready
+  }
+
   // A call that's refused changes nothing.
   claim every pub method {
     if fails { identical(self, old self) }
@@ -125,7 +131,21 @@ pub type Pointer {
     if (old @latch) is :fired(hot) and @is_by(hot) { @has_fired(hot) }
   }
 
-  // It's forgotten as soon as the pointer is moved or placed anywhere else.
+  // Going back to it makes it quiet again.
+  claim every pub method {
+    if @is_due_back(old self) and (old @bookmark)?.fired is some(hot) and @is_by(hot) {
+      @has_fired(hot)
+    }
+  }
+
+  // Otherwise only firing makes a corner quiet, so forgetting the place counts as leaving it.
+  claim every pub method except [move] {
+    if @latch is :fired(hot) {
+      (old self).has_fired(hot) or (@is_due_back(old self) and (old @bookmark)?.fired == hot)
+    }
+  }
+
+  // The latch lets go of it as soon as the pointer is moved or placed anywhere else.
   claim every pub method except [configure, release] {
     if succeeds and @latch is :fired(hot) { @is_by(hot) }
   }
@@ -205,12 +225,14 @@ pub fn Pointer.move(edit self, dx: Micrometers, dy: Micrometers, now: Duration) 
   }
 
   claim if (old @latch) is :fired(hot) and @is_by(hot) { result.fired is none }
+  claim if @bookmark?.fired is not none { result.fired is none }
 
   // A corner fires just when a movement that pushes on it, and ends in it, completes a push.
   claim (result.fired is not none)
     == (walked.corner is some(hot)
       and @is_in(hot, @settings.corner_size)
       and not ((old @latch) is :fired(earlier) and @is_by(earlier))
+      and @bookmark?.fired is none
       and (old @latch).is_tripped_by(hot, walked.pressed, now, @settings))
 
   spec course = @course(dx, dy, now)
@@ -224,7 +246,10 @@ pub fn Pointer.move(edit self, dx: Micrometers, dy: Micrometers, now: Duration) 
   if @bookmark is not none and @desk.position_of(path.place) != @position() { @bookmark = none }
   @place = path.place
   @effort = path.effort
-  fired = @latch.update(@desk.screens[@place.screen], @place.point, path.pressure, now, @settings)
+
+  // While the pointer waits to go back to a corner that has fired, it's still that push.
+  pressure = if @bookmark?.fired is none { path.pressure } else { none }
+  fired = @latch.update(@desk.screens[@place.screen], @place.point, pressure, now, @settings)
   Outcome { position: @position(), crossings: path.crossings, fired }
 }
 
@@ -331,13 +356,13 @@ pub fn Pointer.arrange(edit self, take screens: List<Screen>) -> Rearrangement f
   found = wanted.place_on(rearranged)
 
   // Going back mustn't take it out of a confinement.
-  place = if found is some(back) and rearranged.allows(back) {
-    back
+  if found is some(back) and rearranged.allows(back) {
+    @put(back, rearranged)
+    if wanted.fired is some(hot) and @is_by(hot) { @latch = :fired(hot) }
   } else {
-    @desk.carry(@place, rearranged)
+    @put(@desk.carry(@place, rearranged), rearranged)
   }
 
-  @put(place, rearranged)
   if found is none { @bookmark = wanted }
   Rearrangement { position: @position(), has_ended_confinement }
 }
@@ -458,7 +483,11 @@ fn Pointer.put(edit self, place: Place, take new_desk: Desk) {
 }
 
 internal fn Pointer.here(self) -> Bookmark {
-  Bookmark { screen: @desk.screens[@place.screen], point: @place.point }
+  Bookmark {
+    screen: @desk.screens[@place.screen],
+    point: @place.point,
+    fired: @latch.quiet_corner(),
+  }
 }
 
 // Whether the pointer is in a corner or its margin.

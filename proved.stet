@@ -35,7 +35,7 @@ pub fn fires_again_without_leaving(
   corner = outcome.fired else return false
   hot = HotCorner { screen: outcome.position.screen, corner }
   for action in later {
-    invariant pointer.has_fired(hot) or pointer.bookmark?.screen.id == hot.screen
+    invariant pointer.has_fired(hot) or pointer.bookmark?.fired == hot
 
     before = copy pointer
     has_fired = perform(edit pointer, action) catch _ { continue }
@@ -376,7 +376,8 @@ pub proof fn neighbor_opens_edge(pointer: Pointer, direction: Direction, neighbo
 pub fn fires_corner(edit pointer: Pointer, corner: Corner, pushes: [Movement]) -> Bool {
   spec start = old pointer
   spec hot = HotCorner { screen: start.current_screen().id, corner }
-  proved require pointer.latch is not :fired(_) and is_steady(pushes, pointer.settings)
+  proved require pointer.latch is not :fired(_) and pointer.bookmark?.fired is none
+  proved require is_steady(pushes, pointer.settings)
   proved require every at, push in pushes {
     heading = heading_after(pointer.heading, pushes[..at + 1])
     length_of(push) > 0
@@ -389,6 +390,7 @@ pub fn fires_corner(edit pointer: Pointer, corner: Corner, pushes: [Movement]) -
 
   for at, push in pushes {
     invariant pointer.place == start.place and not is_enough(pushes[..at], start.settings)
+    invariant pointer.bookmark?.fired is none
     invariant pointer.heading == heading_after(start.heading, pushes[..at])
     invariant if at == 0 {
       pointer.latch == start.latch

@@ -217,14 +217,15 @@ test "a region that a lower resolution hides counts again when it shows" {
   expect pointer.confinement() == [right, whole(laptop())]
 }
 
-test "back in a corner that had fired, it takes a whole new push to fire again" {
+test "back in a corner that had fired, even a whole new push doesn't fire it again" {
   var hot = monitor()
   hot.add_hot_corner(:top_left)
   var pointer = pointer_at(at(1, 0, 0), [hot, laptop()])
-  for start in [0ms, 210ms] {
+  for start in [0ms, 210ms, 1h] {
     expect pointer.move(-30 * mm, 0, start).fired is none
     expect pointer.move(-30 * mm, 0, start + 100ms).fired is none
-    expect pointer.move(-30 * mm, 0, start + 200ms).fired == :top_left
+    expect pointer.move(-30 * mm, 0, start + 200ms).fired
+      == if start == 0ms { :top_left } else { none }
     _ = pointer.unplug(1)
     expect pointer.plug(hot).position == at(1, 0, 0)
   }
