@@ -132,3 +132,23 @@ test "a push is timed rightly at either end of the clock" {
   expect pointer.move(-30 * mm, 0, latest).fired is none
   expect push(edit pointer, -9 * mm, 0, start: each(earliest, latest - 1h)) == [(:top_left, 200ms)]
 }
+
+test "a push starts again when a movement that doesn't push comes at an earlier time" {
+  var pointer = in_top_left()
+  for now in [1000ms, 1100ms] { expect pointer.move(-10 * mm, 0, now).fired is none }
+  expect pointer.move(0, 1 * mm, 0ms).fired is none
+  for now in [1200ms, 1300ms] { expect pointer.move(-10 * mm, 0, now).fired is none }
+  expect pointer.move(-10 * mm, 0, 1400ms).fired == :top_left
+
+  // A corner that has fired stays quiet.
+  for now in [0ms, 100ms, 200ms] { expect pointer.move(-30 * mm, 0, now).fired is none }
+}
+
+test "a warp within the corner doesn't hide that the clock went back" {
+  (idle, fires) = each((1200ms, true), (1201ms, false))
+  var pointer = in_top_left()
+  for now in [1000ms, 1100ms] { _ = pointer.move(-10 * mm, 0, now) }
+  _ = pointer.move(0, 0, idle)
+  pointer.warp(at(1, 0, 2))
+  expect (pointer.move(-10 * mm, 0, 1200ms).fired is not none) == fires
+}

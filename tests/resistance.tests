@@ -130,3 +130,12 @@ test "a push doesn't pass to the further edge of a screen that takes its screen'
   _ = pointer.arrange([monitor(id: 3, left: 100 * mm), laptop(left: 700 * mm)])
   expect pointer.move(115 * mm, 0, 20ms).position == at(3, 2399, 960)
 }
+
+test "a push starts again when the clock goes back after a movement that didn't push" {
+  settings = Settings { edge_resistance: 20 * mm }
+  var pointer = pointer_at(at(1, 2399, 960), [monitor(), laptop()], settings)
+  _ = pointer.move(15 * mm, 0, 1000ms)
+  _ = pointer.move(0, 1 * mm, 1100ms)
+  expect pointer.move(15 * mm, 0, 1050ms).position == at(1, 2399, 964)
+  expect pointer.move(6 * mm, 0, 1060ms).position == at(2, 9, 1011)
+}
