@@ -1,5 +1,6 @@
 // Laws about several calls. This file is only here for its proofs, and users can't import it.
 import ./desk
+import ./effort { Effort }
 import ./geometry { Corner, Direction, Point, Rect, max_length }
 import ./heading { Heading }
 import ./latch { HotCorner }
@@ -207,6 +208,37 @@ pub fn is_moved_by_another_screen(edit pointer: Pointer, other: Screen) -> Bool 
   prove any each in pointer.screens() { identical(each, unplugged.current_screen()) }
   prove pointer.has_room_for(unplugged)
   pointer.position() != start
+}
+
+// The pointer just before a movement, and the corner that the movement fired.
+pub data Restart { before: Pointer, fired: Corner? }
+
+// A movement that comes at an earlier time than the one before it goes where it would if nothing
+// had been pushed, whatever was called between them. No earlier pushing is left to count later.
+pub fn starts_again(
+  edit pointer: Pointer,
+  first: Movement,
+  between: [Action],
+  second: Movement,
+) -> Restart {
+  proved require second.now < first.now and every action in between { action is not :move(_) }
+  spec alone = course_of(result.before, second).walk(result.before.place, Effort())
+  claim pointer.place == alone.place and pointer.effort == alone.effort
+  claim if result.fired is not none {
+    alone.pressed >= pointer.settings.corner_pressure and pointer.settings.corner_hold <= 0s
+  }
+
+  claim if pointer.latch is :pushing(push) {
+    push.started == second.now and push.distance <= alone.pressed
+  }
+
+  _ = pointer.move(first.dx, first.dy, first.now)
+  for action in between {
+    _ = perform(edit pointer, action) catch _ { false }
+  }
+
+  before = copy pointer
+  Restart { before, fired: pointer.move(second.dx, second.dy, second.now).fired }
 }
 
 // With nothing in the way, the pointer goes exactly as far as it's moved.

@@ -40,6 +40,9 @@ pub data Model {
   // Each edge is followed separately, by its axis and its sign.
   shoves: Map<(Int, Int), Shove> = Map(),
 
+  // When the last movement came.
+  clock: Duration? = none,
+
   // Every movement since the pointer was last placed elsewhere, or the clock went back.
   history: List<(Pair, Duration)> = [],
 
@@ -291,7 +294,13 @@ fn Model.settle(edit self) {
 
 pub fn Model.move(edit self, by_amount: Pair, now: Duration) -> Outcome {
   @shoves.retain((_, shove) => 0s <= now - shove.latest <= @settings.max_pause)
-  if @history.last() is some((_, time)) and now < time { @history.clear() }
+  if @clock is some(time) and now < time {
+    @shoves.clear()
+    @presses.clear()
+    @history.clear()
+  }
+
+  @clock = now
   @history.push((by_amount, now))
 
   counts = map_pair(by_amount, amount => amount.abs())

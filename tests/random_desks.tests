@@ -133,6 +133,7 @@ fn Twins.move(edit self, edit rng: Rng) {
       4 => if @model.layout_point() is some(own) { @warp_to_point(own) }
       5..=7 => {
         slip = map_pair([0, 1], _ => between(edit rng, -6, 6))
+        @now += between(edit rng, -3, 3) * 1ms
         expect @pointer.move(slip[0], slip[1], @now) == @model.move(slip, @now)
       }
       else => {}
