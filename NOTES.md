@@ -14,6 +14,7 @@
 11. Warping to my own point, however often, never moves the pointer or interrupts a push.
 12. Once I've moved or warped the pointer to another pixel, no returning screen sends it back to a place from before that.
 13. Unplugging and plugging back a screen that the pointer isn't on, and isn't waiting for, never changes its pixel.
+14. Pushing that came before the clock went back never counts toward a crossing or a firing.
 
 ## Other rules
 - Screens can't overlap. Describe mirrored screens as one.
@@ -40,12 +41,13 @@
 - A confined pointer goes back with its screen if the place is inside the confinement after that call, or the call ends the confinement. Otherwise it doesn't, then or later, since the place is forgotten.
 - A region that stops showing counts again as soon as it shows again. Confining anew or releasing discards all the old regions. So does a call after which none shows, which ends the confinement and says so.
 - Only leaving a screen is resisted, and where several resistances apply, the strongest counts. What the push uses up is lost, and the rest of the movement carries on.
-- A push against an edge survives sliding along it. It starts again if the pointer is placed elsewhere or pauses too long, if a change of screens moves that edge, or if the clock goes back.
+- A push against an edge survives sliding along it. It starts again if the pointer is placed elsewhere or pauses too long, or if a change of screens moves that edge.
 - Backing off ends a push only when a step away from the edge leaves the pointer more than `edge_slack` from it. Backing off and returning neither add to the push nor take from it, and count as part of a pause. Each edge has its own push, even two opposite ones.
 - A hot corner doesn't hold a step that would lead to a screen that lies only diagonally, were the corner not hot. That step meets the usual resistance, and makes no pressure. The corner holds every other step: a straight push, a diagonal one whose way is closed, and one to a screen that stands beside it.
 - A corner is rounded up to whole pixels, and neither it nor its margin goes past the middle of the screen.
 - Pressure is the movement that the corner's two screen edges stop, added together. A barrier or a region's border further in doesn't make any. Corners work while the pointer is confined, if it can reach them.
-- A push on a corner starts again if the pointer leaves the corner, pushes on another or pauses too long, or if the clock goes back. Only a movement that pushes, and ends in the corner, can fire it.
+- A push on a corner starts again if the pointer leaves the corner, pushes on another or pauses too long. Only a movement that pushes, and ends in the corner, can fire it.
+- Any movement that comes at an earlier time than the one before it starts every push again, on edges and corners, even if either movement pushes nothing, and whatever was called between them. A corner that has fired stays quiet.
 - New settings take effect when the pointer is next moved or placed. A push carries on, and all that it has pushed so far counts. A corner that has fired stays quiet until the pointer comes to rest outside the margin that's then in force.
 - If a corner is quiet after firing when the pointer's place is remembered, nothing fires while that place is remembered, and pushing in that time doesn't count later. Forgetting the place without going back counts as leaving the corner.
 - Otherwise, being placed outside a corner's margin counts as leaving it. So does going back to a place that new settings or a changed screen have put outside the margin.

@@ -112,7 +112,8 @@ These hold for every desk, every setting and movements of any speed. The claims 
 - **Never sticking.** Steady pushes straight at an open edge get through once they add up to more than its resistance, however gentle they are. An edge is open if a screen stands beside it within `max_gap` and `max_shift`, and no barrier, confinement or hot corner closes the way. If several screens stand beside it, only the one that changes the height least is tried. If the way to that one is closed, the pointer stops, even though another is open.
 - **Backing off.** Backing off from an edge and returning to it neither add to a push nor take from it, and count as part of a pause. Backing off ends the push just when it leaves the pointer more than `edge_slack` from the edge.
 - **Diagonal screens.** Steady diagonal pushes get through a corner that has an open way to a screen that lies only diagonally, even if the corner is hot. Their parts across the edge that leads there have to add up to more than its resistance. The two axes may take turns, if each is steady and that edge doesn't also lead to a screen that stands beside it. If the corner's other edge is open too, the pointer may leave by that one first.
-- **Corners.** Only a hot corner that the pointer is in can fire. Steady pushes from a pointer that's up against it fire it once they reach `corner_pressure` and `corner_hold`, unless they lead to a screen that lies only diagonally, or a corner has fired and hasn't been left. They don't fire it sooner, unless an earlier push still counts. When an earlier push stops counting is only tested.
+- **Corners.** Only a hot corner that the pointer is in can fire. Steady pushes from a pointer that's up against it fire it once they reach `corner_pressure` and `corner_hold`, unless they lead to a screen that lies only diagonally, or a corner has fired and hasn't been left. They don't fire it sooner, unless an earlier push still counts. That an earlier push stops counting after a pause, or on leaving the corner, is only tested.
+- **A clock that goes back.** A movement that comes at an earlier time than the one before it starts every push again, on edges and corners, whatever was called between them. No pushing from before it counts toward a crossing or a firing.
 - **Firing once.** After a corner fires, nothing fires until the pointer has rested outside that corner's margin, whatever is called in between. Being moved or placed there is enough, except while it waits to go back to that corner. Nothing fires then, and the corner is still quiet after going back. Forgetting the place without going back counts as leaving. The margin reaches at least `corner_size` plus `corner_margin` from each edge, unless the middle of the screen comes first.
 - **Screens from a layout.** If a layout is accepted, each monitor gets a screen with its id, pixels, size and rectangle, in order, and a pointer accepts those screens. A monitor that's wholly left of or above another in the layout is so on the desk, with at least both bezels between them. The last step moves none further than that takes. These rely on the standard library's sort, which isn't proved.
 - **Points.** Just the real pixels of screens with rectangles have points, and each has the unit that holds its middle. A warp to any point but the pointer's own lands on the pixel that holds that unit's middle, if there is one and it's allowed. Warping to its own point, however often, is never refused, doesn't move it, and loses no part of a push, a slow movement or a heading.
@@ -125,7 +126,7 @@ The claims use the same small helpers as the code, such as the table of directio
 ## What's only tested
 Everything else is checked by examples, and by comparing the package on 12,000 random desks with a separate model that takes each micrometer by itself. Those runs make every kind of call, and change the settings and plug screens in the middle of a push. On 2,000 more, the pointer's screen keeps dropping out and coming back. What's only tested includes:
 - Which pixel the pointer starts on, and which allowed one it goes to when its screen's resolution changes, or its screen returns with another.
-- That a push starts again when the pointer is placed elsewhere, and that a push on a corner starts again after a pause, when the clock goes back or when the pointer leaves the corner.
+- That a push on an edge starts again when the pointer is placed elsewhere or that edge moves, and that a push on a corner starts again after a pause or when the pointer leaves the corner.
 - Just when a screen that lies only diagonally is reached, and that a heading ends after `max_pause` or when the clock goes back.
 - How pressure on a corner adds up over several movements while the pointer moves about inside it.
 - Where the first four steps place a monitor, and just when a layout is refused. Those are checked by examples, and on 5,000 random layouts against a plain reading of the steps.

@@ -6,29 +6,24 @@ import ./settings { Settings }
 // A movement's part along one axis.
 data Part { is_forward: Bool, time: Duration }
 
-// now is the time of the latest movement, even one that went nowhere.
-pub type Heading { x: Part? = none, y: Part? = none, now: Duration = 0s }
+pub type Heading { x: Part? = none, y: Part? = none }
 
 pub fn Heading.new() -> Heading { Heading {} }
 
 pub fn Heading.after(self, dx: Int, dy: Int, now: Duration) -> Heading {
-  earlier = if now < @now { Heading() } else { self }
   Heading {
-    x: if dx == 0 { earlier.x } else { Part { is_forward: dx > 0, time: now } },
-    y: if dy == 0 { earlier.y } else { Part { is_forward: dy > 0, time: now } },
-    now,
+    x: if dx == 0 { @x } else { Part { is_forward: dx > 0, time: now } },
+    y: if dy == 0 { @y } else { Part { is_forward: dy > 0, time: now } },
   }
 }
 
-// Where the latest movement is heading along an axis, if anywhere.
-pub fn Heading.along(self, axis: Axis, settings: Settings) -> Direction? {
+// Where a movement at some time is heading along an axis, if anywhere.
+pub fn Heading.along(self, axis: Axis, now: Duration, settings: Settings) -> Direction? {
   last = try if axis == :x { @x } else { @y }
-  if settings.continues_push(last.time, @now) { Direction.on(axis, last.is_forward) } else { none }
+  if settings.continues_push(last.time, now) { Direction.on(axis, last.is_forward) } else { none }
 }
 
 // The rest of this file is only for claims.
-pub spec fn Heading.latest(self) -> Duration { @now }
-
 // When the last movement along a direction's axis came, if it went that way.
 pub spec fn Heading.last_went(self, direction: Direction) -> Duration? {
   last = try if direction.axis == :x { @x } else { @y }

@@ -25,6 +25,11 @@ pub fn Latch.quiet_corner(self) -> HotCorner? {
   if self is :fired(hot) { hot } else { none }
 }
 
+// A corner that has fired stays quiet.
+pub fn Latch.without_push(self) -> Latch {
+  if self is :pushing(_) { :ready } else { self }
+}
+
 // Takes in a movement that ended at a point, and returns the corner that it fired, if any. Pressure
 // on a corner that the pointer only passed through doesn't count.
 pub fn Latch.update(

@@ -62,6 +62,10 @@ pub type Pointer {
   internal readonly heading: Heading,
   internal readonly latch: Latch,
   internal readonly bookmark: Bookmark? = none,
+
+  // The time of the latest movement, even one that went nowhere. Before the first there's no push
+  // to end, so any time will do.
+  internal readonly now: Duration = 0s,
 }
   claim @desk.allows(@place)
   claim if @bookmark is some(waiting) { not @desk.has_screen(waiting.screen.id) }
@@ -78,6 +82,7 @@ pub type Pointer {
   }
 
   claim every pub method except [configure] { @settings == old @settings }
+  claim every pub method except [move] { @now == old @now }
   claim every pub method except [arrange, plug, unplug] {
     identical(@desk.screens, old @desk.screens)
   }
@@ -213,9 +218,10 @@ pub fn Pointer.move(edit self, dx: Micrometers, dy: Micrometers, now: Duration) 
   claim @confinement() == (old self).confinement()
 
   // However fast it is, a movement does just what its steps would do one micrometer at a time.
-  spec walked = (old self).course(dx, dy, now).walk(old @place, old @effort)
+  spec start = (old self).as_of(now)
+  spec walked = (old self).course(dx, dy, now).walk(old @place, start.effort)
   claim @place == walked.place and @effort == walked.effort and result.crossings == walked.crossings
-  claim @heading == (old @heading).after(dx, dy, now)
+  claim @heading == start.heading.after(dx, dy, now) and @now == now
 
   claim if result.fired is some(corner) {
     hot = HotCorner { screen: result.position.screen, corner }
@@ -233,8 +239,16 @@ pub fn Pointer.move(edit self, dx: Micrometers, dy: Micrometers, now: Duration) 
       and @is_in(hot, @settings.corner_size)
       and not ((old @latch) is :fired(earlier) and @is_by(earlier))
       and @bookmark?.fired is none
-      and (old @latch).is_tripped_by(hot, walked.pressed, now, @settings))
+      and start.latch.is_tripped_by(hot, walked.pressed, now, @settings))
 
+  // Nobody knows how long the pause was if the clock has gone back.
+  if now < @now {
+    @effort = Effort()
+    @heading = Heading()
+    @latch = @latch.without_push()
+  }
+
+  @now = now
   spec course = @course(dx, dy, now)
   proof walk.presses_only_hot_corners(course, course.start(@place, @effort), Progress {
     x: 0,
@@ -507,7 +521,14 @@ internal spec fn Pointer.is_in(self, hot: HotCorner, size: Int) -> Bool {
 }
 
 internal spec fn Pointer.course(self, dx: Int, dy: Int, now: Duration) -> Course {
-  Course { desk: @desk, settings: @settings, now, dx, dy, heading: @heading.after(dx, dy, now) }
+  heading = @as_of(now).heading.after(dx, dy, now)
+  Course { desk: @desk, settings: @settings, now, dx, dy, heading }
+}
+
+// What a movement at some time starts from. If the clock has gone back, it has no push or heading.
+internal spec fn Pointer.as_of(self, now: Duration) -> Pointer {
+  if now >= @now { return self }
+  Pointer { ..self, effort: Effort(), heading: Heading(), latch: @latch.without_push() }
 }
 
 internal spec fn Pointer.current_screen(self) -> Screen { @desk.screens[@place.screen] }

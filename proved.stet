@@ -234,6 +234,8 @@ pub fn starts_again(
 
   _ = pointer.move(first.dx, first.dy, first.now)
   for action in between {
+    invariant pointer.now == first.now
+
     _ = perform(edit pointer, action) catch _ { false }
   }
 
@@ -252,7 +254,7 @@ pub fn crosses_open_space(edit pointer: Pointer, movement: Movement, box: Rect, 
   spec course = course_of(pointer, movement)
   proof walk.crosses_open_space(
     course,
-    course.start(pointer.place, pointer.effort),
+    course.start(pointer.place, pointer.as_of(course.now).effort),
     Progress { x: 0, y: 0 },
     box,
     end,
@@ -274,14 +276,15 @@ pub fn pushes_through(edit pointer: Pointer, direction: Direction, pushes: [Move
     invariant pointer.place == start.place and pushes[..at].sum(length_of) <= resistance
     invariant at == 0
       or (pointer.effort.spent(direction) >= pushes[..at].sum(length_of)
-        and pointer.effort.latest(direction) == pushes[at - 1].now)
+        and pointer.effort.latest(direction) == pushes[at - 1].now
+        and pointer.now == pushes[at - 1].now)
 
     spec course = course_of(pointer, push)
     prove course.direction(direction.axis) == direction
       and course.total(direction.axis) == length_of(push)
     proof walk.pushes_on_edge(
       course,
-      course.start(pointer.place, pointer.effort),
+      course.start(pointer.place, pointer.as_of(course.now).effort),
       Progress { x: 0, y: 0 },
       direction.axis,
     )
@@ -296,7 +299,7 @@ pub fn pushes_through(edit pointer: Pointer, direction: Direction, pushes: [Move
 // Returns whether the pointer stayed on its screen.
 pub fn slips(edit pointer: Pointer, edge: Direction, movement: Movement) -> Bool {
   spec start = old pointer
-  spec earlier = start.effort.as_of(movement.now, start.settings)
+  spec earlier = start.as_of(movement.now).effort.as_of(movement.now, start.settings)
   proved require part_of(movement, edge) <= distance_to(pointer, edge)
   claim if result {
     if distance_to(pointer, edge) > max(distance_to(start, edge), start.settings.edge_slack) {
@@ -310,7 +313,7 @@ pub fn slips(edit pointer: Pointer, edge: Direction, movement: Movement) -> Bool
   spec course = course_of(pointer, movement)
   proof walk.slips(
     course,
-    course.start(pointer.place, pointer.effort),
+    course.start(pointer.place, pointer.as_of(course.now).effort),
     Progress { x: 0, y: 0 },
     edge,
   )
@@ -364,14 +367,14 @@ pub fn pushes_through_corner(
       or (last_time(pushes[..at], toward) is some(time)
         and pointer.heading.last_went(toward) == time
         and time <= pushes[at - 1].now
-        and pointer.heading.latest() == pushes[at - 1].now)
+        and pointer.now == pushes[at - 1].now)
 
     spec course = course_of(pointer, push)
     prove course.total(direction.axis) == part_of(push, direction)
     prove part_of(push, direction) == 0 or course.leads_diagonally(pointer.place, direction.axis)
     proof walk.pushes_on_corner(
       course,
-      course.start(pointer.place, pointer.effort),
+      course.start(pointer.place, pointer.as_of(course.now).effort),
       Progress { x: 0, y: 0 },
       direction,
     )
@@ -408,10 +411,11 @@ pub proof fn neighbor_opens_edge(pointer: Pointer, direction: Direction, neighbo
 pub fn fires_corner(edit pointer: Pointer, corner: Corner, pushes: [Movement]) -> Bool {
   spec start = old pointer
   spec hot = HotCorner { screen: start.current_screen().id, corner }
+  spec first_heading = start.as_of(pushes.first()?.now else start.now).heading
   proved require pointer.latch is not :fired(_) and pointer.bookmark?.fired is none
   proved require is_steady(pushes, pointer.settings)
   proved require every at, push in pushes {
-    heading = heading_after(pointer.heading, pushes[..at + 1])
+    heading = heading_after(first_heading, pushes[..at + 1])
     length_of(push) > 0
       and Course { ..course_of(pointer, push), heading }.presses(pointer.place, corner)
   }
@@ -423,9 +427,11 @@ pub fn fires_corner(edit pointer: Pointer, corner: Corner, pushes: [Movement]) -
   for at, push in pushes {
     invariant pointer.place == start.place and not is_enough(pushes[..at], start.settings)
     invariant pointer.bookmark?.fired is none
-    invariant pointer.heading == heading_after(start.heading, pushes[..at])
+    invariant at == 0
+      or (pointer.now == pushes[at - 1].now
+        and pointer.heading == heading_after(first_heading, pushes[..at]))
     invariant if at == 0 {
-      pointer.latch == start.latch
+      identical(pointer, start)
     } else {
       total = min(pushes[..at].sum(length_of), max_length)
       pointer.latch is :pushing(kept)
@@ -437,9 +443,10 @@ pub fn fires_corner(edit pointer: Pointer, corner: Corner, pushes: [Movement]) -
     }
 
     spec course = course_of(pointer, push)
+    prove course.heading == heading_after(first_heading, pushes[..at + 1])
     proof walk.presses_corner(
       course,
-      course.start(pointer.place, pointer.effort),
+      course.start(pointer.place, pointer.as_of(course.now).effort),
       Progress { x: 0, y: 0 },
       corner,
     )
@@ -536,6 +543,8 @@ fn perform(edit pointer: Pointer, action: Action) -> Bool {
     pointer.desk.regions == desk.still_showing(old pointer.desk.given, pointer.desk.screens)
       and (pointer.desk.regions.is_empty() or pointer.desk.given == old pointer.desk.given)
   }
+
+  claim action is :move(_) or pointer.now == old pointer.now
 
   match action {
     :move(movement) => return pointer.move(movement.dx, movement.dy, movement.now).fired is not none

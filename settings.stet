@@ -32,7 +32,7 @@ pub data Settings {
   max_pause: Duration = 150ms,
 }
 
-// If the clock goes back, nobody knows how long the pause was, so the push ends.
+// Whether a time is no more than max_pause after a push's latest movement.
 internal fn Settings.continues_push(self, latest: Duration, now: Duration) -> Bool {
   claim result == (0s <= now - latest <= @max_pause)
 

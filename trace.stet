@@ -151,7 +151,7 @@ fn Trace.leads_diagonally(self, direction: Direction, drift: Direction?, desk: D
   proved require desk.screens[@place.screen].frame().room(@place.point, direction) == 0
   proved require drift?.axis != direction.axis
   claim result
-    == (walk.way_taken(desk, @settings, @place, direction, drift, @heading) is some(to)
+    == (walk.way_taken(desk, @settings, @place, direction, drift, @heading, @now) is some(to)
       and bridge.is_diagonal(desk, @place, to, direction))
 
   @other_edge(direction, drift, desk) is not none
@@ -164,7 +164,7 @@ fn Trace.leads_diagonally(self, direction: Direction, drift: Direction?, desk: D
 fn Trace.other_edge(self, direction: Direction, drift: Direction?, desk: Desk) -> Direction? {
   proved require desk.has(@place)
 
-  toward = try (drift else @heading.along(direction.axis.other(), @settings))
+  toward = try (drift else @heading.along(direction.axis.other(), @now, @settings))
   if desk.screens[@place.screen].frame().room(@place.point, toward) == 0 { toward } else { none }
 }
 
@@ -174,7 +174,7 @@ fn Trace.way_taken(self, direction: Direction, drift: Direction?, desk: Desk) ->
   proved require desk.has(@place)
   proved require desk.screens[@place.screen].frame().room(@place.point, direction) == 0
   proved require drift?.axis != direction.axis
-  claim result == walk.way_taken(desk, @settings, @place, direction, drift, @heading)
+  claim result == walk.way_taken(desk, @settings, @place, direction, drift, @heading, @now)
   claim if result is some(to) {
     @may_take(Run { effect: :cross(to), steps: 1 }, direction, desk)
   }

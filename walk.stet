@@ -68,7 +68,7 @@ pub spec fn Course.effect(self, place: Place, effort: Effort, axis: Axis) -> Eff
 
 // Where a step over an edge would lead, were no corner hot.
 pub spec fn Course.way(self, place: Place, axis: Axis) -> Place? {
-  way_taken(@desk, @settings, place, @direction(axis), @drift(axis), @heading)
+  way_taken(@desk, @settings, place, @direction(axis), @drift(axis), @heading, @now)
 }
 
 // Whether that's to a screen that's wholly to one side of the pointer's.
@@ -87,8 +87,9 @@ pub spec fn way_taken(
   direction: Direction,
   drift: Direction?,
   heading: Heading,
+  now: Duration,
 ) -> Place? {
-  toward = drift else heading.along(direction.axis.other(), settings)
+  toward = drift else heading.along(direction.axis.other(), now, settings)
   way_out(desk, settings, place, direction, drift)
     else way_out(desk, settings, place, direction, toward)
 }
