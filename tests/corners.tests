@@ -1,5 +1,5 @@
 import pointer { Corner, Pointer, Screen, Settings }
-import ./helpers { at, laptop, mm, monitor, pointer_at }
+import ./helpers { at, laptop, mm, monitor, pointer_at, whole }
 
 fn with_hot_corners() -> Screen {
   var screen = monitor()
@@ -151,4 +151,21 @@ test "a warp within the corner doesn't hide that the clock went back" {
   _ = pointer.move(0, 0, idle)
   pointer.warp(at(1, 0, 2))
   expect (pointer.move(-10 * mm, 0, 1200ms).fired is not none) == fires
+}
+
+type Stay = warp | confine | plug | plug_another
+
+test "staying put doesn't end a push, even while the corner is too small to hold the pointer" {
+  var pointer = pointer_at(at(1, 0, 8), [with_hot_corners(), laptop()])
+  for now in [0ms, 100ms] { _ = pointer.move(-10 * mm, 0, now) }
+  pointer.configure(Settings { corner_size: 1 * mm })
+  match each(Stay.all) {
+    :warp => pointer.warp(at(1, 0, 8))
+    :confine => pointer.confine([whole(monitor())])
+    :plug => _ = pointer.plug(with_hot_corners())
+    :plug_another => _ = pointer.plug(monitor(id: 3, left: 900 * mm))
+  }
+
+  pointer.configure(Settings {})
+  expect pointer.move(-10 * mm, 0, 200ms).fired == :top_left
 }
