@@ -125,8 +125,11 @@ pub type Pointer {
     @heading == if @place.point == old @place.point { old @heading } else { Heading() }
   }
 
+  // A push on a corner carries on if the pointer stays put, whatever the settings, or if it's
+  // placed within that corner.
   claim every pub method except [move] {
-    if (old @latch) is :pushing(push) and @is_in(push.on, @settings.corner_size) {
+    if (old @latch) is :pushing(push)
+        and (@is_on_same_pixel(old self) or @is_in(push.on, @settings.corner_size)) {
       @latch == old @latch
     }
   }

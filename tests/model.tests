@@ -196,7 +196,7 @@ fn Model.give_up_waiting(edit self) {
 }
 
 pub fn Model.warp(edit self, monitor: Monitor, pixel: Pair) {
-  before = @point
+  before = (@on, @point)
   if monitor.id != @on.id or pixel != @on.pixel(@point) {
     @point = monitor.middle(pixel)
     @give_up_waiting()
@@ -206,22 +206,18 @@ pub fn Model.warp(edit self, monitor: Monitor, pixel: Pair) {
   @was_placed(before)
 }
 
-// A warp to the pointer's own point, which ends no push.
-pub fn Model.echo(edit self) {
-  presses = copy @presses
-  @was_placed(@point)
-  @presses = presses
-}
+// A warp to the pointer's own point.
+pub fn Model.echo(edit self) { @warp(@on, @on.pixel(@point)) }
 
 pub fn Model.confine(edit self, take regions: List<Region>) {
-  before = @point
+  before = (@on, @point)
   @regions = regions
   @settle()
   @was_placed(before)
 }
 
 pub fn Model.arrange(edit self, take monitors: List<Monitor>) -> Rearrangement {
-  before = @point
+  before = (@on, @point)
   was_confined = not @regions.is_empty()
   @monitors = monitors
   if @confinement().is_empty() { @regions.clear() }
@@ -448,15 +444,21 @@ fn Model.is_near(self, button: Button, axis: Int) -> Bool {
   })
 }
 
-// Notices that the pointer was placed, and not moved, since it was at a point.
-fn Model.was_placed(edit self, before: Pair) {
-  if @point != before {
+// Notices that the pointer was placed, and not moved, since it was at a point of a monitor.
+fn Model.was_placed(edit self, before: (Monitor, Pair)) {
+  (monitor, point) = before
+  if @point != point {
     @shoves.clear()
     @history.clear()
   }
 
   @shoves.retain((key, shove) => shove.edge == @on.edge(key.0, key.1))
+  presses = copy @presses
   @leave_corners()
+  if @position() == monitor.position(point)
+      and (@on.pixels, @on.start, @on.size) == (monitor.pixels, monitor.start, monitor.size) {
+    @presses = presses
+  }
 }
 
 // Walks along the edge until it's level with the landing, and then over to it.

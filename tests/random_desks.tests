@@ -136,9 +136,23 @@ fn Twins.move(edit self, edit rng: Rng) {
         @now += between(edit rng, -3, 3) * 1ms
         expect @pointer.move(slip[0], slip[1], @now) == @model.move(slip, @now)
       }
+      8 => @blink(edit rng)
       else => {}
     }
   }
+}
+
+// Makes a call that needn't move the pointer, under other settings that only last for that call.
+fn Twins.blink(edit self, edit rng: Rng) {
+  settings = @model.settings
+  @configure(any_settings(edit rng))
+  match rng.below(3) {
+    0 => @warp_to(@model.on, [@model.position().x, @model.position().y])
+    1 => @plug(@model.on)
+    else => @confine(edit rng)
+  }
+
+  @configure(settings)
 }
 
 // Pushes diagonally toward a corner for long enough to fire it.
