@@ -33,7 +33,8 @@
 - A confined pointer passes between regions that touch or overlap, and over a bridge whose two ends are both in regions.
 - A confined pointer doesn't skip a screen that has none of its regions. Confined to the two outer screens of a row of three, it stays on the one that it's on.
 - Warping, confining and rearranging place the pointer without moving it along a path, so barriers don't stop them, and they report no crossing.
-- A warp goes to the middle of a pixel. One to the pixel that the pointer is already on doesn't move it, or interrupt a push.
+- A warp goes to the middle of a pixel. One to the pixel that the pointer is already on doesn't move it.
+- No warp, confinement or change of screens ends a push if it leaves the pointer on its pixel and its screen as it was, whatever the settings. A screen is as it was if it has the same place, size and resolution, whatever its barriers, controls and corners.
 - When its screen is moved or remeasured, the pointer stays on its pixel. When the resolution changes, it keeps its fraction of the way across and down.
 - When the pointer's screen goes, its place is remembered, with no time limit. When a screen with that id comes back, the pointer is placed there, on the same pixel wherever the screen now stands, or at the same fraction of a new resolution. Then the place is forgotten.
 - The place is also forgotten when a movement or a warp ends on another pixel than it started from. Confining the pointer or changing the other screens doesn't forget it, even if that puts the pointer on another pixel.
@@ -62,6 +63,6 @@
   5. When all are placed, each moves right and down, even the first, by the least that makes rule 9 true.
 - Only where a screen ends up after step 5 has to be within 2^31 micrometers of the origin. A bezel has no upper limit of its own.
 - A pixel's point is the unit that holds its middle, and a warp to a point goes to the pixel that holds that unit's middle. A middle on a border belongs to the later unit or pixel.
-- A warp to the pointer's own point is a warp to its own pixel, except that a push on a corner carries on even if new settings have just left the pointer outside that corner.
+- A warp to the pointer's own point is a warp to its own pixel.
 - A warp to any other point is refused if its pixel is outside the confinement, even if the point is inside a rectangle that the pointer was confined to.
 - Confining to rectangles is an ordinary confinement to the pixels whose points are inside, and stays with those pixels if the layout changes. It has one region for each rectangle and each screen with such a pixel, in that order. A rectangle may reach any distance past the screens, but is refused if it has no such pixel.

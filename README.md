@@ -103,7 +103,7 @@ These hold for every desk, every setting and movements of any speed. The claims 
 
 - **Real pixels.** After every call, the pointer is on a real pixel of a screen that's plugged in.
 - **Placing.** Confining or changing the screens leaves the pointer on its pixel, if that pixel is still allowed and its screen keeps its resolution. If it's outside a new confinement, or its screen is unplugged, it goes to the nearest point that's allowed. Going back, below, is the one exception to both.
-- **Staying put.** If a warp, a confinement or a change of screens leaves the pointer on its pixel and its screen where it was, no part of a push or of a slow movement is lost. Nor is its heading, which is the way that it last moved on each axis. Placing it at another spot on the desk forgets the heading.
+- **Staying put.** If a warp, a confinement or a change of screens leaves the pointer on its pixel and its screen with the same place, size and resolution, no part of a push or of a slow movement is lost, whatever the settings. Nor is its heading, which is the way that it last moved on each axis. Placing it at another spot on the desk forgets the heading.
 - **Going back.** When the pointer's screen goes, its place is remembered, unless it's already waiting for another screen. The place is kept until its screen is back, or a movement or a warp ends on another pixel, and nothing else forgets it. When the screen is back, the pointer goes to it, and to the same pixel if the resolution is the same, unless the place is outside its confinement. Once it has been moved or warped to another pixel, it only ever goes back to a place where it has rested since. Unplugging and plugging back a screen that it isn't on, and isn't waiting for, never changes its pixel.
 - **Movement.** A movement ends in the same place, with the same crossings, as if it were taken one micrometer at a time by the rules in walk.stet. If the rectangle between its start and its end is on one screen, inside one region of any confinement and free of barriers, the pointer goes exactly as far as it's moved.
 - **Barriers.** None of those steps passes a barrier, so a short one catches a fast diagonal that starts and ends beyond its tips. No crossing goes through a barrier on either screen's edge, or leaps over a third screen. A ledge doesn't lead around a barrier: the pointer could have slid along the edge to an opening that's level with where it lands. Warping, confining and rearranging aren't movements, and barriers don't stop them.

@@ -299,14 +299,8 @@ pub fn Pointer.warp_to_point(edit self, point: LayoutPoint) fails Problem {
   claim if succeeds and not is_echo { @current_screen().is_pixel_of(point, @position()) }
   claim @confinement() == (old self).confinement()
 
-  // Systems echo the pointer's point back, and its unit's middle may be on another pixel. An echo
-  // mustn't end a push, as even a warp to its own pixel does if new settings have shrunk the
-  // corner.
-  if @point() != point {
-    @warp(@desk.pixel_for(point))
-  } else if @latch is not :pushing(_) {
-    @warp(@position())
-  }
+  // Systems echo the pointer's point back, and its unit's middle may be on another pixel.
+  @warp(if @point() == point { @position() } else { @desk.pixel_for(point) })
 }
 
 // Keeps the pointer inside some regions, in place of any that confined it before. If it's outside
@@ -490,11 +484,16 @@ fn Pointer.put(edit self, place: Place, take new_desk: Desk) {
   }
 
   // Another screen may have taken this one's place, and a push doesn't pass to an edge elsewhere.
-  @effort.keep_shared_edges(
-    @desk.screens[@place.screen].frame(),
-    new_desk.screens[place.screen].frame(),
-  )
-  @latch = @latch.after_arriving(new_desk.screens[place.screen], place.point, @settings)
+  before = @desk.screens[@place.screen]
+  after = new_desk.screens[place.screen]
+  @effort.keep_shared_edges(before.frame(), after.frame())
+
+  // Staying put ends no push, even if new settings have left the pointer outside its corner.
+  stays_put = place.point == @place.point and after.has_same_pixels(before)
+  if not (stays_put and @latch is :pushing(_)) {
+    @latch = @latch.after_arriving(after, place.point, @settings)
+  }
+
   @desk = new_desk
   @place = place
 }

@@ -185,6 +185,11 @@ internal fn Screen.ruler(self, axis: Axis) -> Ruler {
 // The part of the desk that the picture covers.
 internal fn Screen.frame(self) -> Rect { Rect { x: @x.span, y: @y.span } }
 
+// Whether another screen is this one, with each pixel where it was.
+internal fn Screen.has_same_pixels(self, other: Screen) -> Bool {
+  @id == other.id and @x == other.x and @y == other.y
+}
+
 internal fn Screen.position_at(self, point: Point) -> Position {
   require @frame().has(point)
   claim @has(result)
