@@ -280,8 +280,14 @@ pub fn Pointer.warp(edit self, position: Position) fails Problem {
   claim @confinement() == (old self).confinement()
 
   // Going to the middle of its own pixel would undo a slow movement, or back off from an edge.
-  place = if position == @position() { @place } else { @desk.place_of(position) }
-  if position != @position() { @bookmark = none }
+  if position == @position() {
+    // New settings may have left it outside the margin of a corner that has fired.
+    if @latch is :fired(hot) and not @is_by(hot) { @latch = :ready }
+    return
+  }
+
+  place = @desk.place_of(position)
+  @bookmark = none
   @put(place, @desk)
 }
 
