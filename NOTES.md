@@ -6,7 +6,7 @@
 3. A confined pointer is always inside a region of my latest confinement. While that lasts, a screen that drops out and returns unchanged has all its regions again.
 4. A corner fires once per push, and not again until I've left it. If it was quiet after firing when its screen went, going back never lets it fire again before I've left its margin.
 5. When I cross to a screen that's straight ahead, the pointer keeps its physical height.
-6. The pointer never sticks where there's a way on: gaps and ledges are bridged, and a resistant edge gives way if I keep pushing, even if I slip back by up to `edge_slack`. The limit is that rule 5 wins. If both edges of the corner that faces a diagonal screen lead straight to other screens, the pointer goes to those, so no movement reaches the middle one of five screens that stand in an X.
+6. The pointer never sticks where there's a way on: gaps and ledges are bridged, and a resistant edge gives way if I keep pushing, even if I slip back by up to `edge_slack`. The limit is that rule 5 wins. If both edges of the corner that faces a diagonal screen lead straight to other screens, the pointer goes to those, so no movement reaches the middle one of five screens that stand in an X. An X's middle is also out of reach where a corner's edge leads over a ledge.
 7. Making a corner hot never closes the way to a screen that lies only diagonally.
 8. If I keep pushing diagonally at an open way to such a screen, I get through, whether the two axes arrive together or take turns. The limit is that a turn which has a way out by itself takes that way, or is held by a hot corner.
 9. When screens are made from a layout, a monitor that's wholly left of or above another in the layout is placed so on the desk, with at least both bezels between them.

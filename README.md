@@ -94,7 +94,9 @@ A call that's refused fails with a `Problem`, and changes nothing. Screens can't
 | `corner_margin` | 5 mm | How far beyond a corner to go before it can fire again. |
 | `max_pause` | 150 ms | The longest pause within one push. For this long, a straight movement also keeps the last heading on the other axis, so that a slow diagonal reaches a screen that lies only diagonally. |
 
-A screen that lies only diagonally is reached by pushing into the corner that faces it. Keeping the pointer's height comes first, so if both edges of that corner lead straight to other screens, the pointer goes to those. No movement reaches the middle one of five screens that stand in an X, and such a desk isn't refused.
+A screen that lies only diagonally is reached by pushing into the corner that faces it. Keeping the pointer's height comes first, so if both edges of that corner lead straight to other screens, the pointer goes to those. No movement reaches the middle one of five screens that stand in an X, even where a corner's edge leads over a ledge, and such a desk isn't refused.
+
+A hot corner holds the pointer back from a screen that stands beside it. So **hot corners can cut off a screen that overlaps its neighbors by no more than `corner_size`.**
 
 NOTES.md has the finer rules. An ordinary movement takes about 0.3 microseconds (bench/main.stet). A long one slows with the square of the number of regions or barriers that it passes: a flick through a confinement of 100 regions takes about 4 ms, and through 1,000 about 0.4 s. Placing monitors slows with the square of their number, and 1,000 take about 6 ms.
 
@@ -124,7 +126,7 @@ These hold for every desk, every setting and movements of any speed. The claims 
 The claims use the same small helpers as the code, such as the table of directions and the gap between two rectangles (geometry.stet). A slip in one of those could change both, so the tests below are what check them.
 
 ## What's only tested
-Everything else is checked by examples, and by comparing the package on 12,000 random desks with a separate model that takes each micrometer by itself. Those runs make every kind of call, and change the settings and plug screens in the middle of a push. On 2,000 more, the pointer's screen keeps dropping out and coming back. What's only tested includes:
+Everything else is checked by examples, and by comparing the package on 12,000 random desks with a separate model that takes each micrometer by itself. Those runs make every kind of call, and change the settings and plug screens in the middle of a push. On 2,000 more, the pointer's screen keeps dropping out and coming back, and on another 2,000 it does so during a push on a corner. What's only tested includes:
 - Which pixel the pointer starts on, and which allowed one it goes to when its screen's resolution changes, or its screen returns with another.
 - That a push on an edge starts again when the pointer is placed elsewhere or that edge moves, and that a push on a corner starts again after a pause or when the pointer leaves the corner.
 - Just when a screen that lies only diagonally is reached, and that a heading ends after `max_pause` or when the clock goes back.
@@ -133,4 +135,4 @@ Everything else is checked by examples, and by comparing the package on 12,000 r
 - That a screen's rectangle changes no movement, and the order of the regions that confining to rectangles makes.
 - Which `Problem` a refused call fails with.
 
-Other tests use no model. They check that on 300 random desks without barriers or hot corners, every screen can be reached from every other, and that on real-sized monitors a flick ends where the same movement made slowly does. The X above is a desk where a screen can't be reached. On 2,000 more desks, they check that making a corner hot closes no way to a diagonal screen, and that where a corner leads nowhere else, a diagonal push gets there however it's split into turns.
+Other tests use no model. They check that on 300 random desks without barriers or hot corners, every screen can be reached from every other, and that on real-sized monitors a flick ends where the same movement made slowly does. The X above is a desk where a screen can't be reached. They check that slipping back within `edge_slack` and returning never changes where a push ends up. On 2,000 more desks, they check that making a corner hot closes no way to a diagonal screen, and that where a corner leads nowhere else, a diagonal push gets there however it's split into turns.
