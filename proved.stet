@@ -62,7 +62,6 @@ pub fn gets_out(edit pointer: Pointer, regions: List<Region>, later: [Action]) -
 
   pointer.confine(regions) catch _ { return false }
   for action in later {
-    invariant not pointer.confinement().is_empty()
     invariant pointer.desk.given == regions
 
     if action is :confine(_) | :confine_to_rectangles(_) | :release { return false }
@@ -450,7 +449,6 @@ pub fn fires_corner(edit pointer: Pointer, corner: Corner, pushes: [Movement]) -
       Progress { x: 0, y: 0 },
       corner,
     )
-    prove pointer.is_in(hot, pointer.settings.corner_size)
     proof stays_enough(pushes, at + 1, start.settings)
     if pointer.move(push.dx, push.dy, push.now).fired is not none { return true }
   }

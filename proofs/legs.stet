@@ -265,7 +265,6 @@ proof fn other_run_keeps_effect(
 
   run_keeps_its_effect(course, walker, axis, run, taken)
   prove run.effect is not :cross(_) and other_run.effect is not :cross(_)
-  prove here.effort.spent(course.direction(axis)) == ahead.effort.spent(course.direction(axis))
   prove course.effect(ahead.place, here.effort, axis) == run.effect
   if other_run.effect is :glide {
     screen = course.desk.screens[walker.place.screen]
