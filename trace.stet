@@ -231,8 +231,12 @@ fn Trace.apply(edit self, run: Run, leg: Leg, desk: Desk) {
       spec before = @place
       @place.point = @place.point.moved(leg.direction, leg.steps)
       proof route.clearance_is_clear(desk, before, @place, leg.direction, leg.steps)
+
+      // Most movements have no push to end, so asking that first saves time.
       behind = leg.direction.opposite()
-      if desk.screens[@place.screen].frame().room(@place.point, behind) > @settings.edge_slack {
+      if @effort != Effort()
+          and desk.screens[@place.screen].frame().room(@place.point, behind)
+            > @settings.edge_slack {
         @effort.forget(behind)
       }
     }
