@@ -1,9 +1,9 @@
-import ./helpers { at, laptop, mm, monitor, pointer_at }
+import ./helpers { at, far, laptop, mm, monitor, pointer_at }
 
 test "a barrier stops a movement of any speed, from either side" {
   var screen = monitor()
   screen.add_vertical_barrier(x: 1000, top: 0, height: 1360)
-  speed = each(500 * mm, 1 << 31)
+  speed = each(500 * mm, far)
   var pointer = pointer_at(at(1, 0, 700), [screen, laptop()])
   expect pointer.move(speed, 0, 0s).position == at(1, 999, 700)
   pointer.warp(at(1, 2000, 700))

@@ -1,5 +1,7 @@
 import pointer { Pointer, Region }
-import ./helpers { at, first_desk, laptop, mm, monitor, point, pointer_at, rect, with_rectangle }
+import ./helpers {
+  at, far, first_desk, laptop, mm, monitor, point, pointer_at, rect, with_rectangle,
+}
 
 const window = Region { screen: 1, left: 100, top: 200, width: 800, height: 600 }
 
@@ -7,8 +9,8 @@ test "no movement or warp escapes a confinement, until it's released" {
   var pointer = pointer_at(at(1, 500, 700), [monitor(), laptop()])
   pointer.confine([window])
   expect pointer.position() == at(1, 500, 700)
-  expect pointer.move(1 << 31, 1 << 31, 0s).position == at(1, 899, 799)
-  expect pointer.move(-(1 << 31), -(1 << 31), 0s).position == at(1, 100, 200)
+  expect pointer.move(far, far, 0s).position == at(1, 899, 799)
+  expect pointer.move(-far, -far, 0s).position == at(1, 100, 200)
   expect pointer.warp(at(1, 99, 200)) fails :outside_confinement
   pointer.release()
   expect pointer.move(900 * mm, 0, 0s).position.screen == 2

@@ -1,62 +1,44 @@
 import pointer { Corner, Pointer, Screen, Settings }
-import ./helpers { at, laptop, mm, monitor, pointer_at, whole }
+import ./helpers { at, far, laptop, mm, monitor, pointer_at, push, whole, with_hot }
 
-fn with_hot_corners() -> Screen {
-  var screen = monitor()
-  screen.add_hot_corner(:top_left)
-  screen.add_hot_corner(:bottom_right)
-  screen
-}
+const up_left = (-9 * mm, -9 * mm)
 
-fn in_top_left() -> Pointer { pointer_at(at(1, 0, 0), [with_hot_corners(), laptop()]) }
+fn hot_monitor() -> Screen { with_hot(:bottom_right, with_hot(:top_left, monitor())) }
 
-// Repeats a movement every 10 ms for two seconds, and returns the corners that fire, with how long
-// each took.
-fn push(edit pointer: Pointer, dx: Int, dy: Int, start: Duration = 0s) -> List<(Corner, Duration)> {
-  var fired = List<(Corner, Duration)>()
-  for tick in 0..200 {
-    if pointer.move(dx, dy, start + tick * 10ms).fired is some(corner) {
-      fired.push((corner, tick * 10ms))
-    }
-  }
-
-  fired
-}
+fn in_top_left() -> Pointer { pointer_at(at(1, 0, 0), [hot_monitor(), laptop()]) }
 
 test "a hard push fires once it has been held, and only once" {
   var pointer = in_top_left()
-  expect push(edit pointer, -9 * mm, -9 * mm) == [(:top_left, 200ms)]
+  expect push(edit pointer, [up_left]).firings == [(:top_left, 200ms)]
 }
 
 test "a gentle push fires once it adds up" {
   var pointer = in_top_left()
 
   // The first movement only pushes 250, since it starts in the middle of the corner's pixel.
-  expect push(edit pointer, -300, -200) == [(:top_left, 500ms)]
+  expect push(edit pointer, [(-300, -200)]).firings == [(:top_left, 500ms)]
 }
 
 test "flicks and resting don't fire a corner" {
   var pointer = in_top_left()
-  for flick in 0..9 {
-    expect pointer.move(-(1 << 31), -(1 << 31), flick * 151ms).fired is none
-  }
+  for flick in 0..9 { expect pointer.move(-far, -far, flick * 151ms).fired is none }
 
-  expect push(edit pointer, 0, 0, start: 1210ms) == []
+  expect push(edit pointer, [(0, 0)], start: 1210ms).firings == []
 }
 
 test "a corner that isn't hot never fires" {
   var pointer = in_top_left()
-  expect push(edit pointer, -9 * mm, 9 * mm) == []
+  expect push(edit pointer, [(-9 * mm, 9 * mm)]).firings == []
 }
 
 test "a corner doesn't fire again until the pointer has gone beyond its margin" {
   var pointer = in_top_left()
-  expect push(edit pointer, -9 * mm, -9 * mm).size == 1
-  expect push(edit pointer, -9 * mm, -9 * mm, start: 1h) == []
+  expect push(edit pointer, [up_left]).firings.size == 1
+  expect push(edit pointer, [up_left], start: 1h).firings == []
   _ = pointer.move(8 * mm - 1, 0, 2h)
-  expect push(edit pointer, -9 * mm, -9 * mm, start: 2h) == []
+  expect push(edit pointer, [up_left], start: 2h).firings == []
   _ = pointer.move(8 * mm, 0, 3h)
-  expect push(edit pointer, -9 * mm, -9 * mm, start: 3h).size == 1
+  expect push(edit pointer, [up_left], start: 3h).firings.size == 1
 }
 
 test "each corner has its margin along both of its edges" {
@@ -67,22 +49,20 @@ test "each corner has its margin along both of its edges" {
     (:bottom_right, 1, 1),
   )
   (back_x, back_y) = each((-dx, 0), (0, -dy))
-  var screen = monitor()
-  screen.add_hot_corner(corner)
-  var pointer = Pointer([screen])
-  expect push(edit pointer, dx * 9 * mm, dy * 9 * mm).size == 1
+  var pointer = Pointer([with_hot(corner, monitor())])
+  expect push(edit pointer, [(dx * 9 * mm, dy * 9 * mm)]).firings.size == 1
   for (distance, firings) in [(8 * mm - 1, 0), (8 * mm, 1)] {
     _ = pointer.move(back_x * distance, back_y * distance, 0s)
-    expect push(edit pointer, dx * 9 * mm, dy * 9 * mm).size == firings
+    expect push(edit pointer, [(dx * 9 * mm, dy * 9 * mm)]).firings.size == firings
   }
 }
 
 test "changing the screens doesn't let a corner fire again" {
   var pointer = in_top_left()
-  expect push(edit pointer, -9 * mm, -9 * mm).size == 1
+  expect push(edit pointer, [up_left]).firings.size == 1
   _ = pointer.arrange([laptop(), monitor(left: -5 * mm)])
-  _ = pointer.plug(with_hot_corners())
-  expect push(edit pointer, -9 * mm, -9 * mm, start: 2s) == []
+  _ = pointer.plug(hot_monitor())
+  expect push(edit pointer, [up_left], start: 2s).firings == []
 }
 
 test "all of a push counts if corner_pressure is raised in the middle of it" {
@@ -97,31 +77,28 @@ test "all of a push counts if corner_pressure is raised in the middle of it" {
 
 test "changing the settings doesn't let a corner fire again" {
   var pointer = in_top_left()
-  expect push(edit pointer, -9 * mm, -9 * mm).size == 1
+  expect push(edit pointer, [up_left]).firings.size == 1
 
   // The pointer is within the old margin, and the new one is gone before it next comes to rest.
   _ = pointer.move(5 * mm, 0, 2s)
   pointer.configure(Settings { corner_size: 0, corner_margin: 0 })
   pointer.configure(Settings { corner_pressure: 0, corner_hold: 0s })
-  expect push(edit pointer, -9 * mm, -9 * mm, start: 2s) == []
+  expect push(edit pointer, [up_left], start: 2s).firings == []
 }
 
 test "a hot corner holds the pointer beside another screen, and the edge above it is open" {
-  var pointer = pointer_at(at(1, 2399, 1348), [with_hot_corners(), laptop()])
-  expect push(edit pointer, 9 * mm, 0) == [(:bottom_right, 200ms)]
+  var pointer = pointer_at(at(1, 2399, 1348), [hot_monitor(), laptop()])
+  expect push(edit pointer, [(9 * mm, 0)]).firings == [(:bottom_right, 200ms)]
   pointer.warp(at(1, 2399, 1347))
   expect pointer.move(9 * mm, 0, 9s).position.screen == 2
 }
 
 test "on a screen one pixel wide, the corner opposite one that has fired waits too" {
   strip = Screen(1, columns: 1, rows: 100, left: 0, top: 0, width: 1 * mm, height: 100 * mm)
-  var left_hot = strip, right_hot = strip
-  left_hot.add_hot_corner(:top_left)
-  right_hot.add_hot_corner(:top_right)
-  var pointer = pointer_at(at(1, 0, 0), [left_hot])
-  expect push(edit pointer, 0, -9 * mm).size == 1
-  _ = pointer.plug(right_hot)
-  expect push(edit pointer, 0, -9 * mm, start: 2s) == []
+  var pointer = pointer_at(at(1, 0, 0), [with_hot(:top_left, strip)])
+  expect push(edit pointer, [(0, -9 * mm)]).firings.size == 1
+  _ = pointer.plug(with_hot(:top_right, strip))
+  expect push(edit pointer, [(0, -9 * mm)], start: 2s).firings == []
 }
 
 test "a push is timed rightly at either end of the clock" {
@@ -130,7 +107,8 @@ test "a push is timed rightly at either end of the clock" {
   latest = Duration.from_ms(Int.max_value())
   expect pointer.move(-30 * mm, 0, earliest).fired is none
   expect pointer.move(-30 * mm, 0, latest).fired is none
-  expect push(edit pointer, -9 * mm, 0, start: each(earliest, latest - 1h)) == [(:top_left, 200ms)]
+  start = each(earliest, latest - 1h)
+  expect push(edit pointer, [(-9 * mm, 0)], start).firings == [(:top_left, start + 200ms)]
 }
 
 test "a push starts again when a movement that doesn't push comes at an earlier time" {
@@ -156,13 +134,13 @@ test "a warp within the corner doesn't hide that the clock went back" {
 type Stay = warp | confine | plug | plug_another
 
 test "staying put doesn't end a push, even while the corner is too small to hold the pointer" {
-  var pointer = pointer_at(at(1, 0, 8), [with_hot_corners(), laptop()])
+  var pointer = pointer_at(at(1, 0, 8), [hot_monitor(), laptop()])
   for now in [0ms, 100ms] { _ = pointer.move(-10 * mm, 0, now) }
   pointer.configure(Settings { corner_size: 1 * mm })
   match each(Stay.all) {
     :warp => pointer.warp(at(1, 0, 8))
     :confine => pointer.confine([whole(monitor())])
-    :plug => _ = pointer.plug(with_hot_corners())
+    :plug => _ = pointer.plug(hot_monitor())
     :plug_another => _ = pointer.plug(monitor(id: 3, left: 900 * mm))
   }
 

@@ -1,5 +1,5 @@
 import pointer { Crossing, Settings }
-import ./helpers { at, laptop, mm, monitor, pointer_at }
+import ./helpers { at, far, laptop, mm, monitor, pointer_at }
 
 test "a movement covers the same distance at any density" {
   var pointer = pointer_at(at(1, 0, 0), [monitor(), laptop()])
@@ -17,7 +17,7 @@ test "movements of less than a pixel add up" {
 test "the pointer slides along an outer edge, and stops in the corner" {
   var pointer = pointer_at(at(1, 400, 4), [monitor()])
   expect pointer.move(-50 * mm, -50 * mm, 0s).position == at(1, 200, 0)
-  expect pointer.move(-(1 << 31), -(1 << 31), 0s).position == at(1, 0, 0)
+  expect pointer.move(-far, -far, 0s).position == at(1, 0, 0)
 }
 
 test "a crossing keeps the physical height, and going back undoes it" {

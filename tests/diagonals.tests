@@ -1,47 +1,25 @@
 // A laptop that lies only diagonally from the monitor, 20 mm to its right and 20 mm below it.
-import pointer { Corner, Crossing, Outcome, Pointer, Region, Screen, Settings }
+import pointer { Corner, Crossing, Pointer, Region, Screen, Settings }
 import random { Rng }
-import ./helpers { at, laptop, mm, monitor, pointer_at }
+import ./helpers { at, laptop, mm, monitor, pointer_at, push, with_hot }
 
 fn low_laptop() -> Screen { laptop(left: 620 * mm, top: 360 * mm) }
 
-fn with_hot(corner: Corner, take screen: Screen) -> Screen {
-  screen.add_hot_corner(corner)
-  screen
-}
-
-// Makes 100 movements, 10 ms apart, going round a list of them.
-fn push(edit pointer: Pointer, movements: [(Int, Int)]) -> List<Outcome> {
-  List.filled_by(100, tick => {
-    (dx, dy) = movements[tick % movements.size]
-    pointer.move(dx, dy, tick * 10ms)
-  })
-}
-
-// The movements that fired a corner, counting from 1.
-fn firings(outcomes: [Outcome]) -> List<Int> {
-  var numbers = List<Int>()
-  for index, outcome in outcomes {
-    if outcome.fired is not none { numbers.push(index + 1) }
-  }
-
-  numbers
-}
-
 test "a diagonal push goes through a hot corner to the screen beyond, and doesn't fire it" {
   var pointer = pointer_at(at(2, 0, 0), [monitor(), with_hot(:top_left, low_laptop())])
-  outcomes = push(edit pointer, [(-1 * mm, -1 * mm)])
-  expect outcomes[0].crossings
+  pushed = push(edit pointer, [(-1 * mm, -1 * mm)], lasting: 1s)
+  expect pushed.outcomes[0].crossings
     == [Crossing { from: at(2, 0, 0), to: at(1, 2399, 1359), direction: :left }]
 
-  expect outcomes[0].position == at(1, 2396, 1356)
-  expect pointer.position() == at(1, 2000, 960) and firings(outcomes) == []
+  expect pushed.outcomes[0].position == at(1, 2396, 1356)
+  expect pointer.position() == at(1, 2000, 960) and pushed.firings == []
 }
 
 test "a straight push fires a corner that faces a diagonal screen" {
   var pointer = pointer_at(at(2, 0, 0), [monitor(), with_hot(:top_left, low_laptop())])
-  outcomes = push(edit pointer, [(-1 * mm, 0)])
-  expect firings(outcomes) == [26] and outcomes.all(outcome => outcome.position == at(2, 0, 0))
+  pushed = push(edit pointer, [(-1 * mm, 0)], lasting: 1s)
+  expect pushed.firings == [(:top_left, 250ms)]
+  expect pushed.outcomes.all(outcome => outcome.position == at(2, 0, 0))
 }
 
 type Closure = barrier | confinement | max_gap | max_shift
@@ -60,16 +38,19 @@ test "a diagonal push fires the corner where the way is closed" {
     :max_shift => pointer.configure(Settings { max_shift: 19 * mm })
   }
 
-  (movements, firing) = each(([(-1 * mm, -1 * mm)][..], 21), ([(-1 * mm, 0), (0, -1 * mm)][..], 26))
-  outcomes = push(edit pointer, movements)
-  expect firings(outcomes) == [firing] and outcomes.all(outcome => outcome.position == at(2, 0, 0))
+  (movements, fired_at) =
+    each(([(-1 * mm, -1 * mm)][..], 200ms), ([(-1 * mm, 0), (0, -1 * mm)][..], 250ms))
+  pushed = push(edit pointer, movements, lasting: 1s)
+  expect pushed.firings == [(:top_left, fired_at)]
+  expect pushed.outcomes.all(outcome => outcome.position == at(2, 0, 0))
 }
 
 test "a hot corner holds a diagonal push back from a screen that stands beside it" {
   screens = [with_hot(:bottom_right, monitor()), laptop(left: 620 * mm)]
   var pointer = pointer_at(at(1, 2399, 1359), screens)
-  outcomes = push(edit pointer, [(1 * mm, 1 * mm)])
-  expect firings(outcomes) == [21] and outcomes.all(outcome => outcome.crossings.is_empty())
+  pushed = push(edit pointer, [(1 * mm, 1 * mm)], lasting: 1s)
+  expect pushed.firings == [(:bottom_right, 200ms)]
+  expect pushed.outcomes.all(outcome => outcome.crossings.is_empty())
 }
 
 fn in_bottom_right(settings: Settings = Settings {}) -> Pointer {
@@ -90,9 +71,9 @@ test "a movement down still heads right, until max_pause after the last movement
 test "movements that take turns push through a resistant corner, hot or not" {
   var pointer = in_bottom_right(Settings { edge_resistance: 10 * mm })
   if each(false, true) { _ = pointer.plug(with_hot(:bottom_right, monitor())) }
-  outcomes = push(edit pointer, [(1 * mm, 0), (0, 1 * mm)])
-  expect outcomes.find_where(outcome => not outcome.crossings.is_empty()) == 21
-  expect outcomes[21].position == at(2, 0, 8) and firings(outcomes) == []
+  pushed = push(edit pointer, [(1 * mm, 0), (0, 1 * mm)], lasting: 1s)
+  expect pushed.outcomes.find_where(outcome => not outcome.crossings.is_empty()) == 21
+  expect pushed.outcomes[21].position == at(2, 0, 8) and pushed.firings == []
 }
 
 test "a push of 20 mm/s gets through a resistant corner, however often the mouse reports" {
@@ -198,7 +179,7 @@ fn Scene.heated(self) -> Pointer {
 }
 
 fn first_crossing(take pointer: Pointer, movements: [(Int, Int)]) -> Crossing? {
-  push(edit pointer, movements).flat_map(outcome => outcome.crossings).first()
+  push(edit pointer, movements, lasting: 1s).outcomes.flat_map(outcome => outcome.crossings).first()
 }
 
 test "making a corner hot closes no way to a diagonal screen, and leaves no other open" {

@@ -1,7 +1,7 @@
 // What must never happen to a user, tested without the model, which could share a mistaken rule.
 import pointer { Crossing, Micrometers, Pointer, Screen, Settings }
 import random { Rng }
-import ./helpers { at, laptop, mm, monitor, pointer_at }
+import ./helpers { at, far, laptop, mm, monitor, pointer_at }
 
 // Sprinkles small screens over a desk. Each pixel is a micrometer, so a warp can reach any point.
 fn scattered_screens(seed: Int) -> Pointer {
@@ -138,7 +138,6 @@ test "on real monitors, a flick ends just where the same movement made slowly do
 }
 
 test "the longest movement crosses the largest desk" {
-  far = 1 << 31
   var pointer = pointer_at(at(1, 0, 0), [
     Screen(1, columns: far, rows: far, left: -far, top: -far, width: far, height: far),
     Screen(2, columns: far, rows: far, left: 0, top: 0, width: far, height: far),

@@ -1,30 +1,5 @@
 import pointer { LayoutRect, Monitor, Pointer, screens_from_layout }
-import ./helpers { at, first_desk, mm, point, rect }
-
-const far = 1 << 31
-
-const large = Monitor {
-  id: 1,
-  columns: 2400,
-  rows: 1360,
-  width: 600 * mm,
-  height: 340 * mm,
-  bezel: 10 * mm,
-  rectangle: rect(0, 0, 2400, 1360),
-}
-
-fn laptop_at(left: Int, top: Int) -> Monitor {
-  rectangle = rect(left, top, 1500, 1000)
-  Monitor {
-    id: 2,
-    columns: 3000,
-    rows: 2000,
-    width: 300 * mm,
-    height: 200 * mm,
-    bezel: 5 * mm,
-    rectangle,
-  }
-}
+import ./helpers { at, far, first_desk, mm, point, rect, system_laptop, system_monitor }
 
 // It has no bezel, and a pixel for each unit. Its size is in millimeters.
 fn plain(id: Int, rectangle: LayoutRect, width: Int = 600, height: Int = 340) -> Monitor {
@@ -41,13 +16,14 @@ fn places(monitors: [Monitor]) -> List<(Int, Int)> {
 }
 
 test "the first monitor goes at the origin, and the laptop beside it" {
-  expect places([large, laptop_at(2400, 360)]) == [(0, 0), (615, 140)]
-  expect places([laptop_at(2400, 360), large]) == [(0, 0), (-615, -140)]
-  expect screens_from_layout([large, laptop_at(2400, 360)]) == first_desk()
+  expect places([system_monitor, system_laptop(2400, 360)]) == [(0, 0), (615, 140)]
+  expect places([system_laptop(2400, 360), system_monitor]) == [(0, 0), (-615, -140)]
+  expect screens_from_layout([system_monitor, system_laptop(2400, 360)]) == first_desk()
 }
 
 test "the pointer crosses to the laptop at the same height, whichever is listed first" {
-  monitors = each([large, laptop_at(2400, 360)], [laptop_at(2400, 360), large])
+  monitors =
+    each([system_monitor, system_laptop(2400, 360)], [system_laptop(2400, 360), system_monitor])
   var pointer = Pointer(screens_from_layout(monitors))
   pointer.warp_to_point(point(2399, 960))
   expect pointer.move(1 * mm, 0, 0s).position == at(2, 8, 1001)
@@ -55,11 +31,11 @@ test "the pointer crosses to the laptop at the same height, whichever is listed 
 }
 
 test "the laptop's place follows its rectangle" {
-  expect places([large, laptop_at(2400, 0)])[1] == (615, 0)
-  expect places([large, laptop_at(2400, 760)])[1] == (615, 205)
-  expect places([large, laptop_at(2450, 360)])[1] == (615, 140)
-  expect places([large, laptop_at(450, 1360)])[1] == (150, 355)
-  expect places([large, laptop_at(2400, 1360)])[1] == (615, 355)
+  expect places([system_monitor, system_laptop(2400, 0)])[1] == (615, 0)
+  expect places([system_monitor, system_laptop(2400, 760)])[1] == (615, 205)
+  expect places([system_monitor, system_laptop(2450, 360)])[1] == (615, 140)
+  expect places([system_monitor, system_laptop(450, 1360)])[1] == (150, 355)
+  expect places([system_monitor, system_laptop(2400, 1360)])[1] == (615, 355)
 }
 
 test "pictures are flush unless a third rectangle touches a facing edge" {
@@ -102,26 +78,26 @@ test "a size is turned to suit the pixels, or worked out from the rectangle if i
     (plain(2, rect(2400, 0, 1, 2), 0, 0), (264, 529)),
   )
 
-  screen = screens_from_layout([large, other])[1]
+  screen = screens_from_layout([system_monitor, other])[1]
   expect (screen.width(), screen.height()) == size
   expect (screen.left(), screen.top()) == (610 * mm, 0)
 }
 
 test "a layout that can't be used is refused" {
   expect screens_from_layout([]) fails :no_screens
-  expect places([large, Monitor { ..laptop_at(2400, 360), id: 1 }]) fails :repeated_screen(1)
-  expect places([large, laptop_at(2399, 360)]) fails :overlapping_rectangles(1, 2)
-  expect places([large, laptop_at(far - 1499, 0)]) fails :bad_rectangle(2)
-  expect places([Monitor { ..large, rectangle: rect(0, 0, 0, 5) }]) fails :bad_rectangle(1)
-  expect places([Monitor { ..large, width: -1, height: each(0, 340 * mm) }]) fails :negative_length(
-    1
-  )
-  expect places([Monitor { ..large, width: 0, height: -1 }]) fails :negative_length(1)
-  expect places([Monitor { ..large, bezel: -1 }]) fails :negative_length(1)
+  twin = Monitor { ..system_laptop(2400, 360), id: 1 }
+  expect places([system_monitor, twin]) fails :repeated_screen(1)
+  expect places([system_monitor, system_laptop(2399, 360)]) fails :overlapping_rectangles(1, 2)
+  expect places([system_monitor, system_laptop(far - 1499, 0)]) fails :bad_rectangle(2)
+  expect places([Monitor { ..system_monitor, rectangle: rect(0, 0, 0, 5) }]) fails :bad_rectangle(1)
+  height = each(0, 340 * mm)
+  expect places([Monitor { ..system_monitor, width: -1, height }]) fails :negative_length(1)
+  expect places([Monitor { ..system_monitor, width: 0, height: -1 }]) fails :negative_length(1)
+  expect places([Monitor { ..system_monitor, bezel: -1 }]) fails :negative_length(1)
 }
 
 test "a screen that would break the desk's limits is refused" {
-  laptop = laptop_at(2400, 360)
+  laptop = system_laptop(2400, 360)
   bad = each(
     Monitor { ..laptop, columns: 0 },
     Monitor { ..laptop, rows: Int.max_value() },
@@ -131,11 +107,11 @@ test "a screen that would break the desk's limits is refused" {
     Monitor { ..laptop, width: 0, rectangle: rect(2400, 0, 10_000_000, 1000) },
   )
 
-  expect screens_from_layout([large, bad]) fails :bad_size(2)
+  expect screens_from_layout([system_monitor, bad]) fails :bad_size(2)
 }
 
 test "a layout may go right up to the limits" {
-  widest = Monitor { ..laptop_at(far - 1500, 0), width: far - 615 * mm }
-  expect places([large, widest])[1] == (615, 0)
-  expect places([Monitor { ..large, bezel: Int.max_value() }]) == [(0, 0)]
+  widest = Monitor { ..system_laptop(far - 1500, 0), width: far - 615 * mm }
+  expect places([system_monitor, widest])[1] == (615, 0)
+  expect places([Monitor { ..system_monitor, bezel: Int.max_value() }]) == [(0, 0)]
 }

@@ -1,7 +1,5 @@
 import pointer { Pointer, Region, Screen, Settings }
-import ./helpers { at, first_desk, mm, monitor, point, pointer_at, rect, with_rectangle }
-
-const far = 1 << 31
+import ./helpers { at, far, first_desk, mm, monitor, point, pointer_at, rect, with_rectangle }
 
 test "a warp goes to the pixel that holds the unit's middle, or the later one of two" {
   var pointer = Pointer(first_desk())

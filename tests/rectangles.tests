@@ -1,7 +1,5 @@
 import pointer { Pointer }
-import ./helpers { at, first_desk, laptop, mm, monitor, pointer_at, rect, with_rectangle }
-
-const far = 1 << 31
+import ./helpers { at, far, first_desk, laptop, mm, monitor, pointer_at, rect, with_rectangle }
 
 test "a screen's place, size and rectangle can be read" {
   var screen = laptop(left: -300 * mm)

@@ -1,5 +1,7 @@
-import pointer { Monitor, Pointer, Rearrangement, Region, Screen, Settings, screens_from_layout }
-import ./helpers { at, laptop, mm, monitor, point, pointer_at, rect, whole }
+import pointer { Pointer, Rearrangement, Region, Screen, Settings, screens_from_layout }
+import ./helpers {
+  at, laptop, mm, monitor, point, pointer_at, push, system_laptop, system_monitor, whole, with_hot,
+}
 
 // The pointer was on the monitor's (300, 960), and the monitor has been unplugged.
 fn waiting() -> Pointer {
@@ -97,32 +99,13 @@ test "a screen that goes just as the first one returns isn't waited for" {
 }
 
 test "it goes back between layouts, and an echo of its point keeps the place" {
-  large = Monitor {
-    id: 1,
-    columns: 2400,
-    rows: 1360,
-    width: 600 * mm,
-    height: 340 * mm,
-    bezel: 10 * mm,
-    rectangle: rect(0, 0, 2400, 1360),
-  }
-
-  small = Monitor {
-    id: 2,
-    columns: 3000,
-    rows: 2000,
-    width: 300 * mm,
-    height: 200 * mm,
-    bezel: 5 * mm,
-    rectangle: rect(2400, 360, 1500, 1000),
-  }
-
-  var pointer = Pointer(screens_from_layout([large, small]))
+  both = screens_from_layout([system_monitor, system_laptop(2400, 360)])
+  var pointer = Pointer(both)
   pointer.warp_to_point(point(300, 300))
-  alone = screens_from_layout([Monitor { ..small, rectangle: rect(0, 0, 1500, 1000) }])
+  alone = screens_from_layout([system_laptop(0, 0)])
   expect pointer.arrange(alone).position == at(2, 751, 751) and pointer.point() == point(375, 375)
   pointer.warp_to_point(point(375, 375))
-  expect pointer.arrange(screens_from_layout([large, small])).position == at(1, 300, 300)
+  expect pointer.arrange(both).position == at(1, 300, 300)
 }
 
 test "a pointer that's confined elsewhere stays where it is, and the place is forgotten" {
@@ -218,8 +201,7 @@ test "a region that a lower resolution hides counts again when it shows" {
 }
 
 test "back in a corner that had fired, even a whole new push doesn't fire it again" {
-  var hot = monitor()
-  hot.add_hot_corner(:top_left)
+  hot = with_hot(:top_left, monitor())
   var pointer = pointer_at(at(1, 0, 0), [hot, laptop()])
   for start in [0ms, 210ms, 1h] {
     expect pointer.move(-30 * mm, 0, start).fired is none
@@ -231,62 +213,52 @@ test "back in a corner that had fired, even a whole new push doesn't fire it aga
   }
 }
 
-fn with_top_left(take screen: Screen) -> Screen {
-  screen.add_hot_corner(:top_left)
-  screen
-}
-
-// Moves 1 mm left every 10 ms from one time to another, and returns when a corner fired, in ms.
-fn firings(edit pointer: Pointer, first: Int, last: Int) -> List<Int> {
-  var times = List<Int>()
-  for time in first..=last by 10 {
-    if pointer.move(-1 * mm, 0, time * 1ms).fired is not none { times.push(time) }
-  }
-
-  times
-}
+const leftward = (-1 * mm, 0)
 
 // The monitor's top left has fired, and the monitor has been unplugged in the middle of that push.
 fn waiting_quietly(other: Screen) -> Pointer {
-  var pointer = pointer_at(at(1, 0, 0), [with_top_left(monitor()), other])
-  expect firings(edit pointer, 10, 500) == [260]
+  var pointer = pointer_at(at(1, 0, 0), [with_hot(:top_left, monitor()), other])
+  expect push(edit pointer, [leftward], start: 10ms, lasting: 500ms).firings == [(:top_left, 260ms)]
   expect pointer.unplug(1).position == at(2, 0, 0)
   pointer
 }
 
 test "one push fires once, though its screen drops out and returns" {
-  var pointer = waiting_quietly(each(laptop(), with_top_left(laptop())))
-  expect firings(edit pointer, 510, 1500) == []
-  expect pointer.plug(with_top_left(monitor())).position == at(1, 0, 0)
-  expect firings(edit pointer, 1510, 3000) == []
+  var pointer = waiting_quietly(each(laptop(), with_hot(:top_left, laptop())))
+  expect push(edit pointer, [leftward], start: 510ms, lasting: 1s).firings == []
+  expect pointer.plug(with_hot(:top_left, monitor())).position == at(1, 0, 0)
+  expect push(edit pointer, [leftward], start: 1510ms, lasting: 1500ms).firings == []
   _ = pointer.move(10 * mm, 0, 3010ms)
-  expect firings(edit pointer, 3020, 4000) == [3360]
+  expect push(edit pointer, [leftward], start: 3020ms, lasting: 990ms).firings
+    == [(:top_left, 3360ms)]
 }
 
 test "moving on from the place counts as leaving its corner" {
-  var pointer = waiting_quietly(with_top_left(laptop()))
-  expect firings(edit pointer, 510, 1000) == []
+  var pointer = waiting_quietly(with_hot(:top_left, laptop()))
+  expect push(edit pointer, [leftward], start: 510ms, lasting: 500ms).firings == []
   if each(false, true) { pointer.warp(at(2, 0, 1)) } else { _ = pointer.move(0, 100, 1000ms) }
-  expect firings(edit pointer, 1010, 1500).size == 1
+  expect push(edit pointer, [leftward], start: 1010ms, lasting: 500ms).firings.size == 1
 }
 
 test "so does being kept from going back, even if the pointer lands in that corner" {
-  var pointer = pointer_at(at(1, 0, 0), [with_top_left(monitor()), laptop()])
+  var pointer = pointer_at(at(1, 0, 0), [with_hot(:top_left, monitor()), laptop()])
   pointer.confine([whole(laptop()), Region { ..whole(monitor()), top: 4, width: 1, height: 1 }])
   pointer.warp(at(1, 0, 4))
-  expect firings(edit pointer, 10, 500) == [260]
+  expect push(edit pointer, [leftward], start: 10ms, lasting: 500ms).firings == [(:top_left, 260ms)]
   _ = pointer.unplug(1)
 
   // With twice the rows, the place comes to row 9, and the region's one pixel is in the corner too.
   finer = Screen(1, 2400, 2720, 0, 0, 600 * mm, 340 * mm)
-  expect pointer.arrange([with_top_left(finer)]).position == at(1, 0, 4)
-  expect firings(edit pointer, 510, 1000).size == 1
+  expect pointer.arrange([with_hot(:top_left, finer)]).position == at(1, 0, 4)
+  expect push(edit pointer, [leftward], start: 510ms, lasting: 500ms).firings.size == 1
 }
 
 test "corners fire while the pointer waits, if none was quiet when its screen went" {
-  var pointer = pointer_at(at(1, 0, 0), [with_top_left(monitor()), with_top_left(laptop())])
+  var pointer =
+    pointer_at(at(1, 0, 0), [with_hot(:top_left, monitor()), with_hot(:top_left, laptop())])
   _ = pointer.unplug(1)
-  expect firings(edit pointer, 10, 500) == [250]
-  expect pointer.plug(with_top_left(monitor())).position == at(1, 0, 0)
-  expect firings(edit pointer, 510, 1000) == [760]
+  expect push(edit pointer, [leftward], start: 10ms, lasting: 500ms).firings == [(:top_left, 250ms)]
+  expect pointer.plug(with_hot(:top_left, monitor())).position == at(1, 0, 0)
+  expect push(edit pointer, [leftward], start: 510ms, lasting: 500ms).firings
+    == [(:top_left, 760ms)]
 }
