@@ -287,20 +287,52 @@ fn Twins.unplug(edit self, id: Int) {
   @rectangles = []
 }
 
-// Makes one of some choices of call, and checks that the two still agree. All but the first 11
-// choices are movements.
-fn Twins.act(edit self, edit rng: Rng, choices: Int) {
-  match rng.below(choices) {
-    0 | 1 => @warp(edit rng)
-    2 => @confine(edit rng)
-    3 | 4 => @release()
-    5 => @rearrange(edit rng)
-    6 => @unplug(@model.monitors[rng.below(@model.monitors.size)].id)
-    7 => @plug(any_monitor(edit rng, rng.below(8)))
-    8 => @configure(any_settings(edit rng))
-    9 => @warp_to_point(@any_point(edit rng))
-    10 => @confine_to_rectangles(edit rng)
-    else => @move(edit rng)
+type Call =
+  | warp
+  | warp_to_point
+  | confine
+  | confine_to_rectangles
+  | release
+  | rearrange
+  | plug
+  | unplug
+  | configure
+
+// Every call but a movement. One that's listed twice is drawn twice as often.
+const other_calls: List<Call> = [
+  :warp,
+  :warp,
+  :confine,
+  :release,
+  :release,
+  :rearrange,
+  :unplug,
+  :plug,
+  :configure,
+  :warp_to_point,
+  :confine_to_rectangles,
+]
+
+// How likely a movement is, against a call that's listed once. It's drawn about two times in three,
+// or about one in five.
+table Moving | weight: Int {
+  often      | 23
+  seldom     | 3
+}
+
+// Makes a random call, and checks that the two still agree.
+fn Twins.act(edit self, edit rng: Rng, moving: Moving) {
+  match other_calls.get(rng.below(other_calls.size + moving.weight)) {
+    some(:warp) => @warp(edit rng)
+    some(:warp_to_point) => @warp_to_point(@any_point(edit rng))
+    some(:confine) => @confine(edit rng)
+    some(:confine_to_rectangles) => @confine_to_rectangles(edit rng)
+    some(:release) => @release()
+    some(:rearrange) => @rearrange(edit rng)
+    some(:plug) => @plug(any_monitor(edit rng, rng.below(8)))
+    some(:unplug) => @unplug(@model.monitors[rng.below(@model.monitors.size)].id)
+    some(:configure) => @configure(any_settings(edit rng))
+    none => @move(edit rng)
   }
 
   expect @pointer.position() == @model.position()
@@ -315,7 +347,7 @@ fn Twins.act(edit self, edit rng: Rng, choices: Int) {
 test "the pointer does just what the model does" {
   var rng = random.new(each(0..12_000))
   var twins = Twins(any_monitors(edit rng), any_settings(edit rng))
-  for _ in 0..68 { twins.act(edit rng, choices: 34) }
+  for _ in 0..68 { twins.act(edit rng, moving: :often) }
 }
 
 // Most movements forget the place, so these runs have fewer of them.
@@ -325,9 +357,9 @@ test "it does so when its screen keeps dropping out, and coming back changed or 
   for _ in 0..12 {
     gone = twins.model.on
     twins.unplug(gone.id)
-    for _ in 0..rng.below(4) { twins.act(edit rng, choices: 14) }
+    for _ in 0..rng.below(4) { twins.act(edit rng, moving: :seldom) }
     twins.plug(if rng.below(2) == 0 { gone } else { any_monitor(edit rng, gone.id) })
-    twins.act(edit rng, choices: 34)
+    twins.act(edit rng, moving: :often)
   }
 }
 
@@ -341,7 +373,7 @@ test "it does so when its screen drops out while the hand leans on a corner" {
     gone = twins.model.on
     twins.unplug(gone.id)
     for _ in 0..rng.below(3) {
-      if rng.below(2) == 0 { twins.lean(corner) } else { twins.act(edit rng, choices: 14) }
+      if rng.below(2) == 0 { twins.lean(corner) } else { twins.act(edit rng, moving: :seldom) }
     }
 
     twins.plug(if rng.below(4) == 0 { any_monitor(edit rng, gone.id) } else { gone })
