@@ -17,7 +17,8 @@ pub data Button { first: Pair, count: Pair, resistance: Int }
 // A push on the edge whose outermost micrometer is at edge.
 pub data Shove { edge: Int, distance: Int, latest: Duration }
 
-pub data Monitor {
+// The model's own version of the package's Screen.
+pub data ModelScreen {
   id: Int,
   pixels: Pair,
   start: Pair,
@@ -29,9 +30,9 @@ pub data Monitor {
 }
 
 pub data Model {
-  monitors: List<Monitor>,
+  screens: List<ModelScreen>,
   settings: Settings,
-  on: Monitor,
+  on: ModelScreen,
   point: Pair,
 
   // All that the latest confinement was given, until it ends.
@@ -50,33 +51,33 @@ pub data Model {
   presses: Map<(Int, Corner), List<Duration>> = Map(),
   spent: Set<(Int, Corner)> = Set(),
 
-  // The monitor that the pointer is waiting for, and where it was on that.
-  awaited: (Monitor, Pair)? = none,
+  // The screen that the pointer is waiting for, and where it was on that.
+  awaited: (ModelScreen, Pair)? = none,
 }
 
-fn Monitor.end(self, axis: Int) -> Int { @start[axis] + @size[axis] }
+fn ModelScreen.end(self, axis: Int) -> Int { @start[axis] + @size[axis] }
 
-fn Monitor.edge(self, axis: Int, sign: Int) -> Int {
+fn ModelScreen.edge(self, axis: Int, sign: Int) -> Int {
   if sign < 0 { @start[axis] } else { @end(axis) - 1 }
 }
 
-fn Monitor.covers(self, point: Pair) -> Bool {
+fn ModelScreen.covers(self, point: Pair) -> Bool {
   [0, 1].all(axis => @start[axis] <= point[axis] < @end(axis))
 }
 
-fn Monitor.pixel(self, point: Pair) -> Pair {
+fn ModelScreen.pixel(self, point: Pair) -> Pair {
   map_pair([0, 1], axis => (point[axis] - @start[axis]) * @pixels[axis] / @size[axis])
 }
 
-fn Monitor.position(self, point: Pair) -> Position {
+fn ModelScreen.position(self, point: Pair) -> Position {
   Position { screen: @id, x: @pixel(point)[0], y: @pixel(point)[1] }
 }
 
-fn Monitor.nearest(self, point: Pair) -> Pair {
+fn ModelScreen.nearest(self, point: Pair) -> Pair {
   map_pair([0, 1], axis => point[axis].clamp(@start[axis], @end(axis) - 1))
 }
 
-pub fn Monitor.middle(self, pixel: Pair) -> Pair {
+pub fn ModelScreen.middle(self, pixel: Pair) -> Pair {
   map_pair([0, 1], axis => {
     all = List.filled_by(@size[axis], i => @start[axis] + i)
     on_pixel = all.filter(at => @pixel([at, at])[axis] == pixel[axis])
@@ -92,7 +93,7 @@ fn cell_under(part: Int, parts: Int, cells: Int) -> Int {
   cell
 }
 
-pub fn Monitor.point_of(self, pixel: Pair) -> LayoutPoint? {
+pub fn ModelScreen.point_of(self, pixel: Pair) -> LayoutPoint? {
   rectangle = try @rectangle
   LayoutPoint {
     x: rectangle.left + cell_under(pixel[0], @pixels[0], rectangle.width),
@@ -100,7 +101,7 @@ pub fn Monitor.point_of(self, pixel: Pair) -> LayoutPoint? {
   }
 }
 
-pub fn Monitor.pixel_for(self, point: LayoutPoint) -> Pair? {
+pub fn ModelScreen.pixel_for(self, point: LayoutPoint) -> Pair? {
   rectangle = try @rectangle
   if not is_inside(point, rectangle) { return none }
   [
@@ -115,7 +116,7 @@ pub fn is_inside(point: LayoutPoint, rectangle: LayoutRect) -> Bool {
 }
 
 // Tries every pixel.
-pub fn Monitor.region_for(self, rectangle: LayoutRect) -> Region? {
+pub fn ModelScreen.region_for(self, rectangle: LayoutRect) -> Region? {
   inside = List
     .filled_by(@pixels[0] * @pixels[1], i => [i % @pixels[0], i / @pixels[0]])
     .filter(pixel => @point_of(pixel) is some(point) and is_inside(point, rectangle))
@@ -125,25 +126,27 @@ pub fn Monitor.region_for(self, rectangle: LayoutRect) -> Region? {
   Region { screen: @id, left, top, width: right - left + 1, height: bottom - top + 1 }
 }
 
-pub fn Monitor.shares_a_unit(self, other: Monitor) -> Bool {
+pub fn ModelScreen.shares_a_unit(self, other: ModelScreen) -> Bool {
   (some(mine), some(theirs)) = (@rectangle, other.rectangle) else return false
   mine.width.any_below(x => mine.height.any_below(y => {
     is_inside(LayoutPoint { x: mine.left + x, y: mine.top + y }, theirs)
   }))
 }
 
-fn Monitor.gap(self, other: Monitor, axis: Int, sign: Int) -> Int {
+fn ModelScreen.gap(self, other: ModelScreen, axis: Int, sign: Int) -> Int {
   if sign > 0 { other.start[axis] - @end(axis) } else { @start[axis] - other.end(axis) }
 }
 
-fn Monitor.shares(self, other: Monitor, axis: Int) -> Bool {
+fn ModelScreen.shares(self, other: ModelScreen, axis: Int) -> Bool {
   @start[axis] < other.end(axis) and other.start[axis] < @end(axis)
 }
 
-pub fn Monitor.overlaps(self, other: Monitor) -> Bool { @shares(other, 0) and @shares(other, 1) }
+pub fn ModelScreen.overlaps(self, other: ModelScreen) -> Bool {
+  @shares(other, 0) and @shares(other, 1)
+}
 
-// Whether a barrier lies between a point on the monitor and the next one, which may be off it.
-fn Monitor.stops(self, point: Pair, axis: Int, sign: Int) -> Bool {
+// Whether a barrier lies between a point on the screen and the next one, which may be off it.
+fn ModelScreen.stops(self, point: Pair, axis: Int, sign: Int) -> Bool {
   here = @pixel(point)
   next = stepped(point, axis, sign)
   there = if @covers(next) { @pixel(next)[axis] } else { here[axis] + sign }
@@ -175,16 +178,16 @@ pub fn Model.position(self) -> Position { @on.position(@point) }
 pub fn Model.layout_point(self) -> LayoutPoint? { @on.point_of(@on.pixel(@point)) }
 
 pub fn Model.confinement(self) -> List<Region> {
-  @regions.filter(region => @monitors.any(monitor => monitor.shows(region)))
+  @regions.filter(region => @screens.any(screen => screen.shows(region)))
 }
 
-pub fn Model.allows(self, monitor: Monitor, point: Pair) -> Bool {
-  [x, y] = monitor.pixel(point)
-  @regions.is_empty() or @regions.any(region => shows(region, monitor.id, x, y))
+pub fn Model.allows(self, screen: ModelScreen, point: Pair) -> Bool {
+  [x, y] = screen.pixel(point)
+  @regions.is_empty() or @regions.any(region => shows(region, screen.id, x, y))
 }
 
-fn shows(region: Region, screen: Int, x: Int, y: Int) -> Bool {
-  region.screen == screen
+fn shows(region: Region, id: Int, x: Int, y: Int) -> Bool {
+  region.screen == id
     and region.left <= x < region.left + region.width
     and region.top <= y < region.top + region.height
 }
@@ -195,14 +198,14 @@ fn Model.give_up_waiting(edit self) {
   @spent.retain(key => key.0 != gone.id)
 }
 
-pub fn Model.warp(edit self, monitor: Monitor, pixel: Pair) {
+pub fn Model.warp(edit self, screen: ModelScreen, pixel: Pair) {
   before = (@on, @point)
-  if monitor.id != @on.id or pixel != @on.pixel(@point) {
-    @point = monitor.middle(pixel)
+  if screen.id != @on.id or pixel != @on.pixel(@point) {
+    @point = screen.middle(pixel)
     @give_up_waiting()
   }
 
-  @on = monitor
+  @on = screen
   @was_placed(before)
 }
 
@@ -216,17 +219,15 @@ pub fn Model.confine(edit self, take regions: List<Region>) {
   @was_placed(before)
 }
 
-pub fn Model.arrange(edit self, take monitors: List<Monitor>) -> Rearrangement {
+pub fn Model.arrange(edit self, take screens: List<ModelScreen>) -> Rearrangement {
   before = (@on, @point)
   was_confined = not @regions.is_empty()
-  @monitors = monitors
+  @screens = screens
   if @confinement().is_empty() { @regions.clear() }
-  if @awaited is none and @monitors.all(monitor => monitor.id != @on.id) {
-    @awaited = (@on, @point)
-  }
+  if @awaited is none and @screens.all(screen => screen.id != @on.id) { @awaited = (@on, @point) }
 
   if @awaited is some((gone, point))
-      and @monitors.first_where(monitor => monitor.id == gone.id) is some(back) {
+      and @screens.first_where(screen => screen.id == gone.id) is some(back) {
     if @allows(back, gone.carry(point, back)) {
       @on = gone
       @point = point
@@ -236,7 +237,7 @@ pub fn Model.arrange(edit self, take monitors: List<Monitor>) -> Rearrangement {
     }
   }
 
-  if @monitors.first_where(monitor => monitor.id == @on.id) is some(moved) {
+  if @screens.first_where(screen => screen.id == @on.id) is some(moved) {
     @point = @on.carry(@point, moved)
   }
 
@@ -248,8 +249,8 @@ pub fn Model.arrange(edit self, take monitors: List<Monitor>) -> Rearrangement {
   }
 }
 
-// Where a point goes when the monitor is described anew.
-fn Monitor.carry(self, point: Pair, moved: Monitor) -> Pair {
+// Where a point goes when the screen is described anew.
+fn ModelScreen.carry(self, point: Pair, moved: ModelScreen) -> Pair {
   pixel = @pixel(point)
   var carried = point
   for axis in [0, 1] {
@@ -263,7 +264,7 @@ fn Monitor.carry(self, point: Pair, moved: Monitor) -> Pair {
   carried
 }
 
-fn Monitor.shows(self, region: Region) -> Bool {
+fn ModelScreen.shows(self, region: Region) -> Bool {
   @pixels[0].any_below(x => @pixels[1].any_below(y => shows(region, @id, x, y)))
 }
 
@@ -271,16 +272,16 @@ fn Monitor.shows(self, region: Region) -> Bool {
 fn Model.settle(edit self) {
   start = @point
   var best = (Int.max_value(), 0, 0)
-  for index, monitor in @monitors {
-    for x in monitor.start[0]..monitor.end(0) {
-      for y in monitor.start[1]..monitor.end(1) {
-        if not @allows(monitor, [x, y]) { continue }
-        [column, row] = monitor.pixel([x, y])
-        first_region = @regions.find_where(region => shows(region, monitor.id, column, row)) else 0
+  for index, screen in @screens {
+    for x in screen.start[0]..screen.end(0) {
+      for y in screen.start[1]..screen.end(1) {
+        if not @allows(screen, [x, y]) { continue }
+        [column, row] = screen.pixel([x, y])
+        first_region = @regions.find_where(region => shows(region, screen.id, column, row)) else 0
         rank = ((x - start[0]).pow(2) + (y - start[1]).pow(2), Int(index), Int(first_region))
         if rank < best {
           best = rank
-          @on = monitor
+          @on = screen
           @point = [x, y]
         }
       }
@@ -421,7 +422,7 @@ fn Model.step(edit self, axis: Int, signs: Pair, now: Duration) -> Crossing? {
   Crossing { from, to: @position(), direction: direction(axis, signs[axis]) }
 }
 
-fn Model.way_out(self, axis: Int, signs: Pair) -> Monitor? {
+fn Model.way_out(self, axis: Int, signs: Pair) -> ModelScreen? {
   target = try @neighbor(axis, signs)
   if @gives_way(target, axis, signs) or @is_fenced_off(target, axis, signs[axis]) { return none }
   if @allows(target, target.nearest(@point)) { target } else { none }
@@ -444,9 +445,9 @@ fn Model.is_near(self, button: Button, axis: Int) -> Bool {
   })
 }
 
-// Notices that the pointer was placed, and not moved, since it was at a point of a monitor.
-fn Model.was_placed(edit self, before: (Monitor, Pair)) {
-  (monitor, point) = before
+// Notices that the pointer was placed, and not moved, since it was at a point of a screen.
+fn Model.was_placed(edit self, before: (ModelScreen, Pair)) {
+  (screen, point) = before
   if @point != point {
     @shoves.clear()
     @history.clear()
@@ -455,14 +456,14 @@ fn Model.was_placed(edit self, before: (Monitor, Pair)) {
   @shoves.retain((key, shove) => shove.edge == @on.edge(key.0, key.1))
   presses = copy @presses
   @leave_corners()
-  if @position() == monitor.position(point)
-      and (@on.pixels, @on.start, @on.size) == (monitor.pixels, monitor.start, monitor.size) {
+  if @position() == screen.position(point)
+      and (@on.pixels, @on.start, @on.size) == (screen.pixels, screen.start, screen.size) {
     @presses = presses
   }
 }
 
 // Walks along the edge until it's level with the landing, and then over to it.
-fn Model.is_fenced_off(self, target: Monitor, axis: Int, sign: Int) -> Bool {
+fn Model.is_fenced_off(self, target: ModelScreen, axis: Int, sign: Int) -> Bool {
   side = 1 - axis
   landing = target.nearest(@point)
   toward = (landing[side] - @point[side]).sign()
@@ -480,10 +481,10 @@ fn Model.is_fenced_off(self, target: Monitor, axis: Int, sign: Int) -> Bool {
   @on.stops(walker, axis, sign) or target.stops(landing, axis, -sign)
 }
 
-fn Model.neighbor(self, axis: Int, signs: Pair) -> Monitor? {
+fn Model.neighbor(self, axis: Int, signs: Pair) -> ModelScreen? {
   side = 1 - axis
   is_in_corner = not @on.covers(stepped(@point, side, signs[side]))
-  @monitors
+  @screens
     .filter(other => @is_in_reach(other, axis, signs))
     .filter(other => @on.shares(other, side) or (is_in_corner and @is_in_reach(other, side, signs)))
     .filter(other => @shift(other, side) <= @settings.max_shift)
@@ -492,20 +493,20 @@ fn Model.neighbor(self, axis: Int, signs: Pair) -> Monitor? {
 
 // Whether the target lies diagonally, and isn't wholly in front of what the other edge leads
 // straight to.
-fn Model.gives_way(self, target: Monitor, axis: Int, signs: Pair) -> Bool {
+fn Model.gives_way(self, target: ModelScreen, axis: Int, signs: Pair) -> Bool {
   side = 1 - axis
   if @on.shares(target, side) { return false }
-  ahead = @monitors
+  ahead = @screens
     .filter(other => @is_in_reach(other, side, signs) and @shift(other, axis) == 0)
     .min_by(other => @on.gap(other, side, signs[side]))
 
   ahead is some(other) and target.gap(other, side, signs[side]) < 0
 }
 
-fn Model.is_in_reach(self, other: Monitor, axis: Int, signs: Pair) -> Bool {
+fn Model.is_in_reach(self, other: ModelScreen, axis: Int, signs: Pair) -> Bool {
   0 <= @on.gap(other, axis, signs[axis]) <= @settings.max_gap
 }
 
-fn Model.shift(self, other: Monitor, axis: Int) -> Int {
+fn Model.shift(self, other: ModelScreen, axis: Int) -> Int {
   (other.nearest(@point)[axis] - @point[axis]).abs()
 }

@@ -2,13 +2,13 @@
 // the pointer often meets edges, ties and pixel boundaries exactly.
 import pointer { Corner, LayoutPoint, LayoutRect, Pointer, Position, Region, Screen, Settings }
 import random { Rng }
-import ./model { Button, Fence, Model, Monitor, Pair, is_inside, map_pair }
+import ./model { Button, Fence, Model, ModelScreen, Pair, is_inside, map_pair }
 
 fn between(edit rng: Rng, low: Int, high: Int) -> Int { low + rng.below(high - low + 1) }
 
 fn pair_below(edit rng: Rng, limits: Pair) -> Pair { [rng.below(limits[0]), rng.below(limits[1])] }
 
-// Two thirds of the barriers are on an edge, and some hang off the end of their monitor.
+// Two thirds of the barriers are on an edge, and some hang off the end of their screen.
 fn any_fence(edit rng: Rng, pixels: Pair) -> Fence {
   axis = rng.below(2)
   at = [0, pixels[axis], rng.below(pixels[axis])][rng.below(3)]
@@ -16,8 +16,8 @@ fn any_fence(edit rng: Rng, pixels: Pair) -> Fence {
   Fence { axis, at, first, count: between(edit rng, 2, pixels[1 - axis] + 1) }
 }
 
-// Half of the monitors are on a grid, so that they touch and line up.
-fn any_monitor(edit rng: Rng, id: Int) -> Monitor {
+// Half of the screens are on a grid, so that they touch and line up.
+fn any_screen(edit rng: Rng, id: Int) -> ModelScreen {
   unit = if rng.below(2) == 0 { 1 } else { 8 }
   start = map_pair([0, 1], _ => between(edit rng, -24 / unit, 24 / unit) * unit)
   size = map_pair([0, 1], _ => between(edit rng, 1, 24 / unit) * unit)
@@ -31,10 +31,10 @@ fn any_monitor(edit rng: Rng, id: Int) -> Monitor {
 
   corners = any_corners(edit rng)
   rectangle = if rng.below(8) == 0 { none } else { any_rectangle(edit rng) }
-  Monitor { id, pixels, start, size, fences, buttons, corners, rectangle }
+  ModelScreen { id, pixels, start, size, fences, buttons, corners, rectangle }
 }
 
-// It has nothing to do with where a monitor stands, or how many pixels it has.
+// It has nothing to do with where a screen stands, or how many pixels it has.
 fn any_rectangle(edit rng: Rng) -> LayoutRect {
   [left, top] = map_pair([0, 1], _ => between(edit rng, -20, 20))
   LayoutRect { left, top, width: between(edit rng, 1, 16), height: between(edit rng, 1, 16) }
@@ -42,15 +42,15 @@ fn any_rectangle(edit rng: Rng) -> LayoutRect {
 
 fn any_corners(edit rng: Rng) -> List<Corner> { Corner.all.filter(_ => rng.below(3) == 0) }
 
-fn any_monitors(edit rng: Rng) -> List<Monitor> {
-  var monitors = List<Monitor>()
+fn any_screens(edit rng: Rng) -> List<ModelScreen> {
+  var screens = List<ModelScreen>()
   for id in 0..between(edit rng, 1, 8) {
-    var monitor = any_monitor(edit rng, id)
-    if monitors.any(other => other.shares_a_unit(monitor)) { monitor.rectangle = none }
-    if not monitors.any(other => other.overlaps(monitor)) { monitors.push(monitor) }
+    var screen = any_screen(edit rng, id)
+    if screens.any(other => other.shares_a_unit(screen)) { screen.rectangle = none }
+    if not screens.any(other => other.overlaps(screen)) { screens.push(screen) }
   }
 
-  monitors
+  screens
 }
 
 fn any_limit(edit rng: Rng) -> Int {
@@ -72,12 +72,12 @@ fn any_settings(edit rng: Rng) -> Settings {
   }
 }
 
-fn screen_of(monitor: Monitor) -> Screen {
-  [columns, rows] = monitor.pixels
-  [left, top] = monitor.start
-  [width, height] = monitor.size
-  var screen = Screen(monitor.id, columns, rows, left, top, width, height)
-  for fence in monitor.fences {
+fn screen_of(modeled: ModelScreen) -> Screen {
+  [columns, rows] = modeled.pixels
+  [left, top] = modeled.start
+  [width, height] = modeled.size
+  var screen = Screen(modeled.id, columns, rows, left, top, width, height)
+  for fence in modeled.fences {
     if fence.axis == 0 {
       screen.add_vertical_barrier(fence.at, fence.first, fence.count)
     } else {
@@ -85,7 +85,7 @@ fn screen_of(monitor: Monitor) -> Screen {
     }
   }
 
-  for button in monitor.buttons {
+  for button in modeled.buttons {
     screen.add_control(
       button.first[0],
       button.first[1],
@@ -95,20 +95,20 @@ fn screen_of(monitor: Monitor) -> Screen {
     )
   }
 
-  for corner in monitor.corners { screen.add_hot_corner(corner) }
-  if monitor.rectangle is some(rectangle) { screen.set_rectangle(rectangle) }
+  for corner in modeled.corners { screen.add_hot_corner(corner) }
+  if modeled.rectangle is some(rectangle) { screen.set_rectangle(rectangle) }
   screen
 }
 
 // The rectangles are those that confine the pointer, until the screens change.
 type Twins { pointer: Pointer, model: Model, now: Duration = 0s, rectangles: List<LayoutRect> = [] }
 
-fn Twins.new(monitors: List<Monitor>, settings: Settings) -> Twins {
-  on = monitors[0]
+fn Twins.new(screens: List<ModelScreen>, settings: Settings) -> Twins {
+  on = screens[0]
   point = on.middle([on.pixels[0] / 2, on.pixels[1] / 2])
   Twins {
-    pointer: Pointer(monitors.map(screen_of), settings),
-    model: Model { monitors, settings, on, point },
+    pointer: Pointer(screens.map(screen_of), settings),
+    model: Model { screens, settings, on, point },
   }
 }
 
@@ -128,7 +128,7 @@ fn Twins.move(edit self, edit rng: Rng) {
     expect @pointer.move(amount[0], amount[1], @now) == @model.move(amount, @now)
     match rng.below(16) {
       0 | 1 => @configure(any_settings(edit rng))
-      2 => @plug(Monitor { ..@model.on, corners: any_corners(edit rng) })
+      2 => @plug(ModelScreen { ..@model.on, corners: any_corners(edit rng) })
       3 => @warp_to(@model.on, [@model.position().x, @model.position().y])
       4 => if @model.layout_point() is some(own) { @warp_to_point(own) }
       5..=7 => {
@@ -170,24 +170,24 @@ fn Twins.configure(edit self, settings: Settings) {
 }
 
 fn Twins.warp(edit self, edit rng: Rng) {
-  monitor = @model.monitors[rng.below(@model.monitors.size)]
-  @warp_to(monitor, pair_below(edit rng, monitor.pixels))
+  screen = @model.screens[rng.below(@model.screens.size)]
+  @warp_to(screen, pair_below(edit rng, screen.pixels))
 }
 
-fn Twins.warp_to(edit self, monitor: Monitor, pixel: Pair) {
-  position = Position { screen: monitor.id, x: pixel[0], y: pixel[1] }
-  if not @model.allows(monitor, monitor.middle(pixel)) {
+fn Twins.warp_to(edit self, screen: ModelScreen, pixel: Pair) {
+  position = Position { screen: screen.id, x: pixel[0], y: pixel[1] }
+  if not @model.allows(screen, screen.middle(pixel)) {
     expect @pointer.warp(position) fails :outside_confinement
     return
   }
 
   @pointer.warp(position)
-  @model.warp(monitor, pixel)
+  @model.warp(screen, pixel)
 }
 
-// Picks a point that's in a monitor's rectangle, or just outside it.
+// Picks a point that's in a screen's rectangle, or just outside it.
 fn Twins.any_point(self, edit rng: Rng) -> LayoutPoint {
-  near = @model.monitors[rng.below(@model.monitors.size)].rectangle else any_rectangle(edit rng)
+  near = @model.screens[rng.below(@model.screens.size)].rectangle else any_rectangle(edit rng)
   LayoutPoint {
     x: near.left + between(edit rng, -1, near.width),
     y: near.top + between(edit rng, -1, near.height),
@@ -201,11 +201,11 @@ fn Twins.warp_to_point(edit self, point: LayoutPoint) {
     return
   }
 
-  match @model.monitors.filter_map(monitor => (monitor, try monitor.pixel_for(point))).first() {
+  match @model.screens.filter_map(screen => (screen, try screen.pixel_for(point))).first() {
     none => expect @pointer.warp_to_point(point) fails :off_layout
-    some((monitor, pixel)) if @model.allows(monitor, monitor.middle(pixel)) => {
+    some((screen, pixel)) if @model.allows(screen, screen.middle(pixel)) => {
       @pointer.warp_to_point(point)
-      @model.warp(monitor, pixel)
+      @model.warp(screen, pixel)
     }
     else => expect @pointer.warp_to_point(point) fails :outside_confinement
   }
@@ -218,9 +218,8 @@ fn Twins.confine_to_rectangles(edit self, edit rng: Rng) {
     LayoutRect { left: point.x - rng.below(width), top: point.y - rng.below(height), width, height }
   })
 
-  parts = rectangles.map(
-    rectangle => @model.monitors.filter_map(monitor => monitor.region_for(rectangle))
-  )
+  parts =
+    rectangles.map(rectangle => @model.screens.filter_map(screen => screen.region_for(rectangle)))
   if parts.any(regions => regions.is_empty()) {
     expect @pointer.confine_to_rectangles(rectangles) fails :off_layout
     return
@@ -233,10 +232,10 @@ fn Twins.confine_to_rectangles(edit self, edit rng: Rng) {
 
 fn Twins.confine(edit self, edit rng: Rng) {
   regions = List.filled_by(between(edit rng, 1, 6), _ => {
-    monitor = @model.monitors[rng.below(@model.monitors.size)]
-    [left, top] = map_pair(monitor.pixels, pixels => between(edit rng, -1, pixels / 2))
-    [width, height] = map_pair(monitor.pixels, pixels => between(edit rng, 2, pixels + 2))
-    Region { screen: monitor.id, left, top, width, height }
+    screen = @model.screens[rng.below(@model.screens.size)]
+    [left, top] = map_pair(screen.pixels, pixels => between(edit rng, -1, pixels / 2))
+    [width, height] = map_pair(screen.pixels, pixels => between(edit rng, 2, pixels + 2))
+    Region { screen: screen.id, left, top, width, height }
   })
 
   @pointer.confine(regions)
@@ -251,13 +250,13 @@ fn Twins.release(edit self) {
 }
 
 fn Twins.rearrange(edit self, edit rng: Rng) {
-  monitors = any_monitors(edit rng)
-  expect @pointer.arrange(monitors.map(screen_of)) == @model.arrange(monitors)
+  screens = any_screens(edit rng)
+  expect @pointer.arrange(screens.map(screen_of)) == @model.arrange(screens)
   @rectangles = []
 }
 
-fn Twins.plug(edit self, added: Monitor) {
-  clash = @model.monitors.first_where(other => {
+fn Twins.plug(edit self, added: ModelScreen) {
+  clash = @model.screens.first_where(other => {
     other.id != added.id and (other.overlaps(added) or other.shares_a_unit(added))
   })
 
@@ -271,19 +270,19 @@ fn Twins.plug(edit self, added: Monitor) {
     return
   }
 
-  var monitors = @model.monitors.map(other => if other.id == added.id { added } else { other })
-  if not monitors.has(added) { monitors.push(added) }
-  expect @pointer.plug(screen_of(added)) == @model.arrange(monitors)
+  var screens = @model.screens.map(other => if other.id == added.id { added } else { other })
+  if not screens.has(added) { screens.push(added) }
+  expect @pointer.plug(screen_of(added)) == @model.arrange(screens)
   @rectangles = []
 }
 
 fn Twins.unplug(edit self, id: Int) {
-  if @model.monitors.size == 1 {
+  if @model.screens.size == 1 {
     expect @pointer.unplug(id) fails :no_screens
     return
   }
 
-  expect @pointer.unplug(id) == @model.arrange(@model.monitors.filter(monitor => monitor.id != id))
+  expect @pointer.unplug(id) == @model.arrange(@model.screens.filter(screen => screen.id != id))
   @rectangles = []
 }
 
@@ -329,8 +328,8 @@ fn Twins.act(edit self, edit rng: Rng, moving: Moving) {
     some(:confine_to_rectangles) => @confine_to_rectangles(edit rng)
     some(:release) => @release()
     some(:rearrange) => @rearrange(edit rng)
-    some(:plug) => @plug(any_monitor(edit rng, rng.below(8)))
-    some(:unplug) => @unplug(@model.monitors[rng.below(@model.monitors.size)].id)
+    some(:plug) => @plug(any_screen(edit rng, rng.below(8)))
+    some(:unplug) => @unplug(@model.screens[rng.below(@model.screens.size)].id)
     some(:configure) => @configure(any_settings(edit rng))
     none => @move(edit rng)
   }
@@ -346,27 +345,27 @@ fn Twins.act(edit self, edit rng: Rng, moving: Moving) {
 
 test "the pointer does just what the model does" {
   var rng = random.new(each(0..12_000))
-  var twins = Twins(any_monitors(edit rng), any_settings(edit rng))
+  var twins = Twins(any_screens(edit rng), any_settings(edit rng))
   for _ in 0..68 { twins.act(edit rng, moving: :often) }
 }
 
 // Most movements forget the place, so these runs have fewer of them.
 test "it does so when its screen keeps dropping out, and coming back changed or not" {
   var rng = random.new(each(0..2000))
-  var twins = Twins(any_monitors(edit rng), any_settings(edit rng))
+  var twins = Twins(any_screens(edit rng), any_settings(edit rng))
   for _ in 0..12 {
     gone = twins.model.on
     twins.unplug(gone.id)
     for _ in 0..rng.below(4) { twins.act(edit rng, moving: :seldom) }
-    twins.plug(if rng.below(2) == 0 { gone } else { any_monitor(edit rng, gone.id) })
+    twins.plug(if rng.below(2) == 0 { gone } else { any_screen(edit rng, gone.id) })
     twins.act(edit rng, moving: :often)
   }
 }
 
 test "it does so when its screen drops out while the hand leans on a corner" {
   var rng = random.new(each(0..2000))
-  monitors = any_monitors(edit rng).map(monitor => Monitor { ..monitor, corners: copy Corner.all })
-  var twins = Twins(monitors, any_settings(edit rng))
+  screens = any_screens(edit rng).map(screen => ModelScreen { ..screen, corners: copy Corner.all })
+  var twins = Twins(screens, any_settings(edit rng))
   for _ in 0..4 {
     corner = Corner.all[rng.below(4)]
     twins.lean(corner)
@@ -376,7 +375,7 @@ test "it does so when its screen drops out while the hand leans on a corner" {
       if rng.below(2) == 0 { twins.lean(corner) } else { twins.act(edit rng, moving: :seldom) }
     }
 
-    twins.plug(if rng.below(4) == 0 { any_monitor(edit rng, gone.id) } else { gone })
+    twins.plug(if rng.below(4) == 0 { any_screen(edit rng, gone.id) } else { gone })
     twins.lean(corner)
   }
 }
