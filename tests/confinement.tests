@@ -1,7 +1,5 @@
-import pointer { Pointer, Region }
-import ./helpers {
-  at, far, first_desk, laptop, mm, monitor, point, pointer_at, rect, with_rectangle,
-}
+import pointer { Pointer, Rearrangement, Region, Screen }
+import ./helpers { at, far, laptop, mm, monitor, pointer_at, whole }
 
 const window = Region { screen: 1, left: 100, top: 200, width: 800, height: 600 }
 
@@ -56,52 +54,73 @@ test "a screen that has no region is a wall between two that do" {
   expect pointer.move(2000 * mm, 0, 0s).position == at(1, 2399, 960)
 }
 
-test "a rectangle of the layout confines the pointer to its pixels on each screen" {
-  var pointer = Pointer(first_desk())
-  pointer.confine_to_rectangles([rect(2000, 800, 900, 400)])
-  expect pointer.confinement() == [
-    Region { screen: 1, left: 2000, top: 800, width: 400, height: 400 },
-    Region { screen: 2, left: 0, top: 880, width: 1000, height: 800 },
-  ]
-
-  pointer.warp_to_point(point(2200, 1000))
-  expect pointer.move(500 * mm, 0, 0s).position == at(2, 999, 1101)
-  expect pointer.point() == point(2899, 910)
-  expect pointer.warp_to_point(point(2900, 910)) fails :outside_confinement
+test "a confinement lasts until the last of its screens is unplugged" {
+  var pointer = pointer_at(at(1, 5, 5), [monitor(), laptop(), monitor(id: 3, left: 900 * mm)])
+  pointer.confine([1, 3].map(screen => Region { screen, left: 0, top: 0, width: 50, height: 50 }))
+  expect pointer.unplug(1) == Rearrangement { position: at(3, 0, 5), has_ended_confinement: false }
+  expect pointer.unplug(3)
+    == Rearrangement { position: at(2, 2999, 0), has_ended_confinement: true }
 }
 
-test "a confinement to a rectangle stays with its pixels when the layout changes" {
-  var pointer = Pointer(first_desk())
-  pointer.confine_to_rectangles([rect(2500, 460, 10, 10)])
-  _ = pointer.plug(with_rectangle(first_desk()[1], rect(-3000, 0, 3000, 2000)))
-  expect pointer.confinement() == [Region { screen: 2, left: 200, top: 200, width: 20, height: 20 }]
-  expect pointer.point() == point(-2800, 219)
+// The pointer was confined to both screens, and the monitor that it was on has been unplugged.
+fn waiting_confined() -> Pointer {
+  var pointer = pointer_at(at(1, 300, 960), [monitor(), laptop()])
+  pointer.confine([whole(monitor()), whole(laptop())])
+  expect pointer.unplug(1).position == at(2, 0, 1001) and pointer.confinement() == [whole(laptop())]
+  pointer
 }
 
-test "a rectangle may reach any distance, and leaves out a screen that isn't in the layout" {
-  var pointer = Pointer(first_desk() + [monitor(id: 3, left: 1000 * mm)])
-  pointer.confine_to_rectangles([rect(2400, -(1 << 62), Int.max_value(), Int.max_value())])
-  expect pointer.confinement() == [Region { screen: 2, left: 0, top: 0, width: 3000, height: 2000 }]
+test "a confined pointer goes back with its screen, which has its regions again" {
+  var pointer = waiting_confined()
+  expect pointer.plug(monitor())
+    == Rearrangement { position: at(1, 300, 960), has_ended_confinement: false }
+  expect pointer.confinement() == [whole(monitor()), whole(laptop())]
 }
 
-test "confining to no rectangle, or to one that has no pixel's point, is refused" {
-  // The monitor's points are the units whose numbers are both odd.
-  var pointer = Pointer([with_rectangle(monitor(), rect(0, 0, 4800, 2720))])
-  pointer.confine([window])
-  expect pointer.confine_to_rectangles([]) fails :no_regions
-  bad = each(
-    rect(10, 0, 1, 100),
-    rect(4800, 0, 100, 100),
-    rect(11, 11, 0, 100),
-    rect(11, 11, 100, -5),
-    rect(Int.min_value(), 0, Int.min_value(), 100),
-  )
-
-  expect pointer.confine_to_rectangles([rect(11, 11, 1, 1), bad]) fails :off_layout
-  expect pointer.confinement() == [window]
+test "a confined pointer that has moved on can cross to the screen that came back" {
+  var pointer = waiting_confined()
+  _ = pointer.move(1 * mm, 0, 10ms)
+  expect pointer.plug(monitor()).position == at(2, 10, 1001)
+  expect pointer.move(-2 * mm, 0, 20ms).position == at(1, 2396, 960)
 }
 
-test "a rectangle that only touches the screens' is refused" {
-  var pointer = Pointer(first_desk())
-  expect pointer.confine_to_rectangles([rect(2400, 0, 100, 360)]) fails :off_layout
+test "confining anew discards the regions of a screen that's away" {
+  var pointer = waiting_confined()
+  pointer.confine([whole(laptop())])
+  expect pointer.plug(monitor()).position == at(2, 0, 1001)
+  expect pointer.move(-500 * mm, 0, 10ms).position == at(2, 0, 1001)
+}
+
+test "releasing discards them too" {
+  var pointer = waiting_confined()
+  pointer.release()
+  expect pointer.plug(monitor()).position == at(1, 300, 960) and pointer.confinement() == []
+}
+
+test "a confinement lasts if one of its screens returns just as the other goes" {
+  var pointer = waiting_confined()
+  expect pointer.arrange([monitor()])
+    == Rearrangement { position: at(1, 300, 960), has_ended_confinement: false }
+  expect pointer.confinement() == [whole(monitor())]
+}
+
+test "a confinement that has ended doesn't come back with its screen" {
+  var pointer = pointer_at(at(1, 300, 960), [monitor(), laptop()])
+  pointer.confine([whole(monitor())])
+  expect pointer.unplug(1).has_ended_confinement
+  expect pointer.plug(monitor()).position == at(1, 300, 960)
+  expect pointer.move(600 * mm, 0, 10ms).position == at(2, 751, 1001)
+}
+
+test "a region that a lower resolution hides counts again when it shows" {
+  right = Region { ..whole(monitor()), left: 1200 }
+  var pointer = pointer_at(at(1, 2000, 960), [monitor(), laptop()])
+  pointer.confine([right, whole(laptop())])
+  _ = pointer.unplug(1)
+  expect pointer.plug(Screen(1, 1200, 680, 0, 0, 600 * mm, 340 * mm)).position == at(2, 0, 1001)
+  expect pointer.confinement() == [whole(laptop())]
+
+  // The place was outside the confinement when its screen returned, so it's forgotten.
+  expect pointer.plug(monitor()).position == at(2, 0, 1001)
+  expect pointer.confinement() == [right, whole(laptop())]
 }

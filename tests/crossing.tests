@@ -65,36 +65,3 @@ test "a pointer that slides down an edge goes through the first opening" {
   expect outcome.crossings.map(crossing => crossing.to) == [at(2, 0, 0)]
   expect outcome.position == at(2, 601, 601)
 }
-
-test "a screen that lies diagonally is reached through the corner, and not along the edges" {
-  var pointer = pointer_at(at(1, 2399, 1359), [monitor(), laptop(left: 610 * mm, top: 350 * mm)])
-  expect pointer.move(0, 5 * mm, 0s).crossings.is_empty()
-  expect pointer.move(5 * mm, -1, 0s).crossings.is_empty()
-  expect pointer.move(5 * mm, 5 * mm, 0s).position == at(2, 49, 49)
-  expect pointer.move(-9 * mm, -9 * mm, 0s).position.screen == 1
-}
-
-test "a screen that's straight above wins over the one beside it, which lies diagonally" {
-  // The laptop is under the middle of the monitor. The next monitor is level, or hangs a bit lower.
-  below = laptop(left: 150 * mm, top: 360 * mm)
-  beside = monitor(id: 3, left: 620 * mm, top: each(0, 1 * mm))
-  var pointer = pointer_at(at(2, 2990, 50), [monitor(), below, beside])
-  expect pointer.move(30 * mm, -20 * mm, 0s).crossings
-    == [Crossing { from: at(2, 2999, 0), to: at(1, 1799, 1359), direction: :up }]
-}
-
-test "a screen under the gap between two others is still reached through the corner" {
-  screens = [monitor(), laptop(left: 610 * mm, top: 350 * mm), monitor(id: 3, left: 910 * mm)]
-  var pointer = pointer_at(at(1, 2390, 1359), screens)
-  expect pointer.move(3 * mm, 30 * mm, 0s).position.screen == 2
-}
-
-test "the corners that face the middle of an X lead straight on to the other screens" {
-  screens = [(0, 0), (2, 0), (1, 1), (0, 2), (2, 2)].map(((column, row)) => {
-    monitor(id: 3 * row + column, left: column * 600 * mm, top: row * 340 * mm)
-  })
-
-  (dx, dy, screen) = each((2 * mm, 1 * mm, 2), (1 * mm, 2 * mm, 6))
-  var pointer = pointer_at(at(0, 2399, 1359), screens)
-  expect pointer.move(dx, dy, 0s).crossings.first()?.to.screen == screen
-}

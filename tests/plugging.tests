@@ -1,4 +1,4 @@
-import pointer { Rearrangement, Region, Screen }
+import pointer { Rearrangement, Screen }
 import ./helpers { at, laptop, mm, monitor, pointer_at }
 
 test "unplugging the pointer's screen takes it to the nearest point of another" {
@@ -25,14 +25,6 @@ test "a new resolution leaves the pointer where it physically was" {
   var pointer = pointer_at(at(1, 2399, 960), [monitor()])
   coarse = Screen(1, columns: 1200, rows: 680, left: 0, top: 0, width: 600 * mm, height: 340 * mm)
   expect pointer.plug(coarse).position == at(1, 1199, 480)
-}
-
-test "a confinement lasts until the last of its screens is unplugged" {
-  var pointer = pointer_at(at(1, 5, 5), [monitor(), laptop(), monitor(id: 3, left: 900 * mm)])
-  pointer.confine([1, 3].map(screen => Region { screen, left: 0, top: 0, width: 50, height: 50 }))
-  expect pointer.unplug(1) == Rearrangement { position: at(3, 0, 5), has_ended_confinement: false }
-  expect pointer.unplug(3)
-    == Rearrangement { position: at(2, 2999, 0), has_ended_confinement: true }
 }
 
 test "a change that's refused leaves everything as it was" {

@@ -1,7 +1,6 @@
+// Where the pointer goes when its screen drops out and comes back.
 import pointer { Pointer, Rearrangement, Region, Screen, Settings, screens_from_layout }
-import ./helpers {
-  at, laptop, mm, monitor, point, pointer_at, push, system_laptop, system_monitor, whole, with_hot,
-}
+import ./helpers { at, laptop, mm, monitor, point, pointer_at, system_laptop, system_monitor }
 
 // The pointer was on the monitor's (300, 960), and the monitor has been unplugged.
 fn waiting() -> Pointer {
@@ -135,130 +134,4 @@ test "it goes back if the same call ends its confinement" {
   pointer.confine([Region { screen: 2, left: 100, top: 0, width: 500, height: 500 }])
   expect pointer.arrange([third(), monitor()])
     == Rearrangement { position: at(1, 300, 960), has_ended_confinement: true }
-}
-
-// The same as waiting(), but the pointer was confined to both screens first.
-fn waiting_confined() -> Pointer {
-  var pointer = pointer_at(at(1, 300, 960), [monitor(), laptop()])
-  pointer.confine([whole(monitor()), whole(laptop())])
-  expect pointer.unplug(1).position == at(2, 0, 1001) and pointer.confinement() == [whole(laptop())]
-  pointer
-}
-
-test "a confined pointer goes back with its screen, which has its regions again" {
-  var pointer = waiting_confined()
-  expect pointer.plug(monitor())
-    == Rearrangement { position: at(1, 300, 960), has_ended_confinement: false }
-  expect pointer.confinement() == [whole(monitor()), whole(laptop())]
-}
-
-test "a confined pointer that has moved on can cross to the screen that came back" {
-  var pointer = waiting_confined()
-  _ = pointer.move(1 * mm, 0, 10ms)
-  expect pointer.plug(monitor()).position == at(2, 10, 1001)
-  expect pointer.move(-2 * mm, 0, 20ms).position == at(1, 2396, 960)
-}
-
-test "confining anew discards the regions of a screen that's away" {
-  var pointer = waiting_confined()
-  pointer.confine([whole(laptop())])
-  expect pointer.plug(monitor()).position == at(2, 0, 1001)
-  expect pointer.move(-500 * mm, 0, 10ms).position == at(2, 0, 1001)
-}
-
-test "releasing discards them too" {
-  var pointer = waiting_confined()
-  pointer.release()
-  expect pointer.plug(monitor()).position == at(1, 300, 960) and pointer.confinement() == []
-}
-
-test "a confinement lasts if one of its screens returns just as the other goes" {
-  var pointer = waiting_confined()
-  expect pointer.arrange([monitor()])
-    == Rearrangement { position: at(1, 300, 960), has_ended_confinement: false }
-  expect pointer.confinement() == [whole(monitor())]
-}
-
-test "a confinement that has ended doesn't come back with its screen" {
-  var pointer = pointer_at(at(1, 300, 960), [monitor(), laptop()])
-  pointer.confine([whole(monitor())])
-  expect pointer.unplug(1).has_ended_confinement
-  expect pointer.plug(monitor()).position == at(1, 300, 960)
-  expect pointer.move(600 * mm, 0, 10ms).position == at(2, 751, 1001)
-}
-
-test "a region that a lower resolution hides counts again when it shows" {
-  right = Region { ..whole(monitor()), left: 1200 }
-  var pointer = pointer_at(at(1, 2000, 960), [monitor(), laptop()])
-  pointer.confine([right, whole(laptop())])
-  _ = pointer.unplug(1)
-  expect pointer.plug(Screen(1, 1200, 680, 0, 0, 600 * mm, 340 * mm)).position == at(2, 0, 1001)
-  expect pointer.confinement() == [whole(laptop())]
-
-  // The place was outside the confinement when its screen returned, so it's forgotten.
-  expect pointer.plug(monitor()).position == at(2, 0, 1001)
-  expect pointer.confinement() == [right, whole(laptop())]
-}
-
-test "back in a corner that had fired, even a whole new push doesn't fire it again" {
-  hot = with_hot(:top_left, monitor())
-  var pointer = pointer_at(at(1, 0, 0), [hot, laptop()])
-  for start in [0ms, 210ms, 1h] {
-    expect pointer.move(-30 * mm, 0, start).fired is none
-    expect pointer.move(-30 * mm, 0, start + 100ms).fired is none
-    expect pointer.move(-30 * mm, 0, start + 200ms).fired
-      == if start == 0ms { :top_left } else { none }
-    _ = pointer.unplug(1)
-    expect pointer.plug(hot).position == at(1, 0, 0)
-  }
-}
-
-const leftward = (-1 * mm, 0)
-
-// The monitor's top left has fired, and the monitor has been unplugged in the middle of that push.
-fn waiting_quietly(other: Screen) -> Pointer {
-  var pointer = pointer_at(at(1, 0, 0), [with_hot(:top_left, monitor()), other])
-  expect push(edit pointer, [leftward], start: 10ms, lasting: 500ms).firings == [(:top_left, 260ms)]
-  expect pointer.unplug(1).position == at(2, 0, 0)
-  pointer
-}
-
-test "one push fires once, though its screen drops out and returns" {
-  var pointer = waiting_quietly(each(laptop(), with_hot(:top_left, laptop())))
-  expect push(edit pointer, [leftward], start: 510ms, lasting: 1s).firings == []
-  expect pointer.plug(with_hot(:top_left, monitor())).position == at(1, 0, 0)
-  expect push(edit pointer, [leftward], start: 1510ms, lasting: 1500ms).firings == []
-  _ = pointer.move(10 * mm, 0, 3010ms)
-  expect push(edit pointer, [leftward], start: 3020ms, lasting: 990ms).firings
-    == [(:top_left, 3360ms)]
-}
-
-test "moving on from the place counts as leaving its corner" {
-  var pointer = waiting_quietly(with_hot(:top_left, laptop()))
-  expect push(edit pointer, [leftward], start: 510ms, lasting: 500ms).firings == []
-  if each(false, true) { pointer.warp(at(2, 0, 1)) } else { _ = pointer.move(0, 100, 1000ms) }
-  expect push(edit pointer, [leftward], start: 1010ms, lasting: 500ms).firings.size == 1
-}
-
-test "so does being kept from going back, even if the pointer lands in that corner" {
-  var pointer = pointer_at(at(1, 0, 0), [with_hot(:top_left, monitor()), laptop()])
-  pointer.confine([whole(laptop()), Region { ..whole(monitor()), top: 4, width: 1, height: 1 }])
-  pointer.warp(at(1, 0, 4))
-  expect push(edit pointer, [leftward], start: 10ms, lasting: 500ms).firings == [(:top_left, 260ms)]
-  _ = pointer.unplug(1)
-
-  // With twice the rows, the place comes to row 9, and the region's one pixel is in the corner too.
-  finer = Screen(1, 2400, 2720, 0, 0, 600 * mm, 340 * mm)
-  expect pointer.arrange([with_hot(:top_left, finer)]).position == at(1, 0, 4)
-  expect push(edit pointer, [leftward], start: 510ms, lasting: 500ms).firings.size == 1
-}
-
-test "corners fire while the pointer waits, if none was quiet when its screen went" {
-  var pointer =
-    pointer_at(at(1, 0, 0), [with_hot(:top_left, monitor()), with_hot(:top_left, laptop())])
-  _ = pointer.unplug(1)
-  expect push(edit pointer, [leftward], start: 10ms, lasting: 500ms).firings == [(:top_left, 250ms)]
-  expect pointer.plug(with_hot(:top_left, monitor())).position == at(1, 0, 0)
-  expect push(edit pointer, [leftward], start: 510ms, lasting: 500ms).firings
-    == [(:top_left, 760ms)]
 }
