@@ -14,7 +14,7 @@ test "no movement or warp escapes a confinement, until it's released" {
   expect pointer.move(900 * mm, 0, 0s).position.screen == 2
 }
 
-test "a pointer that's outside is brought to the nearest point" {
+test "a pointer that's outside a new confinement is brought to its nearest point" {
   var pointer = pointer_at(at(2, 10, 5), [monitor(), laptop()])
   pointer.confine([window])
   expect pointer.position() == at(1, 899, 562)
@@ -91,7 +91,7 @@ test "confining anew discards the regions of a screen that's away" {
   expect pointer.move(-500 * mm, 0, 10ms).position == at(2, 0, 1001)
 }
 
-test "releasing discards them too" {
+test "releasing discards the regions of a screen that's away" {
   var pointer = waiting_confined()
   pointer.release()
   expect pointer.plug(monitor()).position == at(1, 300, 960) and pointer.confinement() == []

@@ -47,7 +47,7 @@ test "confining to no rectangle, or to one that has no pixel's point, is refused
   expect pointer.confinement() == [window]
 }
 
-test "a rectangle that only touches the screens' is refused" {
+test "confining to a rectangle that only touches the screens' is refused" {
   var pointer = Pointer(first_desk())
   expect pointer.confine_to_rectangles([rect(2400, 0, 100, 360)]) fails :off_layout
 }

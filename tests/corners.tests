@@ -7,12 +7,12 @@ fn hot_monitor() -> Screen { with_hot(:bottom_right, with_hot(:top_left, monitor
 
 fn in_top_left() -> Pointer { pointer_at(at(1, 0, 0), [hot_monitor(), laptop()]) }
 
-test "a hard push fires once it has been held, and only once" {
+test "a hard push fires a corner once it has been held, and only once" {
   var pointer = in_top_left()
   expect push(edit pointer, [up_left]).firings == [(:top_left, 200ms)]
 }
 
-test "a gentle push fires once it adds up" {
+test "a gentle push fires a corner once it adds up" {
   var pointer = in_top_left()
 
   // The first movement only pushes 250, since it starts in the middle of the corner's pixel.

@@ -35,14 +35,14 @@ test "one push fires once, though its screen drops out and returns" {
     == [(:top_left, 3360ms)]
 }
 
-test "moving on from the place counts as leaving its corner" {
+test "moving on while waiting for a screen counts as leaving its quiet corner" {
   var pointer = waiting_quietly(with_hot(:top_left, laptop()))
   expect push(edit pointer, [leftward], start: 510ms, lasting: 500ms).firings == []
   if each(false, true) { pointer.warp(at(2, 0, 1)) } else { _ = pointer.move(0, 100, 1000ms) }
   expect push(edit pointer, [leftward], start: 1010ms, lasting: 500ms).firings.size == 1
 }
 
-test "so does being kept from going back, even if the pointer lands in that corner" {
+test "being kept from going back counts as leaving a quiet corner, even on landing in it" {
   var pointer = pointer_at(at(1, 0, 0), [with_hot(:top_left, monitor()), laptop()])
   pointer.confine([whole(laptop()), Region { ..whole(monitor()), top: 4, width: 1, height: 1 }])
   pointer.warp(at(1, 0, 4))

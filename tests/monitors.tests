@@ -56,7 +56,7 @@ test "a monitor moves right and down until it's clear of the others" {
   ]) == [(0, 0), (600, 70), (150, 340), (600, 340)]
 }
 
-test "even the first monitor moves" {
+test "even the first monitor moves to be clear of the others" {
   expect places([
     plain(4, rect(1920, 1080, 1920, 1080), 1200, 680),
     plain(2, rect(1920, 0, 1920, 1080), 300, 200),

@@ -27,7 +27,7 @@ test "a new resolution leaves the pointer where it physically was" {
   expect pointer.plug(coarse).position == at(1, 1199, 480)
 }
 
-test "a change that's refused leaves everything as it was" {
+test "a change of screens that's refused leaves everything as it was" {
   var pointer = pointer_at(at(1, 10, 960), [monitor()])
   expect pointer.unplug(1) fails :no_screens
   expect pointer.unplug(2) fails :unknown_screen(2)

@@ -350,7 +350,7 @@ test "the pointer does just what the model does" {
 }
 
 // Most movements forget the place, so these runs have fewer of them.
-test "it does so when its screen keeps dropping out, and coming back changed or not" {
+test "the pointer follows the model when its screen keeps dropping out and coming back" {
   var rng = random.new(each(0..2000))
   var twins = Twins(any_screens(edit rng), any_settings(edit rng))
   for _ in 0..12 {
@@ -362,7 +362,7 @@ test "it does so when its screen keeps dropping out, and coming back changed or 
   }
 }
 
-test "it does so when its screen drops out while the hand leans on a corner" {
+test "the pointer follows the model when its screen drops out during a push on a corner" {
   var rng = random.new(each(0..2000))
   screens = any_screens(edit rng).map(screen => ModelScreen { ..screen, corners: copy Corner.all })
   var twins = Twins(screens, any_settings(edit rng))

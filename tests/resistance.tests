@@ -75,7 +75,7 @@ fn on_scroll_bar(settings: Settings = Settings {}) -> Pointer {
   pointer_at(at(1, 2399, 960), [screen, laptop()], settings)
 }
 
-test "a tremor doesn't keep the edge shut" {
+test "a tremor doesn't keep a resistant edge shut" {
   (slip, end) = each((-1, at(2, 8, 1001)), (-250, at(2, 6, 1001)))
   var pointer = on_scroll_bar()
   for tick in 1..=22 {

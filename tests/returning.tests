@@ -18,14 +18,14 @@ test "the pointer goes back when its screen is plugged in again" {
   expect pointer.position() == at(1, 300, 960)
 }
 
-test "it goes back when the whole list is replaced" {
+test "the pointer goes back when the whole list of screens is replaced" {
   var pointer = pointer_at(at(1, 300, 960), [monitor(), laptop()])
   expect pointer.arrange([laptop()]).position == at(2, 0, 1001)
   expect pointer.arrange(each([monitor(), laptop()], [laptop(), monitor()])).position
     == at(1, 300, 960)
 }
 
-test "the place is forgotten once its screen has come back" {
+test "a remembered place is forgotten once its screen has come back" {
   var pointer = waiting()
   _ = pointer.plug(monitor())
   pointer.warp(at(2, 5, 5))
@@ -33,26 +33,26 @@ test "the place is forgotten once its screen has come back" {
   expect pointer.plug(monitor()).position == at(2, 5, 5)
 }
 
-test "a movement to another pixel forgets the place" {
+test "a movement to another pixel forgets the remembered place" {
   var pointer = waiting()
   _ = pointer.move(1 * mm, 0, 0s)
   expect pointer.plug(monitor()).position == at(2, 10, 1001)
 }
 
-test "moving back again doesn't bring the place back" {
+test "moving off a pixel and onto it again still forgets the remembered place" {
   var pointer = waiting()
   _ = pointer.move(1 * mm, 0, 0s)
   _ = pointer.move(-1 * mm, 0, 0s)
   expect pointer.plug(monitor()).position == at(2, 0, 1001)
 }
 
-test "a warp to another pixel forgets the place" {
+test "a warp to another pixel forgets the remembered place" {
   var pointer = waiting()
   pointer.warp(at(2, 5, 5))
   expect pointer.plug(monitor()).position == at(2, 5, 5)
 }
 
-test "movements and warps that end on the same pixel keep the place, however late they come" {
+test "movements and warps that end on the same pixel keep the remembered place, however late" {
   var pointer = waiting()
   _ = pointer.move(50, 0, 0s)
   _ = pointer.move(-1 * mm, 0, each(0s, 100_000h))
@@ -61,20 +61,20 @@ test "movements and warps that end on the same pixel keep the place, however lat
   expect pointer.plug(monitor()).position == at(1, 300, 960)
 }
 
-test "it goes to the same pixel wherever the screen stands, and whatever its size" {
+test "the pointer goes back to the same pixel, wherever its screen stands and whatever its size" {
   var pointer = waiting()
   (width, height) = each((600 * mm, 340 * mm), (2401, 1361), (527_003, 296_001))
   expect pointer.plug(Screen(1, 2400, 1360, 900 * mm, -70 * mm, width, height)).position
     == at(1, 300, 960)
 }
 
-test "it keeps its fraction of the way across and down a new resolution" {
+test "going back to a new resolution keeps the pointer's fraction of the way across and down" {
   var pointer = waiting()
   expect pointer.plug(Screen(1, 1200, 680, 900 * mm, 0, 600 * mm, 340 * mm)).position
     == at(1, 150, 480)
 }
 
-test "a refused plug keeps the place, and neither a barrier nor a resistance stops the return" {
+test "no refused plug, barrier or resistance keeps the pointer from going back" {
   var pointer = waiting(), fenced = monitor()
   pointer.configure(Settings { edge_resistance: each(0, 50 * mm) })
   expect pointer.plug(monitor(left: 1 * mm)) fails :overlapping(2, 1)
@@ -83,7 +83,7 @@ test "a refused plug keeps the place, and neither a barrier nor a resistance sto
   expect pointer.move(0, 0, 0s).crossings.is_empty()
 }
 
-test "it still waits for the first screen when a second one goes" {
+test "the pointer still waits for the first screen when a second one goes" {
   var pointer = pointer_at(at(3, 300, 960), [monitor(), laptop(), third()])
   expect pointer.unplug(3).position == at(2, 2999, 1001)
   expect pointer.unplug(2).position == at(1, 2399, 960)
@@ -97,7 +97,7 @@ test "a screen that goes just as the first one returns isn't waited for" {
   expect pointer.plug(laptop()).position == at(1, 300, 960)
 }
 
-test "it goes back between layouts, and an echo of its point keeps the place" {
+test "the pointer goes back between layouts, even after an echo of its point" {
   both = screens_from_layout([system_monitor, system_laptop(2400, 360)])
   var pointer = Pointer(both)
   pointer.warp_to_point(point(300, 300))
@@ -107,7 +107,7 @@ test "it goes back between layouts, and an echo of its point keeps the place" {
   expect pointer.arrange(both).position == at(1, 300, 300)
 }
 
-test "a pointer that's confined elsewhere stays where it is, and the place is forgotten" {
+test "a pointer that's confined elsewhere doesn't go back, then or later" {
   var pointer = waiting()
   pointer.confine([Region { screen: 2, left: 100, top: 0, width: 500, height: 500 }])
   expect pointer.plug(monitor(left: 900 * mm)).position == at(2, 100, 499)
@@ -122,14 +122,14 @@ test "a region that went with its screen lets the pointer back" {
   expect pointer.plug(monitor()).position == at(1, 5, 5)
 }
 
-test "a confinement that has been released keeps the place, though it moved the pointer" {
+test "the pointer goes back after a confinement that moved it has been released" {
   var pointer = waiting()
   pointer.confine([Region { screen: 2, left: 100, top: 0, width: 500, height: 500 }])
   pointer.release()
   expect pointer.plug(monitor()).position == at(1, 300, 960)
 }
 
-test "it goes back if the same call ends its confinement" {
+test "the pointer goes back if the call that brings its screen ends its confinement" {
   var pointer = waiting()
   pointer.confine([Region { screen: 2, left: 100, top: 0, width: 500, height: 500 }])
   expect pointer.arrange([third(), monitor()])
