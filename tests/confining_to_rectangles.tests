@@ -1,5 +1,5 @@
 import pointer { Pointer, Region }
-import ./helpers { at, first_desk, mm, monitor, point, rect, with_rectangle }
+import ./helpers { at, first_desk, mm, monitor, point, pointer_at, rect, with_rectangle }
 
 test "a rectangle of the layout confines the pointer to its pixels on each screen" {
   var pointer = Pointer(first_desk())
@@ -13,6 +13,13 @@ test "a rectangle of the layout confines the pointer to its pixels on each scree
   expect pointer.move(500 * mm, 0, 0s).position == at(2, 999, 1101)
   expect pointer.point() == point(2899, 910)
   expect pointer.warp_to_point(point(2900, 910)) fails :outside_confinement
+}
+
+test "a rectangle whose parts aren't level on the desk may be crossed only one way" {
+  var pointer = pointer_at(at(1, 2399, 460), first_desk())
+  pointer.confine_to_rectangles([rect(2000, 360, 800, 200)])
+  expect pointer.move(1 * mm, 0, 0ms).position == at(2, 8, 0)
+  expect pointer.move(-500 * mm, 0, 10ms).position == at(2, 0, 0)
 }
 
 test "a confinement to a rectangle stays with its pixels when the layout changes" {

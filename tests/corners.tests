@@ -1,4 +1,4 @@
-import pointer { Corner, Pointer, Screen, Settings }
+import pointer { Corner, Pointer, Region, Screen, Settings }
 import ./helpers { at, far, laptop, mm, monitor, pointer_at, push, whole, with_hot }
 
 const up_left = (-9 * mm, -9 * mm)
@@ -93,6 +93,27 @@ test "a hot corner holds the pointer beside another screen, and the edge above i
   expect pointer.move(9 * mm, 0, 9s).position.screen == 2
 }
 
+test "a hot corner cuts off a screen that overlaps its own by no more than corner_size" {
+  (screen, row, end) = each(
+    (with_hot(:top_right, monitor()), 11, at(1, 2399, 11)),
+    (with_hot(:top_right, monitor()), 12, at(3, 3, 1359)),
+    (monitor(), 11, at(3, 3, 1359)),
+  )
+
+  raised = monitor(id: 3, left: 600 * mm, top: -337 * mm)
+  var pointer = pointer_at(at(1, 2399, row), [screen, raised])
+  expect pointer.move(1 * mm, 0, 0ms).position == end
+}
+
+test "a confined pointer fires a corner only if it can reach the screen's edges" {
+  (inset, fires) = each((0, true), (1, false))
+  var pointer = pointer_at(at(1, 4, 4), [with_hot(:top_left, monitor()), laptop()])
+  pointer.confine([Region { screen: 1, left: inset, top: inset, width: 100, height: 100 }])
+  for now in [0ms, 100ms] { expect pointer.move(-30 * mm, -30 * mm, now).fired is none }
+  expect pointer.move(-30 * mm, -30 * mm, 200ms).fired == if fires { :top_left } else { none }
+  expect pointer.position() == at(1, inset, inset)
+}
+
 test "on a screen one pixel wide, the corner opposite one that has fired waits too" {
   strip = Screen(1, columns: 1, rows: 100, left: 0, top: 0, width: 1 * mm, height: 100 * mm)
   var pointer = pointer_at(at(1, 0, 0), [with_hot(:top_left, strip)])
@@ -146,4 +167,35 @@ test "staying put doesn't end a push, even while the corner is too small to hold
 
   pointer.configure(Settings {})
   expect pointer.move(-10 * mm, 0, 200ms).fired == :top_left
+}
+
+type Placing = nothing | warp | unplug_and_plug
+
+test "being placed on its own pixel leaves a quiet corner, if the margin has shrunk past it" {
+  (margin, placing, fires) = each(
+    (0, Placing.nothing, false),
+    (0, Placing.warp, true),
+    (0, Placing.unplug_and_plug, true),
+    (5 * mm, Placing.unplug_and_plug, false),
+  )
+
+  screen = with_hot(:top_left, monitor())
+  var pointer = pointer_at(at(1, 0, 0), [screen, laptop()])
+  for now in [0ms, 100ms] { expect pointer.move(-30 * mm, 0, now).fired is none }
+  expect pointer.move(-30 * mm, 0, 200ms).fired == :top_left
+  expect pointer.move(0, 5 * mm, 300ms).position == at(1, 0, 20)
+
+  pointer.configure(Settings { corner_margin: margin })
+  match placing {
+    :nothing => {}
+    :warp => pointer.warp(at(1, 0, 20))
+    :unplug_and_plug => {
+      _ = pointer.unplug(1)
+      _ = pointer.plug(screen)
+    }
+  }
+
+  pointer.configure(Settings {})
+  for now in [1000ms, 1100ms] { expect pointer.move(-30 * mm, -30 * mm, now).fired is none }
+  expect pointer.move(-30 * mm, -30 * mm, 1200ms).fired == if fires { :top_left } else { none }
 }

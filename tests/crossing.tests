@@ -1,5 +1,5 @@
 import pointer { Crossing, Settings }
-import ./helpers { at, far, laptop, mm, monitor, pointer_at }
+import ./helpers { at, far, laptop, mm, monitor, pointer_at, whole }
 
 test "a movement covers the same distance at any density" {
   var pointer = pointer_at(at(1, 0, 0), [monitor(), laptop()])
@@ -57,6 +57,30 @@ test "a ledge leads to the neighbor's nearest point, within max_shift" {
 test "a screen that's straight ahead wins over a nearer one that would change the height" {
   var pointer = pointer_at(at(1, 2399, 160), [monitor(), laptop(), monitor(id: 3, left: 920 * mm)])
   expect pointer.move(5 * mm, 0, 0s).position == at(3, 19, 160)
+}
+
+type Obstacle = barrier | confinement
+
+test "an edge doesn't try a ledge when the way to the screen straight ahead is closed" {
+  var ahead = monitor(id: 3, left: 900 * mm)
+  var pointer = pointer_at(at(1, 2399, 100), [monitor(), laptop(), ahead])
+  match each(Obstacle.all) {
+    :barrier => {
+      ahead.add_vertical_barrier(x: 0, top: 0, height: 1360)
+      _ = pointer.plug(ahead)
+    }
+    :confinement => pointer.confine([whole(monitor()), whole(laptop())])
+  }
+
+  expect pointer.move(100 * mm, 0, 0ms).position == at(1, 2399, 100)
+}
+
+test "an edge leads over a ledge once the closed screen straight ahead is unplugged" {
+  var ahead = monitor(id: 3, left: 900 * mm)
+  ahead.add_vertical_barrier(x: 0, top: 0, height: 1360)
+  var pointer = pointer_at(at(1, 2399, 100), [monitor(), laptop(), ahead])
+  _ = pointer.unplug(3)
+  expect pointer.move(100 * mm, 0, 0ms).position == at(2, 998, 0)
 }
 
 test "a pointer that slides down an edge goes through the first opening" {

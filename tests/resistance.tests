@@ -68,6 +68,25 @@ test "edge_resistance applies to every crossing" {
   expect pointer.move(321 * mm, 0, 0s).position == at(3, 40, 900)
 }
 
+test "where several resistances apply, only the strongest counts" {
+  var screen = monitor()
+  screen.add_control(left: 2384, top: 0, width: 16, height: 1360, resistance: 10 * mm)
+  screen.add_control(left: 2384, top: 900, width: 16, height: 100, resistance: 30 * mm)
+  (row, end) = each((960, at(2, 98, 1001)), (1160, at(2, 198, 1501)))
+  settings = Settings { edge_resistance: 20 * mm }
+  var pointer = pointer_at(at(1, 2399, row), [screen, laptop()], settings)
+  expect pointer.move(40 * mm, 0, 0ms).position == end
+}
+
+test "a push survives sliding along the edge, but not a warp along it" {
+  (slides, end) = each((true, at(2, 98, 1501)), (false, at(1, 2399, 1160)))
+  settings = Settings { edge_resistance: 20 * mm }
+  var pointer = pointer_at(at(1, 2399, 960), [monitor(), laptop()], settings)
+  _ = pointer.move(15 * mm, 0, 0ms)
+  if slides { _ = pointer.move(0, 50 * mm, 10ms) } else { pointer.warp(at(1, 2399, 1160)) }
+  expect pointer.move(15 * mm, 0, 20ms).position == end
+}
+
 // The scroll bar runs down the whole of the right edge, and the pointer is on the last column.
 fn on_scroll_bar(settings: Settings = Settings {}) -> Pointer {
   var screen = monitor()
