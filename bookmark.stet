@@ -38,6 +38,6 @@ pub spec fn Bookmark.is_allowed_on(self, desk: Desk) -> Bool {
   any screen in desk.screens {
     pixel = screen.position_at(@screen.carry(@point, screen))
     screen.id == @screen.id
-      and (desk.regions.is_empty() or desk.regions.any(region => region.has(pixel)))
+      and (desk.showing_regions.is_empty() or desk.showing_regions.any(region => region.has(pixel)))
   }
 }

@@ -8,14 +8,15 @@ pub type Desk {
   pub readonly screens: List<Screen>,
 
   // All of the confinement's regions, since one that doesn't show now may show again.
-  pub readonly given: List<Region> = [],
+  pub readonly all_regions: List<Region> = [],
 
-  // Those that show. The pointer is confined to them, unless there are none.
-  pub readonly regions: List<Region> = [],
+  // The pointer is confined to these, unless there are none.
+  pub readonly showing_regions: List<Region> = [],
 }
   claim can_stand_together(@screens)
-  claim @regions == still_showing(@given, @screens) and @regions.is_empty() == @given.is_empty()
-  claim every region in @regions {
+  claim @showing_regions == still_showing(@all_regions, @screens)
+    and @showing_regions.is_empty() == @all_regions.is_empty()
+  claim every region in @showing_regions {
     any screen in @screens { screen.cover(region) is not none }
   }
 
@@ -42,7 +43,7 @@ pub spec fn are_apart(a: Screen, b: Screen) -> Bool {
 pub fn Desk.new(take screens: List<Screen>) -> Desk fails Problem {
   claim succeeds == can_stand_together(old screens)
   claim if succeeds {
-    identical(result.screens, old screens) and result.regions.is_empty()
+    identical(result.screens, old screens) and result.showing_regions.is_empty()
   }
 
   if screens.is_empty() { fail :no_screens }
@@ -67,13 +68,19 @@ pub fn Desk.new(take screens: List<Screen>) -> Desk fails Problem {
 pub fn Desk.rearranged(self, take screens: List<Screen>) -> Desk fails Problem {
   claim succeeds == can_stand_together(old screens)
   claim if succeeds { identical(result.screens, old screens) }
-  claim if succeeds { result.regions == still_showing(@given, old screens) }
-  claim if succeeds { result.regions.is_empty() or result.given == @given }
+  claim if succeeds {
+    result.showing_regions == still_showing(@all_regions, old screens)
+  }
+
+  claim if succeeds {
+    result.showing_regions.is_empty() or result.all_regions == @all_regions
+  }
 
   desk = Desk(screens)
-  regions = @given.filter(region => desk.screens.any(screen => screen.cover(region) is not none))
+  regions =
+    @all_regions.filter(region => desk.screens.any(screen => screen.cover(region) is not none))
   if regions.is_empty() { return desk }
-  Desk { screens: desk.screens, given: @given, regions }
+  Desk { screens: desk.screens, all_regions: @all_regions, showing_regions: regions }
 }
 
 // The regions that have a pixel on one of some screens.
@@ -118,8 +125,8 @@ pub fn Desk.has(self, place: Place) -> Bool {
 pub fn Desk.allows(self, place: Place) -> Bool {
   if not @has(place) { return false }
   screen = @screens[place.screen]
-  @regions.is_empty()
-    or @regions.any(region => screen.cover(region) is some(area) and area.has(place.point))
+  @showing_regions.is_empty()
+    or @showing_regions.any(region => screen.cover(region) is some(area) and area.has(place.point))
 }
 
 pub fn Desk.position_of(self, place: Place) -> Position {
@@ -191,8 +198,8 @@ pub fn Desk.confined(self, take regions: List<Region>) -> Desk fails Problem {
 
   claim if succeeds {
     identical(result.screens, @screens)
-      and result.given == old regions
-      and result.regions == old regions
+      and result.all_regions == old regions
+      and result.showing_regions == old regions
   }
 
   if regions.is_empty() { fail :no_regions }
@@ -200,12 +207,12 @@ pub fn Desk.confined(self, take regions: List<Region>) -> Desk fails Problem {
     if @screens[@index_of(region.screen)].cover(region) is none { fail :off_screen(region.screen) }
   }
 
-  Desk { screens: @screens, given: regions, regions }
+  Desk { screens: @screens, all_regions: regions, showing_regions: regions }
 }
 
 pub fn Desk.release(edit self) {
-  @given.clear()
-  @regions.clear()
+  @all_regions.clear()
+  @showing_regions.clear()
 }
 
 // Returns a distance that the pointer can go on its screen while staying where it's allowed. It's 0
@@ -217,7 +224,7 @@ pub fn Desk.room(self, place: Place, direction: Direction) -> Length {
     (result > 0) == @allows(Place { ..place, point: place.point.moved(direction, 1) })
   }
 
-  claim result == 0 or @regions.is_empty() or any region in @regions {
+  claim result == 0 or @showing_regions.is_empty() or any region in @showing_regions {
     @screens[place.screen].cover(region) is some(area)
       and area.has(place.point.moved(direction, 1))
       and result <= area.room(place.point, direction)
@@ -225,11 +232,11 @@ pub fn Desk.room(self, place: Place, direction: Direction) -> Length {
 
   screen = @screens[place.screen]
   to_edge = screen.frame().room(place.point, direction)
-  if @regions.is_empty() or to_edge == 0 { return to_edge }
+  if @showing_regions.is_empty() or to_edge == 0 { return to_edge }
 
   next = place.point.moved(direction, 1)
   var most = 0
-  for region in @regions {
+  for region in @showing_regions {
     if screen.cover(region) is some(area) and area.has(next) {
       most = max(most, area.room(place.point, direction))
     }
@@ -264,16 +271,17 @@ pub fn Desk.nearest(self, point: Point) -> Place {
 
     invariant if places.is_empty() {
       every earlier in @screens[..index] {
-        not @regions.is_empty() and every region in @regions { earlier.cover(region) is none }
+        not @showing_regions.is_empty()
+          and every region in @showing_regions { earlier.cover(region) is none }
       }
     }
 
-    if @regions.is_empty() {
+    if @showing_regions.is_empty() {
       proof geometry.none_is_nearer(screen.frame(), point)
       places.push(Place { screen: index, point: screen.frame().nearest(point) })
     }
 
-    for region in @regions {
+    for region in @showing_regions {
       if screen.cover(region) is some(area) {
         proof geometry.none_is_nearer(area, point)
         places.push(Place { screen: index, point: area.nearest(point) })

@@ -56,7 +56,7 @@ fn Effort.set(edit self, edge: Direction, push: Push?) {
 }
 
 // The rest of this file is only for claims. walk.stet uses it in place of expire, forget and add.
-pub spec fn Effort.as_of(self, now: Duration, settings: Settings) -> Effort {
+pub spec fn Effort.without_paused(self, now: Duration, settings: Settings) -> Effort {
   Effort {
     left: unless_paused(@left, now, settings),
     right: unless_paused(@right, now, settings),

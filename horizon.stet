@@ -71,7 +71,9 @@ fn Horizon.note_bridges(edit self, desk: Desk, settings: Settings, place: Place,
 
   axis = @direction.axis
   landing = bridge.landing(desk, settings, place, edge, none)
-  if landing is some(current) { @note_obstacles(desk.screens[current.screen], desk.regions) }
+  if landing is some(current) {
+    @note_obstacles(desk.screens[current.screen], desk.showing_regions)
+  }
 
   source = desk.screens[place.screen].frame()
   spec before = self
@@ -95,7 +97,7 @@ fn Horizon.note_bridges(edit self, desk: Desk, settings: Settings, place: Place,
   }
 }
 
-// drift is where the movement is heading on the other axis, if anywhere.
+// drift is where the movement itself goes on the other axis, if anywhere.
 pub fn steps_to_change(
   desk: Desk,
   settings: Settings,
@@ -104,15 +106,15 @@ pub fn steps_to_change(
   drift: Direction?,
 ) -> Steps {
   require desk.has(place)
-  claim if drift is some(heading) {
+  claim if drift is some(across) {
     stretch_from(place.point.along(direction.axis), direction, result)
-      .is_uneventful(desk, settings, place, heading)
+      .is_uneventful(desk, settings, place, across)
   }
 
   across = drift else return max_length
   var horizon = Horizon { at: place.point.along(direction.axis), direction }
   screen = desk.screens[place.screen]
-  horizon.note_obstacles(screen, desk.regions)
+  horizon.note_obstacles(screen, desk.showing_regions)
 
   // Controls, corners and other screens only matter while the pointer slides along an edge.
   if screen.frame().room(place.point, across) == 0 {
@@ -160,7 +162,7 @@ pub spec fn Stretch.is_uneventful(
 ) -> Bool {
   screen = desk.screens.get(place.screen) else return false
   @misses_barriers(screen)
-    and @misses_regions(screen, desk.regions)
+    and @misses_regions(screen, desk.showing_regions)
     and (screen.frame().room(place.point, across) != 0
       or (@misses_bridges(desk, settings, place, across)
         and @misses_controls(screen, settings)
@@ -211,7 +213,9 @@ pub spec fn Stretch.misses_bridges(
   source = desk.screens[place.screen].frame()
   if landing is some(current) {
     target = desk.screens[current.screen]
-    if not @misses_barriers(target) or not @misses_regions(target, desk.regions) { return false }
+    if not @misses_barriers(target) or not @misses_regions(target, desk.showing_regions) {
+      return false
+    }
   }
 
   every screen in desk.screens {

@@ -63,9 +63,9 @@ pub type Pointer {
   internal readonly latch: Latch,
   internal readonly bookmark: Bookmark? = none,
 
-  // The time of the latest movement, even one that went nowhere. Before the first there's no push
-  // to end, so any time will do.
-  internal readonly now: Duration = 0s,
+  // Even a movement that goes nowhere sets this. Before the first there's no push to end, so any
+  // time will do.
+  internal readonly last_moved_at: Duration = 0s,
 }
   claim @desk.allows(@place)
   claim if @bookmark is some(waiting) { not @desk.has_screen(waiting.screen.id) }
@@ -82,15 +82,15 @@ pub type Pointer {
   }
 
   claim every pub method except [configure] { @settings == old @settings }
-  claim every pub method except [move] { @now == old @now }
+  claim every pub method except [move] { @last_moved_at == old @last_moved_at }
   claim every pub method except [arrange, plug, unplug] {
     identical(@desk.screens, old @desk.screens)
   }
 
   // Unless the caller lifts it, a confinement keeps all its regions for as long as any one shows.
   claim every pub method except [confine, confine_to_rectangles, release] {
-    @desk.regions == desk.still_showing(old @desk.given, @desk.screens)
-      and (@desk.regions.is_empty() or @desk.given == old @desk.given)
+    @desk.showing_regions == desk.still_showing(old @desk.all_regions, @desk.screens)
+      and (@desk.showing_regions.is_empty() or @desk.all_regions == old @desk.all_regions)
   }
 
   // Unless it's going back, the pointer stays on its pixel if it can, even if its screen is moved
@@ -221,10 +221,10 @@ pub fn Pointer.move(edit self, dx: Micrometers, dy: Micrometers, now: Duration) 
   claim @confinement() == (old self).confinement()
 
   // However fast it is, a movement does just what its steps would do one micrometer at a time.
-  spec start = (old self).as_of(now)
+  spec start = (old self).reset_if_clock_went_back(now)
   spec walked = (old self).course(dx, dy, now).walk(old @place, start.effort)
   claim @place == walked.place and @effort == walked.effort and result.crossings == walked.crossings
-  claim @heading == start.heading.after(dx, dy, now) and @now == now
+  claim @heading == start.heading.after(dx, dy, now) and @last_moved_at == now
 
   claim if result.fired is some(corner) {
     hot = HotCorner { screen: result.position.screen, corner }
@@ -245,13 +245,13 @@ pub fn Pointer.move(edit self, dx: Micrometers, dy: Micrometers, now: Duration) 
       and start.latch.is_tripped_by(hot, walked.pressed, now, @settings))
 
   // Nobody knows how long the pause was if the clock has gone back.
-  if now < @now {
+  if now < @last_moved_at {
     @effort = Effort()
     @heading = Heading()
     @latch = @latch.without_push()
   }
 
-  @now = now
+  @last_moved_at = now
   spec course = @course(dx, dy, now)
   proof walk.presses_only_hot_corners(course, course.start(@place, @effort), Progress {
     x: 0,
@@ -319,7 +319,7 @@ pub fn Pointer.confine(edit self, take regions: List<Region>) fails Problem {
 
   claim if succeeds {
     @confinement() == old regions
-      and @desk.given == old regions
+      and @desk.all_regions == old regions
       and @is_nearest_to(old @place.point)
   }
 
@@ -335,7 +335,7 @@ pub fn Pointer.confine_to_rectangles(edit self, rectangles: [LayoutRect]) fails 
       and every rectangle in rectangles { @desk.has_pixel_in(rectangle) })
 
   claim if succeeds {
-    @desk.are_pixels_in(@confinement(), rectangles) and @desk.given == @confinement()
+    @desk.are_pixels_in(@confinement(), rectangles) and @desk.all_regions == @confinement()
   }
 
   claim if succeeds {
@@ -352,7 +352,7 @@ pub fn Pointer.release(edit self) {
 }
 
 // The regions that show, in the order that they were given. It's empty while the pointer is free.
-pub fn Pointer.confinement(self) -> [Region] { @desk.regions }
+pub fn Pointer.confinement(self) -> [Region] { @desk.showing_regions }
 
 // Replaces all the screens. The pointer moves with its screen, or if that has gone, to the nearest
 // point where it's allowed. It goes back when that screen returns, unless the place is outside its
@@ -366,7 +366,8 @@ pub fn Pointer.arrange(edit self, take screens: List<Screen>) -> Rearrangement f
   claim if succeeds and not @is_due_back(old self) { @is_rescued(old self) }
 
   rearranged = @desk.rearranged(screens)
-  has_ended_confinement = rearranged.regions.is_empty() and not @desk.regions.is_empty()
+  has_ended_confinement =
+    rearranged.showing_regions.is_empty() and not @desk.showing_regions.is_empty()
 
   // The pointer wants the place that it's waiting for, or else the one that it has.
   wanted = @bookmark.take() else @here()
@@ -529,13 +530,13 @@ internal spec fn Pointer.is_in(self, hot: HotCorner, size: Int) -> Bool {
 }
 
 internal spec fn Pointer.course(self, dx: Int, dy: Int, now: Duration) -> Course {
-  heading = @as_of(now).heading.after(dx, dy, now)
+  heading = @reset_if_clock_went_back(now).heading.after(dx, dy, now)
   Course { desk: @desk, settings: @settings, now, dx, dy, heading }
 }
 
 // What a movement at some time starts from. If the clock has gone back, it has no push or heading.
-internal spec fn Pointer.as_of(self, now: Duration) -> Pointer {
-  if now >= @now { return self }
+internal spec fn Pointer.reset_if_clock_went_back(self, now: Duration) -> Pointer {
+  if now >= @last_moved_at { return self }
   Pointer { ..self, effort: Effort(), heading: Heading(), latch: @latch.without_push() }
 }
 

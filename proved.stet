@@ -62,7 +62,7 @@ pub fn gets_out(edit pointer: Pointer, regions: List<Region>, later: [Action]) -
 
   pointer.confine(regions) catch _ { return false }
   for action in later {
-    invariant pointer.desk.given == regions
+    invariant pointer.desk.all_regions == regions
 
     if action is :confine(_) | :confine_to_rectangles(_) | :release { return false }
     _ = perform(edit pointer, action) catch _ { false }
@@ -82,7 +82,7 @@ pub fn keeps_regions(edit pointer: Pointer, regions: List<Region>, later: [Actio
 
   pointer.confine(regions) catch _ { return false }
   for action in later {
-    invariant pointer.desk.given == regions
+    invariant pointer.desk.all_regions == regions
 
     if action is :confine(_) | :confine_to_rectangles(_) | :release { return false }
     _ = perform(edit pointer, action) catch _ { false }
@@ -233,7 +233,7 @@ pub fn starts_again(
 
   _ = pointer.move(first.dx, first.dy, first.now)
   for action in between {
-    invariant pointer.now == first.now
+    invariant pointer.last_moved_at == first.now
 
     _ = perform(edit pointer, action) catch _ { false }
   }
@@ -253,7 +253,7 @@ pub fn crosses_open_space(edit pointer: Pointer, movement: Movement, box: Rect, 
   spec course = course_of(pointer, movement)
   proof walk.crosses_open_space(
     course,
-    course.start(pointer.place, pointer.as_of(course.now).effort),
+    course.start(pointer.place, pointer.reset_if_clock_went_back(course.now).effort),
     Progress { x: 0, y: 0 },
     box,
     end,
@@ -276,14 +276,14 @@ pub fn pushes_through(edit pointer: Pointer, direction: Direction, pushes: [Move
     invariant at == 0
       or (pointer.effort.spent(direction) >= pushes[..at].sum(length_of)
         and pointer.effort.latest(direction) == pushes[at - 1].now
-        and pointer.now == pushes[at - 1].now)
+        and pointer.last_moved_at == pushes[at - 1].now)
 
     spec course = course_of(pointer, push)
     prove course.direction(direction.axis) == direction
       and course.total(direction.axis) == length_of(push)
     proof walk.pushes_on_edge(
       course,
-      course.start(pointer.place, pointer.as_of(course.now).effort),
+      course.start(pointer.place, pointer.reset_if_clock_went_back(course.now).effort),
       Progress { x: 0, y: 0 },
       direction.axis,
     )
@@ -298,7 +298,8 @@ pub fn pushes_through(edit pointer: Pointer, direction: Direction, pushes: [Move
 // Returns whether the pointer stayed on its screen.
 pub fn slips(edit pointer: Pointer, edge: Direction, movement: Movement) -> Bool {
   spec start = old pointer
-  spec earlier = start.as_of(movement.now).effort.as_of(movement.now, start.settings)
+  spec earlier =
+    start.reset_if_clock_went_back(movement.now).effort.without_paused(movement.now, start.settings)
   proved require part_of(movement, edge) <= distance_to(pointer, edge)
   claim if result {
     if distance_to(pointer, edge) > max(distance_to(start, edge), start.settings.edge_slack) {
@@ -312,7 +313,7 @@ pub fn slips(edit pointer: Pointer, edge: Direction, movement: Movement) -> Bool
   spec course = course_of(pointer, movement)
   proof walk.slips(
     course,
-    course.start(pointer.place, pointer.as_of(course.now).effort),
+    course.start(pointer.place, pointer.reset_if_clock_went_back(course.now).effort),
     Progress { x: 0, y: 0 },
     edge,
   )
@@ -366,14 +367,14 @@ pub fn pushes_through_corner(
       or (last_time(pushes[..at], toward) is some(time)
         and pointer.heading.last_went(toward) == time
         and time <= pushes[at - 1].now
-        and pointer.now == pushes[at - 1].now)
+        and pointer.last_moved_at == pushes[at - 1].now)
 
     spec course = course_of(pointer, push)
     prove course.total(direction.axis) == part_of(push, direction)
     prove part_of(push, direction) == 0 or course.leads_diagonally(pointer.place, direction.axis)
-    proof walk.pushes_on_corner(
+    proof walk.pushes_on_diagonal_way(
       course,
-      course.start(pointer.place, pointer.as_of(course.now).effort),
+      course.start(pointer.place, pointer.reset_if_clock_went_back(course.now).effort),
       Progress { x: 0, y: 0 },
       direction,
     )
@@ -410,7 +411,8 @@ pub proof fn neighbor_opens_edge(pointer: Pointer, direction: Direction, neighbo
 pub fn fires_corner(edit pointer: Pointer, corner: Corner, pushes: [Movement]) -> Bool {
   spec start = old pointer
   spec hot = HotCorner { screen: start.current_screen().id, corner }
-  spec first_heading = start.as_of(pushes.first()?.now else start.now).heading
+  spec first_heading =
+    start.reset_if_clock_went_back(pushes.first()?.now else start.last_moved_at).heading
   proved require pointer.latch is not :fired(_) and pointer.bookmark?.fired is none
   proved require is_steady(pushes, pointer.settings)
   proved require every at, push in pushes {
@@ -427,7 +429,7 @@ pub fn fires_corner(edit pointer: Pointer, corner: Corner, pushes: [Movement]) -
     invariant pointer.place == start.place and not is_enough(pushes[..at], start.settings)
     invariant pointer.bookmark?.fired is none
     invariant at == 0
-      or (pointer.now == pushes[at - 1].now
+      or (pointer.last_moved_at == pushes[at - 1].now
         and pointer.heading == heading_after(first_heading, pushes[..at]))
     invariant if at == 0 {
       identical(pointer, start)
@@ -443,9 +445,9 @@ pub fn fires_corner(edit pointer: Pointer, corner: Corner, pushes: [Movement]) -
 
     spec course = course_of(pointer, push)
     prove course.heading == heading_after(first_heading, pushes[..at + 1])
-    proof walk.presses_corner(
+    proof walk.presses_hot_corner(
       course,
-      course.start(pointer.place, pointer.as_of(course.now).effort),
+      course.start(pointer.place, pointer.reset_if_clock_went_back(course.now).effort),
       Progress { x: 0, y: 0 },
       corner,
     )
@@ -538,11 +540,13 @@ fn moves_or_warps(edit pointer: Pointer, action: Action) -> Bool {
 // Returns whether a corner fired.
 fn perform(edit pointer: Pointer, action: Action) -> Bool {
   claim if action is not :confine(_) | :confine_to_rectangles(_) | :release {
-    pointer.desk.regions == desk.still_showing(old pointer.desk.given, pointer.desk.screens)
-      and (pointer.desk.regions.is_empty() or pointer.desk.given == old pointer.desk.given)
+    pointer.desk.showing_regions
+        == desk.still_showing(old pointer.desk.all_regions, pointer.desk.screens)
+      and (pointer.desk.showing_regions.is_empty()
+        or pointer.desk.all_regions == old pointer.desk.all_regions)
   }
 
-  claim action is :move(_) or pointer.now == old pointer.now
+  claim action is :move(_) or pointer.last_moved_at == old pointer.last_moved_at
 
   match action {
     :move(movement) => return pointer.move(movement.dx, movement.dy, movement.now).fired is not none

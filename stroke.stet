@@ -24,7 +24,8 @@ pub fn Stroke.new(dx: Coordinate, dy: Coordinate) -> Stroke {
 
 pub fn Component.remaining(self) -> Length { @total - @done }
 
-pub fn Component.heading(self) -> Direction? {
+// Which way the stroke itself goes along this axis, if it goes at all.
+pub fn Component.drift(self) -> Direction? {
   if @total > 0 { @direction } else { none }
 }
 

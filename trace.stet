@@ -103,7 +103,7 @@ fn Trace.run(self, stroke: Stroke, axis: Axis, desk: Desk) -> Run {
 
   if stroke.along(axis).remaining() == 0 { return stopped }
   direction = stroke.along(axis).direction
-  drift = stroke.along(axis.other()).heading()
+  drift = stroke.along(axis.other()).drift()
   if desk.screens[@place.screen].frame().room(@place.point, direction) > 0 {
     @run_on_screen(direction, drift, desk)
   } else {

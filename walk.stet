@@ -179,7 +179,13 @@ pub spec fn Course.walk(self, place: Place, effort: Effort) -> Walker {
 }
 
 pub spec fn Course.start(self, place: Place, effort: Effort) -> Walker {
-  Walker { place, effort: effort.as_of(@now, @settings), crossings: [], corner: none, pressed: 0 }
+  Walker {
+    place,
+    effort: effort.without_paused(@now, @settings),
+    crossings: [],
+    corner: none,
+    pressed: 0,
+  }
 }
 
 // Takes the steps that are left, in the order that they're due.

@@ -5,8 +5,9 @@ part of walk
 pub spec fn is_open_space(desk: Desk, index: Size, box: Rect) -> Bool {
   screen = desk.screens.get(index) else return false
   screen.frame().encloses(box)
-    and (desk.regions.is_empty()
-      or any region in desk.regions { screen.cover(region) is some(area) and area.encloses(box) })
+    and (desk.showing_regions.is_empty() or any region in desk.showing_regions {
+      screen.cover(region) is some(area) and area.encloses(box)
+    })
     and every barrier in screen.barriers {
       along = box.along(barrier.axis)
       across = box.along(barrier.axis.other())
@@ -134,7 +135,7 @@ spec fn Course.is_at_edge(self, place: Place, axis: Axis) -> Bool {
 }
 
 // A push on such a way either crosses, or is all counted against the resistance.
-pub proof fn pushes_on_corner(
+pub proof fn pushes_on_diagonal_way(
   course: Course,
   walker: Walker,
   done: Progress,
@@ -167,7 +168,7 @@ pub proof fn pushes_on_corner(
   if course.effect(walker.place, walker.effort, axis) is :cross(_) {
     keeps_crossings(course, next, done.after(axis, 1, 0))
   } else {
-    pushes_on_corner(course, next, done.after(axis, 1, 0), direction)
+    pushes_on_diagonal_way(course, next, done.after(axis, 1, 0), direction)
   }
 }
 
@@ -195,7 +196,7 @@ spec fn Course.is_held(self, place: Place, edge: Direction) -> Bool {
     and not @leads_diagonally(place, edge.axis)
 }
 
-pub proof fn presses_corner(course: Course, walker: Walker, done: Progress, corner: Corner) {
+pub proof fn presses_hot_corner(course: Course, walker: Walker, done: Progress, corner: Corner) {
   require course.presses(walker.place, corner)
   require 0 <= done.x <= course.total(:x) and 0 <= done.y <= course.total(:y)
 
@@ -207,7 +208,7 @@ pub proof fn presses_corner(course: Course, walker: Walker, done: Progress, corn
   claim course.finish(walker, done) == course.repeat(walker, :press(hot), :x, left)
 
   axis = course.next_axis(done) else return
-  presses_corner(course, course.step(walker, axis), done.after(axis, 1, 0), corner)
+  presses_hot_corner(course, course.step(walker, axis), done.after(axis, 1, 0), corner)
 }
 
 // Steps only ever press on a corner that's hot.

@@ -50,7 +50,7 @@ proof fn same_barriers(
 
 proof fn same_regions(desk: Desk, stretch: Stretch, a: Place, b: Place) {
   require desk.has(a) and desk.has(b) and a.screen == b.screen and stretch.joins(a.point, b.point)
-  require stretch.misses_regions(desk.screens[a.screen], desk.regions)
+  require stretch.misses_regions(desk.screens[a.screen], desk.showing_regions)
   claim desk.allows(a) == desk.allows(b)
 }
 
