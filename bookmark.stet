@@ -1,13 +1,10 @@
 // Keeps the pointer's place on a screen that has gone, until that screen comes back.
 import ./desk { Desk, Place }
 import ./geometry { Point }
-import ./latch { HotCorner }
 import ./screen { Screen }
 
 // The screen is as it was when it went, since it may come back elsewhere or with other pixels.
-// fired is the corner that was quiet after firing then, which the pointer hasn't left by waiting.
-pub data Bookmark { screen: Screen, point: Point, fired: HotCorner? }
-  where screen.frame().has(point)
+pub data Bookmark { screen: Screen, point: Point } where screen.frame().has(point)
 
 // Returns the same place on a desk, if that has a screen with the same id.
 pub fn Bookmark.place_on(self, desk: Desk) -> Place? {

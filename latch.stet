@@ -12,17 +12,56 @@ pub data Pressure { on: HotCorner, distance: Size }
 pub data Push { on: HotCorner, distance: Length, started: Duration, latest: Duration }
   where started <= latest
 
-// The pointer is in one corner at most, so one latch serves them all.
+// The pointer is in one corner at most, so one latch serves them all. A corner that has fired is
+// quiet, and nothing fires until the pointer has left it.
 pub type Latch = ready | pushing(Push) | fired(HotCorner)
+
+// What matters to a corner about how the pointer came to rest, apart from where.
+pub data Arrival {
+  // It was placed where it already was, and its screen's pixels haven't changed.
+  has_stayed_put: Bool = false,
+
+  // The screen that has gone, and that it's waiting to go back to.
+  awaited: ScreenId? = none,
+
+  // The screen that has just returned, but that a confinement has kept it from going back to.
+  abandoned: ScreenId? = none,
+}
 
 // Whether a point of a screen is within some distance of a corner.
 pub fn HotCorner.holds(self, screen: Screen, point: Point, size: Size) -> Bool {
   screen.id == @screen and screen.corner_area(@corner, size).has(point)
 }
 
-// The corner that's quiet after firing, if one is.
-pub fn Latch.quiet_corner(self) -> HotCorner? {
-  if self is :fired(hot) { hot } else { none }
+// Whether a point of a screen is in the corner or its margin. The margin keeps a shaky hand from
+// leaving the corner and coming back.
+pub fn HotCorner.is_near(self, screen: Screen, point: Point, settings: Settings) -> Bool {
+  @holds(screen, point, settings.corner_size + settings.corner_margin)
+}
+
+// Takes in that the pointer has come to rest at a point. This is the whole rule for leaving a
+// corner, whether the pointer was moved or placed.
+pub inline fn Latch.arrive(
+  edit self,
+  screen: Screen,
+  point: Point,
+  arrival: Arrival,
+  settings: Settings,
+) {
+  is_kept = match self {
+    :ready => true
+
+    // Staying put ends no push, even if new settings have left the pointer outside its corner.
+    :pushing(push) => arrival.has_stayed_put or push.on.holds(screen, point, settings.corner_size)
+
+    // Waiting to go back to a corner isn't leaving it. Giving that up is, wherever the pointer
+    // lands.
+    :fired(hot) if arrival.awaited == hot.screen => true
+    :fired(hot) if arrival.abandoned == hot.screen => false
+    :fired(hot) => hot.is_near(screen, point, settings)
+  }
+
+  if not is_kept { self = :ready }
 }
 
 // A corner that has fired stays quiet.
@@ -30,9 +69,9 @@ pub fn Latch.without_push(self) -> Latch {
   if self is :pushing(_) { :ready } else { self }
 }
 
-// Takes in a movement that ended at a point, and returns the corner that it fired, if any. Pressure
-// on a corner that the pointer only passed through doesn't count.
-pub fn Latch.update(
+// Takes in the pressure of a movement that has arrived at a point, and returns the corner that it
+// fired, if any. Pressure on a corner that the pointer only passed through doesn't count.
+pub fn Latch.press(
   edit self,
   screen: Screen,
   point: Point,
@@ -40,24 +79,10 @@ pub fn Latch.update(
   now: Duration,
   settings: Settings,
 ) -> Corner? {
-  self = @after_arriving(screen, point, settings)
   pressed = try pressure
   if self is :fired(_) or not pressed.on.holds(screen, point, settings.corner_size) { return none }
   self = @after_pressing(pressed, now, settings)
   if self is :fired(hot) { hot.corner } else { none }
-}
-
-// Returns the latch once the pointer has come to rest at a point.
-pub fn Latch.after_arriving(self, screen: Screen, point: Point, settings: Settings) -> Latch {
-  is_kept = match self {
-    :ready => true
-    :pushing(push) => push.on.holds(screen, point, settings.corner_size)
-
-    // The margin keeps a shaky hand from leaving the corner and coming back.
-    :fired(hot) => hot.holds(screen, point, settings.corner_size + settings.corner_margin)
-  }
-
-  if is_kept { self } else { :ready }
 }
 
 fn Latch.after_pressing(self, pressure: Pressure, now: Duration, settings: Settings) -> Latch {

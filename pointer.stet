@@ -10,7 +10,7 @@ import ./desk { Desk, Place }
 import ./effort { Effort }
 import ./geometry { Point }
 import ./heading { Heading }
-import ./latch { HotCorner, Latch }
+import ./latch { Arrival, HotCorner, Latch }
 import ./layout
 import ./monitor
 import ./problem
@@ -71,9 +71,8 @@ pub type Pointer {
   claim if @bookmark is some(waiting) { not @desk.has_screen(waiting.screen.id) }
 
   // A corner that's quiet is on the pointer's screen, or on the one that it's waiting for.
-  claim if @latch is :fired(hot) { hot.screen == @desk.screens[@place.screen].id }
-  claim if @bookmark is some(waiting) and waiting.fired is some(hot) {
-    hot.screen == waiting.screen.id and @latch == :ready
+  claim if @latch is :fired(hot) {
+    hot.screen == @desk.screens[@place.screen].id or hot.screen == @bookmark?.screen.id
   }
 
   // A call that's refused changes nothing.
@@ -134,28 +133,19 @@ pub type Pointer {
     }
   }
 
-  // A corner that has fired is remembered for as long as the pointer stays by it.
+  // A corner that has fired stays quiet until the pointer has left it.
   claim every pub method {
-    if (old @latch) is :fired(hot) and @is_by(hot) { @has_fired(hot) }
+    if @must_stay_quiet(old self) { @latch == old @latch }
   }
 
-  // Going back to it makes it quiet again.
-  claim every pub method {
-    if @is_due_back(old self) and (old @bookmark)?.fired is some(hot) and @is_by(hot) {
-      @has_fired(hot)
-    }
-  }
-
-  // Otherwise only firing makes a corner quiet, so forgetting the place counts as leaving it.
-  claim every pub method except [move] {
-    if @latch is :fired(hot) {
-      (old self).has_fired(hot) or (@is_due_back(old self) and (old @bookmark)?.fired == hot)
-    }
-  }
-
-  // The latch lets go of it as soon as the pointer is moved or placed anywhere else.
+  // A corner stops being quiet as soon as the pointer is moved or placed so that it has left it.
   claim every pub method except [configure, release] {
-    if succeeds and @latch is :fired(hot) { @is_by(hot) }
+    if succeeds and @latch is :fired(hot) { not @has_left(hot, old self) }
+  }
+
+  // Only a movement makes a corner quiet.
+  claim every pub method except [move] {
+    if @latch is :fired(hot) { (old self).has_fired(hot) }
   }
 
 // The pointer starts in the middle of the first screen.
@@ -233,15 +223,15 @@ pub fn Pointer.move(edit self, dx: Micrometers, dy: Micrometers, now: Duration) 
       and @current_screen().hot_corners.has(corner)
   }
 
-  claim if (old @latch) is :fired(hot) and @is_by(hot) { result.fired is none }
-  claim if @bookmark?.fired is not none { result.fired is none }
+  // Nothing fires while a corner is quiet, and only firing makes one quiet.
+  claim if @must_stay_quiet(old self) { result.fired is none }
+  claim if result.fired is none and @latch is :fired(hot) { (old self).has_fired(hot) }
 
   // A corner fires just when a movement that pushes on it, and ends in it, completes a push.
   claim (result.fired is not none)
     == (walked.corner is some(hot)
       and @is_in(hot, @settings.corner_size)
-      and not ((old @latch) is :fired(earlier) and @is_by(earlier))
-      and @bookmark?.fired is none
+      and not @must_stay_quiet(old self)
       and start.latch.is_tripped_by(hot, walked.pressed, now, @settings))
 
   // Nobody knows how long the pause was if the clock has gone back.
@@ -264,9 +254,10 @@ pub fn Pointer.move(edit self, dx: Micrometers, dy: Micrometers, now: Duration) 
   @place = path.place
   @effort = path.effort
 
-  // While the pointer waits to go back to a corner that has fired, it's still that push.
-  pressure = if @bookmark?.fired is none { path.pressure } else { none }
-  fired = @latch.update(@desk.screens[@place.screen], @place.point, pressure, now, @settings)
+  current = @desk.screens[@place.screen]
+  arrival = Arrival { awaited: @bookmark?.screen.id }
+  @latch.arrive(current, @place.point, arrival, @settings)
+  fired = @latch.press(current, @place.point, path.pressure, now, @settings)
   Outcome { position: @position(), crossings: path.crossings, fired }
 }
 
@@ -280,15 +271,16 @@ pub fn Pointer.warp(edit self, position: Position) fails Problem {
   claim @confinement() == (old self).confinement()
 
   // Going to the middle of its own pixel would undo a slow movement, or back off from an edge.
+  // Staying where it is could only change a latch that's in use, so this skips put, which would
+  // copy the whole desk for each of a system's echoes.
   if position == @position() {
-    // New settings may have left it outside the margin of a corner that has fired.
-    if @latch is :fired(hot) and not @is_by(hot) { @latch = :ready }
+    if @latch is :ready { return }
+    arrival = Arrival { has_stayed_put: true, awaited: @bookmark?.screen.id }
+    @latch.arrive(@desk.screens[@place.screen], @place.point, arrival, @settings)
     return
   }
 
-  place = @desk.place_of(position)
-  @bookmark = none
-  @put(place, @desk)
+  @put(@desk.place_of(position), @desk, :forget)
 }
 
 // Warps to the pixel that holds the middle of a unit of the layout.
@@ -324,7 +316,7 @@ pub fn Pointer.confine(edit self, take regions: List<Region>) fails Problem {
   }
 
   confined = @desk.confined(regions)
-  @put(confined.nearest(@place.point), confined)
+  @put(confined.nearest(@place.point), confined, :keep)
 }
 
 // Confines the pointer to the pixels whose points are inside some rectangles of the layout. The
@@ -370,18 +362,18 @@ pub fn Pointer.arrange(edit self, take screens: List<Screen>) -> Rearrangement f
     rearranged.showing_regions.is_empty() and not @desk.showing_regions.is_empty()
 
   // The pointer wants the place that it's waiting for, or else the one that it has.
-  wanted = @bookmark.take() else @here()
-  found = wanted.place_on(rearranged)
-
-  // Going back mustn't take it out of a confinement.
-  if found is some(back) and rearranged.allows(back) {
-    @put(back, rearranged)
-    if wanted.fired is some(hot) and @is_by(hot) { @latch = :fired(hot) }
-  } else {
-    @put(@desk.carry(@place, rearranged), rearranged)
+  wanted = match @bookmark {
+    some(waiting) => waiting.place_on(rearranged)
+    none => @here().place_on(rearranged)
   }
 
-  if found is none { @bookmark = wanted }
+  // Going back mustn't take it out of a confinement.
+  match wanted {
+    some(place) if rearranged.allows(place) => @put(place, rearranged, :forget)
+    some(_) => @put(@desk.carry(@place, rearranged), rearranged, :abandon)
+    none => @put(@desk.carry(@place, rearranged), rearranged, :remember)
+  }
+
   Rearrangement { position: @position(), has_ended_confinement }
 }
 
@@ -425,6 +417,52 @@ pub fn Pointer.unplug(edit self, id: ScreenId) -> Rearrangement fails Problem {
   var screens = copy @desk.screens
   _ = screens.remove(index)
   @arrange(screens)
+}
+
+// What placing the pointer does to its bookmark.
+type Marking =
+  | keep
+  | remember  // The screen that it wants has gone. Only the first such place is remembered.
+  | forget    // It's going just where it was asked to, or where it wants to be.
+  | abandon   // The screen that it wants is there, but the place is outside its confinement.
+
+// Every change of place that isn't a movement comes through here. A push carries on if the pointer
+// stays where it is, so that a caller can update its screens or its confinement on every frame.
+fn Pointer.put(edit self, place: Place, take new_desk: Desk, marking: Marking) {
+  proved require new_desk.allows(place)
+  proved require match marking {
+    :keep => if @bookmark is some(waiting) { not new_desk.has_screen(waiting.screen.id) }
+    :remember => not new_desk.has_screen((@bookmark else @here()).screen.id)
+    :forget | :abandon => true
+  }
+
+  abandoned = if marking == :abandon { @bookmark?.screen.id } else { none }
+  match marking {
+    :keep => {}
+    :remember => if @bookmark is none { @bookmark = @here() }
+    :forget | :abandon => @bookmark = none
+  }
+
+  if place.point != @place.point {
+    @effort = Effort()
+    @heading = Heading()
+  }
+
+  // Another screen may have taken this one's place, and a push doesn't pass to an edge elsewhere.
+  before = @desk.screens[@place.screen]
+  after = new_desk.screens[place.screen]
+  @effort.keep_shared_edges(before.frame(), after.frame())
+
+  has_stayed_put = place.point == @place.point and after.has_same_pixels(before)
+  arrival = Arrival { has_stayed_put, awaited: @bookmark?.screen.id, abandoned }
+  @latch.arrive(after, place.point, arrival, @settings)
+
+  @desk = new_desk
+  @place = place
+}
+
+internal fn Pointer.here(self) -> Bookmark {
+  Bookmark { screen: @desk.screens[@place.screen], point: @place.point }
 }
 
 // The caller is told where the pointer is, and whether it was confined before and is now free.
@@ -479,49 +517,24 @@ spec fn Pointer.is_on_same_pixel(self, before: Pointer) -> Bool {
     and @current_screen().ruler(:y) == before.current_screen().ruler(:y)
 }
 
-// Every change of place that isn't a movement comes through here. A push carries on if the pointer
-// stays where it is, so that a caller can update its screens or its confinement on every frame.
-fn Pointer.put(edit self, place: Place, take new_desk: Desk) {
-  proved require new_desk.allows(place)
-  proved require if @bookmark is some(waiting) { not new_desk.has_screen(waiting.screen.id) }
-
-  if place.point != @place.point {
-    @effort = Effort()
-    @heading = Heading()
-  }
-
-  // Another screen may have taken this one's place, and a push doesn't pass to an edge elsewhere.
-  before = @desk.screens[@place.screen]
-  after = new_desk.screens[place.screen]
-  @effort.keep_shared_edges(before.frame(), after.frame())
-
-  // Staying put ends no push, even if new settings have left the pointer outside its corner.
-  stays_put = place.point == @place.point and after.has_same_pixels(before)
-  if not (stays_put and @latch is :pushing(_)) {
-    @latch = @latch.after_arriving(after, place.point, @settings)
-  }
-
-  @desk = new_desk
-  @place = place
+// A corner was quiet before a call, and the call hasn't left it.
+spec fn Pointer.must_stay_quiet(self, before: Pointer) -> Bool {
+  before.latch is :fired(hot) and not @has_left(hot, before)
 }
 
-internal fn Pointer.here(self) -> Bookmark {
-  Bookmark {
-    screen: @desk.screens[@place.screen],
-    point: @place.point,
-    fired: @latch.quiet_corner(),
-  }
+// Whether a call has left a quiet corner. It hasn't while the pointer waits for that corner's
+// screen, and it has if it stopped waiting without going back.
+spec fn Pointer.has_left(self, hot: HotCorner, before: Pointer) -> Bool {
+  if @bookmark?.screen.id == hot.screen { return false }
+  not @is_by(hot) or (before.bookmark?.screen.id == hot.screen and not @is_due_back(before))
 }
 
-// Whether the pointer is in a corner or its margin.
+// Whether the pointer is in a corner or its margin. It isn't a spec function, since the laws run
+// it.
 internal fn Pointer.is_by(self, hot: HotCorner) -> Bool {
   claim result == @is_in(hot, @settings.corner_size + @settings.corner_margin)
 
-  hot.holds(
-    @desk.screens[@place.screen],
-    @place.point,
-    @settings.corner_size + @settings.corner_margin,
-  )
+  hot.is_near(@desk.screens[@place.screen], @place.point, @settings)
 }
 
 // Whether the pointer's pixel is within some micrometers of both of a corner's edges.

@@ -6,6 +6,7 @@ import ./heading { Heading }
 import ./latch { HotCorner }
 import ./layout { LayoutPoint, LayoutRect }
 import ./pointer { Micrometers, Pointer, Position, Region, Screen, ScreenId, Settings }
+import ./screen
 import ./walk { Course, Progress }
 
 pub data Movement { dx: Micrometers, dy: Micrometers, now: Duration }
@@ -36,7 +37,7 @@ pub fn fires_again_without_leaving(
   corner = outcome.fired else return false
   hot = HotCorner { screen: outcome.position.screen, corner }
   for action in later {
-    invariant pointer.has_fired(hot) or pointer.bookmark?.fired == hot
+    invariant pointer.has_fired(hot)
 
     before = copy pointer
     has_fired = perform(edit pointer, action) catch _ { continue }
@@ -201,12 +202,27 @@ pub fn is_moved_by_another_screen(edit pointer: Pointer, other: Screen) -> Bool 
 
   // It's never waiting for a screen that's there to be unplugged.
   _ = pointer.unplug(other.id) catch _ { return pointer.position() != start }
+  proof has_room_on_same_screen(old pointer, pointer)
   if pointer.position() != start { return true }
   spec unplugged = pointer
   _ = pointer.plug(other) catch _ { return pointer.position() != start }
-  prove any each in pointer.screens() { identical(each, unplugged.current_screen()) }
-  prove pointer.has_room_for(unplugged)
+  proof has_room_on_same_screen(unplugged, pointer)
   pointer.position() != start
+}
+
+// A change of screens that keeps the pointer's screen keeps the region that it's in.
+proof fn has_room_on_same_screen(before: Pointer, after: Pointer) {
+  require any each in after.screens() { identical(each, before.current_screen()) }
+  require after.confinement() == desk.still_showing(before.desk.all_regions, after.screens())
+  claim after.has_room_for(before)
+
+  prove every region in before.confinement() {
+    if region.has(before.position()) {
+      screen.shows(region, before.current_screen())
+        and before.desk.all_regions.has(region)
+        and after.confinement().has(region)
+    }
+  }
 }
 
 // The pointer just before a movement, and the corner that the movement fired.
@@ -413,7 +429,7 @@ pub fn fires_corner(edit pointer: Pointer, corner: Corner, pushes: [Movement]) -
   spec hot = HotCorner { screen: start.current_screen().id, corner }
   spec first_heading =
     start.reset_if_clock_went_back(pushes.first()?.now else start.last_moved_at).heading
-  proved require pointer.latch is not :fired(_) and pointer.bookmark?.fired is none
+  proved require pointer.latch is not :fired(_)
   proved require is_steady(pushes, pointer.settings)
   proved require every at, push in pushes {
     heading = heading_after(first_heading, pushes[..at + 1])
@@ -427,7 +443,6 @@ pub fn fires_corner(edit pointer: Pointer, corner: Corner, pushes: [Movement]) -
 
   for at, push in pushes {
     invariant pointer.place == start.place and not is_enough(pushes[..at], start.settings)
-    invariant pointer.bookmark?.fired is none
     invariant at == 0
       or (pointer.last_moved_at == pushes[at - 1].now
         and pointer.heading == heading_after(first_heading, pushes[..at]))
