@@ -1,5 +1,5 @@
 // Keeps the pointer's place on a screen that has gone, until that screen comes back.
-import ./desk { Desk, Place }
+import ./desk { Desk, Place, fits_confinement }
 import ./geometry { Point }
 import ./screen { Screen }
 
@@ -34,7 +34,6 @@ pub spec fn Bookmark.is_allowed_on(self, desk: Desk) -> Bool {
   opaque
   any screen in desk.screens {
     pixel = screen.position_at(@screen.carry(@point, screen))
-    screen.id == @screen.id
-      and (desk.showing_regions.is_empty() or desk.showing_regions.any(region => region.has(pixel)))
+    screen.id == @screen.id and fits_confinement(pixel, desk.showing_regions)
   }
 }

@@ -88,6 +88,11 @@ pub spec fn still_showing(regions: [Region], screens: [Screen]) -> [Region] {
   regions.filter(region => screens.any(each => screen.shows(region, each)))
 }
 
+// A pixel is inside a confinement, or there's none.
+pub spec fn fits_confinement(position: Position, confinement: [Region]) -> Bool {
+  confinement.is_empty() or confinement.any(region => region.has(position))
+}
+
 // Returns where the pointer goes on a rearranged desk. It moves with its screen, if that's still
 // plugged in.
 pub fn Desk.carry(self, place: Place, to: Desk) -> Place {

@@ -1,12 +1,16 @@
 // Carries a pointer between screens of different sizes and densities, by where they really stand.
+//
+// This file has the calls. state.stet has a Pointer's fields, and the claims that all calls keep.
 
 pub module
 
 // A panic here would take down the program that drives the screens.
 must not panic
 
+part state
+
 import ./bookmark { Bookmark }
-import ./desk { Desk, Place }
+import ./desk { Desk, Place, fits_confinement }
 import ./effort { Effort }
 import ./geometry { Point }
 import ./heading { Heading }
@@ -54,100 +58,6 @@ pub fn screens_from_layout(monitors: [Monitor]) -> List<Screen> fails Problem {
   monitor.screens_of(monitors)
 }
 
-pub type Pointer {
-  pub readonly settings: Settings,
-  internal readonly desk: Desk,
-  internal readonly place: Place,
-  internal readonly effort: Effort,
-  internal readonly heading: Heading,
-  internal readonly latch: Latch,
-  internal readonly bookmark: Bookmark? = none,
-
-  // Even a movement that goes nowhere sets this. Before the first there's no push to end, so any
-  // time will do.
-  internal readonly last_moved_at: Duration = 0s,
-}
-  claim @desk.allows(@place)
-  claim if @bookmark is some(waiting) { not @desk.has_screen(waiting.screen.id) }
-
-  // A corner that's quiet is on the pointer's screen, or on the one that it's waiting for.
-  claim if @latch is :fired(hot) {
-    hot.screen == @desk.screens[@place.screen].id or hot.screen == @bookmark?.screen.id
-  }
-
-  // A call that's refused changes nothing.
-  claim every pub method {
-    if fails { identical(self, old self) }
-  }
-
-  claim every pub method except [configure] { @settings == old @settings }
-  claim every pub method except [move] { @last_moved_at == old @last_moved_at }
-  claim every pub method except [arrange, plug, unplug] {
-    identical(@desk.screens, old @desk.screens)
-  }
-
-  // Unless the caller lifts it, a confinement keeps all its regions for as long as any one shows.
-  claim every pub method except [confine, confine_to_rectangles, release] {
-    @desk.showing_regions == desk.still_showing(old @desk.all_regions, @desk.screens)
-      and (@desk.showing_regions.is_empty() or @desk.all_regions == old @desk.all_regions)
-  }
-
-  // Unless it's going back, the pointer stays on its pixel if it can, even if its screen is moved
-  // or remeasured.
-  claim every pub method except [move, warp, warp_to_point] {
-    if @has_room_for(old self) and not @is_due_back(old self) {
-      @position() == (old self).position()
-    }
-  }
-
-  claim every pub method {
-    if @is_due_back(old self) { (old @bookmark) is some(waiting) and @is_back_at(waiting) }
-  }
-
-  // A movement or a warp forgets the place just when it ends on another pixel.
-  claim every pub method except [arrange, plug, unplug, confine, confine_to_rectangles] {
-    identical(@bookmark, if @position() == (old self).position() { old @bookmark } else { none })
-  }
-
-  // Otherwise the first place whose screen goes is kept until that screen is back.
-  claim every pub method except [move, warp, warp_to_point] {
-    identical(@bookmark, @unless_plugged_in((old @bookmark) else (old self).here()))
-  }
-
-  // A call that leaves the pointer on its pixel loses no part of a slow movement, or of a push.
-  claim every pub method except [move] {
-    if @is_on_same_pixel(old self) { @place.point == old @place.point and @effort == old @effort }
-  }
-
-  // The heading is forgotten just when the pointer is placed elsewhere.
-  claim every pub method except [move] {
-    @heading == if @place.point == old @place.point { old @heading } else { Heading() }
-  }
-
-  // A push on a corner carries on if the pointer stays put, whatever the settings, or if it's
-  // placed within that corner.
-  claim every pub method except [move] {
-    if (old @latch) is :pushing(push)
-        and (@is_on_same_pixel(old self) or @is_in(push.on, @settings.corner_size)) {
-      @latch == old @latch
-    }
-  }
-
-  // A corner that has fired stays quiet until the pointer has left it.
-  claim every pub method {
-    if @must_stay_quiet(old self) { @latch == old @latch }
-  }
-
-  // A corner stops being quiet as soon as the pointer is moved or placed so that it has left it.
-  claim every pub method except [configure, release] {
-    if succeeds and @latch is :fired(hot) { not @has_left(hot, old self) }
-  }
-
-  // Only a movement makes a corner quiet.
-  claim every pub method except [move] {
-    if @latch is :fired(hot) { (old self).has_fired(hot) }
-  }
-
 // The pointer starts in the middle of the first screen.
 pub fn Pointer.new(take screens: List<Screen>, settings: Settings = Settings {}) -> Pointer
     fails Problem {
@@ -181,7 +91,7 @@ pub fn Pointer.screens(self) -> [Screen] { @desk.screens }
 
 pub fn Pointer.position(self) -> Position {
   claim @screens().any(each => each.has(result))
-  claim @confinement().is_empty() or @confinement().any(region => region.has(result))
+  claim fits_confinement(result, @confinement())
 
   @desk.position_of(@place)
 }
@@ -264,8 +174,7 @@ pub fn Pointer.move(edit self, dx: Micrometers, dy: Micrometers, now: Duration) 
 // Puts the pointer straight on a pixel, as a program or a tablet does. Barriers don't stop it.
 pub fn Pointer.warp(edit self, position: Position) fails Problem {
   claim succeeds
-    == (@screens().any(each => each.has(position))
-      and (@confinement().is_empty() or @confinement().any(region => region.has(position))))
+    == (@screens().any(each => each.has(position)) and fits_confinement(position, @confinement()))
 
   claim if succeeds { @position() == position }
   claim @confinement() == (old self).confinement()
@@ -289,8 +198,7 @@ pub fn Pointer.warp_to_point(edit self, point: LayoutPoint) fails Problem {
   claim if is_echo { succeeds and @is_on_same_pixel(old self) }
   claim if not is_echo {
     succeeds == any each in @screens() {
-      each.pixel_for(point) is some(position)
-        and (@confinement().is_empty() or @confinement().any(region => region.has(position)))
+      each.pixel_for(point) is some(position) and fits_confinement(position, @confinement())
     }
   }
 
@@ -461,98 +369,7 @@ fn Pointer.put(edit self, place: Place, take new_desk: Desk, marking: Marking) {
   @place = place
 }
 
+// The pointer's place, as it would be remembered.
 internal fn Pointer.here(self) -> Bookmark {
   Bookmark { screen: @desk.screens[@place.screen], point: @place.point }
 }
-
-// The caller is told where the pointer is, and whether it was confined before and is now free.
-spec fn Pointer.is_reported(self, change: Rearrangement, before: Pointer) -> Bool {
-  change.position == @position()
-    and change.has_ended_confinement
-      == (not before.confinement().is_empty() and @confinement().is_empty())
-}
-
-// The screen that the pointer was on is still there with the same resolution, and the pixel that it
-// was on is allowed.
-internal spec fn Pointer.has_room_for(self, before: Pointer) -> Bool {
-  earlier = before.current_screen()
-  (@confinement().is_empty() or @confinement().any(region => region.has(before.position())))
-    and any each in @screens() {
-      each.id == earlier.id
-        and each.columns() == earlier.columns()
-        and each.rows() == earlier.rows()
-    }
-}
-
-// If the screen that the pointer was on has gone, it's as near to where it was as it's allowed.
-internal spec fn Pointer.is_rescued(self, before: Pointer) -> Bool {
-  @screens().any(each => each.id == before.position().screen) or @is_nearest_to(before.place.point)
-}
-
-// The screen that the pointer was waiting for is plugged in, and no confinement holds it back.
-spec fn Pointer.is_due_back(self, before: Pointer) -> Bool {
-  before.bookmark is some(waiting) and waiting.is_allowed_on(@desk)
-}
-
-internal spec fn Pointer.is_back_at(self, mark: Bookmark) -> Bool {
-  mark.is_at(@current_screen(), @place.point)
-}
-
-spec fn Pointer.unless_plugged_in(self, mark: Bookmark) -> Bookmark? {
-  if @desk.has_screen(mark.screen.id) { none } else { mark }
-}
-
-spec fn Pointer.is_nearest_to(self, point: Point) -> Bool {
-  every other: Place {
-    if @desk.allows(other) {
-      @place.point.distance_squared(point) <= other.point.distance_squared(point)
-    }
-  }
-}
-
-// The position is the same, and its screen hasn't been moved or remeasured, or changed resolution.
-spec fn Pointer.is_on_same_pixel(self, before: Pointer) -> Bool {
-  @position() == before.position()
-    and @current_screen().ruler(:x) == before.current_screen().ruler(:x)
-    and @current_screen().ruler(:y) == before.current_screen().ruler(:y)
-}
-
-// A corner was quiet before a call, and the call hasn't left it.
-spec fn Pointer.must_stay_quiet(self, before: Pointer) -> Bool {
-  before.latch is :fired(hot) and not @has_left(hot, before)
-}
-
-// Whether a call has left a quiet corner. It hasn't while the pointer waits for that corner's
-// screen, and it has if it stopped waiting without going back.
-spec fn Pointer.has_left(self, hot: HotCorner, before: Pointer) -> Bool {
-  if @bookmark?.screen.id == hot.screen { return false }
-  not @is_by(hot) or (before.bookmark?.screen.id == hot.screen and not @is_due_back(before))
-}
-
-// Whether the pointer is in a corner or its margin. It isn't a spec function, since the laws run
-// it.
-internal fn Pointer.is_by(self, hot: HotCorner) -> Bool {
-  claim result == @is_in(hot, @settings.corner_size + @settings.corner_margin)
-
-  hot.is_near(@desk.screens[@place.screen], @place.point, @settings)
-}
-
-// Whether the pointer's pixel is within some micrometers of both of a corner's edges.
-internal spec fn Pointer.is_in(self, hot: HotCorner, size: Int) -> Bool {
-  hot.screen == @position().screen and @current_screen().is_in_corner(@position(), hot.corner, size)
-}
-
-internal spec fn Pointer.course(self, dx: Int, dy: Int, now: Duration) -> Course {
-  heading = @reset_if_clock_went_back(now).heading.after(dx, dy, now)
-  Course { desk: @desk, settings: @settings, now, dx, dy, heading }
-}
-
-// What a movement at some time starts from. If the clock has gone back, it has no push or heading.
-internal spec fn Pointer.reset_if_clock_went_back(self, now: Duration) -> Pointer {
-  if now >= @last_moved_at { return self }
-  Pointer { ..self, effort: Effort(), heading: Heading(), latch: @latch.without_push() }
-}
-
-internal spec fn Pointer.current_screen(self) -> Screen { @desk.screens[@place.screen] }
-
-internal spec fn Pointer.has_fired(self, hot: HotCorner) -> Bool { @latch == :fired(hot) }
