@@ -23,7 +23,7 @@ import ./screen
 import ./settings
 import ./stroke { Stroke }
 import ./trace
-import ./walk { Course, Progress }
+import ./walk { Course, no_progress }
 
 pub type Axis = geometry.Axis
 pub type Corner = geometry.Corner
@@ -153,10 +153,7 @@ pub fn Pointer.move(edit self, dx: Micrometers, dy: Micrometers, now: Duration) 
 
   @last_moved_at = now
   spec course = @course(dx, dy, now)
-  proof walk.presses_only_hot_corners(course, course.start(@place, @effort), Progress {
-    x: 0,
-    y: 0,
-  })
+  proof walk.presses_only_hot_corners(course, course.start(@place, @effort), no_progress())
 
   @heading = @heading.after(dx, dy, now)
   path = trace.follow(Stroke(dx, dy), @heading, @desk, @settings, now, @place, @effort)

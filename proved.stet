@@ -7,7 +7,7 @@ import ./latch { HotCorner }
 import ./layout { LayoutPoint, LayoutRect }
 import ./pointer { Micrometers, Pointer, Position, Region, Screen, ScreenId, Settings }
 import ./screen
-import ./walk { Course, Progress }
+import ./walk { Course, Walker, no_progress }
 
 pub data Movement { dx: Micrometers, dy: Micrometers, now: Duration }
 
@@ -56,27 +56,12 @@ fn has_left(pointer: Pointer, before: Pointer, hot: HotCorner) -> Bool {
       and waiting.place_on(pointer.desk) != pointer.place)
 }
 
-// Unless the caller confines it anew or releases it, a confined pointer stays inside the regions
-// that it was given, until none of them has a pixel left on any screen.
-pub fn gets_out(edit pointer: Pointer, regions: List<Region>, later: [Action]) -> Bool {
-  claim not result
-
-  pointer.confine(regions) catch _ { return false }
-  for action in later {
-    invariant pointer.desk.all_regions == regions
-
-    if action is :confine(_) | :confine_to_rectangles(_) | :release { return false }
-    _ = perform(edit pointer, action) catch _ { false }
-    if not any_shows(regions, pointer.screens()) { return false }
-    if not regions.any(region => region.has(pointer.position())) { return true }
-  }
-
-  false
-}
-
-// For as long as a confinement lasts, it has all the regions that it was given and that show, in
-// their order, whatever the screens did in between. Returns whether it has lasted.
+// A confinement lasts until the caller confines anew or releases, or none of its regions has a
+// pixel on any screen. For that long the pointer is inside the regions that were given, and it has
+// all of them that show, in their order, whatever the screens did in between. Returns whether it
+// has lasted.
 pub fn keeps_regions(edit pointer: Pointer, regions: List<Region>, later: [Action]) -> Bool {
+  claim if result { regions.any(region => region.has(pointer.position())) }
   claim if result {
     pointer.confinement() == desk.still_showing(regions, pointer.screens())
   }
@@ -267,13 +252,7 @@ pub fn crosses_open_space(edit pointer: Pointer, movement: Movement, box: Rect, 
   claim pointer.place.point == end and pointer.place.screen == old pointer.place.screen
 
   spec course = course_of(pointer, movement)
-  proof walk.crosses_open_space(
-    course,
-    course.start(pointer.place, pointer.reset_if_clock_went_back(course.now).effort),
-    Progress { x: 0, y: 0 },
-    box,
-    end,
-  )
+  proof walk.crosses_open_space(course, walker_of(pointer, course), no_progress(), box, end)
   _ = pointer.move(movement.dx, movement.dy, movement.now)
 }
 
@@ -297,12 +276,7 @@ pub fn pushes_through(edit pointer: Pointer, direction: Direction, pushes: [Move
     spec course = course_of(pointer, push)
     prove course.direction(direction.axis) == direction
       and course.total(direction.axis) == length_of(push)
-    proof walk.pushes_on_edge(
-      course,
-      course.start(pointer.place, pointer.reset_if_clock_went_back(course.now).effort),
-      Progress { x: 0, y: 0 },
-      direction.axis,
-    )
+    proof walk.pushes_on_edge(course, walker_of(pointer, course), no_progress(), direction.axis)
     if not pointer.move(push.dx, push.dy, push.now).crossings.is_empty() { return true }
   }
 
@@ -327,12 +301,7 @@ pub fn slips(edit pointer: Pointer, edge: Direction, movement: Movement) -> Bool
   }
 
   spec course = course_of(pointer, movement)
-  proof walk.slips(
-    course,
-    course.start(pointer.place, pointer.reset_if_clock_went_back(course.now).effort),
-    Progress { x: 0, y: 0 },
-    edge,
-  )
+  proof walk.slips(course, walker_of(pointer, course), no_progress(), edge)
   pointer.move(movement.dx, movement.dy, movement.now).crossings.is_empty()
 }
 
@@ -388,12 +357,7 @@ pub fn pushes_through_corner(
     spec course = course_of(pointer, push)
     prove course.total(direction.axis) == part_of(push, direction)
     prove part_of(push, direction) == 0 or course.leads_diagonally(pointer.place, direction.axis)
-    proof walk.pushes_on_diagonal_way(
-      course,
-      course.start(pointer.place, pointer.reset_if_clock_went_back(course.now).effort),
-      Progress { x: 0, y: 0 },
-      direction,
-    )
+    proof walk.pushes_on_diagonal_way(course, walker_of(pointer, course), no_progress(), direction)
     if not pointer.move(push.dx, push.dy, push.now).crossings.is_empty() { return true }
   }
 
@@ -460,12 +424,7 @@ pub fn fires_corner(edit pointer: Pointer, corner: Corner, pushes: [Movement]) -
 
     spec course = course_of(pointer, push)
     prove course.heading == heading_after(first_heading, pushes[..at + 1])
-    proof walk.presses_hot_corner(
-      course,
-      course.start(pointer.place, pointer.reset_if_clock_went_back(course.now).effort),
-      Progress { x: 0, y: 0 },
-      corner,
-    )
+    proof walk.presses_hot_corner(course, walker_of(pointer, course), no_progress(), corner)
     proof stays_enough(pushes, at + 1, start.settings)
     if pointer.move(push.dx, push.dy, push.now).fired is not none { return true }
   }
@@ -494,6 +453,11 @@ proof fn stays_enough(pushes: [Movement], count: Int, settings: Settings) {
 
 spec fn course_of(pointer: Pointer, movement: Movement) -> Course {
   pointer.course(movement.dx, movement.dy, movement.now)
+}
+
+// Where the walk of a course starts from.
+spec fn walker_of(pointer: Pointer, course: Course) -> Walker {
+  course.start(pointer.place, pointer.reset_if_clock_went_back(course.now).effort)
 }
 
 spec fn length_of(movement: Movement) -> Int { movement.dx.abs() + movement.dy.abs() }

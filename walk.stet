@@ -161,6 +161,8 @@ pub spec data Walker {
 // The steps that have been taken along each axis.
 pub spec data Progress { x: Int, y: Int }
 
+pub spec fn no_progress() -> Progress { Progress { x: 0, y: 0 } }
+
 spec fn Progress.along(self, axis: Axis) -> Int {
   if axis == :x { @x } else { @y }
 }
@@ -175,7 +177,7 @@ pub spec fn Progress.after(self, axis: Axis, steps: Int, other_steps: Int) -> Pr
 
 // Takes all of a movement's steps, from a place where some effort has been spent already.
 pub spec fn Course.walk(self, place: Place, effort: Effort) -> Walker {
-  @finish(@start(place, effort), Progress { x: 0, y: 0 })
+  @finish(@start(place, effort), no_progress())
 }
 
 pub spec fn Course.start(self, place: Place, effort: Effort) -> Walker {
