@@ -20,10 +20,6 @@ pub fn landing(
     desk.has(to) and desk.screens[to.screen].frame().room(to.point, direction.opposite()) == 0
   }
 
-  claim every screen in desk.screens {
-    is_no_worse(result, screen.frame(), desk, settings, from, direction)
-  }
-
   spec exit = Exit { frame: desk.screens[from.screen].frame(), point: from.point, direction, drift }
   claim exit.chooses(result, desk.screens, settings)
 
@@ -97,29 +93,6 @@ pub spec fn Exit.shift_to(self, target: Rect) -> Int {
   height = @point.along(@direction.axis.other())
   span = target.along(@direction.axis.other())
   max(max(span.start - height, height - (span.end - 1)), 0)
-}
-
-// If the target stands beside the pointer's screen, within the limits, then there's a landing, and
-// it changes the pointer's height no more than the target would. So one straight ahead keeps it.
-spec fn is_no_worse(
-  found: Place?,
-  target: Rect,
-  desk: Desk,
-  settings: Settings,
-  from: Place,
-  direction: Direction,
-) -> Bool {
-  screen = desk.screens.get(from.screen) else return false
-  source = screen.frame()
-  across = direction.axis.other()
-  height = from.point.along(across)
-  span = target.along(across)
-  shift = max(max(span.start - height, height - (span.end - 1)), 0)
-  is_beside = 0 <= source.gap_to(target, direction) <= settings.max_gap
-    and span.overlaps(source.along(across))
-  not is_beside
-    or shift > settings.max_shift
-    or (found is some(to) and -shift <= to.point.along(across) - height <= shift)
 }
 
 // A screen that lies diagonally is only reached by pushing into the corner that faces it. If the
