@@ -79,7 +79,8 @@ pub type Pointer {
   // Changing the screens or the confinement remembers the first place whose screen goes, and keeps
   // it until that screen is back.
   claim every pub method except [move, warp, warp_to_point] {
-    identical(@bookmark, @unless_plugged_in((old @bookmark) else (old self).here()))
+    first = (old @bookmark) else (old self).here()
+    identical(@bookmark, if @desk.has_screen(first.screen.id) { none } else { first })
   }
 
   // A movement or a warp forgets the remembered place just when it ends on another pixel.
@@ -156,10 +157,6 @@ spec fn Pointer.is_due_back(self, before: Pointer) -> Bool {
 
 internal spec fn Pointer.is_back_at(self, mark: Bookmark) -> Bool {
   mark.is_at(@current_screen(), @place.point)
-}
-
-spec fn Pointer.unless_plugged_in(self, mark: Bookmark) -> Bookmark? {
-  if @desk.has_screen(mark.screen.id) { none } else { mark }
 }
 
 internal spec fn Pointer.has_fired(self, hot: HotCorner) -> Bool { @latch == :fired(hot) }
