@@ -1,7 +1,10 @@
 # pointer
-A Stet package that carries a pointer between monitors of different sizes and densities, by where they physically stand. It keeps the pointer's height at a border, bridges gaps and ledges, slows crossings near edge controls, and fires hot corners on a sustained push. If the pointer's screen drops out and returns, it puts the pointer back. You give it the screens, the movements and the time, and it does no input or output of its own.
+When a laptop sits beside a large monitor, the pointer often jumps in height at the border, or sticks on an invisible ledge. This Stet package carries a pointer between screens by where they physically stand, so that it keeps its height and crosses gaps and ledges. It can also slow a crossing near a scroll bar, fire hot corners, and stop the pointer at barriers or inside a window.
 
-Add it to your program with `stet add PATH_TO_THIS_FOLDER desk/pointer`.
+It's for programs that decide where a pointer goes, such as a compositor. You give it the screens, the movements and the time, and it does no input or output of its own.
+
+## Moving a pointer
+Add the package to your program with `stet add PATH_TO_THIS_FOLDER desk/pointer`. Then describe each screen, make a `Pointer`, and pass it each movement.
 
 ```stet
 import desk/pointer { Pointer, Screen }
@@ -20,10 +23,14 @@ fn main() {
   Console.print("draw at {outcome.position.x}, {outcome.position.y}")  // draw at 516, 281
 }
 ```
-demo/main.stet is a longer example, with a scroll bar, a confinement and a screen that's unplugged.
+This prints `entered screen 2`, and then `draw at 516, 281`.
 
-## From the system's layout
-A system doesn't say where its monitors stand. It gives each one a size, and a rectangle in one shared layout, whose units needn't be its pixels. You can make the screens from those, and work in those units.
+x grows to the right and y downward, and pixels count from their own screen's top left. A movement is a distance on the glass, so multiply a mouse's counts by your own speed, such as 250 micrometers a count. `now` is the time since any fixed moment, such as an input event's timestamp.
+
+To run the demo, type `stet run demo/main.stet` in this folder. It plays a few gestures on a desk with a scroll bar, a hot corner, a confinement and a screen that's unplugged, and prints where each one ends.
+
+### Starting from the system's layout
+A system doesn't say where its monitors stand. It gives each one a size, and a rectangle in one shared layout, whose units needn't be pixels. `screens_from_layout` makes a screen for each monitor, in the same order, and you can then work in the layout's units.
 
 ```stet
 import desk/pointer { LayoutPoint, LayoutRect, Monitor, Pointer, screens_from_layout }
@@ -46,93 +53,79 @@ fn main() {
   if cursor.point() is some(at) { Console.print("draw at {at.x}, {at.y}") }  // draw at 2404, 860
 }
 ```
-`screens_from_layout` returns ordinary screens, in the monitors' order. The bezel is 0 unless you give one. Give a width or a height of 0 if the size isn't known, and it's worked out at 96 units to the inch. A size that's the wrong way round for the pixels is turned.
+The bezel is 0 unless you give one. If you don't know a monitor's size, give a width or a height of 0.
 
-**Where the screens stand is a guess,** by the five steps in NOTES.md. Screens that touch in the layout may not lead straight to each other. If you know where a screen stands, place it yourself and call `set_rectangle`.
+### When a screen drops out
+If the pointer's screen goes, the pointer moves to the nearest point of another, and its place is remembered. When a screen with that id returns, the pointer goes back, so give a monitor the same id each time. It doesn't go back if it has been moved or warped to another pixel since, or if the place is outside its confinement.
 
-## When a screen drops out
-If the pointer's screen goes, by `unplug` or `arrange`, the pointer goes to the nearest point of another, and its place is remembered. The `plug` or `arrange` that brings back a screen with that id puts it there again, and returns that position. So give a monitor the same id each time.
-
-A movement or a warp that ends on another pixel forgets the place, and only the first place is remembered. If a corner was quiet after firing when its screen went, nothing fires while the place is remembered, and the corner stays quiet after going back. A confinement keeps the regions of a screen that's away, so long as another of its regions shows. **A confined pointer goes back only if the place is inside its confinement.**
-
-## Calls
-x grows to the right and y downward. Pixels count from their own screen's top left. A movement is a distance on the glass, so multiply a mouse's counts by your own speed, such as 250 micrometers a count. `now` is the time since any fixed moment, such as an input event's timestamp.
+## Calls and settings
+A call that's refused fails with a `Problem`, and changes nothing. NOTES.md has the finer rules.
 
 | On a `Screen` | What it does |
 |-|-|
 | `Screen(id, columns, rows, left, top, width, height)` | Describes a screen's pixels, and where its picture is, in micrometers. |
-| `add_vertical_barrier(x, top, height)`, `add_horizontal_barrier(y, left, width)` | Adds a line between pixels, or on an edge, that stops the pointer both ways. It ends at its screen's edge, so join it to one on another screen with a short barrier along that edge. |
+| `add_vertical_barrier(x, top, height)`, `add_horizontal_barrier(y, left, width)` | Adds a line between pixels, or on an edge, that stops the pointer both ways. |
 | `add_control(left, top, width, height, resistance = 20_000)` | Marks pixels near which it takes a push to leave the screen. |
-| `add_hot_corner(corner)` | Makes a corner hold the pointer, and fire when it's pushed. It lets a diagonal push through to a screen that lies only diagonally. |
+| `add_hot_corner(corner)` | Makes a corner hold the pointer, and fire when it's pushed. |
 | `set_rectangle(rectangle)` | Says where the screen is in the system's layout. This changes no movement. |
-| `id`, `columns()`, `rows()`, `left()`, `top()`, `width()`, `height()`, `rectangle()` | Reads its pixels, its place, its size and its rectangle, if it has one. |
+| `id`, `columns()`, `rows()`, `left()`, `top()`, `width()`, `height()`, `rectangle()` | Reads its description. |
 
 | On a `Pointer` | What it does |
 |-|-|
 | `Pointer(screens, settings = Settings {})` | Starts in the middle of the first screen. |
 | `move(dx, dy, now)` | Traces a movement, sliding along what stops it. Returns the `position`, the `crossings` and the corner that `fired`. |
-| `warp(position)` | Goes straight to a pixel. |
-| `point()`, `point_of(position)` | Gives the unit of the layout that holds the middle of the pointer's pixel, or of any other. It's none if there's no such pixel, or its screen has no rectangle. |
-| `warp_to_point(point)` | Goes to the pixel that holds a unit's middle. A warp to the pointer's own point leaves it alone, so you can pass on a system's echoes. |
-| `confine(regions)`, `release()` | Keeps the pointer inside some rectangles of pixels, on one screen or several. |
-| `confine_to_rectangles(rectangles)` | Confines it to the pixels whose points are inside some rectangles of the layout. It stays with those pixels if the layout changes. |
-| `plug(screen)`, `unplug(id)`, `arrange(screens)` | Changes the screens, and returns the new `position` and `has_ended_confinement`. To change a screen's barriers, controls, corners or rectangle, plug it again. |
+| `warp(position)`, `warp_to_point(point)` | Goes straight to a pixel, or to a point of the layout. A warp to where it already is doesn't disturb it, so you can pass on a system's echoes. |
+| `point()`, `point_of(position)` | Gives a pixel's point in the layout, if the pixel is real and its screen has a rectangle. |
+| `confine(regions)`, `release()` | Keeps the pointer inside some rectangles of pixels, on one screen or several, or frees it. |
+| `confine_to_rectangles(rectangles)` | Confines it to the pixels whose points are inside some rectangles of the layout. |
+| `plug(screen)`, `unplug(id)`, `arrange(screens)` | Changes the screens, and returns the new `position` and `has_ended_confinement`. To change a screen, plug it again. |
 | `configure(settings)` | Changes the settings. |
 | `position()`, `screens()`, `confinement()`, `settings` | Reads the state. The confinement is the regions that show, in their given order. |
-
-A call that's refused fails with a `Problem`, and changes nothing. Screens can't overlap, on the desk or in the layout, and the last one can't be unplugged. Lengths go up to 2^31 micrometers, which is over 2 km, and a screen's rectangle stays within 2^31 units of the origin. A movement or a setting has that range in its type, so test a number that you don't trust with `Micrometers.of(n)` or `Length.of(n)`.
 
 | Setting | Default | Meaning |
 |-|-|-|
 | `max_gap` | any | The widest gap that's bridged. |
 | `max_shift` | any | How far sideways a bridge may carry the pointer where no screen is straight ahead. |
 | `edge_resistance` | 0 | The push that every crossing takes. |
-| `edge_slack` | 1 mm | How far the pointer may back off from an edge without ending a push. With 0, any backing off ends it. |
+| `edge_slack` | 1 mm | How far the pointer may back off from an edge without ending a push. |
 | `control_reach` | 3 mm | How near to a control an edge resists. |
 | `corner_size` | 3 mm | How far a hot corner extends along each edge. |
 | `corner_pressure`, `corner_hold` | 25 mm, 200 ms | How far and how long to push before a corner fires. |
 | `corner_margin` | 5 mm | How far beyond a corner to go before it can fire again. |
-| `max_pause` | 150 ms | The longest pause within one push. For this long, a straight movement also keeps the last heading on the other axis, so that a slow diagonal reaches a screen that lies only diagonally. |
+| `max_pause` | 150 ms | The longest pause within one push. |
 
-A screen that lies only diagonally is reached by pushing into the corner that faces it. Keeping the pointer's height comes first, so if both edges of that corner lead straight to other screens, the pointer goes to those. No movement reaches the middle one of five screens that stand in an X, even where a corner's edge leads over a ledge, and such a desk isn't refused.
+## What's proved and what's only tested
+What's proved holds for every desk, every setting and movements of any speed. The claims are beside the code, chiefly in pointer.stet and state.stet, and the laws about several calls are in proved.stet. Pushes are *steady* if the clock never goes back and no pause is longer than `max_pause`.
 
-A hot corner holds the pointer back from a screen that stands beside it. So **hot corners can cut off a screen that overlaps its neighbors by no more than `corner_size`.**
+The tests are examples, checks for harm on random desks, and 16,000 random runs against a separate, slow model. They're also what checks the small helpers that the claims share with the code, such as those in geometry.stet.
 
-NOTES.md has the finer rules. An ordinary movement takes about 0.3 microseconds (bench/main.stet). A long one slows with the square of the number of regions or barriers that it passes: a flick through a confinement of 100 regions takes about 4 ms, and through 1,000 about 0.4 s. Placing monitors slows with the square of their number, and 1,000 take about 6 ms.
+**Every call.** It's proved that the pointer is always on a real pixel, that no call panics if its arguments fit their types, and that every movement ends. A call on a pointer or a screen is refused just when its arguments can't be used, and then changes nothing. Which `Problem` it fails with, and which pixel the pointer starts on, are only tested.
 
-## What's proved
-These hold for every desk, every setting and movements of any speed. The claims are in pointer.stet, screen.stet and monitor.stet, and the laws about several calls are in proved.stet. Pushes are *steady* if the clock never goes back and no pause is longer than `max_pause`.
+**Movements and barriers.** It's proved that a movement ends just where it would if it were taken one micrometer at a time, by the rules in walk.stet, and that in open space it goes exactly as far as it's moved. No movement passes a barrier, gets around one by a ledge, or leaps over a third screen. That a flick ends where the same movement made slowly does is only tested.
 
-- **Real pixels.** After every call, the pointer is on a real pixel of a screen that's plugged in.
-- **Placing.** Confining or changing the screens leaves the pointer on its pixel, if that pixel is still allowed and its screen keeps its resolution. If it's outside a new confinement, or its screen is unplugged, it goes to the nearest point that's allowed. Going back, below, is the one exception to both.
-- **Staying put.** If a warp, a confinement or a change of screens leaves the pointer on its pixel and its screen with the same place, size and resolution, no part of a push or of a slow movement is lost, whatever the settings. Nor is its heading, which is the way that it last moved on each axis. Placing it at another spot on the desk forgets the heading.
-- **Going back.** When the pointer's screen goes, its place is remembered, unless it's already waiting for another screen. The place is kept until its screen is back, or a movement or a warp ends on another pixel, and nothing else forgets it. When the screen is back, the pointer goes to it, and to the same pixel if the resolution is the same, unless the place is outside its confinement. Once it has been moved or warped to another pixel, it only ever goes back to a place where it has rested since. Unplugging and plugging back a screen that it isn't on, and isn't waiting for, never changes its pixel.
-- **Movement.** A movement ends in the same place, with the same crossings, as if it were taken one micrometer at a time by the rules in walk.stet. If the rectangle between its start and its end is on one screen, inside one region of any confinement and free of barriers, the pointer goes exactly as far as it's moved.
-- **Barriers.** None of those steps passes a barrier, so a short one catches a fast diagonal that starts and ends beyond its tips. No crossing goes through a barrier on either screen's edge, or leaps over a third screen. A ledge doesn't lead around a barrier: the pointer could have slid along the edge to an opening that's level with where it lands. Warping, confining and rearranging aren't movements, and barriers don't stop them.
-- **Confinement.** A confined pointer is always inside a region of its latest confinement. That has just the given regions that show, in their order, so a screen that drops out and returns unchanged has all its regions again. It lasts until `confine`, `confine_to_rectangles` or `release`, or until none of its regions shows. `has_ended_confinement` is true just in that last case.
-- **Height.** If a screen within `max_gap` is straight ahead of the whole pixel that a crossing leaves, the crossing lands on a pixel that's physically level with it, and doesn't leap over that screen. Any other bridge to a neighbor changes the height as little as it can.
-- **Never sticking.** Steady pushes straight at an open edge get through once they add up to more than its resistance, however gentle they are. An edge is open if a screen stands beside it within `max_gap` and `max_shift`, and no barrier, confinement or hot corner closes the way. If several screens stand beside it, only the one that changes the height least is tried. If the way to that one is closed, the pointer stops, even though another is open.
-- **Backing off.** Backing off from an edge and returning to it neither add to a push nor take from it, and count as part of a pause. Backing off ends the push just when it leaves the pointer more than `edge_slack` from the edge.
-- **Diagonal screens.** Steady diagonal pushes get through a corner that has an open way to a screen that lies only diagonally, even if the corner is hot. Their parts across the edge that leads there have to add up to more than its resistance. The two axes may take turns, if each is steady and that edge doesn't also lead to a screen that stands beside it. If the corner's other edge is open too, the pointer may leave by that one first.
-- **Corners.** Only a hot corner that the pointer is in can fire. Steady pushes from a pointer that's up against it fire it once they reach `corner_pressure` and `corner_hold`, unless they lead to a screen that lies only diagonally, or a corner has fired and hasn't been left. They don't fire it sooner, unless an earlier push still counts. That an earlier push stops counting after a pause, or on leaving the corner, is only tested.
-- **A clock that goes back.** A movement that comes at an earlier time than the one before it starts every push again, on edges and corners, whatever was called between them. No pushing from before it counts toward a crossing or a firing.
-- **Firing once.** After a corner fires, nothing fires until the pointer has rested outside that corner's margin, whatever is called in between. Being moved or placed there is enough, except while it waits to go back to that corner. Nothing fires then, and the corner is still quiet after going back. Forgetting the place without going back counts as leaving. The margin reaches at least `corner_size` plus `corner_margin` from each edge, unless the middle of the screen comes first.
-- **Screens from a layout.** If a layout is accepted, each monitor gets a screen with its id, pixels, size and rectangle, in order, and a pointer accepts those screens. A monitor that's wholly left of or above another in the layout is so on the desk, with at least both bezels between them. The last step moves none further than that takes. These rely on the standard library's sort, which isn't proved.
-- **Points.** Just the real pixels of screens with rectangles have points, and each has the unit that holds its middle. A warp to any point but the pointer's own lands on the pixel that holds that unit's middle, if there is one and it's allowed. Warping to its own point, however often, is never refused, doesn't move it, and loses no part of a push, a slow movement or a heading.
-- **Rectangles.** Confining to rectangles allows just the pixels whose points are inside one. Through any movements, warps and changes of settings after that, the pointer's point is inside one. It can't always move to every allowed pixel: where a rectangle spans two screens and its parts aren't level on the desk, the pointer may cross only one way, or neither.
-- **Refusals.** Each call on a pointer or a screen is refused just when its arguments can't be used, and a refused call changes nothing. Only `arrange`, `plug` and `unplug` change the screens, and they change just those that they're told to. Only `configure` changes the settings.
-- **No crashes.** No call panics if its arguments fit their types, and every movement comes to an end.
+**Crossing an edge.** It's proved that the pointer keeps its height if a screen within `max_gap` is straight ahead of its whole pixel, and that any other bridge to a neighbor changes the height as little as it can. Steady pushes straight at an open way get through once they add up to more than its resistance. Backing off within `edge_slack` takes nothing from a push, though it counts as a pause. It's only tested that a push starts again when the pointer is placed elsewhere or the edge moves.
 
-The claims use the same small helpers as the code, such as the table of directions and the gap between two rectangles (geometry.stet). A slip in one of those could change both, so the tests below are what check them.
+**Diagonal screens.** A screen that lies only diagonally is reached by pushing into the corner that faces it. It's proved that where the way is open, steady diagonal pushes leave by that corner once they overcome its resistance, even if it's hot. If the two axes take turns, the proof needs each to be steady, and the edge to lead to no screen that stands beside it. Just which ways are open, and how long one turn's direction is remembered, are only tested.
 
-## What's only tested
-Everything else is checked by examples, and by comparing the package on 12,000 random desks with a separate model that takes each micrometer by itself. Those runs make every kind of call, and change the settings and plug screens in the middle of a push. On 2,000 more, the pointer's screen keeps dropping out and coming back, and on another 2,000 it does so during a push on a corner. What's only tested includes:
-- Which pixel the pointer starts on, and which allowed one it goes to when its screen's resolution changes, or its screen returns with another.
-- That a push on an edge starts again when the pointer is placed elsewhere or that edge moves, and that a push on a corner starts again after a pause or when the pointer leaves the corner.
-- Just when a screen that lies only diagonally is reached, and that a heading ends after `max_pause` or when the clock goes back.
-- How pressure on a corner adds up over several movements while the pointer moves about inside it.
-- Where the first four steps place a monitor, and just when a layout is refused. Those are checked by examples, and on 5,000 random layouts against a plain reading of the steps.
-- That a screen's rectangle changes no movement, and the order of the regions that confining to rectangles makes.
-- Which `Problem` a refused call fails with.
+**Hot corners.** It's proved that only a hot corner that the pointer is in can fire. Once one has fired, nothing fires until the pointer has left its margin, and waiting to go back to its screen isn't leaving. At any other time, steady pushes that a corner holds fire it once they reach `corner_pressure` and `corner_hold`, and a new push doesn't fire it sooner. It's only tested that a push starts again after a pause or on leaving the corner, and how pressure adds up while the pointer moves about inside it.
 
-Other tests use no model. They check that on 300 random desks without barriers or hot corners, every screen can be reached from every other, and that on real-sized monitors a flick ends where the same movement made slowly does. The X above is a desk where a screen can't be reached. They check that slipping back within `edge_slack` and returning never changes where a push ends up. On 2,000 more desks, they check that making a corner hot closes no way to a diagonal screen, and that where a corner leads nowhere else, a diagonal push gets there however it's split into turns.
+**The clock.** It's proved that pushing from before the clock went back never counts toward a crossing or a firing.
+
+**Confinement.** It's proved that a confined pointer is inside a region of its latest confinement, which has just the given regions that show. That lasts until you replace or release it, or none of them shows, which is reported. A pointer that's outside a new confinement goes to the nearest point inside.
+
+**Changing the screens.** It's proved that unless the pointer is going back, it stays on its pixel if that's still allowed and its screen keeps its resolution, and goes to the nearest allowed point if its screen has gone. It goes back as described above, to the same pixel if the resolution is the same. A warp, a confinement or a change of screens that leaves its pixel and its screen as they were loses no part of a push or a slow movement. Which pixel it gets at a new resolution is only tested.
+
+**The layout.** It's proved that each monitor of an accepted layout gets its screen, and that one that's wholly left of or above another is so on the desk, with both bezels between them. That relies on the standard library's sort, which isn't proved. It's also proved that pixels and points convert by their middles, and that confining to rectangles allows just the pixels whose points are inside one. Exactly where a monitor is placed, just when a layout is refused, the order of the regions that rectangles make, and that a screen's rectangle changes no movement are only tested.
+
+## Known limits
+- **Some screens can't be reached by moving.** If both edges of the corner that faces a diagonal screen lead straight to other screens, the pointer goes to those, since keeping its height comes first. So nothing reaches the middle one of five screens that stand in an X, even where a corner's edge leads over a ledge. Such a desk isn't refused.
+- **A slow diagonal can go astray.** If its two axes arrive by turns, a turn that has a way out by itself takes that way, or is held by a hot corner.
+- **A hot corner can cut off a screen** that overlaps its neighbors by no more than `corner_size`, since it holds the pointer back from a screen that stands beside it.
+- **An edge tries only one screen,** the one that changes the height least. If a barrier or the confinement closes that way, the pointer stops, even though another is open. So a pointer that's confined to the outer screens of a row of three stays on the one that it's on.
+- **A confinement that spans two screens may be crossed only one way,** or neither, if its parts aren't level on the desk. That can happen even where they touch in the layout.
+- **Barriers on two screens don't join by themselves.** Where the pixels differ in size, two that are meant to be level are part of a pixel apart, and the pointer can slip between them. A short barrier along the edge closes the step.
+- **Shrinking a corner's margin can let it fire again.** If that leaves the pointer outside the margin, even a warp to its own pixel counts as leaving.
+- **Where a layout's screens stand is a guess,** by the five steps in NOTES.md, so screens that touch in the layout may not lead straight to each other. If you know where one stands, place it yourself and call `set_rectangle`.
+- **Screens can't overlap,** on the desk or in the layout, so describe mirrored screens as one. The last screen can't be unplugged, since no real pixel would be left.
+- **Lengths go up to 2^31 micrometers,** which is over 2 km, and a screen's rectangle stays within 2^31 units of the origin. Test a movement or a setting that you don't trust with `Micrometers.of(n)` or `Length.of(n)`.
+- **Very large inputs are slow.** An ordinary movement takes about 0.3 microseconds (bench/main.stet). A long one slows with the square of the number of regions or barriers that it passes, so a flick through 100 regions takes about 4 ms, and through 1,000 about 0.4 s. Placing monitors slows with the square of their number, and 1,000 take about 6 ms.
