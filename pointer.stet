@@ -273,10 +273,14 @@ pub fn Pointer.arrange(edit self, take screens: List<Screen>) -> Rearrangement f
   }
 
   // Going back mustn't take it out of a confinement.
-  match wanted {
-    some(place) if rearranged.allows(place) => @put(place, rearranged, :forget)
-    some(_) => @put(@desk.carry(@place, rearranged), rearranged, :abandon)
-    none => @put(@desk.carry(@place, rearranged), rearranged, :remember)
+  if wanted is some(place) and rearranged.allows(place) {
+    @put(place, rearranged, :forget)
+  } else {
+    @put(
+      @desk.carry(@place, rearranged),
+      rearranged,
+      if wanted is none { :remember } else { :abandon },
+    )
   }
 
   Rearrangement { position: @position(), has_ended_confinement }
